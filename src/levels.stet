@@ -1,0 +1,107 @@
+// A level is a set of checkpoints, joined by one-way legs that may fork and merge. Distances are in
+// par time, the time that a typical run takes, since a short climb can be slower than a long dash.
+import graph
+import json { Json }
+
+pub type LevelId = u16
+
+pub data Point is Json { x: i32, y: i32 }
+
+// These are the operator's file. A checkpoint's number is its position in `checkpoints`.
+pub data LevelPlan is Json { id: LevelId, checkpoints: List<Point>, legs: List<LegPlan> }
+pub data LegPlan is Json { from: u16, to: u16, par_ms: ParMs, via: List<Point> = [] }
+pub type ParMs = u32 where it > 0
+
+pub type Level { checkpoints: List<Checkpoint> }
+
+// `legs` lead out of it. `par_to` has the quickest way to each checkpoint that can be reached.
+type Checkpoint { legs: List<Leg>, par_to: List<Duration?> }
+
+// `path` includes both checkpoints.
+pub data Leg { to: Size, par: Duration, path: List<Point> }
+
+// Where a runner is: `along` past its last checkpoint, on one of the legs that leave it. `leg` is
+// none while it could still take any of them, and at a finish.
+pub data Place { checkpoint: Size, leg: Size?, along: Duration }
+
+pub type Flaw = repeated_id | no_legs | unknown_checkpoint | has_loop
+pub data BadLevel { id: LevelId, flaw: Flaw }
+
+BadLevel is Shown {
+  fn text(self) -> LogLine {
+    match @flaw {
+      :repeated_id => "level {@id} is listed twice"
+      :no_legs => "level {@id} has no legs"
+      :unknown_checkpoint => "level {@id} has a leg to or from a checkpoint that it doesn't list"
+      :has_loop => "level {@id} has legs that lead in a circle"
+    }
+  }
+}
+
+pub fn build_all(plans: [LevelPlan]) -> Map<LevelId, Level> fails BadLevel {
+  var levels = Map<LevelId, Level>()
+  for plan in plans {
+    if levels.has(plan.id) { fail BadLevel { id: plan.id, flaw: :repeated_id } }
+    levels[plan.id] = build(plan) catch flaw { fail BadLevel { id: plan.id, flaw } }
+  }
+
+  levels
+}
+
+fn build(plan: LevelPlan) -> Level fails Flaw {
+  if plan.legs.is_empty() { fail :no_legs }
+  count = plan.checkpoints.size
+  routes = graph.Network.from_edges(count, plan.legs.map(leg => (Int(leg.from), Int(leg.to))))
+    else fail :unknown_checkpoint
+
+  // In a circle, each of two runners would be ahead of the other.
+  _ = routes.graph.reverse_toposort() catch _ { fail :has_loop }
+
+  pars: List<u32> = plan.legs.map(leg => u32(leg.par_ms))
+  var checkpoints = List<Checkpoint>()
+  for from in 0..count {
+    paths = routes.shortest_paths([from], pars)
+    checkpoints.push(Checkpoint {
+      legs: plan.legs.filter(leg => leg.from == from).map(leg => build_leg(leg, plan.checkpoints)),
+      par_to: List.filled_by(count, to => paths.cost(to).map(ms => Duration.from_ms(ms))),
+    })
+  }
+
+  Level { checkpoints }
+}
+
+fn build_leg(leg: LegPlan, checkpoints: [Point]) -> Leg {
+  var path: List<Point> = [checkpoints[leg.from]]
+  path.extend(leg.via)
+  path.push(checkpoints[leg.to])
+  Leg { to: leg.to, par: Duration.from_ms(leg.par_ms), path }
+}
+
+pub fn Level.has_checkpoint(self, checkpoint: Size) -> Bool { checkpoint < @checkpoints.size }
+
+pub fn Level.legs_from(self, checkpoint: Size) -> [Leg] { @checkpoints[checkpoint].legs }
+
+// How far `rival` is ahead of `me`, which is negative if it's behind. It's none if they're on
+// different branches, so that neither can reach the place where the other is.
+pub fn Level.gap(self, me: Place, rival: Place) -> Duration? {
+  if me.checkpoint == rival.checkpoint {
+    have_parted = me.leg is not none and rival.leg is not none and me.leg != rival.leg
+    return if have_parted { none } else { rival.along - me.along }
+  }
+
+  if @par_between(me, rival.checkpoint) is some(par) { return par + rival.along }
+  par_to_mine = try @par_between(rival, me.checkpoint)
+  -(par_to_mine + me.along)
+}
+
+// The quickest way from `place` to a later checkpoint, if there's any.
+fn Level.par_between(self, place: Place, checkpoint: Size) -> Duration? {
+  last = @checkpoints[place.checkpoint]
+  if place.leg is some(taken) {
+    leg = last.legs[taken]
+    return leg.par - place.along + (try @checkpoints[leg.to].par_to[checkpoint])
+  }
+
+  // `along` is for the nearest leg, which may be longer than the quickest way.
+  max((try last.par_to[checkpoint]) - place.along, 0s)
+}

@@ -1,0 +1,63 @@
+import ./samples { forked_level, high_road, low_road }
+
+fn at(checkpoint: Size, leg: Size?, along: Duration) -> Place { Place { checkpoint, leg, along } }
+
+fn gap(me: Place, rival: Place) -> Duration? { forked_level().gap(me, rival) }
+
+test "a gap is measured along the route, across checkpoints" {
+  expect gap(at(0, 0, 2s), at(0, 0, 5s)) == 3s
+  expect gap(at(0, 0, 5s), at(0, 0, 2s)) == -3s
+  expect gap(at(0, 0, 9s), at(1, high_road, 1s)) == 2s
+  expect gap(at(3, 0, 9s), at(4, none, 0s)) == 1s
+}
+
+test "a rival on the long way round is still ahead of someone before the fork" {
+  expect gap(at(0, 0, 9s), at(2, 0, 1s)) == 17s
+}
+
+test "the gap to a rival past a merge follows my own branch" {
+  expect gap(at(1, low_road, 5s), at(3, 0, 1s)) == 16s
+  expect gap(at(1, high_road, 5s), at(3, 0, 1s)) == 26s
+  expect gap(at(3, 0, 1s), at(1, high_road, 5s)) == -26s
+}
+
+test "runners on different branches have no gap" {
+  expect gap(at(1, low_road, 5s), at(1, high_road, 5s)) is none
+  expect gap(at(1, low_road, 19s), at(2, 0, 14s)) is none
+  expect gap(at(2, 0, 14s), at(1, low_road, 19s)) is none
+}
+
+test "a runner who hasn't chosen a leg is on every branch" {
+  expect gap(at(1, none, 1s), at(1, each(high_road, low_road), 3s)) == 2s
+  expect gap(at(1, none, 1s), at(2, 0, 0s)) == 14s
+}
+
+test "I'm as far ahead of a rival as it's behind me" {
+  places = [
+    at(0, 0, 3s),
+    at(1, none, 1s),
+    at(1, 0, 4s),
+    at(1, 1, 6s),
+    at(2, 0, 0s),
+    at(4, none, 0s),
+  ]
+  for me in places {
+    for rival in places { expect gap(me, rival) == gap(rival, me).map(lead => -lead) }
+  }
+}
+
+fn plan(legs: [(u16, u16)]) -> LevelPlan {
+  LevelPlan {
+    id: 7,
+    checkpoints: List.filled(3, Point { x: 0, y: 0 }),
+    legs: legs.map(((from, to)) => LegPlan { from, to, par_ms: 1000 }),
+  }
+}
+
+test "a level that can't be raced is refused" {
+  expect build_all([plan([])]) fails BadLevel { id: 7, flaw: :no_legs }
+  expect build_all([plan([(0, 3)])]) fails BadLevel { id: 7, flaw: :unknown_checkpoint }
+  expect build_all([plan([(1, 1)])]) fails BadLevel { id: 7, flaw: :has_loop }
+  expect build_all([plan([(0, 1), (1, 2), (2, 0)])]) fails BadLevel { id: 7, flaw: :has_loop }
+  expect build_all([plan([(0, 1)]), plan([(0, 2)])]) fails BadLevel { id: 7, flaw: :repeated_id }
+}
