@@ -1,0 +1,116 @@
+// Works out where a player is on a level's routes, and how fast they're going, from their frames.
+import ./levels { Leg, Level, Place, Point }
+
+// A jump can pass closer to another branch than to the runner's own. So a runner has taken a leg
+// only once it's well along it, and has stayed nearest to it for a while.
+const fork_zone = 1s
+const time_to_settle = 1s
+
+const time_to_idle = 3s
+
+// A pace is a speed, in thousandths of par.
+pub const par_pace = 1000
+
+// What a frame says about a run. `checkpoint` is the last one that the player reached, and
+// `checkpoint_ms` is what the run's clock read then.
+pub data Sighting { checkpoint: u16, checkpoint_ms: u32, position: Point }
+
+pub type Runner {
+  pub readonly place: Place,
+  latest: Sighting,
+  moved_at: MonotonicTime,
+  nearest_leg: Size? = none,
+  heading: Size? = none,  // the leg that it seems to be taking
+  heading_since: MonotonicTime,
+  measured_pace: Size? = none,
+}
+
+// The sighting's checkpoint has to be one of the level's, here and in `advance`.
+pub fn Runner.new(level: Level, sighting: Sighting, now: MonotonicTime) -> Runner {
+  var runner = Runner {
+    place: Place { checkpoint: sighting.checkpoint, leg: none, along: 0s },
+    latest: sighting,
+    moved_at: now,
+    heading_since: now,
+  }
+
+  runner.follow(level.legs_from(sighting.checkpoint), now)
+  runner
+}
+
+pub fn Runner.advance(edit self, level: Level, sighting: Sighting, now: MonotonicTime) {
+  if sighting.checkpoint != @latest.checkpoint {
+    measured_pace = @pace_on_reaching(level, sighting)
+    self = Runner { ..Runner.new(level, sighting, now), measured_pace }
+    return
+  }
+
+  if sighting.position != @latest.position { @moved_at = now }
+  @latest = sighting
+  @follow(level.legs_from(sighting.checkpoint), now)
+}
+
+// Until a runner has finished a leg, the best guess is that it's typical.
+pub fn Runner.pace(self) -> Size { @measured_pace else par_pace }
+
+// Someone who has paused, walked away or lost their connection is no fun to race.
+pub fn Runner.is_idle(self, now: MonotonicTime) -> Bool { now - @moved_at >= time_to_idle }
+
+// The latest leg counts for half. A restart or a warp isn't a run of a leg, so it changes nothing.
+fn Runner.pace_on_reaching(self, level: Level, sighting: Sighting) -> Size? {
+  leg = level.legs_from(@latest.checkpoint)[@nearest_leg else return @measured_pace]
+  elapsed_ms = Int(sighting.checkpoint_ms) - @latest.checkpoint_ms
+  if leg.to != sighting.checkpoint or elapsed_ms <= 0 { return @measured_pace }
+  leg_pace = leg.par.ms() * par_pace / elapsed_ms
+  ((@measured_pace else leg_pace) + leg_pace) / 2
+}
+
+// Moves the runner's place to its latest position. `legs` are those that leave its checkpoint.
+fn Runner.follow(edit self, legs: [Leg], now: MonotonicTime) {
+  fixes = legs.map(leg => nearest_point(leg, @latest.position))
+  nearest = fixes.find_min_by(fix => fix.distance) else return
+  is_tied = fixes.count(fix => fix.distance == fixes[nearest].distance) > 1
+  heading: Size? = if is_tied or fixes[nearest].along < fork_zone { none } else { nearest }
+  if heading != @heading {
+    @heading = heading
+    @heading_since = now
+  }
+
+  if now - @heading_since >= time_to_settle { @place.leg = heading }
+  @nearest_leg = nearest
+  @place.along = fixes[@place.leg else nearest].along
+}
+
+// A point on a leg, and how far the player is from it.
+data Fix { along: Duration, distance: F64 }
+
+fn nearest_point(leg: Leg, position: Point) -> Fix {
+  var best_distance = F64.infinity(), best_length = 0.0, length = 0.0
+  for i in 1..leg.path.size {
+    (dx, dy) = offset(leg.path[i - 1], leg.path[i])
+    (px, py) = offset(leg.path[i - 1], position)
+    share = share_of(px * dx + py * dy, dx * dx + dy * dy)
+    distance = (px - share * dx).hypot(py - share * dy)
+    if distance < best_distance {
+      best_distance = distance
+      best_length = length + share * dx.hypot(dy)
+    }
+
+    length += dx.hypot(dy)
+  }
+
+  along_ms = share_of(best_length, length) * F64(leg.par.ms())
+  Fix {
+    along: Duration.from_ms(along_ms.round().to_int() else panic("a share of par is finite")),
+    distance: best_distance,
+  }
+}
+
+// From 0 to 1, since a position beyond either end of a line is nearest to that end.
+fn share_of(part: F64, whole: F64) -> F64 {
+  if whole > 0.0 { (part / whole).clamp(0.0, 1.0) } else { 0.0 }
+}
+
+fn offset(from: Point, to: Point) -> (F64, F64) {
+  (F64(Int(to.x) - from.x), F64(Int(to.y) - from.y))
+}
