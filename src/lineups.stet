@@ -1,0 +1,116 @@
+// The ghosts that one player is shown. A lineup has as many slots as its player's limit, and each
+// slot goes round one cycle: empty, entering, showing, leaving and empty again.
+//
+// A notice can be lost, so a slot stays entering or leaving until the game acknowledges it. So a
+// game hears of a ghost before its first frame, and of its exit before the slot is used again.
+import ./tickets { Ticket }
+
+pub const max_limit = 8
+pub type Limit = Int where 0 <= it <= max_limit
+
+pub type PlayerId = distinct u64
+
+// One visit to a level. A player who restarts the game has two, until the old one times out.
+pub data Visit { ticket: Ticket, player: PlayerId }
+
+// One stay of a ghost in a slot. A lineup numbers them from 1, so that a game can tell a stale
+// datagram from a current one.
+pub data Appearance { number: u64, ghost: Visit }
+
+pub type ExitReason = left_level | other_branch | replaced
+
+pub type Slot =
+  | empty
+  | entering(Appearance)
+  | showing(Appearance, since: MonotonicTime)
+  | leaving(Appearance, ExitReason)
+
+pub fn Slot.ghost(self) -> Visit? {
+  match self {
+    :empty => none
+    :entering(appearance) | :showing(appearance, _) | :leaving(appearance, _) => appearance.ghost
+  }
+}
+
+pub fn Slot.holds(self, player: PlayerId) -> Bool { @ghost()?.player == player }
+
+pub type Lineup {
+  pub readonly owner: PlayerId,
+  pub readonly min_stay: Duration,
+  pub readonly slots: List<Slot>,
+  appearances: u64 = 0,
+}
+  // Nobody gets their own ghost.
+  claim every slot in @slots { not slot.holds(@owner) }
+
+  // The limit never changes, and no slot skips a notice or swaps one ghost for another.
+  claim every method { @owner == old @owner and @min_stay == old @min_stay }
+  claim every method {
+    @slots.size == old @slots.size
+      and every i in 0..@slots.size { may_follow((old @slots)[i], @slots[i]) }
+  }
+
+spec fn may_follow(before: Slot, after: Slot) -> Bool {
+  after == before or match before {
+    :empty => after is :entering(_)
+    :entering(stay) => (after is :showing(shown, _) and shown == stay) or is_exit(after, stay)
+    :showing(stay, _) => is_exit(after, stay)
+    :leaving(_, _) => after is :empty
+  }
+}
+
+spec fn is_exit(slot: Slot, stay: Appearance) -> Bool { slot is :leaving(left, _) and left == stay }
+
+pub fn Lineup.new(owner: PlayerId, limit: Limit, min_stay: Duration) -> Lineup {
+  claim result.owner == owner and result.min_stay == min_stay
+  claim result.slots.size == limit and every slot in result.slots { slot is :empty }
+
+  Lineup { owner, min_stay, slots: List.filled(limit, Slot.empty) }
+}
+
+pub fn Lineup.has_room(self) -> Bool { @slots.has(:empty) }
+
+// Whether this player could be a new ghost here.
+pub fn Lineup.would_take(self, player: PlayerId) -> Bool {
+  player != @owner and not @slots.any(slot => slot.holds(player))
+}
+
+// Does nothing unless there's room, and the lineup would take this player.
+pub fn Lineup.admit(edit self, ghost: Visit) {
+  if not @would_take(ghost.player) { return }
+  index = @slots.find(:empty) else return
+  @appearances += 1
+  @slots[index] = :entering(Appearance { number: @appearances, ghost })
+}
+
+// A stay is timed from when we know that the game has its entrance, so a lost notice can't shorten
+// it.
+pub fn Lineup.may_dismiss(self, index: Size, now: MonotonicTime) -> Bool {
+  @slots[index] is :showing(_, since) and now - since >= @min_stay
+}
+
+// Does nothing to a ghost that hasn't had its minimum stay.
+pub fn Lineup.dismiss(edit self, index: Size, reason: ExitReason, now: MonotonicTime) {
+  if @may_dismiss(index, now) and @slots[index] is :showing(appearance, _) {
+    @slots[index] = :leaving(appearance, reason)
+  }
+}
+
+// Ends the stay of a ghost that has left the level, however short it was.
+pub fn Lineup.remove(edit self, ticket: Ticket) {
+  index = @slots.find_where(slot => slot.ghost()?.ticket == ticket) else return
+  if @slots[index] is :entering(appearance) | :showing(appearance, _) {
+    @slots[index] = :leaving(appearance, :left_level)
+  }
+}
+
+// An acknowledgment that's repeated, stale or made up does nothing, here and in `confirm_exit`.
+pub fn Lineup.confirm_entrance(edit self, number: u64, now: MonotonicTime) {
+  index = @slots.find_where(slot => slot is :entering(stay) and stay.number == number) else return
+  if @slots[index] is :entering(appearance) { @slots[index] = :showing(appearance, now) }
+}
+
+pub fn Lineup.confirm_exit(edit self, number: u64) {
+  index = @slots.find_where(slot => slot is :leaving(stay, _) and stay.number == number) else return
+  @slots[index] = :empty
+}

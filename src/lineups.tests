@@ -1,0 +1,60 @@
+const start = MonotonicTime.distant_past()
+
+fn visit(player: u64, ticket: u64 = 0) -> Visit {
+  Visit { ticket: Ticket(100 * player + ticket), player: PlayerId(player) }
+}
+
+// Player 1's lineup, with player 2 showing since the start.
+fn showing_one(limit: Limit) -> Lineup {
+  var lineup = Lineup.new(PlayerId(1), limit, 5s)
+  lineup.admit(visit(2))
+  lineup.confirm_entrance(1, start)
+  lineup
+}
+
+test "a lineup takes neither its owner nor anyone twice, even from another visit" {
+  var lineup = showing_one(3)
+  lineup.admit(each(visit(1), visit(1, ticket: 1), visit(2), visit(2, ticket: 1)))
+  expect lineup == showing_one(3)
+}
+
+test "a slot isn't free until its exit has been acknowledged" {
+  var lineup = showing_one(1)
+  lineup.dismiss(0, :replaced, start + 5s)
+  lineup.confirm_entrance(1, start + 5s)
+  lineup.confirm_exit(2)
+  lineup.admit(visit(3))
+  expect lineup.slots == [:leaving(Appearance { number: 1, ghost: visit(2) }, :replaced)]
+
+  lineup.confirm_exit(1)
+  lineup.admit(visit(3))
+  expect lineup.slots == [:entering(Appearance { number: 2, ghost: visit(3) })]
+}
+
+test "the minimum stay runs from the first acknowledgment of the entrance" {
+  var lineup = Lineup.new(PlayerId(1), 1, 5s)
+  lineup.admit(visit(2))
+  lineup.dismiss(0, :replaced, start + 1m)
+  lineup.confirm_entrance(1, start + 1m)
+  lineup.confirm_entrance(1, start + 61s)
+  lineup.dismiss(0, :replaced, start + 64.999s)
+  expect lineup.slots[0] is :showing(_, _)
+  lineup.dismiss(0, :replaced, start + 65s)
+  expect lineup.slots[0] is :leaving(_, :replaced)
+}
+
+test "a ghost that leaves the level gets an exit at once, even if it was still entering" {
+  var lineup = showing_one(2)
+  lineup.admit(visit(3))
+  lineup.remove(visit(2, ticket: 1).ticket)
+  expect lineup.slots[0] is :showing(_, _)
+  lineup.remove(visit(2).ticket)
+  lineup.remove(visit(3).ticket)
+  expect lineup.slots.all(slot => slot is :leaving(_, :left_level))
+}
+
+test "a game can't drop a ghost by acknowledging an exit that wasn't announced" {
+  var lineup = showing_one(1)
+  lineup.confirm_exit(1)
+  expect lineup == showing_one(1)
+}
