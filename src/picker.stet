@@ -1,0 +1,112 @@
+// Decides who should be in a lineup. It only proposes, one change at a time, and the lineup's own
+// rules have the last word.
+import ./lineups { ExitReason, Lineup, Slot, Visit }
+import ./runners { par_pace }
+
+// A difference in pace counts for the gap that it would open in this time.
+const horizon = 10s
+
+// A newcomer is just ahead if it leads by no more than `max_lead`. A ghost that's already shown
+// gets some slack, or a neck-and-neck race would cause a swap each time the lead changed hands.
+const max_lead = 5s
+const slack = 1s
+
+// There are no swaps for this long after a ghost has faded in.
+const calm = 2s
+
+// Another runner on the viewer's branch. `gap` is how far ahead it is, and `pace_difference` is
+// between the two runners' paces.
+pub data Rival { visit: Visit, gap: Duration, pace_difference: Int, is_idle: Bool = false }
+
+pub type Change = admit(Visit) | dismiss(slot: Size, ExitReason)
+
+// Lower is a closer race.
+fn Rival.mismatch(self) -> Duration { @gap.abs() + (horizon / par_pace * @pace_difference).abs() }
+
+fn Rival.is_just_ahead(self) -> Bool { not @is_idle and 0s < @gap <= max_lead }
+
+fn Rival.is_still_ahead(self) -> Bool { not @is_idle and -slack < @gap <= max_lead + slack }
+
+// The margin grows with the mismatch, since one distant ghost is as good as another.
+fn Rival.clearly_beats(self, ghost: Rival) -> Bool {
+  ghost.is_idle or @mismatch() * 3 / 2 + 1s < ghost.mismatch()
+}
+
+// The best of the rivals who could become ghosts, and the best of those that are just ahead.
+data Newcomers { best: Rival? = none, best_ahead: Rival? = none }
+
+// Who gets a free slot. `has_leader` says whether one of the other ghosts is ahead.
+fn Newcomers.next(self, has_leader: Bool) -> Rival? {
+  if has_leader { @best } else { @best_ahead else @best }
+}
+
+fn newcomers_for(lineup: Lineup, rivals: [Rival]) -> Newcomers {
+  var found = Newcomers {}
+  for rival in rivals {
+    is_best = improves_on(rival, found.best)
+    is_best_ahead = rival.is_just_ahead() and improves_on(rival, found.best_ahead)
+    if (is_best or is_best_ahead) and not rival.is_idle and lineup.would_take(rival.visit.player) {
+      if is_best { found.best = rival }
+      if is_best_ahead { found.best_ahead = rival }
+    }
+  }
+
+  found
+}
+
+fn improves_on(rival: Rival, best: Rival?) -> Bool {
+  rival.mismatch() < (best else return true).mismatch()
+}
+
+// `rivals` is everyone on the viewer's branch, including those who are ghosts already.
+pub fn choose(lineup: Lineup, rivals: [Rival], now: MonotonicTime) -> Change? {
+  newcomers = newcomers_for(lineup, rivals)
+  ghosts = lineup.slots.map(slot => rival_in(slot, rivals))
+  has_leader = ghosts.any(ghost => ghost is some(rival) and rival.is_just_ahead())
+  if lineup.has_room() and newcomers.next(has_leader) is some(rival) { return :admit(rival.visit) }
+
+  for slot, ghost in ghosts {
+    if ghost is none and lineup.may_dismiss(slot, now) { return :dismiss(slot, :other_branch) }
+  }
+
+  if not is_calm(lineup, now) { return none }
+
+  // A swap only frees a slot. A later call fills it, once the game has acknowledged the exit.
+  var worst: (Size, Rival)? = none
+  for slot, seated in ghosts {
+    ghost = seated else continue
+    if not lineup.may_dismiss(slot, now) or not should_swap(ghost, ghosts, newcomers) { continue }
+    if worst is some((_, other)) and not is_worse(ghost, other) { continue }
+    worst = (slot, ghost)
+  }
+
+  :dismiss((try worst).0, :replaced)
+}
+
+// It's none if no ghost is staying in the slot, or if the ghost is on another branch.
+fn rival_in(slot: Slot, rivals: [Rival]) -> Rival? {
+  match slot {
+    :entering(stay) | :showing(stay, _) => rivals.first_where(rival => rival.visit == stay.ghost)
+    :empty | :leaving(_, _) => none
+  }
+}
+
+fn is_calm(lineup: Lineup, now: MonotonicTime) -> Bool {
+  lineup.slots.all(slot => slot is :showing(_, since) and now - since >= calm)
+}
+
+fn is_worse(a: Rival, b: Rival) -> Bool { (a.is_idle, a.mismatch()) > (b.is_idle, b.mismatch()) }
+
+// `ghosts` is the whole lineup, including `ghost`.
+fn should_swap(ghost: Rival, ghosts: [Rival?], newcomers: Newcomers) -> Bool {
+  another_leads =
+    ghosts.any(each => each is some(other) and other != ghost and other.is_just_ahead())
+  successor = newcomers.next(another_leads) else return false
+  if successor.is_just_ahead() {
+    if not ghosts.any(each => each is some(rival) and rival.is_still_ahead()) { return true }
+  } else if ghost.is_still_ahead() and not another_leads {
+    return false
+  }
+
+  successor.clearly_beats(ghost)
+}

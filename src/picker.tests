@@ -1,0 +1,124 @@
+import ./lineups { Limit, PlayerId }
+import ./tickets { Ticket }
+
+const start = MonotonicTime.distant_past()
+const later = start + 5s
+
+fn visit(player: u64) -> Visit { Visit { ticket: Ticket(player), player: PlayerId(player) } }
+
+fn rival(player: u64, gap: Duration, pace_difference: Int = 0) -> Rival {
+  Rival { visit: visit(player), gap, pace_difference }
+}
+
+fn idle(player: u64, gap: Duration) -> Rival { Rival { ..rival(player, gap), is_idle: true } }
+
+// Player 0's lineup, in which these players have been showing since the start.
+fn lineup_of(limit: Limit, players: [u64]) -> Lineup {
+  var lineup = Lineup.new(PlayerId(0), limit, 5s)
+  for index, player in players {
+    lineup.admit(visit(player))
+    lineup.confirm_entrance(u64(index + 1), start)
+  }
+
+  lineup
+}
+
+test "the first ghost is just ahead, even if someone behind is closer" {
+  rivals = [rival(1, -0.1s), rival(2, 5s), rival(3, 4s), rival(4, 5.1s)]
+  expect choose(lineup_of(2, []), rivals, start) == :admit(visit(3))
+  expect choose(lineup_of(2, [3]), rivals, start) == :admit(visit(1))
+}
+
+test "with nobody just ahead, the closest rival gets the slot" {
+  expect choose(lineup_of(1, []), [rival(1, 9s), rival(2, -8s)], start) == :admit(visit(2))
+}
+
+test "a similar pace is worth more than being a little nearer" {
+  rivals = [rival(1, 1s, pace_difference: each(-300, 300)), rival(2, 3s, pace_difference: 50)]
+  expect choose(lineup_of(1, []), rivals, start) == :admit(visit(2))
+}
+
+test "neither the viewer nor an idle runner is picked" {
+  expect choose(lineup_of(1, []), [rival(0, 1s), idle(1, 1s)], start) is none
+}
+
+test "a ghost is swapped only for one that's clearly better, and not before its time" {
+  lineup = lineup_of(1, [1])
+  expect choose(lineup, [rival(1, -4s), rival(2, -2s)], later) is none
+  expect choose(lineup, [rival(1, -4s), rival(2, -1.9s)], later) == :dismiss(0, :replaced)
+  expect choose(lineup, [rival(1, -4s), rival(2, -1.9s)], later - 1ms) is none
+}
+
+test "the worst ghost makes way for one that's just ahead" {
+  rivals = [rival(1, -1s), rival(2, -3s), rival(3, -2s), rival(4, 5s)]
+  expect choose(lineup_of(3, [1, 2, 3]), rivals, later) == :dismiss(1, :replaced)
+}
+
+test "a neck-and-neck ghost isn't swapped when the lead changes hands" {
+  expect choose(lineup_of(1, [1]), [rival(1, -0.9s), rival(2, 0.5s)], later) is none
+}
+
+test "the only ghost that's ahead gives way to nobody but another that's ahead" {
+  expect choose(lineup_of(1, [1]), [rival(1, 5s), rival(2, -0.1s)], later) is none
+  expect choose(lineup_of(1, [1]), [rival(1, 5s), rival(2, 0.1s)], later) == :dismiss(0, :replaced)
+  expect choose(lineup_of(2, [1, 3]), [rival(1, 5s), rival(2, -0.1s), rival(3, 1s)], later)
+    == :dismiss(0, :replaced)
+}
+
+test "a ghost that's only level with me doesn't excuse dropping the one that's ahead" {
+  rivals = [rival(1, 0.1s, pace_difference: 95), rival(2, 0s), rival(3, 0s)]
+  expect choose(lineup_of(2, [1, 2]), rivals, later) is none
+}
+
+test "an idle ghost goes first, but stays if there's nobody else" {
+  lineup = lineup_of(2, [1, 2])
+  expect choose(lineup, [rival(1, -1m), idle(2, 1s)], later) is none
+  expect choose(lineup, [rival(1, -1m), idle(2, 1s), rival(3, -9s)], later)
+    == :dismiss(1, :replaced)
+}
+
+test "a ghost on another branch goes once it has had its stay" {
+  expect choose(lineup_of(2, [1]), [], later - 1ms) is none
+  expect choose(lineup_of(2, [1]), [], later) == :dismiss(0, :other_branch)
+}
+
+test "swaps come one at a time, with a pause between them" {
+  rivals = [rival(1, -1m), rival(2, -2m), rival(3, 1s), rival(4, 2s)]
+  var lineup = lineup_of(2, [1, 2])
+  lineup.dismiss(1, :replaced, later)
+  expect choose(lineup, rivals, later) is none
+  lineup.confirm_exit(2)
+  lineup.admit(visit(3))
+  expect choose(lineup, rivals, later) is none
+  lineup.confirm_entrance(3, later)
+  expect choose(lineup, rivals, later + 1.9s) is none
+  expect choose(lineup, rivals, later + 2s) == :dismiss(0, :replaced)
+}
+
+test "while nothing moves, the first picks stay, with one ahead if there can be" (
+  standings: List<(i8, i8, Bool)>,
+  limit: Limit,
+) {
+  rivals = List.filled_by(standings.size, i => {
+    (gap, pace, is_idle) = standings[i]
+    Rival { ..rival(u64(i + 1), 100ms * gap, 5 * Int(pace)), is_idle }
+  })
+
+  var lineup = lineup_of(limit, []), now = start, admitted: u64 = 0
+  while choose(lineup, rivals, now) is some(change) {
+    match change {
+      :admit(ghost) => {
+        lineup.admit(ghost)
+        admitted += 1
+        lineup.confirm_entrance(admitted, now)
+      }
+      :dismiss(_, _) => expect false  // It filled each slot with the best that there was.
+    }
+
+    now += 5s
+  }
+
+  if limit > 0 and rivals.any(each => not each.is_idle and 0s < each.gap <= 5s) {
+    expect rivals.any(each => 0s < each.gap <= 5s and lineup.slots[0].holds(each.visit.player))
+  }
+}
