@@ -1,0 +1,157 @@
+// Everyone who is playing, and who sees whom. It knows a game only by its ticket.
+import ./levels { Level, LevelId, Place }
+import ./lineups { Lineup, Visit }
+import ./messages { Frame, Join, Name, Outgoing, Refusal }
+import ./picker { Rival }
+import ./runners { Runner }
+import ./tickets { Ticket }
+
+pub type Broker {
+  levels: Map<LevelId, Level>,
+  min_stay: Duration,
+  players: Map<Ticket, Player> = Map(),
+}
+
+type Player {
+  level: LevelId,
+  name: Name,
+  lineup: Lineup,
+  runner: Runner? = none,  // until its first frame
+  latest_frame: u32 = 0,
+
+  // Whose lineups had this player at the last review. It only saves a search: each watcher's own
+  // lineup decides whether it gets a frame.
+  watchers: List<Ticket> = [],
+}
+
+pub fn Broker.new(take levels: Map<LevelId, Level>, min_stay: Duration) -> Broker {
+  Broker { levels, min_stay }
+}
+
+// Does nothing if this ticket has joined already.
+pub fn Broker.join(edit self, ticket: Ticket, join: Join) fails Refusal {
+  if not @levels.has(join.level) { fail :unknown_level }
+  if @players.has(ticket) { return }
+  lineup = Lineup.new(join.player, join.limit, @min_stay)
+  @players[ticket] = Player { level: join.level, name: join.name, lineup }
+}
+
+pub fn Broker.leave(edit self, ticket: Ticket) {
+  if @players.swap_remove(ticket) is none { return }
+  for _, edit player in @players { player.lineup.remove(ticket) }
+}
+
+// The ticket has to be one that has joined and not left, in this method and the next two.
+pub fn Broker.confirm_entrance(edit self, ticket: Ticket, appearance: u64, now: MonotonicTime) {
+  @players[ticket].lineup.confirm_entrance(appearance, now)
+}
+
+pub fn Broker.confirm_exit(edit self, ticket: Ticket, appearance: u64) {
+  @players[ticket].lineup.confirm_exit(appearance)
+}
+
+// Takes in a player's frame, and returns a copy for each game that's showing that player.
+pub fn Broker.publish(edit self, ticket: Ticket, frame: Frame, now: MonotonicTime) -> List<Outgoing>
+    fails Refusal {
+  edit player = @players[ticket]
+  if frame.number <= player.latest_frame { return [] }
+  level = @levels[player.level]
+  if not level.has_checkpoint(frame.sighting.checkpoint) { fail :unknown_checkpoint }
+  player.latest_frame = frame.number
+  if edit player.runner is some(runner) {
+    runner.advance(level, frame.sighting, now)
+  } else {
+    player.runner = Runner.new(level, frame.sighting, now)
+  }
+
+  @copies_of(ticket, frame)
+}
+
+fn Broker.copies_of(self, ticket: Ticket, frame: Frame) -> List<Outgoing> {
+  sender = @players[ticket]
+  ghost = Visit { ticket, player: sender.lineup.owner }
+  var copies = List<Outgoing>()
+  for to in sender.watchers {
+    watcher = @players.get(to) else continue  // It has left since the last review.
+    for index, slot in watcher.lineup.slots {
+      if slot is :showing(stay, _) and stay.ghost == ghost {
+        copies.push(Outgoing { to, reply: :ghost_frame(index, stay.number, frame) })
+      }
+    }
+  }
+
+  copies
+}
+
+// A runner as others see it during one review.
+data Standing { visit: Visit, place: Place, pace: Size, is_idle: Bool }
+
+// Makes at most one change to each lineup.
+pub fn Broker.review(edit self, now: MonotonicTime) {
+  standings = @standings_by_level(now)
+  for _, edit player in @players {
+    runner = player.runner else continue
+    rivals = rivals_of(runner, @levels[player.level], standings[player.level])
+    match picker.choose(player.lineup, rivals, now) else continue {
+      :admit(ghost) => player.lineup.admit(ghost)
+      :dismiss(slot, reason) => player.lineup.dismiss(slot, reason, now)
+    }
+  }
+
+  @find_watchers()
+}
+
+fn Broker.standings_by_level(self, now: MonotonicTime) -> Map<LevelId, List<Standing>> {
+  var standings = Map<LevelId, List<Standing>>()
+  for ticket, player in @players {
+    runner = player.runner else continue
+    standings.get_or_insert(player.level, []).push(Standing {
+      visit: Visit { ticket, player: player.lineup.owner },
+      place: runner.place,
+      pace: runner.pace(),
+      is_idle: runner.is_idle(now),
+    })
+  }
+
+  standings
+}
+
+// This includes the viewer, whom the lineup won't take.
+fn rivals_of(viewer: Runner, level: Level, standings: [Standing]) -> List<Rival> {
+  standings.filter_map(other => Rival {
+    visit: other.visit,
+    gap: try level.gap(viewer.place, other.place),
+    pace_difference: other.pace - viewer.pace(),
+    is_idle: other.is_idle,
+  })
+}
+
+fn Broker.find_watchers(edit self) {
+  var watchers = Map<Ticket, List<Ticket>>()
+  for ticket, player in @players {
+    for slot in player.lineup.slots {
+      if slot.ghost() is some(ghost) { watchers.get_or_insert(ghost.ticket, []).push(ticket) }
+    }
+  }
+
+  for ticket, edit player in @players { player.watchers = watchers.swap_remove(ticket) else [] }
+}
+
+// Every entrance and exit that hasn't been acknowledged yet.
+pub fn Broker.notices(self) -> List<Outgoing> {
+  var notices = List<Outgoing>()
+  for to, player in @players {
+    for index, slot in player.lineup.slots {
+      match slot {
+        :entering(stay) => {
+          ghost = @players.get(stay.ghost.ticket) else panic("leave ends all of a ghost's stays")
+          notices.push(Outgoing { to, reply: :entrance(index, stay.number, ghost.name) })
+        }
+        :leaving(stay, why) => notices.push(Outgoing { to, reply: :exit(index, stay.number, why) })
+        :empty | :showing(_, _) => {}
+      }
+    }
+  }
+
+  notices
+}

@@ -1,0 +1,102 @@
+import ./levels { Point }
+import ./lineups { Limit, PlayerId }
+import ./runners { Sighting }
+import ./samples
+
+const start = MonotonicTime.distant_past()
+const ann = Ticket(1)
+const bob = Ticket(2)
+
+// Levels 1 and 2 have the same routes.
+fn new_broker() -> Broker {
+  Broker.new(Map.of_pairs([(1, samples.forked_level()), (2, samples.forked_level())]), 5s)
+}
+
+fn join_as(player: u64, limit: Limit, level: LevelId = 1) -> Join {
+  Join { nonce: 0, player: PlayerId(player), level, limit, name: "p{player}" }
+}
+
+fn frame(number: u32, x: i32, y: i32 = 0, checkpoint: u16 = 0) -> Frame {
+  sighting = Sighting { checkpoint, checkpoint_ms: 0, position: Point { x, y } }
+  Frame { number, sighting, pose: [7] }
+}
+
+// Ann has one slot, and Bob has none.
+fn ann_and_bob(bobs_join: Join = join_as(2, 0)) -> Broker {
+  var broker = new_broker()
+  broker.join(ann, join_as(1, 1))
+  broker.join(bob, bobs_join)
+  _ = broker.publish(ann, frame(1, 100), start)
+  _ = broker.publish(bob, frame(1, 200), start)
+  broker.review(start)
+  broker
+}
+
+fn ann_watching_bob() -> Broker {
+  var broker = ann_and_bob()
+  broker.confirm_entrance(ann, 1, start)
+  broker
+}
+
+test "an entrance is repeated, and frames are held back, until it's acknowledged" {
+  var broker = ann_and_bob()
+  broker.review(start + 1s)
+  expect broker.notices() == [Outgoing { to: ann, reply: :entrance(0, 1, "p2") }]
+  expect broker.publish(bob, frame(2, 210), start + 1s).is_empty()
+
+  broker.confirm_entrance(ann, 1, start + 1s)
+  expect broker.notices().is_empty()
+  expect broker.publish(bob, frame(3, 220), start + 1s)
+    == [Outgoing { to: ann, reply: :ghost_frame(0, 1, frame(3, 220)) }]
+}
+
+test "a frame that's repeated or overtaken is dropped, and doesn't move its runner" {
+  var broker = ann_watching_bob()
+  expect broker.publish(bob, frame(9, 290), start).size == 1
+  expect broker.publish(bob, frame(each(0, 8, 9), 280), start).is_empty()
+  expect broker.players[bob].runner?.place.along == 2.9s
+  expect broker.publish(bob, frame(10, 300), start).size == 1
+}
+
+test "there are no ghosts from another level, or from my own other visit" {
+  expect ann_and_bob(each(join_as(2, 1, level: 2), join_as(1, 1))).notices().is_empty()
+}
+
+test "a ghost that leaves the level gets its exit at once" {
+  var broker = ann_watching_bob()
+  broker.leave(bob)
+  expect broker.notices() == [Outgoing { to: ann, reply: :exit(0, 1, :left_level) }]
+  broker.confirm_exit(ann, 1)
+  expect broker.notices().is_empty()
+}
+
+test "a watcher who leaves gets no more frames" {
+  var broker = ann_watching_bob()
+  broker.leave(ann)
+  expect broker.publish(bob, frame(2, 210), start).is_empty()
+}
+
+test "a ghost that takes the other branch has its minimum stay, and no frames after its exit" {
+  var broker = ann_watching_bob()
+  for number in u32(2)..5 {
+    now = start + 1s * number
+    _ = broker.publish(ann, frame(number, 1500 + i32(number), checkpoint: 1), now)
+    expect broker.publish(bob, frame(number, 1500 + i32(number), 500, checkpoint: 1), now).size == 1
+    broker.review(now)
+    expect broker.notices().is_empty()
+  }
+
+  broker.review(start + 5s)
+  expect broker.notices() == [Outgoing { to: ann, reply: :exit(0, 1, :other_branch) }]
+  expect broker.publish(bob, frame(5, 1600, 500, checkpoint: 1), start + 5s).is_empty()
+
+  broker.confirm_exit(ann, 1)
+  broker.review(start + 5.2s)
+  expect broker.notices().is_empty()
+}
+
+test "an unknown level or checkpoint is refused" {
+  var broker = ann_watching_bob()
+  expect broker.join(Ticket(3), join_as(3, 1, level: 3)) fails :unknown_level
+  expect broker.publish(bob, frame(2, 210, checkpoint: 5), start) fails :unknown_checkpoint
+}
