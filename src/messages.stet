@@ -15,11 +15,22 @@ pub data Join { nonce: u64, player: PlayerId, level: LevelId, limit: Limit, name
 // A game numbers its frames from 1.
 pub data Frame { number: u32, sighting: Sighting, pose: Pose }
 
-pub type Refusal = unknown_level | unknown_checkpoint
+// What a game sends.
+pub type Request =
+  | hello(nonce: u64)
+  | join(Join)
+  | frame(Frame)
+  | entrance_seen(appearance: u64)
+  | exit_seen(appearance: u64)
+  | leave
+
+pub type Refusal = no_session | unknown_level | unknown_checkpoint | full
 
 // What the broker sends.
 pub type Reply =
   | ticket(nonce: u64)
+  | welcome
+  | refusal(Refusal)
   | entrance(slot: Size, appearance: u64, name: Name)
   | exit(slot: Size, appearance: u64, ExitReason)
   | ghost_frame(slot: Size, appearance: u64, Frame)

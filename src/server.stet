@@ -12,7 +12,7 @@ pub fn serve(socket: net.Socket) -> Bool {
     datagram.clear()
     match Udp.receive(socket, edit datagram, wire.max_request_size) {
       :ok(_, peer) => {
-        :hello(nonce) = wire.parse(datagram) else continue
+        (_, :hello(nonce)) = wire.parse(datagram) else continue
         ticket = issuer.issue(peer.endpoint() else continue, nonce, Clock.monotonic())
         _ = Udp.reply(socket, peer, wire.encode(ticket, :ticket(nonce)))
       }
