@@ -22,3 +22,41 @@ field out of range.
 | `e` | entrance | `u8` slot, `u64` appearance, name |
 | `x` | exit | `u8` slot, `u64` appearance, `u8` reason: 1 left the level, 2 other branch, 3 replaced |
 | `f` | ghost's frame | `u8` slot, `u64` appearance, `u32` number, `i32` x, `i32` y, pose |
+
+## Joining a level
+1. Choose a new random nonce, and send a hello. Take the ticket from the reply that has your nonce.
+2. Send a join with that ticket and nonce within 2 seconds, and wait for the welcome. From then on,
+   ignore any datagram that has another ticket.
+
+Repeat either message if its reply doesn't come. `player` is a random number that the game makes
+once and saves. Others never see it, and it's how the broker knows your own ghost after a restart.
+`limit` is how many ghosts you can show.
+
+A ticket is for one visit to one level, from one address and port. To change level, send a leave,
+fade out every ghost and start again. Do the same on refusal 1, which means that the ticket is too
+old, the session timed out, your address changed or the broker restarted. Refusal 4 is worth another
+try in a few seconds. Refusals 2 and 3 mean that the game and the levels file disagree.
+
+## Playing
+Send up to 60 frames a second, numbered from 1. Keep sending while the game is paused, since a game
+that sends no frame for 5 seconds has left. A leave gets no reply, and if it's lost, that timeout
+does its job.
+
+Every frame repeats the last checkpoint that the player reached and what the run's clock read then,
+so no checkpoint time is lost with a datagram. At the start, both are 0. The pose is yours to define,
+for a sprite, a facing or a timestamp, and is passed on unchanged.
+
+## Showing ghosts
+Keep `limit` slots, numbered from 0. Each has an appearance number, which starts at 0, and may have a
+ghost. The network can still repeat or reorder what the broker sends, so go by those numbers:
+
+| On | If its appearance is | Then | Always answer |
+|-|-|-|-|
+| entrance | above the slot's | store that number, and fade the ghost in at its first frame | entrance seen |
+| exit | the slot's, or above | store that number, and fade out the slot's ghost, if it has one | exit seen |
+| ghost's frame | the slot's, and the slot has a ghost | draw it, unless you've drawn a higher frame number | nothing |
+
+The broker repeats a notice five times a second until you answer it. A ghost's frames start when its
+entrance has been answered, and stop before its exit is sent. Its slot is used again only when the
+exit has been answered. If the broker stops, no exits come, so fade out your ghosts when it has been
+silent for more than 5 seconds.

@@ -3,22 +3,37 @@ import cli
 import io
 import net
 import serving
+import settings
 import tasks
-import ./server
+import ./broker { Broker }
+import ./levels { LevelPlan }
+import ./server { Server }
+import ./sessions { Quotas }
+
+type Stay = Duration where it >= 0s
+type Quota = Int where it >= 1
 
 // Shows each player a few live ghosts, chosen to make a close race.
 data Options is cli.Cli {
-  listen: net.Address,  // where games send their datagrams
+  listen: net.Address,          // where games send their datagrams
+  levels: cli.File,             // a JSON file of the levels' checkpoints and routes
+  min_stay: Stay = 5s,          // how long a ghost is kept, at the least
+  max_players: Quota = 1000,    // how many games may play at once
+  max_per_address: Quota = 64,  // how many of them may share an IP address
 }
 
-// The exit code is 2 for a bad option, and 1 for any other failure.
+// The exit code is 2 for a bad option or levels file, and 1 for any other failure.
 fn main() -> u8 {
   options = cli.read<Options>("ghosts") catch e { return cli.report(e) }
+  plans = settings.json_file<List<LevelPlan>>(options.levels.path())
+  all_levels = levels.build_all(plans) catch e { return io.report(2, "ghosts: {e}") }
+  quotas = Quotas { in_all: options.max_players, per_address: options.max_per_address }
+
   _serving = serving.begin()
   socket = net.listen_udp(options.listen.host, options.listen.port)
   port = net.LocalPort.of_socket(socket) else panic("a listening socket has a port")
   Console.line("listening on {options.listen.line_with_port(port)}")
-  was_told_to_stop =
-    tasks.cancel_when(() => server.serve(socket), () => { _ = Signal.wait_for_term() })
+  var server = Server.new(socket, Broker.new(all_levels, options.min_stay), quotas)
+  was_told_to_stop = tasks.cancel_when(() => server.run(), () => { _ = Signal.wait_for_term() })
   if was_told_to_stop { 0 } else { io.report(1, "ghosts: the socket failed") }
 }

@@ -1,13 +1,19 @@
 // These tests run the real main on a simulated network and clock. They spell out the bytes from
 // PROTOCOL.md, and don't use the broker's own codec.
-import server/scenarios { checkpoint, send_sigterm, udp_connect_to, write_bytes }
+import server/scenarios { checkpoint, run_command, send_sigterm, udp_connect_to, wait, write_bytes }
+import ./samples
 
 with scenarios
 
 const server_port: net.Port = 8090
 
-fn with_server(scenario: fn()) {
-  scenarios.run(main, settings: ["--listen", "127.0.0.1:8090"], scenario)
+fn with_server(option: Str = "--min-stay=5s", scenario: fn()) {
+  scenarios.run(
+    main,
+    settings: ["--listen", "127.0.0.1:8090", "--levels", "levels.json", option],
+    files: [("levels.json", samples.levels_file)],
+    scenario,
+  )
 }
 
 // Sends a datagram, unless it's empty, and returns the next one that arrives within the time limit.
@@ -16,7 +22,45 @@ fn send(client: Str, bytes: [u8], limit: Duration = 300ms) -> List<u8> {
   write_bytes(client, bytes, limit).bytes()
 }
 
-fn hello(nonce: u64) -> List<u8> { concat(["GR1H", u64(0).be_bytes(), nonce.be_bytes()]) }
+fn message(kind: Str, ticket: u64, fields: [u8] = []) -> List<u8> {
+  concat(["GR1", kind, ticket.be_bytes(), fields])
+}
+
+fn hello(nonce: u64) -> List<u8> { message("H", 0, nonce.be_bytes()) }
+
+fn ticket_for(client: Str) -> u64 { send(client, hello(7)).be64(4) else panic("no ticket") }
+
+// The client's initial is its player id.
+fn join(client: Str, ticket: u64, limit: u8 = 0, level: u8 = 1) -> List<u8> {
+  player = u64(client[0]).be_bytes()
+  message("J", ticket, concat([u64(7).be_bytes(), player, [0, level, limit], client]))
+}
+
+fn joined(client: Str, limit: u8 = 0) -> u64 {
+  ticket = ticket_for(client)
+  expect send(client, join(client, ticket, limit)) == message("w", ticket)
+  ticket
+}
+
+fn frame(ticket: u64, number: u8, x: u8, checkpoint: u8 = 0) -> List<u8> {
+  times = [0, 0, 0, number, 0, checkpoint, 0, 0, 0, 0]
+  message("F", ticket, concat([times, [0, 0, 0, x, 0, 0, 0, 0], "pose"]))
+}
+
+fn refusal(ticket: u64, code: u8) -> List<u8> { message("r", ticket, [code]) }
+
+// The first appearance in the first slot.
+const first_stay: [u8; 9] = [0, 0, 0, 0, 0, 0, 0, 0, 1]
+
+// Returns Ann's ticket and Bob's.
+fn ann_watching_bob() -> (u64, u64) {
+  ann = joined("ann", limit: 1)
+  bob = joined("bob")
+  _ = send("bob", frame(bob, 1, 200), 0s)
+  expect send("ann", frame(ann, 1, 100)) == message("e", ann, concat([first_stay, "bob"]))
+  _ = send("ann", message("E", ann, first_stay[1..]), 0s)
+  (ann, bob)
+}
 
 test "a hello gets a ticket, in no more bytes than it had" {
   with_server(() => {
@@ -33,6 +77,92 @@ test "a datagram that isn't a request gets no reply" {
     for bytes in [reply, copy hello(7)[..19], hello(7) + [0], copy "GET / HTTP/1.1".bytes] {
       expect send("ann", bytes).is_empty()
     }
+  })
+}
+
+test "a ghost fades in, runs and fades out" {
+  with_server(() => {
+    (ann, bob) = ann_watching_bob()
+    for number in [u8(3), 2, 3] { expect send("bob", frame(bob, number, 210)).is_empty() }
+    position: List<u8> = [0, 0, 0, 3, 0, 0, 0, 210, 0, 0, 0, 0]
+    expect send("ann", []) == message("f", ann, concat([first_stay, position, "pose"]))
+    expect send("ann", []).is_empty()
+
+    _ = send("bob", message("L", bob), 0s)
+    exit = message("x", ann, concat([first_stay, [1]]))
+    expect send("ann", []) == exit
+    expect send("ann", []) == exit
+    expect send("ann", message("X", ann, first_stay[1..]), 1s).is_empty()
+  })
+}
+
+test "a game that's silent for five seconds has left the level" {
+  with_server(() => {
+    (ann, bob) = ann_watching_bob()
+    expect send("ann", frame(ann, 2, 110), 2s).is_empty()
+    expect send("ann", frame(ann, 3, 120), 2.5s).is_empty()
+    expect send("ann", [], 1s) == message("x", ann, concat([first_stay, [1]]))
+    expect send("bob", frame(bob, 2, 210)) == refusal(bob, 1)
+  })
+}
+
+test "someone else's ticket can't join, publish, acknowledge or leave" {
+  with_server(() => {
+    unused = ticket_for("cat")
+    expect send("eve", join("eve", unused)) == refusal(unused, 1)
+
+    (ann, bob) = ann_watching_bob()
+    expect send("eve", join("bob", bob)) == refusal(bob, 1)
+    expect send("eve", frame(bob, 9, 250)) == refusal(bob, 1)
+    expect send("eve", message("X", ann, first_stay[1..])) == refusal(ann, 1)
+    expect send("eve", message("L", bob)).is_empty()
+    expect send("ann", []).is_empty()
+  })
+}
+
+test "a join may be repeated, but doesn't bring back a game that has left" {
+  with_server(() => {
+    ann = joined("ann")
+    expect send("ann", join("ann", ann)) == message("w", ann)
+    _ = send("ann", message("L", ann), 0s)
+    for _ in 0..8 {
+      expect send("ann", join("ann", ann)) == refusal(ann, 1)
+      expect send("ann", frame(ann, 1, 100)) == refusal(ann, 1)
+      wait(1s)
+    }
+  })
+}
+
+test "an unknown level or checkpoint is refused, and the game can carry on" {
+  with_server(() => {
+    ann = ticket_for("ann")
+    expect send("ann", join("ann", ann, level: 2)) == refusal(ann, 2)
+    expect send("ann", join("ann", ann)) == message("w", ann)
+    expect send("ann", frame(ann, 1, 100, checkpoint: 5)) == refusal(ann, 3)
+    expect send("ann", frame(ann, 2, 100)).is_empty()
+  })
+}
+
+test "a full broker refuses a game until a session has timed out" {
+  with_server(each("--max-players=1", "--max-per-address=1"), () => {
+    _ = joined("ann")
+    bob = ticket_for("bob")
+    expect send("bob", join("bob", bob)) == refusal(bob, 4)
+    wait(5.2s)
+    _ = joined("bob")
+  })
+}
+
+test "a bad levels file stops the broker from starting" {
+  files: [(Str, [u8]); 2] = [
+    ("empty.json", `[{"id": 4, "checkpoints": [], "legs": []}]`),
+    ("typo.json", `[{"idd": 4}]`),
+  ]
+  scenarios.run(main, autostart: false, files: files, () => {
+    empty = run_command("--listen 127.0.0.1:8090 --levels empty.json")
+    expect empty.exit_code == 2 and empty.stderr.contains("level 4 has no legs")
+    expect run_command("--listen 127.0.0.1:8090 --levels typo.json").exit_code == 2
+    expect run_command("--listen 127.0.0.1:8090 --levels missing.json").exit_code == 2
   })
 }
 

@@ -1,23 +1,96 @@
-// The loop around the rules, which is the only code that uses the socket.
+// The loop around the rules, which is the only code that uses the socket. One task does everything,
+// so replies leave in the order that they were decided: no frame follows its ghost's exit.
 import net
 import tasks
-import ./tickets { Issuer }
+import ./broker { Broker }
+import ./messages { Join, Outgoing, Refusal, Reply, Request }
+import ./sessions { Quotas, Sessions }
+import ./tickets { Issuer, Ticket }
 import ./wire
 
+// How often lineups are reviewed, and unacknowledged notices are sent.
+const review_period = 200ms
+
+pub type Server { socket: net.Socket, issuer: Issuer, sessions: Sessions, broker: Broker }
+
+pub fn Server.new(take socket: net.Socket, take broker: Broker, quotas: Quotas) -> Server {
+  Server { socket, issuer: Issuer.new(), sessions: Sessions.new(quotas), broker }
+}
+
 // Returns true if it was canceled, and false if the socket failed.
-pub fn serve(socket: net.Socket) -> Bool {
-  issuer = Issuer.new()
-  var datagram = List<u8>()
-  loop {
+pub fn Server.run(edit self) -> Bool {
+  var datagram = List<u8>(), next_review = Clock.monotonic()
+  while not tasks.is_canceled() {
+    time_left = next_review - Clock.monotonic()
+    if time_left <= 0s {
+      @review(Clock.monotonic())
+      next_review = Clock.monotonic() + review_period
+      continue
+    }
+
     datagram.clear()
-    match Udp.receive(socket, edit datagram, wire.max_request_size) {
-      :ok(_, peer) => {
-        (_, :hello(nonce)) = wire.parse(datagram) else continue
-        ticket = issuer.issue(peer.endpoint() else continue, nonce, Clock.monotonic())
-        _ = Udp.reply(socket, peer, wire.encode(ticket, :ticket(nonce)))
-      }
-      :refused | :timed_out => {}
-      :closed | :canceled | :malformed => return tasks.is_canceled()
+    received =
+      tasks.limit_waits(time_left, () => Udp.receive(@socket, edit datagram, wire.max_request_size))
+    match received {
+      :ok(_, peer) => @handle(peer, datagram, Clock.monotonic())
+      :refused | :timed_out | :canceled => {}
+      :closed | :malformed => return false
     }
   }
+
+  true
+}
+
+fn Server.review(edit self, now: MonotonicTime) {
+  for ticket in @sessions.expire(now) { @broker.leave(ticket) }
+  @broker.review(now)
+  @deliver(@broker.notices())
+}
+
+fn Server.handle(edit self, peer: net.Peer, datagram: [u8], now: MonotonicTime) {
+  (ticket, request) = wire.parse(datagram) else return
+  @obey(peer, ticket, request, now) catch reason { @send(peer, ticket, :refusal(reason)) }
+}
+
+// A sender's address may be forged unless it has a session, so until then it gets one reply at
+// most, which is no longer than its request.
+fn Server.obey(edit self, peer: net.Peer, ticket: Ticket, request: Request, now: MonotonicTime)
+    fails Refusal {
+  is_live = @sessions.is_live(ticket, peer)
+  match request {
+    :hello(nonce) =>
+      @send(peer, @issuer.issue(sessions.endpoint_of(peer), nonce, now), :ticket(nonce))
+    :join(join) => {
+      if not is_live { @admit(peer, ticket, join, now) }
+      @send(peer, ticket, :welcome)
+    }
+    :leave => if is_live {
+      @sessions.end(ticket)
+      @broker.leave(ticket)
+    }
+    :frame(_) | :entrance_seen(_) | :exit_seen(_) if not is_live => fail :no_session
+    :frame(frame) => if @sessions.count_frame(ticket, now) {
+      @deliver(@broker.publish(ticket, frame, now))
+    }
+    :entrance_seen(appearance) => @broker.confirm_entrance(ticket, appearance, now)
+    :exit_seen(appearance) => @broker.confirm_exit(ticket, appearance)
+  }
+}
+
+fn Server.admit(edit self, peer: net.Peer, ticket: Ticket, join: Join, now: MonotonicTime)
+    fails Refusal {
+  is_genuine = @issuer.accepts(ticket, sessions.endpoint_of(peer), join.nonce, now)
+  if not is_genuine or @sessions.has(ticket) { fail :no_session }
+  if not @sessions.has_room_for(peer) { fail :full }
+  @broker.join(ticket, join)
+  @sessions.begin(ticket, peer, now)
+}
+
+fn Server.deliver(self, outgoing: [Outgoing]) {
+  for each in outgoing { @send(@sessions.peer(each.to), each.to, each.reply) }
+}
+
+// A datagram that can't be sent is like one that's lost, which the protocol allows for.
+fn Server.send(self, peer: net.Peer, ticket: Ticket, reply: Reply) {
+  _ = Udp.reply(@socket, peer, wire.encode(ticket, reply))
 }
