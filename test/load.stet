@@ -1,0 +1,174 @@
+// Fills the built broker: 1000 games in one level, each with 8 ghosts, the longest name and pose,
+// and 20 frames a second. Then one game floods it.
+import exec
+import io
+import net
+import settings
+import tasks
+
+const players = 1000
+const limit = 8
+const games_per_socket = 10
+const frame_period = 50ms
+const level = `
+  [{
+    "id": 1,
+    "checkpoints": [{"x": 0, "y": 0}, {"x": 100000, "y": 0}],
+    "legs": [{"from": 0, "to": 1, "par_ms": 1000000}]
+  }]
+  `
+
+type View { appearance: u64 = 0, ghost: Int? = none, frame: u32 = 0 }
+type Game { ticket: u64, frames: u32 = 0, views: [View; limit] = [View {}; limit] }
+
+type Crowd {
+  started: MonotonicTime,
+  sockets: List<net.Socket> = [],
+  games: List<Game> = [],
+  by_ticket: Map<u64, Int> = Map(),
+  delays_ms: List<Int> = [],  // one for each ghost's frame that has arrived
+}
+
+fn check(is_true: Bool, problem: Str) {
+  if not is_true {
+    Log.line("{problem}")
+    panic("a check failed")
+  }
+}
+
+fn message(kind: Str, ticket: u64, fields: [u8]) -> List<u8> {
+  concat(["GR1", kind, ticket.be_bytes(), fields])
+}
+
+fn ask(socket: net.Socket, request: [u8]) -> List<u8> {
+  var reply = List<u8>()
+  _ = Udp.write(socket, request)
+  _ = tasks.limit_waits(5s, () => Udp.receive(socket, edit reply, 200))
+  reply
+}
+
+// Returns the broker's answer to the join.
+fn join(socket: net.Socket, player: Int) -> List<u8> {
+  id = u64(player).be_bytes()
+  ticket = ask(socket, message("H", 0, id)).be64(4) else panic("no ticket")
+  ask(socket, message("J", ticket, concat([id, id, [0, 1, limit], player.zero_pad(32)])))
+}
+
+fn Crowd.elapsed_ms(self) -> Int { (Clock.monotonic() - @started).ms() }
+
+// The pose says who sent the frame, and when.
+fn Crowd.send_frame(edit self, player: Int) {
+  @games[player].frames += 1
+  var bytes = message("F", @games[player].ticket, @games[player].frames.be_bytes())
+  bytes.grow_by(6, 0)
+  bytes.put_be32(u32(player * 10 + @elapsed_ms() / 10))
+  bytes.put_be32(0)
+  bytes.put_be32(u32(player))
+  bytes.put_be32(u32(@elapsed_ms()))
+  bytes.grow_by(56, 0)
+  _ = Udp.write(@sockets[player / games_per_socket], bytes)
+}
+
+fn Crowd.read_replies(edit self, socket: Int) {
+  var reply = List<u8>()
+  while Udp.receive_now(@sockets[socket], edit reply, 200) is :ok(_, _) {
+    check(reply[3] is 'e' | 'x' | 'f', "a game was refused")
+    ticket = reply.load_be64(4)
+    player = @by_ticket[ticket]
+    appearance = reply.load_be64(13)
+    edit view = @games[player].views[reply[12]]
+    if reply[3] == 'f' {
+      check(
+        view.appearance == appearance and view.ghost == Int(reply.load_be32(33)),
+        "a stray frame",
+      )
+      check(reply.load_be32(21) > view.frame, "a late frame")
+      view.frame = reply.load_be32(21)
+      @delays_ms.push(@elapsed_ms() - reply.load_be32(37))
+    } else if reply[3] == 'e' {
+      ghost = reply[21..].to_int() else panic("a name is a number")
+      check(ghost != player, "a game got its own ghost")
+      if appearance > view.appearance { view = View { appearance, ghost } }
+      _ = Udp.write(@sockets[socket], message("E", ticket, appearance.be_bytes()))
+    } else {
+      view = View { appearance }
+      _ = Udp.write(@sockets[socket], message("X", ticket, appearance.be_bytes()))
+    }
+
+    reply.clear()
+  }
+}
+
+// Every game sends one frame, spread over the frame period.
+fn Crowd.play_round(edit self) {
+  began = Clock.monotonic()
+  for socket in 0..@sockets.size {
+    for game in 0..games_per_socket { @send_frame(socket * games_per_socket + game) }
+    @read_replies(socket)
+    time_left = began + frame_period * (socket + 1) / @sockets.size - Clock.monotonic()
+    if time_left > 0s { _ = tasks.sleep(time_left) }
+  }
+}
+
+fn main() {
+  program = Env.get("PROGRAM") else panic("PROGRAM isn't set")
+  port = settings.port("PORT") else panic("PORT isn't set")
+  io.save("levels.json", level)
+  command = exec.any_program(program, [
+    "--listen",
+    "127.0.0.1:{port}",
+    "--levels",
+    "levels.json",
+    "--max-per-address",
+    "2000",
+  ])
+  :started(server) = exec.start(command, exec.Start { output: :pipe, error: :inherit })
+    else panic("the broker didn't start")
+  if Exec.stream(server, :output)?.next() is none { panic("the broker didn't start") }
+
+  var crowd = Crowd { started: Clock.monotonic() }
+  for player in 0..players {
+    if player % games_per_socket == 0 {
+      :ok(socket) = Udp.connect("127.0.0.1", port) else panic("no socket")
+      crowd.sockets.push(socket)
+    }
+
+    welcome = join(crowd.sockets[player / games_per_socket], player)
+    check(welcome.starts_with("GR1w"), "a game wasn't welcomed")
+    crowd.games.push(Game { ticket: welcome.load_be64(4) })
+    crowd.by_ticket[welcome.load_be64(4)] = player
+  }
+
+  check(join(crowd.sockets[0], players).get(12) == 4, "a full broker didn't refuse a game")
+
+  while not crowd.games.all(game => game.views.all(view => view.frame > 0)) {
+    check(crowd.elapsed_ms() < 30_000, "some games never got all their ghosts")
+    crowd.play_round()
+  }
+
+  filled_ms = crowd.elapsed_ms()
+  crowd.delays_ms.clear()
+  for _ in 0..100 { crowd.play_round() }
+  delays = crowd.delays_ms.sorted()
+  Console.print("every lineup was full after {filled_ms} ms")
+  Console.print(
+    "{delays.size} of {100 * players * limit} frames came in {crowd.elapsed_ms() - filled_ms} ms"
+  )
+  Console.print("99% were read within {delays[delays.size * 99 / 100]} ms of being sent")
+
+  // However many frames a game sends, each watcher gets a burst of 30 and then 60 a second.
+  _ = tasks.sleep(500ms)
+  for socket in 0..crowd.sockets.size { crowd.read_replies(socket) }
+  flooder = crowd.games[500].views[0].ghost else panic("every slot is full")
+  watchers = crowd.games.count(game => game.views.any(view => view.ghost == flooder))
+  crowd.delays_ms.clear()
+  flood_began = crowd.elapsed_ms()
+  for _ in 0..100 {
+    for _ in 0..200 { crowd.send_frame(flooder) }
+    for socket in 0..crowd.sockets.size { crowd.read_replies(socket) }
+  }
+
+  allowed = watchers * (31 + (crowd.elapsed_ms() - flood_began) * 60 / 1000)
+  check(0 < crowd.delays_ms.size <= allowed, "a flood was forwarded")
+  check(exec.stop(server, :term, 10s) is :exited(0), "the broker didn't stop cleanly")
+}
