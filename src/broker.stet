@@ -11,6 +11,25 @@ pub type Broker {
   min_stay: Duration,
   players: Map<Ticket, Player> = Map(),
 }
+  // Nothing takes a player's latest frame number back, or changes who they are or their limit.
+  claim every pub method {
+    every ticket, before in old @players {
+      if @players.get(ticket) is some(after) {
+        after.latest_frame >= before.latest_frame
+          and after.lineup.owner == before.lineup.owner
+          and after.lineup.slots.size == before.lineup.slots.size
+      }
+    }
+  }
+
+  // Only a review or someone's leaving can end a ghost's stay.
+  claim every pub method except [review, leave] {
+    every ticket, before in old @players {
+      @players.get(ticket) is some(after) and every i, slot in before.lineup.slots {
+        if slot is :showing(_, _) { after.lineup.slots.get(i) == slot }
+      }
+    }
+  }
 
 type Player {
   level: LevelId,
@@ -30,6 +49,14 @@ pub fn Broker.new(take levels: Map<LevelId, Level>, min_stay: Duration) -> Broke
 
 // Does nothing if this ticket has joined already.
 pub fn Broker.join(edit self, ticket: Ticket, join: Join) fails Refusal {
+  claim succeeds == @levels.has(join.level)
+  claim if succeeds and not (old @players).has(ticket) {
+    @players.get(ticket) is some(player)
+      and player.lineup.owner == join.player
+      and player.lineup.slots.size == join.limit
+      and player.lineup.min_stay == @min_stay
+  }
+
   if not @levels.has(join.level) { fail :unknown_level }
   if @players.has(ticket) { return }
   lineup = Lineup.new(join.player, join.limit, @min_stay)
@@ -37,6 +64,13 @@ pub fn Broker.join(edit self, ticket: Ticket, join: Join) fails Refusal {
 }
 
 pub fn Broker.leave(edit self, ticket: Ticket) {
+  // Other players' ghosts stay where they are.
+  claim every viewer, after in @players {
+    (old @players).get(viewer) is some(before) and every i, slot in before.lineup.slots {
+      if slot.ghost()?.ticket != ticket { after.lineup.slots.get(i) == slot }
+    }
+  }
+
   if @players.swap_remove(ticket) is none { return }
   for _, edit player in @players { player.lineup.remove(ticket) }
 }
@@ -53,6 +87,16 @@ pub fn Broker.confirm_exit(edit self, ticket: Ticket, appearance: u64) {
 // Takes in a player's frame, and returns a copy for each game that's showing that player.
 pub fn Broker.publish(edit self, ticket: Ticket, frame: Frame, now: MonotonicTime) -> List<Outgoing>
     fails Refusal {
+  claim if succeeds {
+    every each in result { @may_forward(each, ticket, frame) }
+  }
+
+  // A frame is forwarded only if it's later than every other that has been.
+  claim if succeeds and not result.is_empty() {
+    (old @players)[ticket].latest_frame < frame.number
+      and @players[ticket].latest_frame == frame.number
+  }
+
   edit player = @players[ticket]
   if frame.number <= player.latest_frame { return [] }
   level = @levels[player.level]
@@ -67,7 +111,22 @@ pub fn Broker.publish(edit self, ticket: Ticket, frame: Frame, now: MonotonicTim
   @copies_of(ticket, frame)
 }
 
+// The frame goes unchanged to another player, who has seen this ghost's entrance and not been given
+// its exit.
+spec fn Broker.may_forward(self, outgoing: Outgoing, from: Ticket, frame: Frame) -> Bool {
+  outgoing.reply is :ghost_frame(slot, appearance, forwarded)
+    and forwarded == frame
+    and @players.get(from) is some(sender)
+    and @players.get(outgoing.to) is some(viewer)
+    and viewer.lineup.owner != sender.lineup.owner
+    and viewer.lineup.slots.get(slot) is some(:showing(stay, _))
+    and stay.number == appearance
+    and stay.ghost.ticket == from
+}
+
 fn Broker.copies_of(self, ticket: Ticket, frame: Frame) -> List<Outgoing> {
+  claim every each in result { @may_forward(each, ticket, frame) }
+
   sender = @players[ticket]
   ghost = Visit { ticket, player: sender.lineup.owner }
   var copies = List<Outgoing>()
@@ -88,6 +147,15 @@ data Standing { visit: Visit, place: Place, pace: Size, is_idle: Bool }
 
 // Makes at most one change to each lineup.
 pub fn Broker.review(edit self, now: MonotonicTime) {
+  // No ghost goes before its minimum stay is up, whatever the picker proposes.
+  claim every ticket, before in old @players {
+    @players.get(ticket) is some(after) and every i, slot in before.lineup.slots {
+      if slot is :showing(_, since) and now - since < before.lineup.min_stay {
+        after.lineup.slots.get(i) == slot
+      }
+    }
+  }
+
   standings = @standings_by_level(now)
   for _, edit player in @players {
     runner = player.runner else continue
@@ -139,6 +207,8 @@ fn Broker.find_watchers(edit self) {
 
 // Every entrance and exit that hasn't been acknowledged yet.
 pub fn Broker.notices(self) -> List<Outgoing> {
+  claim every notice in result { @is_due(notice) }
+
   var notices = List<Outgoing>()
   for to, player in @players {
     for index, slot in player.lineup.slots {
@@ -154,4 +224,15 @@ pub fn Broker.notices(self) -> List<Outgoing> {
   }
 
   notices
+}
+
+// A notice is for a slot within its player's limit, and says what that slot is waiting for.
+spec fn Broker.is_due(self, notice: Outgoing) -> Bool {
+  @players.get(notice.to) is some(viewer) and match notice.reply {
+    :entrance(slot, appearance, _) =>
+      viewer.lineup.slots.get(slot) is some(:entering(stay)) and stay.number == appearance
+    :exit(slot, appearance, _) =>
+      viewer.lineup.slots.get(slot) is some(:leaving(stay, _)) and stay.number == appearance
+    else => false
+  }
 }

@@ -106,6 +106,12 @@ pub fn Lineup.remove(edit self, ticket: Ticket) {
 
 // An acknowledgment that's repeated, stale or made up does nothing, here and in `confirm_exit`.
 pub fn Lineup.confirm_entrance(edit self, number: u64, now: MonotonicTime) {
+  // A stay begins now, and only for the appearance that was acknowledged.
+  claim every i, slot in @slots {
+    slot == (old @slots)[i]
+      or (slot is :showing(stay, since) and stay.number == number and since == now)
+  }
+
   index = @slots.find_where(slot => slot is :entering(stay) and stay.number == number) else return
   if @slots[index] is :entering(appearance) { @slots[index] = :showing(appearance, now) }
 }
