@@ -41,8 +41,12 @@ fn Newcomers.next(self, has_leader: Bool) -> Rival? {
 }
 
 fn newcomers_for(lineup: Lineup, rivals: [Rival]) -> Newcomers {
+  claim covers(result, lineup, rivals)
+
   var found = Newcomers {}
-  for rival in rivals {
+  for at, rival in rivals {
+    invariant covers(found, lineup, rivals[..at])
+
     is_best = improves_on(rival, found.best)
     is_best_ahead = rival.is_just_ahead() and improves_on(rival, found.best_ahead)
     if (is_best or is_best_ahead) and not rival.is_idle and lineup.would_take(rival.visit.player) {
@@ -54,12 +58,34 @@ fn newcomers_for(lineup: Lineup, rivals: [Rival]) -> Newcomers {
   found
 }
 
+spec fn covers(found: Newcomers, lineup: Lineup, rivals: [Rival]) -> Bool {
+  (if found.best is some(best) { rivals.has(best) and not best.is_idle })
+    and if found.best_ahead is some(best) {
+      rivals.has(best) and leads(best)
+    } else {
+      every rival in rivals { not (leads(rival) and lineup.would_take(rival.visit.player)) }
+    }
+}
+
 fn improves_on(rival: Rival, best: Rival?) -> Bool {
   rival.mismatch() < (best else return true).mismatch()
 }
 
 // `rivals` is everyone on the viewer's branch, including those who are ghosts already.
 pub fn choose(lineup: Lineup, rivals: [Rival], now: MonotonicTime) -> Change? {
+  claim if result is some(:admit(ghost)) {
+    any rival in rivals { rival.visit == ghost and not rival.is_idle }
+  }
+
+  // If no ghost is just ahead and someone else is, a free slot goes to a rival who's just ahead.
+  claim if lineup.has_room()
+      and (every rival in rivals {
+        if leads(rival) { not is_seated(rival, lineup) }
+      })
+      and (any rival in rivals { leads(rival) and lineup.would_take(rival.visit.player) }) {
+    result is some(:admit(ghost)) and any rival in rivals { rival.visit == ghost and leads(rival) }
+  }
+
   newcomers = newcomers_for(lineup, rivals)
   ghosts = lineup.slots.map(slot => rival_in(slot, rivals))
   has_leader = ghosts.any(ghost => ghost is some(rival) and rival.is_just_ahead())
@@ -81,6 +107,12 @@ pub fn choose(lineup: Lineup, rivals: [Rival], now: MonotonicTime) -> Change? {
   }
 
   :dismiss((try worst).0, :replaced)
+}
+
+spec fn leads(rival: Rival) -> Bool { not rival.is_idle and 0s < rival.gap <= 5s }
+
+spec fn is_seated(rival: Rival, lineup: Lineup) -> Bool {
+  any slot in lineup.slots { slot.ghost() == rival.visit }
 }
 
 // It's none if no ghost is staying in the slot, or if the ghost is on another branch.

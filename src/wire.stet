@@ -11,10 +11,18 @@ const prefix = "GR1"
 // Any longer datagram is dropped unread.
 pub const max_request_size = 128
 
+// Anyone can get a ticket or a refusal sent to a forged address. Neither is longer than this, and
+// no request that gets a reply is shorter, so the broker can't be used to multiply a flood.
+const max_size_to_strangers = 20
+
 type Malformed {}
 
 // Returns none for anything but exactly one well-formed request.
 pub fn parse(datagram: [u8]) -> (Ticket, Request)? {
+  claim if result is some((_, request)) and request is not :leave {
+    datagram.size >= max_size_to_strangers
+  }
+
   var fields = cursor.new(try datagram.strip_prefix(prefix))
   message = read_message(edit fields) catch _ { return none }
   if fields.is_at_end() { message } else { none }
@@ -56,6 +64,8 @@ fn read_frame(edit fields: cursor.Cursor) -> Frame {
 }
 
 pub fn encode(ticket: Ticket, reply: Reply) -> List<u8> {
+  claim if reply is :ticket(_) | :refusal(_) { result.size <= max_size_to_strangers }
+
   var bytes = copy prefix.bytes
   bytes.push(kind_of(reply))
   bytes.put_be64(u64(ticket))
