@@ -58,5 +58,7 @@ ghost. The network can still repeat or reorder what the broker sends, so go by t
 
 The broker repeats a notice five times a second until you answer it. A ghost's frames start when its
 entrance has been answered, and stop before its exit is sent. Its slot is used again only when the
-exit has been answered. If the broker stops, no exits come, so fade out your ghosts when it has been
-silent for more than 5 seconds.
+exit has been answered.
+
+If the broker stops, no exits come. So if you have ghosts and hear nothing for 10 seconds, fade them
+out and join again.
