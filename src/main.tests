@@ -1,5 +1,6 @@
 // These tests run the real main on a simulated network and clock. They spell out the bytes from
 // PROTOCOL.md, and don't use the broker's own codec.
+import tasks
 import server/scenarios { checkpoint, run_command, send_sigterm, udp_connect_to, wait, write_bytes }
 import ./samples
 
@@ -106,6 +107,26 @@ test "a game that's silent for five seconds has left the level" {
   })
 }
 
+test "--min-stay says how long a better rival has to wait" {
+  with_server("--min-stay=8s", () => {
+    (ann, bob) = ann_watching_bob()
+    since = checkpoint()
+    cat = joined("cat")
+    exit = message("x", ann, concat([first_stay, [3]]))
+    var number = u8(2)
+
+    // Bob stands still, and Cat is just ahead of Ann.
+    while send("ann", frame(ann, number, 100), 100ms) != exit {
+      _ = send("bob", frame(bob, number, 200), 0s)
+      _ = send("cat", frame(cat, number, 110 + number), 0s)
+      while send("ann", [], 10ms).starts_with("GR1f") {}
+      number += 1
+    }
+
+    expect 7800 <= checkpoint().at - since.at <= 8800
+  })
+}
+
 test "someone else's ticket can't join, publish, acknowledge or leave" {
   with_server(() => {
     unused = ticket_for("cat")
@@ -150,6 +171,17 @@ test "a full broker refuses a game until a session has timed out" {
     expect send("bob", join("bob", bob)) == refusal(bob, 4)
     wait(5.2s)
     _ = joined("bob")
+  })
+}
+
+test "of the games that join at once, only as many as fit are welcomed" {
+  with_server("--max-players=2", () => {
+    clients = ["ann", "bob", "cat"]
+    kinds = simulate(only: [], () => tasks.map_index(3, i => {
+      send(clients[i], join(clients[i], ticket_for(clients[i])))[3]
+    }))
+
+    expect kinds.sorted() == ['r', 'w', 'w']
   })
 }
 
