@@ -17,3 +17,24 @@
 5. A ghost never jumps back in time: late frames are dropped.
 6. A new ghost is on my branch of my level, and one is just ahead of me when that's possible.
 7. Nobody can use the broker to flood an address that didn't ask for ghosts.
+
+## Other rules
+- Gaps are in par time, along the quickest route from one runner to the other. Two runners are on the
+  same branch if there is such a route. So someone before a fork can race people on either side.
+- A runner has taken a leg once it's a second of par along it and has been nearest to it for a
+  second. Until then it's on every branch from its checkpoint. It changes leg in the same way.
+- Pace is par time over actual time, and the latest leg counts for half. It's par until a leg has
+  been finished, and a restart doesn't reset it.
+- The best rival has the smallest sum of the gap now and the gap that the difference in pace would
+  open in 10 seconds. There's no greatest distance: a far ghost is better than none.
+- "Just ahead" is up to 5 seconds ahead. A ghost that's already shown gets a second of slack at each
+  end before it's swapped for that reason.
+- A ghost is otherwise swapped only if its sum is over one and a half times the newcomer's, plus a
+  second. The only ghost that's ahead gives way only for another that's ahead.
+- A lineup changes by at most one pick every 200 ms, and has no swap for 2 seconds after an entrance.
+- A ghost on another branch fades out when its minimum stay is up, even with nobody to replace it.
+- A runner who hasn't moved for 3 seconds isn't picked, and as a ghost is the first to be replaced.
+- The minimum stay runs from when the game acknowledges the entrance.
+- A game gets no ghosts, and is nobody's ghost, until its first frame. Nobody is shown twice at once.
+- Frames beyond 60 a second, after a burst of 30, are dropped.
+- A game that has left counts toward the quotas until 5 seconds after its last frame or its join.
