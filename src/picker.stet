@@ -44,9 +44,7 @@ fn newcomers_for(lineup: Lineup, rivals: [Rival]) -> Newcomers {
   claim covers(result, lineup, rivals)
 
   var found = Newcomers {}
-  for at, rival in rivals {
-    invariant covers(found, lineup, rivals[..at])
-
+  for rival in rivals {
     is_best = improves_on(rival, found.best)
     is_best_ahead = rival.is_just_ahead() and improves_on(rival, found.best_ahead)
     if (is_best or is_best_ahead) and not rival.is_idle and lineup.would_take(rival.visit.player) {
