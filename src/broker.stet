@@ -11,12 +11,13 @@ pub type Broker {
   min_stay: Duration,
   players: Map<Ticket, Player> = Map(),
 }
-  // Nothing takes a player's latest frame number back, or changes who they are or their limit.
+  // Nothing takes a player's latest frame number back, or changes the terms that they joined on.
   claim every pub method {
     every ticket, before in old @players {
       if @players.get(ticket) is some(after) {
         after.latest_frame >= before.latest_frame
           and after.lineup.owner == before.lineup.owner
+          and after.lineup.min_stay == before.lineup.min_stay
           and after.lineup.slots.size == before.lineup.slots.size
       }
     }

@@ -41,7 +41,7 @@ pub type Lineup {
   appearances: u64 = 0,
 }
   // Nobody gets their own ghost.
-  claim every slot in @slots { not slot.holds(@owner) }
+  claim every slot in @slots { not is_occupied_by(slot, @owner) }
 
   // The limit never changes, and no slot skips a notice or swaps one ghost for another.
   claim every method { @owner == old @owner and @min_stay == old @min_stay }
@@ -49,6 +49,10 @@ pub type Lineup {
     @slots.size == old @slots.size
       and every i in 0..@slots.size { may_follow((old @slots)[i], @slots[i]) }
   }
+
+spec fn is_occupied_by(slot: Slot, player: PlayerId) -> Bool {
+  slot is :entering(stay) | :showing(stay, _) | :leaving(stay, _) and stay.ghost.player == player
+}
 
 spec fn may_follow(before: Slot, after: Slot) -> Bool {
   after == before or match before {
@@ -72,6 +76,8 @@ pub fn Lineup.has_room(self) -> Bool { @slots.has(:empty) }
 
 // Whether this player could be a new ghost here.
 pub fn Lineup.would_take(self, player: PlayerId) -> Bool {
+  claim result == (player != @owner and every slot in @slots { not is_occupied_by(slot, player) })
+
   player != @owner and not @slots.any(slot => slot.holds(player))
 }
 
@@ -83,8 +89,7 @@ pub fn Lineup.admit(edit self, ghost: Visit) {
   @slots[index] = :entering(Appearance { number: @appearances, ghost })
 }
 
-// A stay is timed from when we know that the game has its entrance, so a lost notice can't shorten
-// it.
+// A stay is timed from the game's acknowledgment, so that a lost notice can't shorten it.
 pub fn Lineup.may_dismiss(self, index: Size, now: MonotonicTime) -> Bool {
   @slots[index] is :showing(_, since) and now - since >= @min_stay
 }
