@@ -1,6 +1,6 @@
 // Everyone who is playing, and who sees whom. It knows a game only by its ticket.
 import ./levels { Level, LevelId, Place }
-import ./lineups { Lineup, Visit }
+import ./lineups { Lineup, Slot, Visit }
 import ./messages { Frame, Join, Name, Outgoing, Refusal }
 import ./picker { Rival }
 import ./runners { Runner }
@@ -65,10 +65,18 @@ pub fn Broker.join(edit self, ticket: Ticket, join: Join) fails Refusal {
 }
 
 pub fn Broker.leave(edit self, ticket: Ticket) {
-  // Other players' ghosts stay where they are.
-  claim every viewer, after in @players {
-    (old @players).get(viewer) is some(before) and every i, slot in before.lineup.slots {
-      if slot.ghost()?.ticket != ticket { after.lineup.slots.get(i) == slot }
+  claim every other: Ticket {
+    @players.has(other) == (other != ticket and (old @players).has(other))
+  }
+
+  claim if not (old @players).has(ticket) { @players == old @players }
+
+  // Every lineup that had this ghost owes its exit, and other players' ghosts stay where they are.
+  claim if (old @players).has(ticket) {
+    every viewer, after in @players {
+      (old @players).get(viewer) is some(before) and every i, slot in before.lineup.slots {
+        after.lineup.slots.get(i) == lineups.once_gone(slot, ticket)
+      }
     }
   }
 
@@ -209,6 +217,9 @@ fn Broker.find_watchers(edit self) {
 // Every entrance and exit that hasn't been acknowledged yet.
 pub fn Broker.notices(self) -> List<Outgoing> {
   claim every notice in result { @is_due(notice) }
+  claim every to, viewer in @players {
+    every index, slot in viewer.lineup.slots { @announces(result, to, index, slot) }
+  }
 
   var notices = List<Outgoing>()
   for to, player in @players {
@@ -230,10 +241,22 @@ pub fn Broker.notices(self) -> List<Outgoing> {
 // A notice is for a slot within its player's limit, and says what that slot is waiting for.
 spec fn Broker.is_due(self, notice: Outgoing) -> Bool {
   @players.get(notice.to) is some(viewer) and match notice.reply {
-    :entrance(slot, appearance, _) =>
-      viewer.lineup.slots.get(slot) is some(:entering(stay)) and stay.number == appearance
-    :exit(slot, appearance, _) =>
-      viewer.lineup.slots.get(slot) is some(:leaving(stay, _)) and stay.number == appearance
+    :entrance(slot, appearance, name) => viewer.lineup.slots.get(slot) is some(:entering(stay))
+      and stay.number == appearance
+      and @players.get(stay.ghost.ticket)?.name == name
+    :exit(slot, appearance, reason) => viewer.lineup.slots.get(slot) is some(:leaving(stay, why))
+      and stay.number == appearance
+      and why == reason
     else => false
+  }
+}
+
+// If this slot is waiting for an acknowledgment, its notice is among `notices`.
+spec fn Broker.announces(self, notices: [Outgoing], to: Ticket, index: Size, slot: Slot) -> Bool {
+  match slot {
+    :entering(stay) => @players.get(stay.ghost.ticket) is some(ghost)
+      and notices.has(Outgoing { to, reply: :entrance(index, stay.number, ghost.name) })
+    :leaving(stay, why) => notices.has(Outgoing { to, reply: :exit(index, stay.number, why) })
+    :empty | :showing(_, _) => true
   }
 }

@@ -70,6 +70,23 @@ test "a ghost that leaves the level gets its exit at once" {
   expect broker.notices().is_empty()
 }
 
+test "a ticket that's used again gets a second exit, while its first is unacknowledged" {
+  var broker = new_broker()
+  broker.join(ann, join_as(1, 2))
+  _ = broker.publish(ann, frame(1, 100), start)
+  for player in [u64(2), 3] {
+    broker.join(bob, join_as(player, 0))
+    _ = broker.publish(bob, frame(1, 200), start)
+    broker.review(start)
+    broker.leave(bob)
+  }
+
+  expect broker.notices() == [
+    Outgoing { to: ann, reply: :exit(0, 1, :left_level) },
+    Outgoing { to: ann, reply: :exit(1, 2, :left_level) },
+  ]
+}
+
 test "a watcher who leaves gets no more frames" {
   var broker = ann_watching_bob()
   broker.leave(ann)

@@ -103,9 +103,21 @@ pub fn Lineup.dismiss(edit self, index: Size, reason: ExitReason, now: Monotonic
 
 // Ends the stay of a ghost that has left the level, however short it was.
 pub fn Lineup.remove(edit self, ticket: Ticket) {
-  index = @slots.find_where(slot => slot.ghost()?.ticket == ticket) else return
-  if @slots[index] is :entering(appearance) | :showing(appearance, _) {
-    @slots[index] = :leaving(appearance, :left_level)
+  claim every i, slot in old @slots { @slots[i] == once_gone(slot, ticket) }
+
+  for edit slot in @slots {
+    if slot is :entering(stay) | :showing(stay, _) and stay.ghost.ticket == ticket {
+      slot = :leaving(stay, :left_level)
+    }
+  }
+}
+
+// What a slot becomes when the player with this ticket leaves the level.
+pub spec fn once_gone(slot: Slot, ticket: Ticket) -> Slot {
+  match slot {
+    :entering(stay) | :showing(stay, _) if stay.ghost.ticket == ticket =>
+      :leaving(stay, :left_level)
+    else => slot
   }
 }
 
