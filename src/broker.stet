@@ -32,6 +32,28 @@ pub type Broker {
     }
   }
 
+  // Only an acknowledged entrance starts a stay, or sets the time that it began.
+  claim every pub method except [confirm_entrance] {
+    every ticket, after in @players {
+      every i, slot in after.lineup.slots {
+        if slot is :showing(_, _) {
+          (old @players).get(ticket) is some(before) and before.lineup.slots.get(i) == slot
+        }
+      }
+    }
+  }
+
+  // Only an acknowledged exit frees a slot.
+  claim every pub method except [confirm_exit] {
+    every ticket, before in old @players {
+      if @players.get(ticket) is some(after) {
+        every i, slot in before.lineup.slots {
+          slot is :empty or lineups.stay_in(after.lineup.slots[i]) == lineups.stay_in(slot)
+        }
+      }
+    }
+  }
+
 type Player {
   level: LevelId,
   name: Name,
@@ -86,10 +108,26 @@ pub fn Broker.leave(edit self, ticket: Ticket) {
 
 // The ticket has to be one that has joined and not left, in this method and the next two.
 pub fn Broker.confirm_entrance(edit self, ticket: Ticket, appearance: u64, now: MonotonicTime) {
+  // It starts that stay now, in this game's own lineup, and changes no other slot.
+  claim every viewer, after in @players {
+    (old @players).get(viewer) is some(before) and every i, slot in before.lineup.slots {
+      after.lineup.slots.get(i)
+        == if viewer == ticket { lineups.once_entered(slot, appearance, now) } else { slot }
+    }
+  }
+
   @players[ticket].lineup.confirm_entrance(appearance, now)
 }
 
 pub fn Broker.confirm_exit(edit self, ticket: Ticket, appearance: u64) {
+  // It frees that slot, in this game's own lineup, and changes no other.
+  claim every viewer, after in @players {
+    (old @players).get(viewer) is some(before) and every i, slot in before.lineup.slots {
+      after.lineup.slots.get(i)
+        == if viewer == ticket { lineups.once_exited(slot, appearance) } else { slot }
+    }
+  }
+
   @players[ticket].lineup.confirm_exit(appearance)
 }
 

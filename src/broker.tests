@@ -50,6 +50,18 @@ test "an entrance is repeated, and frames are held back, until it's acknowledged
     == [Outgoing { to: ann, reply: :ghost_frame(0, 1, frame(3, 220)) }]
 }
 
+test "one game's acknowledgment does nothing to another's appearance with that number" {
+  var broker = ann_and_bob(join_as(2, 1))
+  broker.confirm_entrance(bob, 1, start)
+  expect broker.notices() == [Outgoing { to: ann, reply: :entrance(0, 1, "p2") }]
+
+  cat = Ticket(3)
+  broker.join(cat, join_as(3, 1))
+  broker.leave(bob)
+  broker.confirm_exit(cat, 1)
+  expect broker.notices() == [Outgoing { to: ann, reply: :exit(0, 1, :left_level) }]
+}
+
 test "a frame that's repeated or overtaken is dropped, and doesn't move its runner" {
   var broker = ann_watching_bob()
   expect broker.publish(bob, frame(9, 290), start).size == 1

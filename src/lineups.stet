@@ -43,12 +43,33 @@ pub type Lineup {
   // Nobody gets their own ghost.
   claim every slot in @slots { not is_occupied_by(slot, @owner) }
 
+  // Nobody is shown twice at once, and an appearance's number is never used for another.
+  claim every i, slot in @slots {
+    if stay_in(slot) is some(stay) {
+      1 <= stay.number <= @appearances and every j, other in @slots {
+        if i != j and stay_in(other) is some(another) {
+          another.number != stay.number and another.ghost.player != stay.ghost.player
+        }
+      }
+    }
+  }
+
+  claim every method {
+    @appearances >= old @appearances and every i, slot in @slots {
+      if slot is :entering(stay) and (old @slots).get(i) != slot { stay.number > old @appearances }
+    }
+  }
+
   // The limit never changes, and no slot skips a notice or swaps one ghost for another.
   claim every method { @owner == old @owner and @min_stay == old @min_stay }
   claim every method {
     @slots.size == old @slots.size
       and every i in 0..@slots.size { may_follow((old @slots)[i], @slots[i]) }
   }
+
+pub spec fn stay_in(slot: Slot) -> Appearance? {
+  if slot is :entering(stay) | :showing(stay, _) | :leaving(stay, _) { stay } else { none }
+}
 
 spec fn is_occupied_by(slot: Slot, player: PlayerId) -> Bool {
   slot is :entering(stay) | :showing(stay, _) | :leaving(stay, _) and stay.ghost.player == player
@@ -123,17 +144,24 @@ pub spec fn once_gone(slot: Slot, ticket: Ticket) -> Slot {
 
 // An acknowledgment that's repeated, stale or made up does nothing, here and in `confirm_exit`.
 pub fn Lineup.confirm_entrance(edit self, number: u64, now: MonotonicTime) {
-  // A stay begins now, and only for the appearance that was acknowledged.
-  claim every i, slot in @slots {
-    slot == (old @slots)[i]
-      or (slot is :showing(stay, since) and stay.number == number and since == now)
-  }
+  claim every i, slot in old @slots { @slots[i] == once_entered(slot, number, now) }
 
   index = @slots.find_where(slot => slot is :entering(stay) and stay.number == number) else return
   if @slots[index] is :entering(appearance) { @slots[index] = :showing(appearance, now) }
 }
 
+// A stay begins now, and only for the appearance that was acknowledged.
+pub spec fn once_entered(slot: Slot, number: u64, now: MonotonicTime) -> Slot {
+  if slot is :entering(stay) and stay.number == number { :showing(stay, now) } else { slot }
+}
+
 pub fn Lineup.confirm_exit(edit self, number: u64) {
+  claim every i, slot in old @slots { @slots[i] == once_exited(slot, number) }
+
   index = @slots.find_where(slot => slot is :leaving(stay, _) and stay.number == number) else return
   @slots[index] = :empty
+}
+
+pub spec fn once_exited(slot: Slot, number: u64) -> Slot {
+  if slot is :leaving(stay, _) and stay.number == number { :empty } else { slot }
 }
