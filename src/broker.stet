@@ -11,6 +11,15 @@ pub type Broker {
   min_stay: Duration,
   players: Map<Ticket, Player> = Map(),
 }
+  // A ghost that hasn't been given its exit is someone who's still playing the viewer's level.
+  claim every _, viewer in @players {
+    every slot in viewer.lineup.slots {
+      if slot is :entering(stay) | :showing(stay, _) {
+        is_playing(@players, stay.ghost, viewer.level)
+      }
+    }
+  }
+
   // Nothing takes a player's latest frame number back, or changes the terms that they joined on.
   claim every pub method {
     every ticket, before in old @players {
@@ -28,6 +37,17 @@ pub type Broker {
     every ticket, before in old @players {
       @players.get(ticket) is some(after) and every i, slot in before.lineup.slots {
         if slot is :showing(_, _) { after.lineup.slots.get(i) == slot }
+      }
+    }
+  }
+
+  // Only a review brings in a ghost.
+  claim every pub method except [review] {
+    every ticket, after in @players {
+      every i, slot in after.lineup.slots {
+        if slot is :entering(_) {
+          (old @players).get(ticket) is some(before) and before.lineup.slots.get(i) == slot
+        }
       }
     }
   }
@@ -64,6 +84,12 @@ type Player {
   // Whose lineups had this player at the last review. It only saves a search: each watcher's own
   // lineup decides whether it gets a frame.
   watchers: List<Ticket> = [],
+}
+
+spec fn is_playing(players: Map<Ticket, Player>, visit: Visit, level: LevelId) -> Bool {
+  players.get(visit.ticket) is some(player)
+    and player.lineup.owner == visit.player
+    and player.level == level
 }
 
 pub fn Broker.new(take levels: Map<LevelId, Level>, min_stay: Duration) -> Broker {
@@ -203,20 +229,97 @@ pub fn Broker.review(edit self, now: MonotonicTime) {
     }
   }
 
+  // A new ghost is a moving runner on the viewer's branch of the viewer's level.
+  claim every ticket, after in @players {
+    (old @players).get(ticket) is some(before)
+      and (old self).adds_only_rivals(before, after.lineup, now)
+  }
+
   standings = @standings_by_level(now)
   for _, edit player in @players {
+    invariant every ticket: Ticket { @players.has(ticket) == (old @players).has(ticket) }
+    invariant every ticket, before in old @players {
+      @players.get(ticket) is some(after)
+        and if _rest.has(ticket) {
+          after == before
+        } else {
+          (old self).is_reviewed(before, after, now)
+        }
+    }
+
     runner = player.runner else continue
     rivals = rivals_of(runner, @levels[player.level], standings[player.level])
-    match picker.choose(player.lineup, rivals, now) else continue {
-      :admit(ghost) => player.lineup.admit(ghost)
-      :dismiss(slot, reason) => player.lineup.dismiss(slot, reason, now)
+    spec before = player
+    prove (old self).are_rivals(before, rivals, now)
+    revise(edit player.lineup, rivals, now)
+    prove (old self).is_reviewed(before, player, now)
+  }
+
+  find_watchers(edit @players)
+}
+
+spec fn Broker.is_reviewed(self, before: Player, after: Player, now: MonotonicTime) -> Bool {
+  after == Player { ..before, lineup: after.lineup }
+    and is_fair_pick(before.lineup, after.lineup, now)
+    and @adds_only_rivals(before, after.lineup, now)
+}
+
+spec fn Broker.are_rivals(self, viewer: Player, rivals: [Rival], now: MonotonicTime) -> Bool {
+  every rival in rivals {
+    @lead_over(viewer, rival.visit, now) == if rival.is_idle { none } else { rival.gap }
+  }
+}
+
+// A pick may fill an empty slot, or end a stay that has lasted long enough.
+spec fn is_fair_pick(before: Lineup, after: Lineup, now: MonotonicTime) -> Bool {
+  after.owner == before.owner
+    and after.min_stay == before.min_stay
+    and after.slots.size == before.slots.size
+    and every i, slot in before.slots {
+      after.slots[i] == slot or match slot {
+        :empty => after.slots[i] is :entering(_)
+        :showing(stay, since) =>
+          now - since >= before.min_stay and after.slots[i] is :leaving(left, _) and left == stay
+        :entering(_) | :leaving(_, _) => false
+      }
+    }
+}
+
+// How far `other` is ahead of `viewer`, if it's a moving runner on the same level and branch.
+spec fn Broker.lead_over(self, viewer: Player, other: Visit, now: MonotonicTime) -> Duration? {
+  mine = try viewer.runner
+  theirs = try (try @players.get(other.ticket)).runner
+  if not is_playing(@players, other, viewer.level) or theirs.is_idle(now) { return none }
+  (try @levels.get(viewer.level)).gap(mine.place, theirs.place)
+}
+
+spec fn Broker.adds_only_rivals(self, viewer: Player, after: Lineup, now: MonotonicTime) -> Bool {
+  every i, slot in after.slots {
+    if slot is :entering(stay) and viewer.lineup.slots.get(i) != slot {
+      @lead_over(viewer, stay.ghost, now) is not none
+    }
+  }
+}
+
+fn revise(edit lineup: Lineup, rivals: [Rival], now: MonotonicTime) {
+  claim is_fair_pick(old lineup, lineup, now)
+  claim every i, slot in lineup.slots {
+    if slot is :entering(stay) and (old lineup.slots).get(i) != slot {
+      any rival in rivals { rival.visit == stay.ghost and not rival.is_idle }
     }
   }
 
-  @find_watchers()
+  match picker.choose(lineup, rivals, now) else return {
+    :admit(ghost) => lineup.admit(ghost)
+    :dismiss(slot, reason) => lineup.dismiss(slot, reason, now)
+  }
 }
 
 fn Broker.standings_by_level(self, now: MonotonicTime) -> Map<LevelId, List<Standing>> {
+  claim every level, standings in result {
+    every standing in standings { @has_standing(level, standing, now) }
+  }
+
   var standings = Map<LevelId, List<Standing>>()
   for ticket, player in @players {
     runner = player.runner else continue
@@ -231,8 +334,23 @@ fn Broker.standings_by_level(self, now: MonotonicTime) -> Map<LevelId, List<Stan
   standings
 }
 
+spec fn Broker.has_standing(self, level: LevelId, standing: Standing, now: MonotonicTime) -> Bool {
+  is_playing(@players, standing.visit, level)
+    and @players[standing.visit.ticket].runner is some(runner)
+    and standing.place == runner.place
+    and standing.is_idle == runner.is_idle(now)
+}
+
 // This includes the viewer, whom the lineup won't take.
 fn rivals_of(viewer: Runner, level: Level, standings: [Standing]) -> List<Rival> {
+  claim every rival in result {
+    any other in standings {
+      rival.visit == other.visit
+        and rival.is_idle == other.is_idle
+        and level.gap(viewer.place, other.place) == rival.gap
+    }
+  }
+
   standings.filter_map(other => Rival {
     visit: other.visit,
     gap: try level.gap(viewer.place, other.place),
@@ -241,19 +359,26 @@ fn rivals_of(viewer: Runner, level: Level, standings: [Standing]) -> List<Rival>
   })
 }
 
-fn Broker.find_watchers(edit self) {
+fn find_watchers(edit players: Map<Ticket, Player>) {
+  claim every ticket: Ticket { players.has(ticket) == (old players).has(ticket) }
+  claim every ticket, after in players {
+    (old players).get(ticket) is some(before)
+      and after == Player { ..before, watchers: after.watchers }
+  }
+
   var watchers = Map<Ticket, List<Ticket>>()
-  for ticket, player in @players {
+  for ticket, player in players {
     for slot in player.lineup.slots {
       if slot.ghost() is some(ghost) { watchers.get_or_insert(ghost.ticket, []).push(ticket) }
     }
   }
 
-  for ticket, edit player in @players { player.watchers = watchers.swap_remove(ticket) else [] }
+  for ticket, edit player in players { player.watchers = watchers.swap_remove(ticket) else [] }
 }
 
 // Every entrance and exit that hasn't been acknowledged yet.
 pub fn Broker.notices(self) -> List<Outgoing> {
+  claim never panics
   claim every notice in result { @is_due(notice) }
   claim every to, viewer in @players {
     every index, slot in viewer.lineup.slots { @announces(result, to, index, slot) }

@@ -74,6 +74,20 @@ test "there are no ghosts from another level, or from my own other visit" {
   expect ann_and_bob(each(join_as(2, 1, level: 2), join_as(1, 1))).notices().is_empty()
 }
 
+test "a nearer runner on the other branch is passed over for one on mine" {
+  var broker = new_broker()
+  runners: [(u64, i32, i32); 3] = [(1, 1500, 0), (2, 1100, 500), (3, 2900, 0)]
+  for (player, x, y) in runners {
+    broker.join(Ticket(player), join_as(player, if player == 1 { 2 } else { 0 }))
+    for number in u32(1)..=2 {
+      _ = broker.publish(Ticket(player), frame(number, x, y, checkpoint: 1), start + 1s * number)
+    }
+  }
+
+  for _ in 0..2 { broker.review(start + 2s) }
+  expect broker.notices() == [Outgoing { to: ann, reply: :entrance(0, 1, "p3") }]
+}
+
 test "a ghost that leaves the level gets its exit at once" {
   var broker = ann_watching_bob()
   broker.leave(bob)

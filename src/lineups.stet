@@ -104,6 +104,10 @@ pub fn Lineup.would_take(self, player: PlayerId) -> Bool {
 
 // Does nothing unless there's room, and the lineup would take this player.
 pub fn Lineup.admit(edit self, ghost: Visit) {
+  claim every i, slot in old @slots {
+    @slots[i] == slot or (slot is :empty and @slots[i] is :entering(stay) and stay.ghost == ghost)
+  }
+
   if not @would_take(ghost.player) { return }
   index = @slots.find(:empty) else return
   @appearances += 1
