@@ -1,4 +1,6 @@
 // Everyone who is playing, and who sees whom. It knows a game only by its ticket.
+part proofs/broker
+
 import ./levels { Level, LevelId, Place }
 import ./lineups { Lineup, Slot, Visit }
 import ./messages { Frame, Join, Name, Outgoing, Refusal }
@@ -235,6 +237,12 @@ pub fn Broker.review(edit self, now: MonotonicTime) {
       and (old self).adds_only_rivals(before, after.lineup, now)
   }
 
+  // A free slot is filled, a ghost that's just ahead is found if there's none, and one is kept.
+  claim every ticket, after in @players {
+    (old @players).get(ticket) is some(before)
+      and (old self).makes_a_race(before, after.lineup, now)
+  }
+
   standings = @standings_by_level(now)
   for _, edit player in @players {
     invariant every ticket: Ticket { @players.has(ticket) == (old @players).has(ticket) }
@@ -252,37 +260,11 @@ pub fn Broker.review(edit self, now: MonotonicTime) {
     spec before = player
     prove (old self).are_rivals(before, rivals, now)
     revise(edit player.lineup, rivals, now)
+    proof race_with_rivals(old self, before, player.lineup, rivals, now)
     prove (old self).is_reviewed(before, player, now)
   }
 
   find_watchers(edit @players)
-}
-
-spec fn Broker.is_reviewed(self, before: Player, after: Player, now: MonotonicTime) -> Bool {
-  after == Player { ..before, lineup: after.lineup }
-    and is_fair_pick(before.lineup, after.lineup, now)
-    and @adds_only_rivals(before, after.lineup, now)
-}
-
-spec fn Broker.are_rivals(self, viewer: Player, rivals: [Rival], now: MonotonicTime) -> Bool {
-  every rival in rivals {
-    @lead_over(viewer, rival.visit, now) == if rival.is_idle { none } else { rival.gap }
-  }
-}
-
-// A pick may fill an empty slot, or end a stay that has lasted long enough.
-spec fn is_fair_pick(before: Lineup, after: Lineup, now: MonotonicTime) -> Bool {
-  after.owner == before.owner
-    and after.min_stay == before.min_stay
-    and after.slots.size == before.slots.size
-    and every i, slot in before.slots {
-      after.slots[i] == slot or match slot {
-        :empty => after.slots[i] is :entering(_)
-        :showing(stay, since) =>
-          now - since >= before.min_stay and after.slots[i] is :leaving(left, _) and left == stay
-        :entering(_) | :leaving(_, _) => false
-      }
-    }
 }
 
 // How far `other` is ahead of `viewer`, if it's a moving runner on the same level and branch.
@@ -301,8 +283,45 @@ spec fn Broker.adds_only_rivals(self, viewer: Player, after: Lineup, now: Monoto
   }
 }
 
+// What one review owes a viewer, whose lineup it leaves as `after`.
+spec fn Broker.makes_a_race(self, viewer: Player, after: Lineup, now: MonotonicTime) -> Bool {
+  before = viewer.lineup
+  has_newcomer = any other: Visit {
+    before.would_take(other.player) and @lead_over(viewer, other, now) is not none
+  }
+
+  newcomer_leads = any other: Visit {
+    before.would_take(other.player) and @is_just_ahead(viewer, other, now)
+  }
+
+  had_leader = any ghost: Visit { before.keeps(ghost) and @is_just_ahead(viewer, ghost, now) }
+  has_leader = any ghost: Visit { after.keeps(ghost) and @is_just_ahead(viewer, ghost, now) }
+  nearly_had_leader = any ghost: Visit {
+    before.keeps(ghost) and @lead_over(viewer, ghost, now) is some(lead) and -1s < lead <= 6s
+  }
+
+  needs_swap = picker.is_settled(before, now) and newcomer_leads and not nearly_had_leader
+  (if before.has_room() and has_newcomer { fills_a_slot(before, after) })
+    and (if before.has_room() and newcomer_leads { has_leader })
+    and (if needs_swap { has_exit(after) })
+    and (if had_leader and not newcomer_leads { has_leader })
+}
+
+spec fn Broker.is_just_ahead(self, viewer: Player, other: Visit, now: MonotonicTime) -> Bool {
+  @lead_over(viewer, other, now) is some(lead) and 0s < lead <= 5s
+}
+
+spec fn fills_a_slot(before: Lineup, after: Lineup) -> Bool {
+  any i, slot in before.slots { slot is :empty and after.slots.get(i) is some(:entering(_)) }
+}
+
+spec fn has_exit(lineup: Lineup) -> Bool {
+  any slot in lineup.slots { slot is :leaving(_, _) }
+}
+
 fn revise(edit lineup: Lineup, rivals: [Rival], now: MonotonicTime) {
   claim is_fair_pick(old lineup, lineup, now)
+  claim races_with(old lineup, lineup, rivals, now)
   claim every i, slot in lineup.slots {
     if slot is :entering(stay) and (old lineup.slots).get(i) != slot {
       any rival in rivals { rival.visit == stay.ghost and not rival.is_idle }
@@ -320,6 +339,13 @@ fn Broker.standings_by_level(self, now: MonotonicTime) -> Map<LevelId, List<Stan
     every standing in standings { @has_standing(level, standing, now) }
   }
 
+  claim every ticket, player in @players {
+    if player.runner is not none {
+      result.get(player.level) is some(standings)
+        and any standing in standings { standing.visit.ticket == ticket }
+    }
+  }
+
   var standings = Map<LevelId, List<Standing>>()
   for ticket, player in @players {
     runner = player.runner else continue
@@ -334,13 +360,6 @@ fn Broker.standings_by_level(self, now: MonotonicTime) -> Map<LevelId, List<Stan
   standings
 }
 
-spec fn Broker.has_standing(self, level: LevelId, standing: Standing, now: MonotonicTime) -> Bool {
-  is_playing(@players, standing.visit, level)
-    and @players[standing.visit.ticket].runner is some(runner)
-    and standing.place == runner.place
-    and standing.is_idle == runner.is_idle(now)
-}
-
 // This includes the viewer, whom the lineup won't take.
 fn rivals_of(viewer: Runner, level: Level, standings: [Standing]) -> List<Rival> {
   claim every rival in result {
@@ -348,6 +367,12 @@ fn rivals_of(viewer: Runner, level: Level, standings: [Standing]) -> List<Rival>
       rival.visit == other.visit
         and rival.is_idle == other.is_idle
         and level.gap(viewer.place, other.place) == rival.gap
+    }
+  }
+
+  claim every other in standings {
+    if level.gap(viewer.place, other.place) is not none {
+      any rival in result { rival.visit == other.visit }
     }
   }
 

@@ -67,6 +67,13 @@ pub type Lineup {
       and every i in 0..@slots.size { may_follow((old @slots)[i], @slots[i]) }
   }
 
+// Whether this ghost is in the lineup, and hasn't been given its exit.
+pub spec fn Lineup.keeps(self, ghost: Visit) -> Bool {
+  any slot in @slots {
+    slot is :entering(stay) | :showing(stay, _) and stay.ghost == ghost
+  }
+}
+
 pub spec fn stay_in(slot: Slot) -> Appearance? {
   if slot is :entering(stay) | :showing(stay, _) | :leaving(stay, _) { stay } else { none }
 }
@@ -106,6 +113,10 @@ pub fn Lineup.would_take(self, player: PlayerId) -> Bool {
 pub fn Lineup.admit(edit self, ghost: Visit) {
   claim every i, slot in old @slots {
     @slots[i] == slot or (slot is :empty and @slots[i] is :entering(stay) and stay.ghost == ghost)
+  }
+
+  claim if (old self).has_room() and (old self).would_take(ghost.player) {
+    any i, slot in old @slots { slot is :empty and @slots[i] is :entering(_) }
   }
 
   if not @would_take(ghost.player) { return }

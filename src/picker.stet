@@ -57,9 +57,13 @@ fn newcomers_for(lineup: Lineup, rivals: [Rival]) -> Newcomers {
 }
 
 spec fn covers(found: Newcomers, lineup: Lineup, rivals: [Rival]) -> Bool {
-  (if found.best is some(best) { rivals.has(best) and not best.is_idle })
+  (if found.best is some(best) {
+    rivals.has(best) and not best.is_idle and lineup.would_take(best.visit.player)
+  } else {
+    every rival in rivals { rival.is_idle or not lineup.would_take(rival.visit.player) }
+  })
     and if found.best_ahead is some(best) {
-      rivals.has(best) and leads(best)
+      rivals.has(best) and leads(best) and lineup.would_take(best.visit.player)
     } else {
       every rival in rivals { not (leads(rival) and lineup.would_take(rival.visit.player)) }
     }
@@ -72,20 +76,43 @@ fn improves_on(rival: Rival, best: Rival?) -> Bool {
 // `rivals` is everyone on the viewer's branch, including those who are ghosts already.
 pub fn choose(lineup: Lineup, rivals: [Rival], now: MonotonicTime) -> Change? {
   claim if result is some(:admit(ghost)) {
-    any rival in rivals { rival.visit == ghost and not rival.is_idle }
+    lineup.would_take(ghost.player)
+      and any rival in rivals { rival.visit == ghost and not rival.is_idle }
+  }
+
+  // A free slot is filled if there's anyone to fill it.
+  claim if lineup.has_room()
+      and (any rival in rivals { not rival.is_idle and lineup.would_take(rival.visit.player) }) {
+    result is some(:admit(_))
   }
 
   // If no ghost is just ahead and someone else is, a free slot goes to a rival who's just ahead.
   claim if lineup.has_room()
-      and (every rival in rivals {
-        if leads(rival) { not is_seated(rival, lineup) }
-      })
-      and (any rival in rivals { leads(rival) and lineup.would_take(rival.visit.player) }) {
+      and not has_leading_ghost(lineup, rivals)
+      and has_leading_newcomer(lineup, rivals) {
     result is some(:admit(ghost)) and any rival in rivals { rival.visit == ghost and leads(rival) }
+  }
+
+  // A full lineup makes room for such a rival, unless one of its ghosts is nearly just ahead.
+  claim if needs_swap(lineup, rivals, now) {
+    result is some(:dismiss(slot, _)) and slot < lineup.slots.size
+  }
+
+  // A ghost that's just ahead goes only if another ghost or a newcomer is too.
+  claim if result is some(:dismiss(slot, _)) and not has_leading_newcomer(lineup, rivals) {
+    slot < lineup.slots.size
+      and lineup.slots[slot] is :showing(stay, _)
+      and ((every rival in rivals { rival.visit != stay.ghost })
+        or (any rival in rivals { rival.visit == stay.ghost and not leads(rival) })
+        or any i, other in lineup.slots { i != slot and is_leading(other, rivals) })
   }
 
   newcomers = newcomers_for(lineup, rivals)
   ghosts = lineup.slots.map(slot => rival_in(slot, rivals))
+  prove every i, seated in ghosts {
+    if seated is some(ghost) and leads(ghost) { is_leading(lineup.slots[i], rivals) }
+  }
+
   has_leader = ghosts.any(ghost => ghost is some(rival) and rival.is_just_ahead())
   if lineup.has_room() and newcomers.next(has_leader) is some(rival) { return :admit(rival.visit) }
 
@@ -98,19 +125,72 @@ pub fn choose(lineup: Lineup, rivals: [Rival], now: MonotonicTime) -> Change? {
   // A swap only frees a slot. A later call fills it, once the game has acknowledged the exit.
   var worst: (Size, Rival)? = none
   for slot, seated in ghosts {
+    invariant if worst is none {
+      every i in 0..slot {
+        if ghosts[i] is some(ghost) and lineup.may_dismiss(i, now) {
+          not should_swap(ghost, ghosts, newcomers)
+        }
+      }
+    }
+
+    invariant if worst is some((i, ghost)) {
+      i < slot
+        and ghosts[i] == ghost
+        and lineup.may_dismiss(i, now)
+        and should_swap(ghost, ghosts, newcomers)
+    }
+
     ghost = seated else continue
     if not lineup.may_dismiss(slot, now) or not should_swap(ghost, ghosts, newcomers) { continue }
     if worst is some((_, other)) and not is_worse(ghost, other) { continue }
     worst = (slot, ghost)
   }
 
+  // With nobody nearly ahead, the first ghost is one that could go.
+  prove if needs_swap(lineup, rivals, now) { worst is not none } by {
+    prove every i, seated in ghosts {
+      seated is some(ghost)
+        and rivals.has(ghost)
+        and lineup.keeps(ghost.visit)
+        and not nearly_leads(ghost)
+    }
+
+    prove ghosts[0] is some(ghost)
+      and lineup.may_dismiss(0, now)
+      and should_swap(ghost, ghosts, newcomers)
+  }
+
   :dismiss((try worst).0, :replaced)
 }
 
-spec fn leads(rival: Rival) -> Bool { not rival.is_idle and 0s < rival.gap <= 5s }
+pub spec fn leads(rival: Rival) -> Bool { not rival.is_idle and 0s < rival.gap <= 5s }
 
-spec fn is_seated(rival: Rival, lineup: Lineup) -> Bool {
-  any slot in lineup.slots { slot.ghost() == rival.visit }
+spec fn nearly_leads(rival: Rival) -> Bool { not rival.is_idle and -1s < rival.gap <= 6s }
+
+spec fn is_leading(slot: Slot, rivals: [Rival]) -> Bool {
+  slot is :entering(stay) | :showing(stay, _)
+    and any rival in rivals { rival.visit == stay.ghost and leads(rival) }
+}
+
+pub spec fn has_leading_ghost(lineup: Lineup, rivals: [Rival]) -> Bool {
+  any slot in lineup.slots { is_leading(slot, rivals) }
+}
+
+pub spec fn has_leading_newcomer(lineup: Lineup, rivals: [Rival]) -> Bool {
+  any rival in rivals { leads(rival) and lineup.would_take(rival.visit.player) }
+}
+
+// Every slot has a ghost that has had its minimum stay, and the pause after an entrance is over.
+pub spec fn is_settled(lineup: Lineup, now: MonotonicTime) -> Bool {
+  lineup.slots.size > 0 and every slot in lineup.slots {
+    slot is :showing(_, since) and now - since >= lineup.min_stay and now - since >= 2s
+  }
+}
+
+pub spec fn needs_swap(lineup: Lineup, rivals: [Rival], now: MonotonicTime) -> Bool {
+  is_settled(lineup, now)
+    and has_leading_newcomer(lineup, rivals)
+    and every rival in rivals { not (lineup.keeps(rival.visit) and nearly_leads(rival)) }
 }
 
 // It's none if no ghost is staying in the slot, or if the ghost is on another branch.
@@ -129,6 +209,11 @@ fn is_worse(a: Rival, b: Rival) -> Bool { (a.is_idle, a.mismatch()) > (b.is_idle
 
 // `ghosts` is the whole lineup, including `ghost`.
 fn should_swap(ghost: Rival, ghosts: [Rival?], newcomers: Newcomers) -> Bool {
+  claim if result and leads(ghost) {
+    (any each in ghosts { each is some(other) and other != ghost and leads(other) })
+      or (newcomers.best_ahead else newcomers.best) is some(rival) and leads(rival)
+  }
+
   another_leads =
     ghosts.any(each => each is some(other) and other != ghost and other.is_just_ahead())
   successor = newcomers.next(another_leads) else return false
