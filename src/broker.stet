@@ -22,6 +22,20 @@ pub type Broker {
     }
   }
 
+  // Its list of watchers has the viewer, so none of its frames is missed.
+  claim every ticket, viewer in @players {
+    every slot in viewer.lineup.slots {
+      if slot is :entering(stay) | :showing(stay, _) { is_watched(@players, stay.ghost, ticket) }
+    }
+  }
+
+  // Only a frame can make other frames late.
+  claim every pub method except [publish] {
+    every ticket, after in @players {
+      after.latest_frame == ((old @players).get(ticket)?.latest_frame else 0)
+    }
+  }
+
   // Nothing takes a player's latest frame number back, or changes the terms that they joined on.
   claim every pub method {
     every ticket, before in old @players {
@@ -92,6 +106,10 @@ spec fn is_playing(players: Map<Ticket, Player>, visit: Visit, level: LevelId) -
   players.get(visit.ticket) is some(player)
     and player.lineup.owner == visit.player
     and player.level == level
+}
+
+spec fn is_watched(players: Map<Ticket, Player>, ghost: Visit, viewer: Ticket) -> Bool {
+  players.get(ghost.ticket) is some(player) and player.watchers.has(viewer)
 }
 
 pub fn Broker.new(take levels: Map<LevelId, Level>, min_stay: Duration) -> Broker {
@@ -172,6 +190,20 @@ pub fn Broker.publish(edit self, ticket: Ticket, frame: Frame, now: MonotonicTim
       and @players[ticket].latest_frame == frame.number
   }
 
+  // Every frame that isn't late, and is at a real checkpoint, goes to every game that's showing it.
+  spec sender = (old @players)[ticket]
+  spec is_late = frame.number <= sender.latest_frame
+  claim succeeds == (is_late or @levels[sender.level].has_checkpoint(frame.sighting.checkpoint))
+  claim if succeeds and not is_late { @reaches_every_viewer(result, ticket, frame) }
+  claim every other, after in @players {
+    (old @players).get(other) is some(before)
+      and if other == ticket and succeeds and not is_late {
+        after.latest_frame == frame.number
+      } else {
+        after == before
+      }
+  }
+
   edit player = @players[ticket]
   if frame.number <= player.latest_frame { return [] }
   level = @levels[player.level]
@@ -199,15 +231,33 @@ spec fn Broker.may_forward(self, outgoing: Outgoing, from: Ticket, frame: Frame)
     and stay.ghost.ticket == from
 }
 
+spec fn Broker.reaches_every_viewer(self, copies: [Outgoing], from: Ticket, frame: Frame) -> Bool {
+  every to, viewer in @players { reaches(copies, to, viewer.lineup.slots, from, frame) }
+}
+
+spec fn reaches(copies: [Outgoing], to: Ticket, slots: [Slot], from: Ticket, frame: Frame) -> Bool {
+  every index, slot in slots {
+    if slot is :showing(stay, _) and stay.ghost.ticket == from {
+      copies.has(Outgoing { to, reply: :ghost_frame(index, stay.number, frame) })
+    }
+  }
+}
+
 fn Broker.copies_of(self, ticket: Ticket, frame: Frame) -> List<Outgoing> {
   claim every each in result { @may_forward(each, ticket, frame) }
+  claim @reaches_every_viewer(result, ticket, frame)
 
   sender = @players[ticket]
   ghost = Visit { ticket, player: sender.lineup.owner }
   var copies = List<Outgoing>()
-  for to in sender.watchers {
+  for at, to in sender.watchers {
+    invariant @reaches_each(copies, sender.watchers[..at], ticket, frame)
+
     watcher = @players.get(to) else continue  // It has left since the last review.
     for index, slot in watcher.lineup.slots {
+      invariant @reaches_each(copies, sender.watchers[..at], ticket, frame)
+      invariant reaches(copies, to, watcher.lineup.slots[..index], ticket, frame)
+
       if slot is :showing(stay, _) and stay.ghost == ghost {
         copies.push(Outgoing { to, reply: :ghost_frame(index, stay.number, frame) })
       }
@@ -391,14 +441,53 @@ fn find_watchers(edit players: Map<Ticket, Player>) {
       and after == Player { ..before, watchers: after.watchers }
   }
 
-  var watchers = Map<Ticket, List<Ticket>>()
-  for ticket, player in players {
-    for slot in player.lineup.slots {
-      if slot.ghost() is some(ghost) { watchers.get_or_insert(ghost.ticket, []).push(ticket) }
+  claim every ticket, viewer in players {
+    every slot in viewer.lineup.slots {
+      if slot is :entering(stay) | :showing(stay, _) and players.has(stay.ghost.ticket) {
+        is_watched(players, stay.ghost, ticket)
+      }
     }
   }
 
-  for ticket, edit player in players { player.watchers = watchers.swap_remove(ticket) else [] }
+  var watchers = watchers_by_ghost(players)
+  spec found = watchers
+  for ticket, edit player in players {
+    invariant every other, after in players {
+      if _rest.has(other) {
+        watchers.get(other) == found.get(other)
+      } else {
+        after.watchers == (found.get(other) else [])
+      }
+    }
+
+    player.watchers = watchers.swap_remove(ticket) else []
+  }
+}
+
+fn watchers_by_ghost(players: Map<Ticket, Player>) -> Map<Ticket, List<Ticket>> {
+  claim every ticket, player in players { lists_viewer(result, ticket, player.lineup.slots) }
+
+  var watchers = Map<Ticket, List<Ticket>>()
+  for ticket, player in players {
+    invariant every done, viewer in players {
+      _rest.has(done) or lists_viewer(watchers, done, viewer.lineup.slots)
+    }
+
+    spec earlier = watchers
+    for index, slot in player.lineup.slots {
+      invariant every ghost, viewers in earlier {
+        watchers.get(ghost) is some(now) and every each in viewers { now.has(each) }
+      }
+
+      invariant lists_viewer(watchers, ticket, player.lineup.slots[..index])
+
+      if slot is :entering(stay) | :showing(stay, _) {
+        watchers.get_or_insert(stay.ghost.ticket, []).push(ticket)
+      }
+    }
+  }
+
+  watchers
 }
 
 // Every entrance and exit that hasn't been acknowledged yet.

@@ -1,4 +1,4 @@
-// The terms that carry a review's claims from the picker's list of rivals to the broker's players.
+// Terms and lemmas that only the proofs of the broker's claims use.
 part of broker
 
 spec fn Broker.has_standing(self, level: LevelId, standing: Standing, now: MonotonicTime) -> Bool {
@@ -67,4 +67,24 @@ spec fn Broker.is_reviewed(self, before: Player, after: Player, now: MonotonicTi
     and is_fair_pick(before.lineup, after.lineup, now)
     and @adds_only_rivals(before, after.lineup, now)
     and @makes_a_race(before, after.lineup, now)
+}
+
+spec fn lists_viewer(watchers: Map<Ticket, List<Ticket>>, viewer: Ticket, slots: [Slot]) -> Bool {
+  every slot in slots {
+    if slot is :entering(stay) | :showing(stay, _) {
+      watchers.get(stay.ghost.ticket) is some(viewers) and viewers.has(viewer)
+    }
+  }
+}
+
+spec fn Broker.reaches_each(
+  self,
+  copies: [Outgoing],
+  viewers: [Ticket],
+  from: Ticket,
+  frame: Frame,
+) -> Bool {
+  every to in viewers {
+    if @players.get(to) is some(viewer) { reaches(copies, to, viewer.lineup.slots, from, frame) }
+  }
 }
