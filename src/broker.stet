@@ -29,10 +29,11 @@ pub type Broker {
     }
   }
 
-  // Only a frame can make other frames late.
+  // Only a frame moves a runner, or makes other frames late.
   claim every pub method except [publish] {
     every ticket, after in @players {
-      after.latest_frame == ((old @players).get(ticket)?.latest_frame else 0)
+      before = (old @players).get(ticket)
+      after.latest_frame == (before?.latest_frame else 0) and after.runner == before?.runner
     }
   }
 
@@ -41,11 +42,17 @@ pub type Broker {
     every ticket, before in old @players {
       if @players.get(ticket) is some(after) {
         after.latest_frame >= before.latest_frame
+          and after.level == before.level
+          and after.name == before.name
           and after.lineup.owner == before.lineup.owner
           and after.lineup.min_stay == before.lineup.min_stay
           and after.lineup.slots.size == before.lineup.slots.size
       }
     }
+  }
+
+  claim every pub method {
+    @min_stay == old @min_stay and identical(@levels, old @levels)
   }
 
   // Only a review or someone's leaving can end a ghost's stay.
@@ -121,9 +128,15 @@ pub fn Broker.join(edit self, ticket: Ticket, join: Join) fails Refusal {
   claim succeeds == @levels.has(join.level)
   claim if succeeds and not (old @players).has(ticket) {
     @players.get(ticket) is some(player)
+      and player.level == join.level
+      and player.name == join.name
       and player.lineup.owner == join.player
       and player.lineup.slots.size == join.limit
       and player.lineup.min_stay == @min_stay
+  }
+
+  claim every other: Ticket {
+    @players.has(other) == ((old @players).has(other) or (succeeds and other == ticket))
   }
 
   if not @levels.has(join.level) { fail :unknown_level }
@@ -199,6 +212,7 @@ pub fn Broker.publish(edit self, ticket: Ticket, frame: Frame, now: MonotonicTim
     (old @players).get(other) is some(before)
       and if other == ticket and succeeds and not is_late {
         after.latest_frame == frame.number
+          and after.runner?.place.checkpoint == frame.sighting.checkpoint
       } else {
         after == before
       }

@@ -84,6 +84,8 @@ pub fn Level.legs_from(self, checkpoint: Size) -> [Leg] { @checkpoints[checkpoin
 // How far `rival` is ahead of `me`, which is negative if it's behind. It's none if they're on
 // different branches, so that neither can reach the place where the other is.
 pub fn Level.gap(self, me: Place, rival: Place) -> Duration? {
+  claim (result is not none) == (@can_reach(me, rival) or @can_reach(rival, me))
+
   if me.checkpoint == rival.checkpoint {
     have_parted = me.leg is not none and rival.leg is not none and me.leg != rival.leg
     return if have_parted { none } else { rival.along - me.along }
@@ -92,6 +94,21 @@ pub fn Level.gap(self, me: Place, rival: Place) -> Duration? {
   if @par_between(me, rival.checkpoint) is some(par) { return par + rival.along }
   par_to_mine = try @par_between(rival, me.checkpoint)
   -(par_to_mine + me.along)
+}
+
+// Before a runner has taken a leg, it can reach whatever its checkpoint can.
+spec fn Level.can_reach(self, from: Place, to: Place) -> Bool {
+  if from.checkpoint == to.checkpoint {
+    return from.leg is none or to.leg is none or from.leg == to.leg
+  }
+
+  last = @checkpoints.get(from.checkpoint) else return false
+  taken = from.leg else return @has_route(from.checkpoint, to.checkpoint)
+  last.legs.get(taken) is some(leg) and @has_route(leg.to, to.checkpoint)
+}
+
+spec fn Level.has_route(self, from: Size, to: Size) -> Bool {
+  @checkpoints.get(from) is some(start) and to < start.par_to.size and start.par_to[to] is not none
 }
 
 // The quickest way from `place` to a later checkpoint, if there's any.

@@ -61,3 +61,52 @@ test "a level that can't be raced is refused" {
   expect build_all([plan([(0, 1), (1, 2), (2, 0)])]) fails BadLevel { id: 7, flaw: :has_loop }
   expect build_all([plan([(0, 1)]), plan([(0, 2)])]) fails BadLevel { id: 7, flaw: :repeated_id }
 }
+
+// Checkpoints are numbered in any order, but each leg leads to one that's later in `order`.
+type Stop = u16 where it < 5
+type Route = List<(Stop, Stop, ParMs)> where it.size <= 8
+const order: [u16; 5] = [3, 0, 4, 1, 2]
+
+// The quickest way, found by trying every one.
+fn quickest(legs: [LegPlan], from: u16, to: u16) -> Duration? {
+  if from == to { return 0s }
+  legs
+    .filter(leg => leg.from == from)
+    .filter_map(leg => Duration.from_ms(leg.par_ms) + (try quickest(legs, leg.to, to)))
+    .min()
+}
+
+test "on any routes, a gap is the quickest way from one runner to the other" (route: Route) {
+  var legs: List<LegPlan> = [LegPlan { from: order[0], to: order[1], par_ms: 1000 }]
+  for (a, b, par_ms) in route {
+    if a != b {
+      legs.push(LegPlan { from: order[min(a, b)], to: order[max(a, b)], par_ms })
+    }
+  }
+
+  checkpoints = List.filled(5, Point { x: 0, y: 0 })
+  level = build_all([LevelPlan { id: 1, checkpoints, legs }])[1]
+
+  // Each runner is 1 ms along a leg.
+  places = List.filled_by(legs.size, i => {
+    at(legs[i].from, legs[..i].count(leg => leg.from == legs[i].from), 1ms)
+  })
+
+  lead = List.filled_by(legs.size, i => legs.map(theirs => {
+    quickest(legs, legs[i].to, theirs.from).map(way => Duration.from_ms(legs[i].par_ms) + way)
+  }))
+
+  for i, me in places {
+    for j, rival in places {
+      expected: Duration? = if i == j { 0s } else { lead[i][j] else lead[j][i].map(gap => -gap) }
+      expect level.gap(me, rival) == expected
+    }
+
+    for checkpoint in u16(0)..5 {
+      if checkpoint == legs[i].from { continue }
+      if quickest(legs, checkpoint, legs[i].from) is some(way) {
+        expect level.gap(at(checkpoint, none, 0s), me) == way + 1ms
+      }
+    }
+  }
+}

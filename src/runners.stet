@@ -24,6 +24,7 @@ pub type Runner {
   heading_since: MonotonicTime,
   measured_pace: Size? = none,
 }
+  claim @place.checkpoint == @latest.checkpoint
 
 // The sighting's checkpoint has to be one of the level's, here and in `advance`.
 pub fn Runner.new(level: Level, sighting: Sighting, now: MonotonicTime) -> Runner {
