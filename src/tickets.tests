@@ -17,3 +17,13 @@ test "a ticket is no good for another address, port, nonce or broker" {
   expect not issuer.accepts(ticket, home, 8, now)
   expect not Issuer.new().accepts(ticket, home, 7, now)
 }
+
+test "an IPv6 ticket is no good for a neighbor in the same /64" {
+  issuer = Issuer.new()
+  now = Clock.monotonic()
+  mine = addr.Endpoint { address: :v6(0x2001_0db8_0000_0000, 1), port: 5000 }
+  neighbor = addr.Endpoint { ..mine, address: :v6(0x2001_0db8_0000_0000, 2) }
+  ticket = issuer.issue(mine, 7, now)
+  expect issuer.accepts(ticket, mine, 7, now)
+  expect not issuer.accepts(ticket, neighbor, 7, now)
+}
