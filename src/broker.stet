@@ -55,6 +55,10 @@ pub type Broker {
     @min_stay == old @min_stay and identical(@levels, old @levels)
   }
 
+  claim every pub method except [join, leave] {
+    every ticket: Ticket { @players.has(ticket) == (old @players).has(ticket) }
+  }
+
   // Only a review or someone's leaving can end a ghost's stay.
   claim every pub method except [review, leave] {
     every ticket, before in old @players {
@@ -120,8 +124,12 @@ spec fn is_watched(players: Map<Ticket, Player>, ghost: Visit, viewer: Ticket) -
 }
 
 pub fn Broker.new(take levels: Map<LevelId, Level>, min_stay: Duration) -> Broker {
+  claim result.players.is_empty() and result.min_stay == min_stay
+
   Broker { levels, min_stay }
 }
+
+pub spec fn Broker.has(self, ticket: Ticket) -> Bool { @players.has(ticket) }
 
 // Does nothing if this ticket has joined already.
 pub fn Broker.join(edit self, ticket: Ticket, join: Join) fails Refusal {

@@ -12,8 +12,14 @@ import ./wire
 const review_period = 200ms
 
 pub type Server { socket: net.Socket, issuer: Issuer, sessions: Sessions, broker: Broker }
+  // The broker's players are exactly the games that have joined, and haven't left or timed out.
+  claim every ticket: Ticket {
+    @broker.has(ticket) == (@sessions.player_at(ticket) is not none)
+  }
 
 pub fn Server.new(take socket: net.Socket, take broker: Broker, quotas: Quotas) -> Server {
+  proved require every ticket: Ticket { not broker.has(ticket) }
+
   Server { socket, issuer: Issuer.new(), sessions: Sessions.new(quotas), broker }
 }
 
@@ -42,7 +48,25 @@ pub fn Server.run(edit self) -> Bool {
 }
 
 fn Server.review(edit self, now: MonotonicTime) {
-  for ticket in @sessions.expire(now) { @broker.leave(ticket) }
+  // A game that has gone quiet leaves, and no other does.
+  claim every ticket: Ticket {
+    @sessions.player_at(ticket)
+      == if (old @sessions).is_quiet(ticket, now) {
+        none
+      } else {
+        (old @sessions).player_at(ticket)
+      }
+  }
+
+  expired = @sessions.expire(now)
+  for at, ticket in expired {
+    invariant every other: Ticket {
+      @broker.has(other) == ((old @broker).has(other) and not expired[..at].has(other))
+    }
+
+    @broker.leave(ticket)
+  }
+
   @broker.review(now)
   @deliver(@broker.notices())
 }
@@ -56,6 +80,22 @@ fn Server.handle(edit self, peer: net.Peer, datagram: [u8], now: MonotonicTime) 
 // most, which is no longer than its request.
 fn Server.obey(edit self, peer: net.Peer, ticket: Ticket, request: Request, now: MonotonicTime)
     fails Refusal {
+  // Only a game itself can change anything about it, and it has to have joined.
+  spec is_player = (old @sessions).player_at(ticket) == peer
+  claim if not is_player and (fails or request is not :join(_)) { identical(self, old self) }
+  claim every other: Ticket {
+    other == ticket or @sessions.player_at(other) == (old @sessions).player_at(other)
+  }
+
+  // It starts playing only by sending back a ticket for its own address, and stops by saying so.
+  claim match request {
+    :join(join) if not is_player and succeeds => @sessions.player_at(ticket) == peer
+      and not (old @sessions).has(ticket)
+      and @issuer.accepts(ticket, sessions.endpoint_of(peer), join.nonce, now)
+    :leave if is_player => @sessions.player_at(ticket) is none
+    else => @sessions.player_at(ticket) == (old @sessions).player_at(ticket)
+  }
+
   is_live = @sessions.is_live(ticket, peer)
   match request {
     :hello(nonce) =>

@@ -29,6 +29,15 @@ pub fn Sessions.is_live(self, ticket: Ticket, peer: net.Peer) -> Bool {
   @open.get(ticket) is some(session) and session.peer == peer and not session.has_left
 }
 
+// The address of the game that's playing with this ticket, if one is.
+pub spec fn Sessions.player_at(self, ticket: Ticket) -> net.Peer? {
+  if @open.get(ticket) is some(session) and not session.has_left { session.peer } else { none }
+}
+
+pub spec fn Sessions.is_quiet(self, ticket: Ticket, now: MonotonicTime) -> Bool {
+  @open.get(ticket) is some(session) and now - session.heard_at >= 5s
+}
+
 pub fn Sessions.has_room_for(self, peer: net.Peer) -> Bool {
   network = network_of(peer)
   @open.size < @quotas.in_all
@@ -65,6 +74,11 @@ pub fn Sessions.count_frame(edit self, ticket: Ticket, now: MonotonicTime) -> Bo
 
 // Forgets the games that have gone quiet, and returns their tickets.
 pub fn Sessions.expire(edit self, now: MonotonicTime) -> List<Ticket> {
+  claim every ticket: Ticket { result.has(ticket) == (old self).is_quiet(ticket, now) }
+  claim every ticket: Ticket {
+    @open.get(ticket) == if result.has(ticket) { none } else { (old @open).get(ticket) }
+  }
+
   expired = @open.keys().filter(ticket => now - @open[ticket].heard_at >= timeout)
   for ticket in expired { @open.swap_remove(ticket) }
   expired
