@@ -10,6 +10,15 @@ import ./levels { LevelPlan }
 import ./server { Server }
 import ./sessions { Quotas }
 
+// Every datagram goes out through the two functions whose claims say who may be sent what.
+claim never uses network except [
+  net.listen_udp,
+  net.LocalPort,
+  Udp.receive,
+  Server.handle,
+  Server.review,
+]
+
 type Stay = Duration where it >= 0s
 type Quota = Int where it >= 1
 

@@ -58,6 +58,9 @@ fn Server.review(edit self, now: MonotonicTime) {
       }
   }
 
+  claim never uses network except [Udp.reply]
+  claim before Udp.reply(_, to, _) { (old self).has_player_at(to) }
+
   expired = @sessions.expire(now)
   for at, ticket in expired {
     invariant every other: Ticket {
@@ -72,12 +75,25 @@ fn Server.review(edit self, now: MonotonicTime) {
 }
 
 fn Server.handle(edit self, peer: net.Peer, datagram: [u8], now: MonotonicTime) {
+  // A sender's address may be forged. Unless it's a player's, it gets one reply at most, which is
+  // no longer than its request, and nobody else gets anything.
+  claim never uses network except [Udp.reply]
+  claim before Udp.reply(_, to, bytes) {
+    if (old self).has_player_at(peer) {
+      (old self).has_player_at(to)
+    } else {
+      to == peer and bytes.size <= datagram.size and not Udp.reply called
+    }
+  }
+
   (ticket, request) = wire.parse(datagram) else return
   @obey(peer, ticket, request, now) catch reason { @send(peer, ticket, :refusal(reason)) }
 }
 
-// A sender's address may be forged unless it has a session, so until then it gets one reply at
-// most, which is no longer than its request.
+spec fn Server.has_player_at(self, peer: net.Peer) -> Bool {
+  any ticket: Ticket { @sessions.player_at(ticket) == peer }
+}
+
 fn Server.obey(edit self, peer: net.Peer, ticket: Ticket, request: Request, now: MonotonicTime)
     fails Refusal {
   // Only a game itself can change anything about it, and it has to have joined.
@@ -127,6 +143,10 @@ fn Server.admit(edit self, peer: net.Peer, ticket: Ticket, join: Join, now: Mono
 }
 
 fn Server.deliver(self, outgoing: [Outgoing]) {
+  proved require every each in outgoing { @broker.has(each.to) }
+
+  claim before Udp.reply(_, to, _) { @has_player_at(to) }
+
   for each in outgoing { @send(@sessions.peer(each.to), each.to, each.reply) }
 }
 

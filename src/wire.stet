@@ -64,7 +64,7 @@ fn read_frame(edit fields: cursor.Cursor) -> Frame {
 }
 
 pub fn encode(ticket: Ticket, reply: Reply) -> List<u8> {
-  claim if reply is :ticket(_) | :refusal(_) { result.size <= max_size_to_strangers }
+  claim if reply is :ticket(_) | :welcome | :refusal(_) { result.size <= max_size_to_strangers }
 
   var bytes = copy prefix.bytes
   bytes.push(kind_of(reply))
