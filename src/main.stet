@@ -19,6 +19,11 @@ claim never uses network except [
   Server.review,
 ]
 
+// What a game says reaches the broker only through the function that checks who said it.
+claim never uses Broker.confirm_entrance except [Server.obey]
+claim never uses Broker.confirm_exit except [Server.obey]
+claim never uses Broker.publish except [Server.obey]
+
 type Stay = Duration where it >= 0s
 type Quota = Int where it >= 1
 

@@ -25,6 +25,14 @@ pub fn Server.new(take socket: net.Socket, take broker: Broker, quotas: Quotas) 
 
 // Returns true if it was canceled, and false if the socket failed.
 pub fn Server.run(edit self) -> Bool {
+  // A datagram is put down to its sender, and the time is read after it has arrived.
+  claim before Server.handle(_, peer, _, now) {
+    last Udp.receive returned :ok(_, sender)
+      and sender == peer
+      and last Clock.monotonic returned now
+      and after Udp.receive returned _ { Clock.monotonic called }
+  }
+
   var datagram = List<u8>(), next_review = Clock.monotonic()
   while not tasks.is_canceled() {
     time_left = next_review - Clock.monotonic()
@@ -61,6 +69,11 @@ fn Server.review(edit self, now: MonotonicTime) {
   claim never uses network except [Udp.reply]
   claim before Udp.reply(_, to, _) { (old self).has_player_at(to) }
 
+  // The lineups are reviewed, and then every notice that's due is sent.
+  claim Broker.notices called
+  claim before Broker.notices(_) { Broker.review(_, now) returned _ }
+  claim after Broker.notices returned notices { Server.deliver(_, notices) returned _ }
+
   expired = @sessions.expire(now)
   for at, ticket in expired {
     invariant every other: Ticket {
@@ -85,6 +98,12 @@ fn Server.handle(edit self, peer: net.Peer, datagram: [u8], now: MonotonicTime) 
       to == peer and bytes.size <= datagram.size and not Udp.reply called
     }
   }
+
+  claim after wire.parse returned parsed {
+    if parsed is some((ticket, request)) { Server.obey(_, peer, ticket, request, now) called }
+  }
+
+  claim Server.obey.calls.size <= 1
 
   (ticket, request) = wire.parse(datagram) else return
   @obey(peer, ticket, request, now) catch reason { @send(peer, ticket, :refusal(reason)) }
@@ -111,6 +130,25 @@ fn Server.obey(edit self, peer: net.Peer, ticket: Ticket, request: Request, now:
     :leave if is_player => @sessions.player_at(ticket) is none
     else => @sessions.player_at(ticket) == (old @sessions).player_at(ticket)
   }
+
+  // The broker is told of every acknowledgment from a player, as it arrives, and of no others.
+  claim before Broker.confirm_entrance(_, game, appearance, at) {
+    is_player and game == ticket and request == :entrance_seen(appearance) and at == now
+  }
+
+  claim before Broker.confirm_exit(_, game, appearance) {
+    is_player and game == ticket and request == :exit_seen(appearance)
+  }
+
+  claim if is_player and request is :entrance_seen(_) { Broker.confirm_entrance called }
+  claim if is_player and request is :exit_seen(_) { Broker.confirm_exit called }
+
+  // A player's frame is published unless it's over the rate, and all of its copies are sent.
+  claim if is_player and request is :frame(frame) {
+    Sessions.count_frame returned false or Broker.publish(_, ticket, frame, now) called
+  }
+
+  claim after Broker.publish returned copies { Server.deliver(_, copies) returned _ }
 
   is_live = @sessions.is_live(ticket, peer)
   match request {
@@ -146,6 +184,14 @@ fn Server.deliver(self, outgoing: [Outgoing]) {
   proved require every each in outgoing { @broker.has(each.to) }
 
   claim before Udp.reply(_, to, _) { @has_player_at(to) }
+
+  // Each message is sent once, in order, to the address of the game that it's for.
+  claim Udp.reply.calls.size == outgoing.size
+  claim before Udp.reply(_, to, bytes) {
+    outgoing.get(Udp.reply.calls.size) is some(each)
+      and @sessions.player_at(each.to) == to
+      and bytes == wire.encode(each.to, each.reply)
+  }
 
   for each in outgoing { @send(@sessions.peer(each.to), each.to, each.reply) }
 }
