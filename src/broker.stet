@@ -13,6 +13,12 @@ pub type Broker {
   min_stay: Duration,
   players: Map<Ticket, Player> = Map(),
 }
+  // Every player is somewhere on a level that exists.
+  claim every _, player in @players {
+    @levels.get(player.level) is some(level)
+      and if player.runner is some(runner) { runner.is_on(level) }
+  }
+
   // A ghost that hasn't been given its exit is someone who's still playing the viewer's level.
   claim every _, viewer in @players {
     every slot in viewer.lineup.slots {
@@ -173,8 +179,9 @@ pub fn Broker.leave(edit self, ticket: Ticket) {
   for _, edit player in @players { player.lineup.remove(ticket) }
 }
 
-// The ticket has to be one that has joined and not left, in this method and the next two.
 pub fn Broker.confirm_entrance(edit self, ticket: Ticket, appearance: u64, now: MonotonicTime) {
+  proved require @has(ticket)
+
   // It starts that stay now, in this game's own lineup, and changes no other slot.
   claim every viewer, after in @players {
     (old @players).get(viewer) is some(before) and every i, slot in before.lineup.slots {
@@ -187,6 +194,8 @@ pub fn Broker.confirm_entrance(edit self, ticket: Ticket, appearance: u64, now: 
 }
 
 pub fn Broker.confirm_exit(edit self, ticket: Ticket, appearance: u64) {
+  proved require @has(ticket)
+
   // It frees that slot, in this game's own lineup, and changes no other.
   claim every viewer, after in @players {
     (old @players).get(viewer) is some(before) and every i, slot in before.lineup.slots {
@@ -201,6 +210,8 @@ pub fn Broker.confirm_exit(edit self, ticket: Ticket, appearance: u64) {
 // Takes in a player's frame, and returns a copy for each game that's showing that player.
 pub fn Broker.publish(edit self, ticket: Ticket, frame: Frame, now: MonotonicTime) -> List<Outgoing>
     fails Refusal {
+  proved require @has(ticket)
+
   claim if succeeds {
     every each in result { @may_forward(each, ticket, frame) }
   }
@@ -266,6 +277,8 @@ spec fn reaches(copies: [Outgoing], to: Ticket, slots: [Slot], from: Ticket, fra
 }
 
 fn Broker.copies_of(self, ticket: Ticket, frame: Frame) -> List<Outgoing> {
+  proved require @has(ticket)
+
   claim every each in result { @may_forward(each, ticket, frame) }
   claim @reaches_every_viewer(result, ticket, frame)
 
@@ -434,6 +447,9 @@ fn Broker.standings_by_level(self, now: MonotonicTime) -> Map<LevelId, List<Stan
 
 // This includes the viewer, whom the lineup won't take.
 fn rivals_of(viewer: Runner, level: Level, standings: [Standing]) -> List<Rival> {
+  proved require level.has_place(viewer.place),
+    every other in standings { level.has_place(other.place) }
+
   claim every rival in result {
     any other in standings {
       rival.visit == other.visit

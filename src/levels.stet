@@ -13,12 +13,19 @@ pub data LegPlan is Json { from: u16, to: u16, par_ms: ParMs, via: List<Point> =
 pub type ParMs = u32 where it > 0
 
 pub type Level { checkpoints: List<Checkpoint> }
+  claim every checkpoint in @checkpoints { checkpoint.fits(@checkpoints.size) }
 
 // `legs` lead out of it. `par_to` has the quickest way to each checkpoint that can be reached.
 type Checkpoint { legs: List<Leg>, par_to: List<Duration?> }
 
+spec fn Checkpoint.fits(self, count: Int) -> Bool {
+  @par_to.size == count and every leg in @legs { leg.to < count }
+}
+
+pub type Par = Duration where 0s < it <= Duration.from_ms(u32.max_value())
+
 // `path` includes both checkpoints.
-pub data Leg { to: Size, par: Duration, path: List<Point> }
+pub data Leg { to: Size, par: Par, path: List<Point> }
 
 // Where a runner is: `along` past its last checkpoint, on one of the legs that leave it. `leg` is
 // none while it could still take any of them, and at a finish.
@@ -60,9 +67,12 @@ fn build(plan: LevelPlan) -> Level fails Flaw {
   pars: List<u32> = plan.legs.map(leg => u32(leg.par_ms))
   var checkpoints = List<Checkpoint>()
   for from in 0..count {
+    invariant checkpoints.size == from
+      and every checkpoint in checkpoints { checkpoint.fits(count) }
+
     paths = routes.shortest_paths([from], pars)
     checkpoints.push(Checkpoint {
-      legs: plan.legs.filter(leg => leg.from == from).map(leg => build_leg(leg, plan.checkpoints)),
+      legs: build_legs(plan, from),
       par_to: List.filled_by(count, to => paths.cost(to).map(ms => Duration.from_ms(ms))),
     })
   }
@@ -70,7 +80,19 @@ fn build(plan: LevelPlan) -> Level fails Flaw {
   Level { checkpoints }
 }
 
+fn build_legs(plan: LevelPlan, from: Size) -> List<Leg> {
+  proved require every leg in plan.legs {
+    leg.from < plan.checkpoints.size and leg.to < plan.checkpoints.size
+  }
+
+  claim every leg in result { leg.to < plan.checkpoints.size }
+
+  plan.legs.filter(leg => leg.from == from).map(leg => build_leg(leg, plan.checkpoints))
+}
+
 fn build_leg(leg: LegPlan, checkpoints: [Point]) -> Leg {
+  proved require leg.from < checkpoints.size and leg.to < checkpoints.size
+
   var path: List<Point> = [checkpoints[leg.from]]
   path.extend(leg.via)
   path.push(checkpoints[leg.to])
@@ -79,11 +101,27 @@ fn build_leg(leg: LegPlan, checkpoints: [Point]) -> Leg {
 
 pub fn Level.has_checkpoint(self, checkpoint: Size) -> Bool { checkpoint < @checkpoints.size }
 
-pub fn Level.legs_from(self, checkpoint: Size) -> [Leg] { @checkpoints[checkpoint].legs }
+pub fn Level.legs_from(self, checkpoint: Size) -> [Leg] {
+  proved require @has_checkpoint(checkpoint)
+
+  @checkpoints[checkpoint].legs
+}
+
+pub spec fn Level.has_place(self, place: Place) -> Bool {
+  @has_checkpoint(place.checkpoint) and @has_leg(place.checkpoint, place.leg)
+}
+
+pub spec fn Level.has_leg(self, checkpoint: Size, leg: Size?) -> Bool {
+  if leg is some(index) {
+    @checkpoints.get(checkpoint) is some(last) and index < last.legs.size
+  }
+}
 
 // How far `rival` is ahead of `me`, which is negative if it's behind. It's none if they're on
 // different branches, so that neither can reach the place where the other is.
 pub fn Level.gap(self, me: Place, rival: Place) -> Duration? {
+  proved require @has_place(me) and @has_place(rival)
+
   claim (result is not none) == (@can_reach(me, rival) or @can_reach(rival, me))
 
   if me.checkpoint == rival.checkpoint {
@@ -113,6 +151,8 @@ spec fn Level.has_route(self, from: Size, to: Size) -> Bool {
 
 // The quickest way from `place` to a later checkpoint, if there's any.
 fn Level.par_between(self, place: Place, checkpoint: Size) -> Duration? {
+  proved require @has_place(place) and @has_checkpoint(checkpoint)
+
   last = @checkpoints[place.checkpoint]
   if place.leg is some(taken) {
     leg = last.legs[taken]

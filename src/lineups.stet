@@ -8,6 +8,8 @@ import ./tickets { Ticket }
 pub const max_limit = 8
 pub type Limit = Int where 0 <= it <= max_limit
 
+pub type SlotNumber = Int where 0 <= it < max_limit
+
 pub type PlayerId = distinct u64
 
 // One visit to a level. A player who restarts the game has two, until the old one times out.
@@ -40,6 +42,8 @@ pub type Lineup {
   pub readonly slots: List<Slot>,
   appearances: u64 = 0,
 }
+  claim @slots.size <= max_limit
+
   // Nobody gets their own ghost.
   claim every slot in @slots { not is_occupied_by(slot, @owner) }
 
@@ -127,11 +131,15 @@ pub fn Lineup.admit(edit self, ghost: Visit) {
 
 // A stay is timed from the game's acknowledgment, so that a lost notice can't shorten it.
 pub fn Lineup.may_dismiss(self, index: Size, now: MonotonicTime) -> Bool {
+  proved require index < @slots.size
+
   @slots[index] is :showing(_, since) and now - since >= @min_stay
 }
 
 // Does nothing to a ghost that hasn't had its minimum stay.
 pub fn Lineup.dismiss(edit self, index: Size, reason: ExitReason, now: MonotonicTime) {
+  proved require index < @slots.size
+
   if @may_dismiss(index, now) and @slots[index] is :showing(appearance, _) {
     @slots[index] = :leaving(appearance, reason)
   }

@@ -1,4 +1,6 @@
 // A UDP broker that shows each player of a platform game a few live ghosts to race against.
+must only panic explicitly  // One task runs everything, so a guard that failed would stop it all.
+
 import cli
 import io
 import net

@@ -1,6 +1,6 @@
 // What games and the broker say to each other. wire.stet turns these into bytes and back.
 import ./levels { LevelId }
-import ./lineups { ExitReason, Limit, PlayerId }
+import ./lineups { ExitReason, Limit, PlayerId, SlotNumber }
 import ./runners { Sighting }
 import ./tickets { Ticket }
 
@@ -31,8 +31,8 @@ pub type Reply =
   | ticket(nonce: u64)
   | welcome
   | refusal(Refusal)
-  | entrance(slot: Size, appearance: u64, name: Name)
-  | exit(slot: Size, appearance: u64, ExitReason)
-  | ghost_frame(slot: Size, appearance: u64, Frame)
+  | entrance(slot: SlotNumber, appearance: u64, name: Name)
+  | exit(slot: SlotNumber, appearance: u64, ExitReason)
+  | ghost_frame(slot: SlotNumber, appearance: u64, Frame)
 
 pub data Outgoing { to: Ticket, reply: Reply }

@@ -80,6 +80,8 @@ pub fn choose(lineup: Lineup, rivals: [Rival], now: MonotonicTime) -> Change? {
       and any rival in rivals { rival.visit == ghost and not rival.is_idle }
   }
 
+  claim if result is some(:dismiss(slot, _)) { slot < lineup.slots.size }
+
   // A free slot is filled if there's anyone to fill it.
   claim if lineup.has_room()
       and (any rival in rivals { not rival.is_idle and lineup.would_take(rival.visit.player) }) {
@@ -94,9 +96,7 @@ pub fn choose(lineup: Lineup, rivals: [Rival], now: MonotonicTime) -> Change? {
   }
 
   // A full lineup makes room for such a rival, unless one of its ghosts is nearly just ahead.
-  claim if needs_swap(lineup, rivals, now) {
-    result is some(:dismiss(slot, _)) and slot < lineup.slots.size
-  }
+  claim if needs_swap(lineup, rivals, now) { result is some(:dismiss(_, _)) }
 
   // A ghost that's just ahead goes only if another ghost or a newcomer is too.
   claim if result is some(:dismiss(slot, _)) and not has_leading_newcomer(lineup, rivals) {

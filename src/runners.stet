@@ -26,8 +26,15 @@ pub type Runner {
 }
   claim @place.checkpoint == @latest.checkpoint
 
-// The sighting's checkpoint has to be one of the level's, here and in `advance`.
+pub spec fn Runner.is_on(self, level: Level) -> Bool {
+  level.has_place(@place) and level.has_leg(@place.checkpoint, @nearest_leg)
+}
+
 pub fn Runner.new(level: Level, sighting: Sighting, now: MonotonicTime) -> Runner {
+  proved require level.has_checkpoint(sighting.checkpoint)
+
+  claim result.is_on(level)
+
   var runner = Runner {
     place: Place { checkpoint: sighting.checkpoint, leg: none, along: 0s },
     latest: sighting,
@@ -40,6 +47,10 @@ pub fn Runner.new(level: Level, sighting: Sighting, now: MonotonicTime) -> Runne
 }
 
 pub fn Runner.advance(edit self, level: Level, sighting: Sighting, now: MonotonicTime) {
+  proved require @is_on(level) and level.has_checkpoint(sighting.checkpoint)
+
+  claim @is_on(level)
+
   if sighting.checkpoint != @latest.checkpoint {
     measured_pace = @pace_on_reaching(level, sighting)
     self = Runner { ..Runner.new(level, sighting, now), measured_pace }
@@ -59,6 +70,8 @@ pub fn Runner.is_idle(self, now: MonotonicTime) -> Bool { now - @moved_at >= tim
 
 // The latest leg counts for half. A restart or a warp isn't a run of a leg, so it changes nothing.
 fn Runner.pace_on_reaching(self, level: Level, sighting: Sighting) -> Size? {
+  proved require @is_on(level)
+
   leg = level.legs_from(@latest.checkpoint)[@nearest_leg else return @measured_pace]
   elapsed_ms = Int(sighting.checkpoint_ms) - @latest.checkpoint_ms
   if leg.to != sighting.checkpoint or elapsed_ms <= 0 { return @measured_pace }
@@ -68,6 +81,8 @@ fn Runner.pace_on_reaching(self, level: Level, sighting: Sighting) -> Size? {
 
 // Moves the runner's place to its latest position. `legs` are those that leave its checkpoint.
 fn Runner.follow(edit self, legs: [Leg], now: MonotonicTime) {
+  proved require if @place.leg is some(leg) { leg < legs.size }
+
   fixes = legs.map(leg => nearest_point(leg, @latest.position))
   nearest = fixes.find_min_by(fix => fix.distance) else return
   is_tied = fixes.count(fix => fix.distance == fixes[nearest].distance) > 1

@@ -60,13 +60,22 @@ pub fn Sessions.begin(edit self, ticket: Ticket, peer: net.Peer, now: MonotonicT
   @open[ticket] = Session { peer, heard_at: now, frames: Bucket.full(frame_rate, now) }
 }
 
-// The ticket has to have a session, in this method and the next two.
-pub fn Sessions.peer(self, ticket: Ticket) -> net.Peer { @open[ticket].peer }
+pub fn Sessions.peer(self, ticket: Ticket) -> net.Peer {
+  proved require @has(ticket)
 
-pub fn Sessions.end(edit self, ticket: Ticket) { @open[ticket].has_left = true }
+  @open[ticket].peer
+}
+
+pub fn Sessions.end(edit self, ticket: Ticket) {
+  proved require @has(ticket)
+
+  @open[ticket].has_left = true
+}
 
 // Frames are what keep a session alive. Returns false if this one is over the game's rate.
 pub fn Sessions.count_frame(edit self, ticket: Ticket, now: MonotonicTime) -> Bool {
+  proved require @has(ticket)
+
   edit session = @open[ticket]
   session.heard_at = now
   session.frames.try_take(frame_rate, now) is :allowed

@@ -1,7 +1,7 @@
 // Reads and writes the datagrams that PROTOCOL.md describes.
 import cursor
 import ./levels { Point }
-import ./lineups { ExitReason, Limit, PlayerId }
+import ./lineups { ExitReason, Limit, PlayerId, SlotNumber }
 import ./messages { Frame, Join, Name, Pose, Refusal, Reply, Request }
 import ./runners { Sighting }
 import ./tickets { Ticket }
@@ -93,7 +93,7 @@ pub fn encode(ticket: Ticket, reply: Reply) -> List<u8> {
   bytes
 }
 
-fn put_stay(edit bytes: List<u8>, slot: Size, appearance: u64) {
+fn put_stay(edit bytes: List<u8>, slot: SlotNumber, appearance: u64) {
   bytes.push(u8(slot))
   bytes.put_be64(appearance)
 }

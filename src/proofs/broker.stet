@@ -58,6 +58,9 @@ proof fn race_with_rivals(
   rivals: [Rival],
   now: MonotonicTime,
 ) {
+  require broker.levels.get(viewer.level) is some(level)
+    and viewer.runner is some(runner)
+    and runner.is_on(level)
   require broker.are_rivals(viewer, rivals, now), races_with(viewer.lineup, after, rivals, now)
   claim broker.makes_a_race(viewer, after, now)
 }
