@@ -143,3 +143,93 @@ test "an unknown level or checkpoint is refused" {
   expect broker.join(Ticket(3), join_as(3, 1, level: 3)) fails :unknown_level
   expect broker.publish(bob, frame(2, 210, checkpoint: 5), start) fails :unknown_checkpoint
 }
+
+test "a ticket that's used again has each frame forwarded once" {
+  var broker = new_broker()
+  broker.enter(1, 1, start)
+  broker.enter(2, 2, start)
+  broker.review(start)
+  broker.leave(bob)
+  broker.enter(2, 3, start)
+  broker.review(start)
+  broker.confirm_entrance(ann, 2, start)
+  expect broker.publish(bob, frame(2, 210), start)
+    == [Outgoing { to: ann, reply: :ghost_frame(1, 2, frame(2, 210)) }]
+}
+
+// There are few of each, so that tickets are used again and players meet their other visits.
+type Few = u64 where it < 3
+
+type Step =
+  | join(ticket: Few, player: Few)
+  | leave(Few)
+  | publish(Few, number: Few, x: u8)
+  | acknowledge(Few)
+  | review(seconds: Few)
+
+// A ghost whose entrance a game has acknowledged, and whose exit hasn't been announced.
+data Seat { viewer: Ticket, slot: Int, appearance: u64, ghost: Ticket }
+
+// A game's name is its ticket.
+fn Broker.enter(edit self, ticket: u64, player: u64, now: MonotonicTime) {
+  @join(Ticket(ticket), Join { ..join_as(player, 2), name: "{ticket}" })
+  _ = @publish(Ticket(ticket), frame(1, 100), now)
+}
+
+test "each frame goes once to each game that's showing it, and each notice is sent once" (
+  steps: List<Step>,
+) {
+  var broker = new_broker(), now = start, seats = List<Seat>(), latest = Map<Ticket, u32>()
+  opening: List<Step> = [:join(0, 0), :join(1, 1), :join(2, 2), :review(0), :acknowledge(0)]
+  for step in opening + steps {
+    due = broker.notices()
+    match step {
+      :join(ticket, player) => if not latest.has(Ticket(ticket)) {
+        broker.enter(ticket, player, now)
+        latest[Ticket(ticket)] = 1
+      }
+      :leave(ticket) => {
+        broker.leave(Ticket(ticket))
+        latest.swap_remove(Ticket(ticket))
+        seats.retain(seat => seat.viewer != Ticket(ticket))
+      }
+      :publish(ticket, number, x) => if latest.get(Ticket(ticket)) is some(last) {
+        sent = frame(last + u32(number), 10 * i32(x))
+        copies = broker.publish(Ticket(ticket), sent, now)
+        latest[Ticket(ticket)] = sent.number
+        viewers = seats.filter(seat => number > 0 and seat.ghost == Ticket(ticket))
+        expect copies.size == viewers.size and viewers.all(seat => {
+          copies.has(Outgoing {
+            to: seat.viewer,
+            reply: :ghost_frame(seat.slot, seat.appearance, sent),
+          })
+        })
+      }
+      :acknowledge(ticket) => for notice in due.filter(each => each.to == Ticket(ticket)) {
+        if notice.reply is :entrance(slot, appearance, name) {
+          broker.confirm_entrance(notice.to, appearance, now)
+          ghost = Ticket(name.to_u64() else panic("a name is a number"))
+          seats.push(Seat { viewer: notice.to, slot, appearance, ghost })
+        } else if notice.reply is :exit(_, appearance, _) {
+          broker.confirm_exit(notice.to, appearance)
+        }
+      }
+      :review(seconds) => {
+        now += 1s * Int(seconds)
+        broker.review(now)
+        news = broker.notices().filter(notice => not due.has(notice))
+        expect news.all(notice => news.count(each => each.to == notice.to) == 1)
+      }
+    }
+
+    notices = broker.notices()
+    for notice in notices {
+      expect notices.count(each => each == notice) == 1
+      if notice.reply is :exit(_, appearance, _) {
+        seats.retain(seat => (seat.viewer, seat.appearance) != (notice.to, appearance))
+      }
+    }
+
+    expect seats.all(seat => latest.has(seat.ghost))
+  }
+}

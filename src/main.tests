@@ -81,6 +81,19 @@ test "a datagram that isn't a request gets no reply" {
   })
 }
 
+test "a frame that's too long is dropped, and not cut short" {
+  with_server(() => {
+    (_, bob) = ann_watching_bob()
+    for extra in [61, 99, 1400] {
+      expect send("bob", frame(bob, 2, 210) + List.filled(extra, u8(0))).is_empty()
+      expect send("ann", []).is_empty()
+    }
+
+    _ = send("bob", frame(bob, 2, 210) + List.filled(60, u8(0)), 0s)
+    expect send("ann", []).size == 33 + 64
+  })
+}
+
 test "a ghost fades in, runs and fades out" {
   with_server(() => {
     (ann, bob) = ann_watching_bob()
