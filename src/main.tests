@@ -110,6 +110,18 @@ test "a ghost fades in, runs and fades out" {
   })
 }
 
+test "a notice is repeated five times a second" {
+  with_server(() => {
+    ann = joined("ann", limit: 1)
+    _ = send("bob", frame(joined("bob"), 1, 200), 0s)
+    entrance = message("e", ann, concat([first_stay, "bob"]))
+    expect send("ann", frame(ann, 1, 100)) == entrance
+    since = checkpoint()
+    for _ in 0..10 { expect send("ann", []) == entrance }
+    expect 1950 <= checkpoint().at - since.at <= 2050
+  })
+}
+
 test "a game that's silent for five seconds has left the level" {
   with_server(() => {
     (ann, bob) = ann_watching_bob()
