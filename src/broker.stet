@@ -507,6 +507,7 @@ fn watchers_by_ghost(players: Map<Ticket, Player>) -> Map<Ticket, List<Ticket>> 
 
   var watchers = Map<Ticket, List<Ticket>>()
   for ticket, player in players {
+    // The lists only grow, so a viewer that's done stays listed.
     invariant every done, viewer in players {
       _rest.has(done) or lists_viewer(watchers, done, viewer.lineup.slots)
     }

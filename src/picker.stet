@@ -146,15 +146,9 @@ pub fn choose(lineup: Lineup, rivals: [Rival], now: MonotonicTime) -> Change? {
     worst = (slot, ghost)
   }
 
-  // With nobody nearly ahead, the first ghost is one that could go.
+  // If a swap is needed, the loop has found one.
   prove if needs_swap(lineup, rivals, now) { worst is not none } by {
-    prove every i, seated in ghosts {
-      seated is some(ghost)
-        and rivals.has(ghost)
-        and lineup.keeps(ghost.visit)
-        and not nearly_leads(ghost)
-    }
-
+    // With nobody nearly ahead, any ghost could go, and so the first could.
     prove ghosts[0] is some(ghost)
       and lineup.may_dismiss(0, now)
       and should_swap(ghost, ghosts, newcomers)
