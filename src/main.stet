@@ -24,7 +24,11 @@ claim never uses network except [
 // What a game says reaches the broker only through the function that checks who said it.
 claim never uses Broker.confirm_entrance except [Server.obey]
 claim never uses Broker.confirm_exit except [Server.obey]
+claim never uses Broker.join except [Server.obey]
 claim never uses Broker.publish except [Server.obey]
+
+// A review given the wrong time could cut a stay short, and this one is given the clock's.
+claim never uses Broker.review except [Server.review]
 
 type Stay = Duration where it >= 0s
 type Quota = Int where it >= 1

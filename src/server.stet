@@ -33,6 +33,8 @@ pub fn Server.run(edit self) -> Bool {
       and after Udp.receive returned _ { Clock.monotonic called }
   }
 
+  claim before Server.review(_, now) { last Clock.monotonic returned now }
+
   var datagram = List<u8>(), next_review = Clock.monotonic()
   while not tasks.is_canceled() {
     time_left = next_review - Clock.monotonic()
@@ -71,6 +73,7 @@ fn Server.review(edit self, now: MonotonicTime) {
 
   // The lineups are reviewed, and then every notice that's due is sent.
   claim Broker.notices called
+  claim before Broker.review(_, at) { at == now }
   claim before Broker.notices(_) { Broker.review(_, now) returned _ }
   claim after Broker.notices returned notices { Server.deliver(_, notices) returned _ }
 
@@ -104,6 +107,9 @@ fn Server.handle(edit self, peer: net.Peer, datagram: [u8], now: MonotonicTime) 
   }
 
   claim Server.obey.calls.size <= 1
+  claim before Server.obey(_, sender, ticket, request, at) {
+    sender == peer and at == now and wire.parse(datagram) returned some((ticket, request))
+  }
 
   (ticket, request) = wire.parse(datagram) else return
   @obey(peer, ticket, request, now) catch reason { @send(peer, ticket, :refusal(reason)) }
@@ -143,9 +149,15 @@ fn Server.obey(edit self, peer: net.Peer, ticket: Ticket, request: Request, now:
   claim if is_player and request is :entrance_seen(_) { Broker.confirm_entrance called }
   claim if is_player and request is :exit_seen(_) { Broker.confirm_exit called }
 
+  // A join or a frame reaches the broker as the game sent it.
+  claim before Broker.join(_, game, join) { game == ticket and request == :join(join) }
+  claim before Broker.publish(_, game, frame, at) {
+    is_player and game == ticket and request == :frame(frame) and at == now
+  }
+
   // A player's frame is published unless it's over the rate, and all of its copies are sent.
-  claim if is_player and request is :frame(frame) {
-    Sessions.count_frame returned false or Broker.publish(_, ticket, frame, now) called
+  claim if is_player and request is :frame(_) {
+    Sessions.count_frame returned false or Broker.publish called
   }
 
   claim after Broker.publish returned copies { Server.deliver(_, copies) returned _ }
