@@ -38,24 +38,56 @@ A runner is placed at the nearest point on a leg out of its last checkpoint. So 
 back within a jump of itself, put a checkpoint at the turn.
 
 ## What's proved
-Of the broker's state and the messages that it decides to send:
-- No lineup holds its own player, and no frame is forwarded to the player who sent it.
+Lineups:
+- No lineup holds its own player, or anyone twice, and no frame is forwarded to the player who sent it.
 - A player has exactly as many slots as the limit they joined with, and every notice and frame is for
   one of those. A slot never changes ghost without an exit.
-- Once a ghost's entrance is acknowledged, nothing but its leaving ends its stay before the minimum.
+- A game's acknowledgment of an entrance starts that stay, timed from when the broker reads it, and
+  its acknowledgment of an exit frees that slot. Nothing else does either, and nobody else can.
+- Once a stay has started, nothing but the ghost's leaving ends it before the minimum.
+- A player who says that they're leaving, or whose session times out, gets an exit in every lineup
+  that had them.
+
+Frames and notices:
 - A frame is forwarded only to a game that has acknowledged that ghost's entrance and hasn't been
   given its exit, and only if its number is above all that were forwarded from that visit before.
-- When no ghost is just ahead and an eligible rival is, the picker gives a free slot to one who is.
-- A ticket or a refusal is no longer than any request that can cause one.
+- Every such game is sent it, unless it's late, over the frame rate or at an unknown checkpoint.
+- Each review sends every entrance and exit that hasn't been acknowledged, and no other.
+- These are handed to the socket in order, addressed to the game that they're for. The network may
+  still lose them.
+
+Picking, at each review, going by the places and gaps that the broker has measured:
+- A new ghost is a runner on the viewer's level and branch who isn't idle.
+- If there's a free slot and such a runner who could take it, a slot is filled. If one of them is
+  just ahead, the lineup then has a ghost that's just ahead.
+- A full lineup gives an exit to make room for a runner who's just ahead, if no ghost is within a
+  second of being so, and each has had its minimum stay and at least 2 seconds.
+- A lineup doesn't lose its last ghost that's just ahead, unless a newcomer is just ahead too.
+
+Strangers:
+- A game starts playing only by sending a ticket that passes the check for its own address and port.
+- A datagram from an address that isn't playing gets one reply at most, which is no longer than it
+  was. Everything else goes to addresses that are playing.
+
+No lookup, index, conversion or sum in this project's code can stop the broker, apart from what's
+listed under "What's checked at run time".
 
 ## What's only tested
-- That frames and notices do go out, in order, to the right address and as the right bytes.
-- Tickets, timeouts, quotas and the frame rate, and that a sender without a session gets nothing but
-  a ticket or a refusal.
-- Measuring branch, progress and pace, finding the rivals on a branch, and the rest of the picking,
-  including swaps.
+- Reading and writing the bytes that PROTOCOL.md describes. The proofs start from the parsed request,
+  and end at the encoder.
+- Measuring a runner's leg, progress, pace and idleness, a level's table of routes, and the size of a
+  gap. Routes and gaps are compared with a search of every way, on generated levels.
+- The rest of the picking: which rival is best, when a better one earns a swap, dropping a ghost on
+  another branch, and the reason that a review gives for an exit.
+- That reviews come five times a second and make one pick for each lineup, and that neither a frame
+  nor a notice is listed twice for one game.
+- That a ticket expires and is no good for another address, that a valid join is welcomed, and that
+  frames keep a session alive.
+- The frame rate and the quotas, including that an IPv6 /64 counts as one address. The tests make up
+  the addresses for that, and test/ipv6.py runs the built broker on IPv6 loopback.
 - The rules as a game sees them, in simulated crowds whose datagrams are lost, repeated and reordered
   (src/race.tests), and in the built broker at its full size (test/load.stet).
 
-Lookups by ticket, level and checkpoint are checked at run time. No datagram is known to make one
-fail, but if a bug did, the broker would stop.
+## What's checked at run time
+The broker would stop if its socket had no port, a sender had no IP address, a runner's progress
+weren't a finite number, or one lineup had 2^64 entrances. No datagram is known to cause any of those.
