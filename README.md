@@ -39,7 +39,7 @@ back within a jump of itself, put a checkpoint at the turn.
 
 ## What's proved
 Lineups:
-- No lineup holds its own player, or anyone twice, and no frame is forwarded to the player who sent it.
+- No lineup holds its own player, or anyone twice, and no frame goes to the player who sent it.
 - A player has exactly as many slots as the limit they joined with, and every notice and frame is for
   one of those. A slot never changes ghost without an exit.
 - A game's acknowledgment of an entrance starts that stay, timed from when the broker reads it, and
@@ -73,8 +73,8 @@ No lookup, index, conversion or sum in this project's code can stop the broker, 
 listed under "What's checked at run time".
 
 ## What's only tested
-- Reading and writing the bytes that PROTOCOL.md describes. The proofs start from the parsed request,
-  and end at the encoder.
+- That each datagram is taken from the socket whole, and is read and written as PROTOCOL.md says. The
+  proofs start from the parsed request, and end at the encoder.
 - Measuring a runner's leg, progress, pace and idleness, a level's table of routes, and the size of a
   gap. Routes and gaps are compared with a search of every way, on generated levels.
 - The rest of the picking: which rival is best, when a better one earns a swap, dropping a ghost on

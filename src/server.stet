@@ -102,6 +102,8 @@ fn Server.handle(edit self, peer: net.Peer, datagram: [u8], now: MonotonicTime) 
     }
   }
 
+  // Every request is acted on once, as it was sent.
+  claim wire.parse(datagram) called
   claim after wire.parse returned parsed {
     if parsed is some((ticket, request)) { Server.obey(_, peer, ticket, request, now) called }
   }
