@@ -179,6 +179,15 @@ test "a join may be repeated, but doesn't bring back a game that has left" {
   })
 }
 
+test "a second join isn't welcomed if it asks for another limit or level" {
+  with_server(() => {
+    ann = joined("ann", limit: 2)
+    other_terms = each(join("ann", ann, limit: 1), join("ann", ann, limit: 2, level: 2))
+    expect send("ann", other_terms) == refusal(ann, 1)
+    expect send("ann", join("ann", ann, limit: 2)) == message("w", ann)
+  })
+}
+
 test "an unknown level or checkpoint is refused, and the game can carry on" {
   with_server(() => {
     ann = ticket_for("ann")
