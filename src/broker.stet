@@ -140,7 +140,7 @@ pub spec fn Broker.has(self, ticket: Ticket) -> Bool { @players.has(ticket) }
 // Does nothing if this ticket has joined already.
 pub fn Broker.join(edit self, ticket: Ticket, join: Join) fails Refusal {
   claim succeeds == @levels.has(join.level)
-  claim if succeeds and not (old @players).has(ticket) {
+  claim if succeeds {
     @players.get(ticket) is some(player)
       and player.level == join.level
       and player.name == join.name

@@ -157,6 +157,9 @@ fn Server.obey(edit self, peer: net.Peer, ticket: Ticket, request: Request, now:
     is_player and game == ticket and request == :frame(frame) and at == now
   }
 
+  // A game is welcomed only if the broker has agreed to this join's terms.
+  claim before Server.send(_, _, _, reply) { reply is not :welcome or Broker.join returned _ }
+
   // A player's frame is published unless it's over the rate, and all of its copies are sent.
   claim if is_player and request is :frame(_) {
     Sessions.count_frame returned false or Broker.publish called
