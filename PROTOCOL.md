@@ -34,8 +34,9 @@ once and saves. Others never see it, and it's how the broker knows your own ghos
 
 A ticket is for one visit to one level, from one address and port. To change level, send a leave,
 fade out every ghost and start again. Do the same on refusal 1, which means that the ticket is too
-old, the session timed out, your address changed or the broker restarted. Refusal 4 is worth another
-try in a few seconds. Refusals 2 and 3 mean that the game and the levels file disagree.
+old or was used for a different join, the session timed out, your address changed or the broker
+restarted. Refusal 4 is worth another try in a few seconds. Refusals 2 and 3 mean that the game and
+the levels file disagree.
 
 ## Playing
 Send up to 60 frames a second, numbered from 1. Keep sending while the game is paused, since a game

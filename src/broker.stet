@@ -137,24 +137,29 @@ pub fn Broker.new(take levels: Map<LevelId, Level>, min_stay: Duration) -> Broke
 
 pub spec fn Broker.has(self, ticket: Ticket) -> Bool { @players.has(ticket) }
 
-// Does nothing if this ticket has joined already.
+// A ticket that has joined already may repeat its join, but can't change the terms.
 pub fn Broker.join(edit self, ticket: Ticket, join: Join) fails Refusal {
-  claim succeeds == @levels.has(join.level)
-  claim if succeeds {
-    @players.get(ticket) is some(player)
+  spec is_new = not (old @players).has(ticket)
+  claim if is_new { succeeds == @levels.has(join.level) } else { @players == old @players }
+  claim if is_new and succeeds { @players.get(ticket)?.lineup.min_stay == @min_stay }
+  claim succeeds
+    == (@players.get(ticket) is some(player)
       and player.level == join.level
       and player.name == join.name
       and player.lineup.owner == join.player
-      and player.lineup.slots.size == join.limit
-      and player.lineup.min_stay == @min_stay
-  }
+      and player.lineup.slots.size == join.limit)
 
   claim every other: Ticket {
     @players.has(other) == ((old @players).has(other) or (succeeds and other == ticket))
   }
 
+  if @players.get(ticket) is some(player) {
+    terms = (player.level, player.name, player.lineup.owner, player.lineup.slots.size)
+    if terms != (join.level, join.name, join.player, join.limit) { fail :no_session }
+    return
+  }
+
   if not @levels.has(join.level) { fail :unknown_level }
-  if @players.has(ticket) { return }
   lineup = Lineup.new(join.player, join.limit, @min_stay)
   @players[ticket] = Player { level: join.level, name: join.name, lineup }
 }

@@ -172,7 +172,7 @@ fn Server.obey(edit self, peer: net.Peer, ticket: Ticket, request: Request, now:
     :hello(nonce) =>
       @send(peer, @issuer.issue(sessions.endpoint_of(peer), nonce, now), :ticket(nonce))
     :join(join) => {
-      if not is_live { @admit(peer, ticket, join, now) }
+      if is_live { @broker.join(ticket, join) } else { @admit(peer, ticket, join, now) }
       @send(peer, ticket, :welcome)
     }
     :leave => if is_live {
