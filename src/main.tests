@@ -78,6 +78,8 @@ test "a datagram that isn't a request gets no reply" {
     for bytes in [reply, copy hello(7)[..19], hello(7) + [0], copy "GET / HTTP/1.1".bytes] {
       expect send("ann", bytes).is_empty()
     }
+
+    expect send("ann", message("H", 1, u64(7).be_bytes())).is_empty()
   })
 }
 
