@@ -58,6 +58,30 @@ test "a request that's cut short isn't read" {
   for size in 0..whole.size { expect parse(whole[..size]) is none }
 }
 
+// PROTOCOL.md's table of requests, by each one's whole size and the fields that have a range.
+fn is_request(bytes: [u8]) -> Bool {
+  bytes.size >= 12 and bytes.starts_with("GR1") and match bytes[3] {
+    'H' => bytes.size == 20 and bytes.be64(4) == 0
+    'J' => 31 <= bytes.size <= 63 and bytes[30] <= 8 and bytes[31..].utf8() is not none
+    'F' => 30 <= bytes.size <= 94
+    'E' | 'X' => bytes.size == 20
+    'L' => bytes.size == 12
+    else => false
+  }
+}
+
+test "a datagram of any size, with any one byte set, is read just if it's a request" {
+  blank = concat(["GR1", each("H", "J", "F", "E", "X", "L"), [u8(0); max_request_size]])
+  value = u8(each(1, 8, 9, 0x80))
+  for size in 1..=max_request_size {
+    for at in 0..=size {
+      var bytes = copy blank
+      bytes[at] = value
+      expect (parse(bytes[..size]) is not none) == is_request(bytes[..size])
+    }
+  }
+}
+
 test "no datagram makes the parser panic" (rest: List<u8>) {
   _ = parse(concat([datagram(each("H", "J", "F", "E", "X", "L"), ""), rest]))
 }
