@@ -32,7 +32,7 @@ fn read_message(edit fields: cursor.Cursor) -> (Ticket, Request) {
   kind = fields.u8()
   ticket = Ticket(fields.be64())
   request: Request = match kind {
-    'H' => :hello(fields.be64())
+    'H' if ticket == Ticket(0) => :hello(fields.be64())
     'J' => :join(read_join(edit fields))
     'F' => :frame(read_frame(edit fields))
     'E' => :entrance_seen(fields.be64())

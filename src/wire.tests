@@ -18,7 +18,7 @@ fn sample_frame() -> Frame {
 
 test "each request is read as PROTOCOL.md lays it out" {
   join = Join { nonce: 9, player: PlayerId(10), level: 258, limit: 8, name: "é" }
-  expect parse(datagram("H", "0000000000000009")) == (ticket, :hello(9))
+  expect parse(concat(["GR1H", [u8(0); 15], [9]])) == (Ticket(0), :hello(9))
   expect parse(datagram("J", "{join_fields} 08 c3a9")) == (ticket, :join(join))
   expect parse(datagram("F", "{frame_fields} ab")) == (ticket, :frame(sample_frame()))
   expect parse(datagram("E", "0000000000000003")) == (ticket, :entrance_seen(3))
