@@ -1,0 +1,54 @@
+// These tests hand requests straight to the server, since a scene can't send at the frame rate.
+import fake_net
+import ./levels { Point }
+import ./lineups { PlayerId }
+import ./messages { Frame }
+import ./runners { Sighting }
+import ./samples
+
+with fake_net
+
+const start = MonotonicTime.distant_past() + 1m
+
+data Game { peer: net.Peer, ticket: Ticket }
+
+// Returns the kind of each datagram that the server sends because of this request.
+fn Server.hear(edit self, game: Game, request: Request, after: Duration = 0s) -> List<u8> {
+  earlier = Udp.reply.calls.size
+  @obey(game.peer, game.ticket, request, start + after)
+  Udp.reply.calls[earlier..].map(call => call.args.bytes[3])
+}
+
+fn frame(number: u32) -> Request {
+  sighting = Sighting { checkpoint: 0, checkpoint_ms: 0, position: Point { x: 100, y: 0 } }
+  :frame(Frame { number, sighting, pose: [] })
+}
+
+fn Server.add_game(edit self, player: u8) -> Game {
+  peer = net.fake_sender([127, 0, 0, player], 5000)
+  game = Game { peer, ticket: @issuer.issue(sessions.endpoint_of(peer), 7, start) }
+  join = Join { nonce: 7, player: PlayerId(player), level: 1, limit: 1, name: "" }
+  expect @hear(game, :join(join)) == ['w']
+  expect @hear(game, frame(1)).is_empty()
+  game
+}
+
+// Returns a server, and a game that one other is showing.
+fn watched_game() -> (Server, Game) {
+  socket = net.listen_udp("127.0.0.1", 8090)
+  quotas = Quotas { in_all: 2, per_address: 2 }
+  var server = Server.new(socket, Broker.new(samples.all_levels(), 5s), quotas)
+  ann = server.add_game(1)
+  bob = server.add_game(2)
+  server.review(start)
+  expect server.hear(ann, :entrance_seen(1)).is_empty()
+  (server, bob)
+}
+
+test "a network that repeats a game's frames doesn't use up its frame rate" {
+  var (server, bob) = watched_game()
+  for number in u32(2)..150 {
+    expect server.hear(bob, frame(number - 1), 17ms * number).is_empty()
+    expect server.hear(bob, frame(number), 17ms * number) == ['f']
+  }
+}
