@@ -137,6 +137,10 @@ pub fn Broker.new(take levels: Map<LevelId, Level>, min_stay: Duration) -> Broke
 
 pub spec fn Broker.has(self, ticket: Ticket) -> Bool { @players.has(ticket) }
 
+pub spec fn Broker.latest_frame_of(self, ticket: Ticket) -> u32 {
+  @players.get(ticket)?.latest_frame else 0
+}
+
 // A ticket that has joined already may repeat its join, but can't change the terms.
 pub fn Broker.join(edit self, ticket: Ticket, join: Join) fails Refusal {
   spec is_new = not (old @players).has(ticket)

@@ -167,6 +167,16 @@ fn Server.obey(edit self, peer: net.Peer, ticket: Ticket, request: Request, now:
 
   claim after Broker.publish returned copies { Server.deliver(_, copies) returned _ }
 
+  // Only a game's new frames count toward its rate, each of them once.
+  claim before Sessions.count_frame(_, game, at) {
+    is_player
+      and game == ticket
+      and at == now
+      and not Sessions.count_frame called
+      and request is :frame(frame)
+      and frame.number > (old @broker).latest_frame_of(ticket)
+  }
+
   is_live = @sessions.is_live(ticket, peer)
   match request {
     :hello(nonce) =>
