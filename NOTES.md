@@ -36,5 +36,6 @@
 - A runner who hasn't moved for 3 seconds isn't picked, and as a ghost is the first to be replaced.
 - The minimum stay runs from when the game acknowledges the entrance.
 - A game gets no ghosts, and is nobody's ghost, until its first frame. Nobody is shown twice at once.
-- Frames beyond 60 a second, after a burst of 30, are dropped.
+- Frames beyond 60 a second, after a burst of 30, are dropped. Late frames don't count toward that,
+  but they do keep a session alive.
 - A game that has left counts toward the quotas until 5 seconds after its last frame or its join.

@@ -216,6 +216,12 @@ pub fn Broker.confirm_exit(edit self, ticket: Ticket, appearance: u64) {
   @players[ticket].lineup.confirm_exit(appearance)
 }
 
+pub fn Broker.is_late(self, ticket: Ticket, frame: Frame) -> Bool {
+  proved require @has(ticket)
+
+  frame.number <= @players[ticket].latest_frame
+}
+
 // Takes in a player's frame, and returns a copy for each game that's showing that player.
 pub fn Broker.publish(edit self, ticket: Ticket, frame: Frame, now: MonotonicTime) -> List<Outgoing>
     fails Refusal {
@@ -246,8 +252,8 @@ pub fn Broker.publish(edit self, ticket: Ticket, frame: Frame, now: MonotonicTim
       }
   }
 
+  if @is_late(ticket, frame) { return [] }
   edit player = @players[ticket]
-  if frame.number <= player.latest_frame { return [] }
   level = @levels[player.level]
   if not level.has_checkpoint(frame.sighting.checkpoint) { fail :unknown_checkpoint }
   player.latest_frame = frame.number

@@ -160,8 +160,10 @@ fn Server.obey(edit self, peer: net.Peer, ticket: Ticket, request: Request, now:
   // A game is welcomed only if the broker has agreed to this join's terms.
   claim before Server.send(_, _, _, reply) { reply is not :welcome or Broker.join returned _ }
 
-  // A player's frame is published unless it's over the rate, and all of its copies are sent.
-  claim if is_player and request is :frame(_) {
+  // A player's new frame is published unless it's over the rate, and all of its copies are sent.
+  spec is_new_frame =
+    request is :frame(sent) and sent.number > (old @broker).latest_frame_of(ticket)
+  claim if is_player and is_new_frame {
     Sessions.count_frame returned false or Broker.publish called
   }
 
@@ -169,12 +171,7 @@ fn Server.obey(edit self, peer: net.Peer, ticket: Ticket, request: Request, now:
 
   // Only a game's new frames count toward its rate, each of them once.
   claim before Sessions.count_frame(_, game, at) {
-    is_player
-      and game == ticket
-      and at == now
-      and not Sessions.count_frame called
-      and request is :frame(frame)
-      and frame.number > (old @broker).latest_frame_of(ticket)
+    is_player and is_new_frame and game == ticket and at == now and not Sessions.count_frame called
   }
 
   is_live = @sessions.is_live(ticket, peer)
@@ -190,8 +187,11 @@ fn Server.obey(edit self, peer: net.Peer, ticket: Ticket, request: Request, now:
       @broker.leave(ticket)
     }
     :frame(_) | :entrance_seen(_) | :exit_seen(_) if not is_live => fail :no_session
-    :frame(frame) => if @sessions.count_frame(ticket, now) {
-      @deliver(@broker.publish(ticket, frame, now))
+    :frame(frame) => {
+      @sessions.keep_alive(ticket, now)
+      if not @broker.is_late(ticket, frame) and @sessions.count_frame(ticket, now) {
+        @deliver(@broker.publish(ticket, frame, now))
+      }
     }
     :entrance_seen(appearance) => @broker.confirm_entrance(ticket, appearance, now)
     :exit_seen(appearance) => @broker.confirm_exit(ticket, appearance)

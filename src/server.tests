@@ -52,3 +52,10 @@ test "a network that repeats a game's frames doesn't use up its frame rate" {
     expect server.hear(bob, frame(number), 17ms * number) == ['f']
   }
 }
+
+test "a late frame still keeps its session alive" {
+  var (server, bob) = watched_game()
+  expect server.hear(bob, frame(1), 4s).is_empty()
+  server.review(start + 8.9s)
+  expect server.sessions.is_live(bob.ticket, bob.peer)
+}

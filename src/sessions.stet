@@ -72,13 +72,17 @@ pub fn Sessions.end(edit self, ticket: Ticket) {
   @open[ticket].has_left = true
 }
 
-// Frames are what keep a session alive. Returns false if this one is over the game's rate.
+pub fn Sessions.keep_alive(edit self, ticket: Ticket, now: MonotonicTime) {
+  proved require @has(ticket)
+
+  @open[ticket].heard_at = now
+}
+
+// Returns false if this frame is over the game's rate.
 pub fn Sessions.count_frame(edit self, ticket: Ticket, now: MonotonicTime) -> Bool {
   proved require @has(ticket)
 
-  edit session = @open[ticket]
-  session.heard_at = now
-  session.frames.try_take(frame_rate, now) is :allowed
+  @open[ticket].frames.try_take(frame_rate, now) is :allowed
 }
 
 // Forgets the games that have gone quiet, and returns their tickets.

@@ -60,7 +60,7 @@ test "a game that has left holds its place until five seconds after its last fra
   var sessions = Sessions.new(Quotas { in_all: 9, per_address: 1 })
   home = peer("192.0.2.1")
   sessions.begin(Ticket(1), home, start)
-  expect sessions.count_frame(Ticket(1), start + 1s)
+  sessions.keep_alive(Ticket(1), start + 1s)
   sessions.end(Ticket(1))
   expect sessions.expire(start + 5.999s).is_empty() and not sessions.has_room_for(home)
   expect sessions.expire(start + 6s) == [Ticket(1)] and sessions.has_room_for(home)
