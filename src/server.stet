@@ -77,6 +77,12 @@ fn Server.review(edit self, now: MonotonicTime) {
   claim before Broker.notices(_) { Broker.review(_, now) returned _ }
   claim after Broker.notices returned notices { Server.deliver(_, notices) returned _ }
 
+  // They go out once, and nothing else does.
+  claim never uses Udp.reply except [Server.deliver]
+  claim before Server.deliver(_, notices) {
+    last Broker.notices returned notices and not Server.deliver called
+  }
+
   expired = @sessions.expire(now)
   for at, ticket in expired {
     invariant every other: Ticket {
@@ -102,6 +108,12 @@ fn Server.handle(edit self, peer: net.Peer, datagram: [u8], now: MonotonicTime) 
     }
   }
 
+  // The broker's copies of a frame go out once. All else is a reply that says nothing of ghosts.
+  claim never uses Udp.reply except [Server.deliver, Server.answer]
+  claim before Server.deliver(_, copies) {
+    Broker.publish returned copies and not Server.deliver called
+  }
+
   // Every request is acted on once, as it was sent.
   claim wire.parse(datagram) called
   claim after wire.parse returned parsed {
@@ -114,7 +126,7 @@ fn Server.handle(edit self, peer: net.Peer, datagram: [u8], now: MonotonicTime) 
   }
 
   (ticket, request) = wire.parse(datagram) else return
-  @obey(peer, ticket, request, now) catch reason { @send(peer, ticket, :refusal(reason)) }
+  @obey(peer, ticket, request, now) catch reason { @answer(peer, ticket, :refusal(reason)) }
 }
 
 spec fn Server.has_player_at(self, peer: net.Peer) -> Bool {
@@ -160,6 +172,9 @@ fn Server.obey(edit self, peer: net.Peer, ticket: Ticket, request: Request, now:
   // A game is welcomed only if the broker has agreed to this join's terms.
   claim before Server.send(_, _, _, reply) { reply is not :welcome or Broker.join returned _ }
 
+  // Leaving cuts stays short, so no other request may do it, even to join again at once.
+  claim before Broker.leave(_, game) { is_player and game == ticket and request is :leave }
+
   // A player's new frame is published unless it's over the rate, and all of its copies are sent.
   spec is_new_frame =
     request is :frame(sent) and sent.number > (old @broker).latest_frame_of(ticket)
@@ -177,10 +192,10 @@ fn Server.obey(edit self, peer: net.Peer, ticket: Ticket, request: Request, now:
   is_live = @sessions.is_live(ticket, peer)
   match request {
     :hello(nonce) =>
-      @send(peer, @issuer.issue(sessions.endpoint_of(peer), nonce, now), :ticket(nonce))
+      @answer(peer, @issuer.issue(sessions.endpoint_of(peer), nonce, now), :ticket(nonce))
     :join(join) => {
       if is_live { @broker.join(ticket, join) } else { @admit(peer, ticket, join, now) }
-      @send(peer, ticket, :welcome)
+      @answer(peer, ticket, :welcome)
     }
     :leave => if is_live {
       @sessions.end(ticket)
@@ -221,6 +236,12 @@ fn Server.deliver(self, outgoing: [Outgoing]) {
   }
 
   for each in outgoing { @send(@sessions.peer(each.to), each.to, each.reply) }
+}
+
+fn Server.answer(self, peer: net.Peer, ticket: Ticket, reply: Reply) {
+  proved require reply is :ticket(_) | :welcome | :refusal(_)
+
+  @send(peer, ticket, reply)
 }
 
 // A datagram that can't be sent is like one that's lost, which the protocol allows for.
