@@ -1,3 +1,4 @@
+import ./levels { LegPlan, LevelPlan, ParMs }
 import ./samples { forked_level, high_road, low_road }
 
 const start = MonotonicTime.distant_past()
@@ -81,4 +82,79 @@ test "any frames leave a runner on its leg" (frames: List<(SampleCheckpoint, i32
 test "a leg with no length, such as a wait for a lift, is all at its start" {
   spot = Point { x: 5, y: 5 }
   expect nearest_point(Leg { to: 1, par: 4s, path: [spot, spot] }, spot).along == 0s
+}
+
+fn points(pairs: [(i32, i32)]) -> List<Point> { pairs.map(((x, y)) => Point { x, y }) }
+
+// Three legs lead from checkpoint 0 to 1. The bridge shares its first and last 1000 units with the
+// street, and the tunnel shares nothing.
+//
+//          .--bridge--.
+//     0----'--street--'----1
+//     '-------tunnel-------'
+table Road | length: Int {
+  street   | 4000
+  bridge   | 6000
+  tunnel   | 6000
+}
+
+fn Road.plan(self, ms_per_unit: Int) -> LegPlan {
+  via: List<Point> = match self {
+    :street => []
+    :bridge => points([(1000, 0), (1000, 1000), (3000, 1000), (3000, 0)])
+    :tunnel => points([(0, -1000), (4000, -1000)])
+  }
+
+  LegPlan { from: 0, to: 1, par_ms: ParMs(@length * ms_per_unit), via }
+}
+
+fn town(legs: [LegPlan]) -> Level {
+  levels.build_all([LevelPlan { id: 1, checkpoints: points([(0, 0), (4000, 0)]), legs }])[1]
+}
+
+// It starts at checkpoint 0, and is seen at each of these positions for a second.
+fn runner_through(level: Level, positions: [(i32, i32)]) -> Runner {
+  var runner = Runner.new(level, seen(0, 0, 0), start)
+  for i, (x, y) in positions {
+    for second in 1..=2 {
+      runner.advance(level, seen(0, x, y), start + 1s * (2 * i + second))
+    }
+  }
+
+  runner
+}
+
+test "a runner who's past where two legs meet is ahead of one who's nearly there" {
+  level = town([Road.street.plan(10), Road.bridge.plan(10)])
+  me = runner_through(level, [(3000, 100)])
+  rival = runner_through(level, [(3000, 100), (3200, 0)])
+  expect level.gap(me.place, rival.place) == 3s
+}
+
+test "a runner stays just ahead as it passes where two legs part" {
+  level = town([Road.bridge.plan(30), Road.street.plan(10)])
+  var me = runner_through(level, [(500, 0)]), rival = runner_through(level, [(800, 0)])
+  for step in 0..200 {
+    now = start + 2s + 50ms * step
+    me.advance(level, seen(0, i32(500 + 5 * step), 0), now)
+    rival.advance(level, seen(0, i32(800 + 5 * step), 0), now)
+    expect level.gap(me.place, rival.place) == 3s
+  }
+}
+
+test "a runner on a stretch that two legs share isn't on a third" {
+  level = town(Road.all.map(road => road.plan(10)))
+  me = runner_through(level, [(500, 0)])
+  expect level.gap(me.place, runner_through(level, [(0, -600)]).place) is none
+}
+
+test "two legs share a slope, even if one's bend had to be rounded" {
+  level = town([
+    LegPlan { from: 0, to: 1, par_ms: 40_000, via: points([(3000, 1000)]) },
+    LegPlan { from: 0, to: 1, par_ms: 40_000, via: points([(1000, 333)]) },
+  ])
+
+  me = runner_through(level, [(600, 200)])
+  rival = runner_through(level, [(3000, i32(each(1000, 111)))])
+  expect level.gap(me.place, rival.place) is some(gap) and gap > 0s
 }
