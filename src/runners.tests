@@ -158,3 +158,39 @@ test "two legs share a slope, even if one's bend had to be rounded" {
   rival = runner_through(level, [(3000, i32(each(1000, 111)))])
   expect level.gap(me.place, rival.place) is some(gap) and gap > 0s
 }
+
+// A straight part of the town: where it begins, and how far that is along each road that has it.
+table Stretch | x: Int | y: i32 | on_street: Int? | on_bridge: Int? | in_tunnel: Int? {
+  approach    | 0      | 0      | 0               | 0               | none
+  under       | 1500   | 0      | 1500            | none            | none
+  over        | 1500   | 1000   | none            | 2500            | none
+  below       | 1500   | -1000  | none            | none            | 2500
+  run_in      | 3000   | 0      | 3000            | 5000            | none
+}
+
+type Offset = Int where 200 <= it <= 900
+type MsPerUnit = Int where 5 <= it <= 50
+data Spot { stretch: Stretch, offset: Offset }
+
+fn Spot.position(self) -> (i32, i32) { (i32(@stretch.x + @offset), @stretch.y) }
+
+fn Spot.distance_on(self, road: Road) -> Int? {
+  @offset + (try [@stretch.on_street, @stretch.on_bridge, @stretch.in_tunnel][Int(road)])
+}
+
+test "a gap is along the quickest road that has both runners, whatever the pars and the past" (
+  speeds: [MsPerUnit; 3],
+  mine: [Spot; 2],
+  theirs: [Spot; 2],
+  is_reversed: Bool,
+) {
+  legs = Road.all.map(road => road.plan(speeds[Int(road)]))
+  level = town(if is_reversed { legs.reversed() } else { legs })
+  me = runner_through(level, mine.map(spot => spot.position()))
+  rival = runner_through(level, theirs.map(spot => spot.position()))
+  gaps = Road.all.filter_map(road => {
+    1ms * speeds[Int(road)] * ((try theirs[1].distance_on(road)) - (try mine[1].distance_on(road)))
+  })
+
+  expect level.gap(me.place, rival.place) == gaps.min_by(gap => gap.abs())
+}
