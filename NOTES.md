@@ -23,6 +23,8 @@
   same branch if there is such a route. So someone before a fork can race people on either side.
 - A runner has taken a leg once it's a second of par along it and has been nearest to it for a
   second. Until then it's on every branch from its checkpoint. It changes leg in the same way.
+- Legs out of one checkpoint that are equally near, to within a unit, are taken together. A runner on
+  such a stretch races people on any of those legs, and on no other.
 - Pace is par time over actual time, and the latest leg counts for half. It's par until a leg has
   been finished, and a restart doesn't reset it.
 - The best rival has the smallest sum of the gap now and the gap that the difference in pace would

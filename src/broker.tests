@@ -66,7 +66,7 @@ test "a frame that's repeated or overtaken is dropped, and doesn't move its runn
   var broker = ann_watching_bob()
   expect broker.publish(bob, frame(9, 290), start).size == 1
   expect broker.publish(bob, frame(each(0, 8, 9), 280), start).is_empty()
-  expect broker.players[bob].runner?.place.along == 2.9s
+  expect broker.players[bob].runner?.place.progress() == 2.9s
   expect broker.publish(bob, frame(10, 300), start).size == 1
 }
 

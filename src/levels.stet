@@ -27,9 +27,20 @@ pub type Par = Duration where 0s < it <= Duration.from_ms(u32.max_value())
 // `path` includes both checkpoints.
 pub data Leg { to: Size, par: Par, path: List<Point> }
 
-// Where a runner is: `along` past its last checkpoint, on one of the legs that leave it. `leg` is
-// none while it could still take any of them, and at a finish.
-pub data Place { checkpoint: Size, leg: Size?, along: Duration }
+// Where a runner is. For each leg out of its last checkpoint, `along` has how far along that leg it
+// is, or none if it isn't on it. It's on several if they overlap there, or it has yet to choose.
+pub data Place { checkpoint: Size, along: List<Duration?> }
+
+// How far it is from the checkpoint, by the quickest way. No legs leave a finish.
+pub fn Place.progress(self) -> Duration {
+  var least: Duration? = none
+  for along in @along { least = nearer(least, along else continue) }
+  least else 0s
+}
+
+fn nearer(best: Duration?, gap: Duration) -> Duration {
+  if best is some(other) and other.abs() <= gap.abs() { other } else { gap }
+}
 
 pub type Flaw = repeated_id | no_legs | unknown_checkpoint | has_loop
 pub data BadLevel { id: LevelId, flaw: Flaw }
@@ -108,13 +119,7 @@ pub fn Level.legs_from(self, checkpoint: Size) -> [Leg] {
 }
 
 pub spec fn Level.has_place(self, place: Place) -> Bool {
-  @has_checkpoint(place.checkpoint) and @has_leg(place.checkpoint, place.leg)
-}
-
-pub spec fn Level.has_leg(self, checkpoint: Size, leg: Size?) -> Bool {
-  if leg is some(index) {
-    @checkpoints.get(checkpoint) is some(last) and index < last.legs.size
-  }
+  @checkpoints.get(place.checkpoint) is some(last) and place.along.size == last.legs.size
 }
 
 // How far `rival` is ahead of `me`, which is negative if it's behind. It's none if they're on
@@ -124,25 +129,36 @@ pub fn Level.gap(self, me: Place, rival: Place) -> Duration? {
 
   claim (result is not none) == (@can_reach(me, rival) or @can_reach(rival, me))
 
-  if me.checkpoint == rival.checkpoint {
-    have_parted = me.leg is not none and rival.leg is not none and me.leg != rival.leg
-    return if have_parted { none } else { rival.along - me.along }
-  }
-
-  if @par_between(me, rival.checkpoint) is some(par) { return par + rival.along }
+  if me.checkpoint == rival.checkpoint { return gap_on_shared_leg(me, rival) }
+  if @par_between(me, rival.checkpoint) is some(par) { return par + rival.progress() }
   par_to_mine = try @par_between(rival, me.checkpoint)
-  -(par_to_mine + me.along)
+  -(par_to_mine + me.progress())
 }
 
-// Before a runner has taken a leg, it can reach whatever its checkpoint can.
+fn gap_on_shared_leg(me: Place, rival: Place) -> Duration? {
+  proved require me.along.size == rival.along.size
+
+  if me.along.is_empty() { return 0s }
+  var gap: Duration? = none
+  for leg, along in me.along {
+    if along is some(mine) and rival.along[leg] is some(theirs) { gap = nearer(gap, theirs - mine) }
+  }
+
+  gap
+}
+
 spec fn Level.can_reach(self, from: Place, to: Place) -> Bool {
   if from.checkpoint == to.checkpoint {
-    return from.leg is none or to.leg is none or from.leg == to.leg
+    return from.along.is_empty()
+      or any leg in 0..from.along.size { from.is_on_leg(leg) and to.is_on_leg(leg) }
   }
 
   last = @checkpoints.get(from.checkpoint) else return false
-  taken = from.leg else return @has_route(from.checkpoint, to.checkpoint)
-  last.legs.get(taken) is some(leg) and @has_route(leg.to, to.checkpoint)
+  any i, leg in last.legs { from.is_on_leg(i) and @has_route(leg.to, to.checkpoint) }
+}
+
+spec fn Place.is_on_leg(self, leg: Int) -> Bool {
+  0 <= leg < @along.size and @along[leg] is not none
 }
 
 spec fn Level.has_route(self, from: Size, to: Size) -> Bool {
@@ -153,12 +169,13 @@ spec fn Level.has_route(self, from: Size, to: Size) -> Bool {
 fn Level.par_between(self, place: Place, checkpoint: Size) -> Duration? {
   proved require @has_place(place) and @has_checkpoint(checkpoint)
 
-  last = @checkpoints[place.checkpoint]
-  if place.leg is some(taken) {
-    leg = last.legs[taken]
-    return leg.par - place.along + (try @checkpoints[leg.to].par_to[checkpoint])
+  var quickest: Duration? = none
+  for i, leg in @checkpoints[place.checkpoint].legs {
+    if place.along[i] is some(along) and @checkpoints[leg.to].par_to[checkpoint] is some(onward) {
+      // Until a runner has chosen, its progress on a long leg can be more than a short one's par.
+      quickest = nearer(quickest, max(leg.par - along + onward, 0s))
+    }
   }
 
-  // `along` is for the nearest leg, which may be longer than the quickest way.
-  max((try last.par_to[checkpoint]) - place.along, 0s)
+  quickest
 }

@@ -1,6 +1,8 @@
-import ./samples { forked_level, high_road, low_road }
+import ./samples { forked_level, high_road, low_road, place_on }
 
-fn at(checkpoint: Size, leg: Size?, along: Duration) -> Place { Place { checkpoint, leg, along } }
+fn at(checkpoint: Size, leg: Size?, along: Duration) -> Place {
+  place_on(forked_level(), checkpoint, leg, along)
+}
 
 fn gap(me: Place, rival: Place) -> Duration? { forked_level().gap(me, rival) }
 
@@ -89,7 +91,7 @@ test "on any routes, a gap is the quickest way from one runner to the other" (ro
 
   // Each runner is 1 ms along a leg.
   places = List.filled_by(legs.size, i => {
-    at(legs[i].from, legs[..i].count(leg => leg.from == legs[i].from), 1ms)
+    place_on(level, legs[i].from, legs[..i].count(leg => leg.from == legs[i].from), 1ms)
   })
 
   lead = List.filled_by(legs.size, i => legs.map(theirs => {
@@ -105,7 +107,7 @@ test "on any routes, a gap is the quickest way from one runner to the other" (ro
     for checkpoint in u16(0)..5 {
       if checkpoint == legs[i].from { continue }
       if quickest(legs, checkpoint, legs[i].from) is some(way) {
-        expect level.gap(at(checkpoint, none, 0s), me) == way + 1ms
+        expect level.gap(place_on(level, checkpoint, none, 0s), me) == way + 1ms
       }
     }
   }

@@ -6,6 +6,9 @@ import ./levels { Leg, Level, Place, Point }
 const fork_zone = 1s
 const time_to_settle = 1s
 
+// A bend is rounded to whole units, so two legs that overlap can be up to this far apart.
+const overlap_margin = 1.0
+
 const time_to_idle = 3s
 
 // A pace is a speed, in thousandths of par.
@@ -20,14 +23,14 @@ pub type Runner {
   latest: Sighting,
   moved_at: MonotonicTime,
   nearest_leg: Size? = none,
-  heading: Size? = none,  // the leg that it seems to be taking
+  heading: List<Bool> = [],  // for each leg, whether it seems to be on it
   heading_since: MonotonicTime,
   measured_pace: Size? = none,
 }
   claim @place.checkpoint == @latest.checkpoint
 
 pub spec fn Runner.is_on(self, level: Level) -> Bool {
-  level.has_place(@place) and level.has_leg(@place.checkpoint, @nearest_leg)
+  level.has_place(@place) and if @nearest_leg is some(leg) { leg < @place.along.size }
 }
 
 pub fn Runner.new(level: Level, sighting: Sighting, now: MonotonicTime) -> Runner {
@@ -35,14 +38,15 @@ pub fn Runner.new(level: Level, sighting: Sighting, now: MonotonicTime) -> Runne
 
   claim result.is_on(level)
 
+  legs = level.legs_from(sighting.checkpoint)
   var runner = Runner {
-    place: Place { checkpoint: sighting.checkpoint, leg: none, along: 0s },
+    place: Place { checkpoint: sighting.checkpoint, along: List.filled(legs.size, some(0s)) },
     latest: sighting,
     moved_at: now,
     heading_since: now,
   }
 
-  runner.follow(level.legs_from(sighting.checkpoint), now)
+  runner.follow(legs, now)
   runner
 }
 
@@ -81,24 +85,48 @@ fn Runner.pace_on_reaching(self, level: Level, sighting: Sighting) -> Size? {
 
 // Moves the runner's place to its latest position. `legs` are those that leave its checkpoint.
 fn Runner.follow(edit self, legs: [Leg], now: MonotonicTime) {
-  proved require if @place.leg is some(leg) { leg < legs.size }
+  proved require @place.along.size == legs.size
 
   fixes = legs.map(leg => nearest_point(leg, @latest.position))
   nearest = fixes.find_min_by(fix => fix.distance) else return
-  is_tied = fixes.count(fix => fix.distance == fixes[nearest].distance) > 1
-  heading: Size? = if is_tied or fixes[nearest].along < fork_zone { none } else { nearest }
+  is_at_fork = fixes.any(fix => fix.ties(fixes[nearest]) and fix.along < fork_zone)
+  heading = fixes.map(fix => is_at_fork or fix.ties(fixes[nearest]))
   if heading != @heading {
     @heading = heading
     @heading_since = now
   }
 
-  if now - @heading_since >= time_to_settle { @place.leg = heading }
+  has_settled = now - @heading_since >= time_to_settle
+  is_on = if has_settled { @heading } else { @place.along.map(along => along is not none) }
   @nearest_leg = nearest
-  @place.along = fixes[@place.leg else nearest].along
+  @place.along = measure(fixes, is_on, @place.along)
+}
+
+// How far a runner is along each leg that it's on. `before` is the answer for its previous frame.
+fn measure(fixes: [Fix], is_on: [Bool], before: [Duration?]) -> List<Duration?> {
+  proved require fixes.size > 0, fixes.size == is_on.size == before.size
+
+  var nearest: Size = 0
+  for leg, fix in fixes {
+    if is_on[leg] and (not is_on[nearest] or fix.distance < fixes[nearest].distance) {
+      nearest = leg
+    }
+  }
+
+  List.filled_by(fixes.size, leg => {
+    if not is_on[leg] { return none }
+    if fixes[leg].ties(fixes[nearest]) { return some(fixes[leg].along) }
+
+    // It has veered away from this leg, so it's credited with what it gains on the nearest.
+    head_start = if (before[leg], before[nearest]) is (some(a), some(b)) { a - b } else { 0s }
+    some(fixes[nearest].along + head_start)
+  })
 }
 
 // A point on a leg, and how far the player is from it.
 data Fix { along: Duration, distance: F64 }
+
+fn Fix.ties(self, other: Fix) -> Bool { (@distance - other.distance).abs() < overlap_margin }
 
 fn nearest_point(leg: Leg, position: Point) -> Fix {
   var best_distance = F64.infinity(), best_length = 0.0, length = 0.0

@@ -1,5 +1,5 @@
 import ./levels { LegPlan, LevelPlan, ParMs }
-import ./samples { forked_level, high_road, low_road }
+import ./samples { forked_level, high_road, low_road, place_on }
 
 const start = MonotonicTime.distant_past()
 
@@ -14,25 +14,25 @@ fn Runner.see(edit self, sighting: Sighting, after: Duration) {
 }
 
 test "progress is the share of a leg's par, whatever the height of a jump" {
-  expect runner_at(seen(0, 250, 80)).place.along == 2.5s
-  expect runner_at(seen(0, -40, 0)).place.along == 0s
-  expect runner_at(seen(0, 1200, 0)).place.along == 10s
-  expect runner_at(seen(1, 1500, 500)).place.along == 10s  // past the high road's bend
-  expect runner_at(seen(4, 4100, 0)).place == Place { checkpoint: 4, leg: none, along: 0s }
+  expect runner_at(seen(0, 250, 80)).place.progress() == 2.5s
+  expect runner_at(seen(0, -40, 0)).place.progress() == 0s
+  expect runner_at(seen(0, 1200, 0)).place.progress() == 10s
+  expect runner_at(seen(1, 1500, 500)).place.progress() == 10s  // past the high road's bend
+  expect runner_at(seen(4, 4100, 0)).place == place_on(forked_level(), 4, none, 0s)
 }
 
 test "a runner has taken a branch after a second on it" {
   var runner = runner_at(seen(1, 1000, 200))
   runner.see(seen(1, 1000, 290), 999ms)
-  expect runner.place.leg is none
+  expect not runner.place.along.has(none)
   runner.see(seen(1, 1000, 300), 1s)
-  expect runner.place == Place { checkpoint: 1, leg: high_road, along: 3s }
+  expect runner.place == place_on(forked_level(), 1, high_road, 3s)
 }
 
 test "waiting at a fork doesn't choose a branch" {
   var runner = runner_at(seen(1, 1020, 0))
   runner.see(seen(1, 1020, 0), 1m)
-  expect runner.place.leg is none
+  expect not runner.place.along.has(none)
 }
 
 test "a jump toward another branch doesn't count, but a fall onto it does" {
@@ -40,9 +40,9 @@ test "a jump toward another branch doesn't count, but a fall onto it does" {
   runner.see(seen(1, 1500, 500), 1s)
   runner.see(seen(1, 1550, 100), 1.5s)
   runner.see(seen(1, 1600, 100), 2.4s)
-  expect runner.place == Place { checkpoint: 1, leg: high_road, along: 11s }
+  expect runner.place == place_on(forked_level(), 1, high_road, 11s)
   runner.see(seen(1, 1600, 0), 2.5s)
-  expect runner.place == Place { checkpoint: 1, leg: low_road, along: 6s }
+  expect runner.place == place_on(forked_level(), 1, low_road, 6s)
 }
 
 test "pace comes from checkpoint times, and the latest leg counts for half" {
@@ -75,7 +75,8 @@ test "any frames leave a runner on its leg" (frames: List<(SampleCheckpoint, i32
   var runner = runner_at(seen(0, 0, 0))
   for i, (checkpoint, x, y, checkpoint_ms) in frames {
     runner.see(seen(checkpoint, x, y, checkpoint_ms), 600ms * i)
-    expect runner.place.checkpoint == checkpoint and 0s <= runner.place.along <= 20s
+    expect runner.place.checkpoint == checkpoint and 0s <= runner.place.progress() <= 20s
+    expect checkpoint == 4 or runner.place.along.any(along => along is not none)
   }
 }
 
