@@ -88,6 +88,18 @@ test "a nearer runner on the other branch is passed over for one on mine" {
   expect broker.notices() == [Outgoing { to: ann, reply: :entrance(0, 1, "p3") }]
 }
 
+test "games that join partway through a run get no ghosts from the other branch" {
+  var broker = new_broker()
+  runners: [(u64, i32, i32); 3] = [(1, 2000, 0), (2, 1550, 500), (3, 2200, 0)]
+  for (player, x, y) in runners {
+    broker.join(Ticket(player), join_as(player, if player == 1 { 2 } else { 0 }))
+    _ = broker.publish(Ticket(player), frame(1, x, y, checkpoint: 1), start)
+  }
+
+  for _ in 0..2 { broker.review(start) }
+  expect broker.notices() == [Outgoing { to: ann, reply: :entrance(0, 1, "p3") }]
+}
+
 test "a ghost that leaves the level gets its exit at once" {
   var broker = ann_watching_bob()
   broker.leave(bob)
