@@ -195,3 +195,17 @@ test "a gap is along the quickest road that has both runners, whatever the pars 
 
   expect level.gap(me.place, rival.place) == gaps.min_by(gap => gap.abs())
 }
+
+test "a runner that's first seen anywhere is placed like one that has been there a while" (
+  speeds: [MsPerUnit; 3],
+  first: Spot,
+  second: Spot,
+) {
+  level = town(Road.all.map(road => road.plan(speeds[Int(road)])))
+  var runner = Runner.new(level, seen(0, first.position().0, first.position().1), start)
+  expect runner.place == runner_through(level, [first.position()]).place
+
+  // Its first frame may have caught it in a jump, so that one doesn't bind it.
+  runner.advance(level, seen(0, second.position().0, second.position().1), start + 50ms)
+  expect runner.place == runner_through(level, [second.position()]).place
+}
