@@ -23,6 +23,7 @@
   same branch if there is such a route. So someone before a fork can race people on either side.
 - A runner has taken a leg once it's a second of par along it and has been nearest to it for a
   second. Until then it's on every branch from its checkpoint. It changes leg in the same way.
+- A game that joins partway along a leg is on that leg from its first frame.
 - Legs out of one checkpoint that are equally near, to within a unit, are taken together. A runner on
   such a stretch races people on any of those legs, and on no other.
 - Pace is par time over actual time, and the latest leg counts for half. It's par until a leg has

@@ -26,6 +26,10 @@ pub type Runner {
   heading: List<Bool> = [],  // for each leg, whether it seems to be on it
   heading_since: MonotonicTime,
   measured_pace: Size? = none,
+
+  // A game may join far along a branch. So until it has settled, or been seen at a fork or reaching
+  // a checkpoint, it's on whichever legs it seems to be.
+  is_newcomer: Bool,
 }
   claim @place.checkpoint == @latest.checkpoint
 
@@ -33,7 +37,12 @@ pub spec fn Runner.is_on(self, level: Level) -> Bool {
   level.has_place(@place) and if @nearest_leg is some(leg) { leg < @place.along.size }
 }
 
-pub fn Runner.new(level: Level, sighting: Sighting, now: MonotonicTime) -> Runner {
+pub fn Runner.new(
+  level: Level,
+  sighting: Sighting,
+  now: MonotonicTime,
+  is_newcomer: Bool = true,
+) -> Runner {
   proved require level.has_checkpoint(sighting.checkpoint)
 
   claim result.is_on(level)
@@ -44,6 +53,7 @@ pub fn Runner.new(level: Level, sighting: Sighting, now: MonotonicTime) -> Runne
     latest: sighting,
     moved_at: now,
     heading_since: now,
+    is_newcomer,
   }
 
   runner.follow(legs, now)
@@ -57,7 +67,7 @@ pub fn Runner.advance(edit self, level: Level, sighting: Sighting, now: Monotoni
 
   if sighting.checkpoint != @latest.checkpoint {
     measured_pace = @pace_on_reaching(level, sighting)
-    self = Runner { ..Runner.new(level, sighting, now), measured_pace }
+    self = Runner { ..Runner.new(level, sighting, now, is_newcomer: false), measured_pace }
     return
   }
 
@@ -97,7 +107,9 @@ fn Runner.follow(edit self, legs: [Leg], now: MonotonicTime) {
   }
 
   has_settled = now - @heading_since >= time_to_settle
-  is_on = if has_settled { @heading } else { @place.along.map(along => along is not none) }
+  was_on = @place.along.map(along => along is not none)
+  is_on = if has_settled or @is_newcomer { @heading } else { was_on }
+  if has_settled or is_at_fork { @is_newcomer = false }
   @nearest_leg = nearest
   @place.along = measure(fixes, is_on, @place.along)
 }

@@ -22,7 +22,8 @@ test "progress is the share of a leg's par, whatever the height of a jump" {
 }
 
 test "a runner has taken a branch after a second on it" {
-  var runner = runner_at(seen(1, 1000, 200))
+  var runner = runner_at(each(seen(0, 990, 0), seen(1, 1000, 0)))
+  runner.see(seen(1, 1000, 200), 0s)
   runner.see(seen(1, 1000, 290), 999ms)
   expect not runner.place.along.has(none)
   runner.see(seen(1, 1000, 300), 1s)
