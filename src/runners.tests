@@ -210,3 +210,23 @@ test "a runner that's first seen anywhere is placed like one that has been there
   runner.advance(level, seen(0, second.position().0, second.position().1), start + 50ms)
   expect runner.place == runner_through(level, [second.position()]).place
 }
+
+test "a run at par has par pace, though another leg is as near at its end" {
+  level = town(Road.all.map(road => road.plan(10)))
+  var runner = runner_through(level, each([(2000, 1000), (3500, 0)], [(2000, -1000), (4000, -200)]))
+  runner.advance(level, seen(0, 3990, -5), start + 5s)
+  runner.advance(level, seen(1, 4000, 0, checkpoint_ms: 60_000), start + 5.05s)
+  expect runner.pace() == par_pace
+}
+
+test "a leg is timed even if another runs along all of it" {
+  checkpoints = points([(0, 0), (1000, 0), (2000, 0)])
+  legs: List<LegPlan> = [
+    LegPlan { from: 0, to: 2, par_ms: 20_000 },
+    LegPlan { from: 0, to: 1, par_ms: 10_000 },
+  ]
+  level = levels.build_all([LevelPlan { id: 1, checkpoints, legs }])[1]
+  var runner = runner_through(level, [(990, 0)])
+  runner.advance(level, seen(1, 1000, 0, checkpoint_ms: 5000), start + 5s)
+  expect runner.pace() == 2000
+}
