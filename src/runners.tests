@@ -230,3 +230,23 @@ test "a leg is timed even if another runs along all of it" {
   runner.advance(level, seen(1, 1000, 0, checkpoint_ms: 5000), start + 5s)
   expect runner.pace() == 2000
 }
+
+type Stray = i32 where -40 <= it <= 40
+
+test "pace is by the road that was run, whatever was tried first and wherever the last frame is" (
+  speeds: [MsPerUnit; 3],
+  roads: [Road; 2],
+  stray: (Stray, Stray),
+  elapsed_ms: ParMs,
+  is_reversed: Bool,
+) {
+  legs = Road.all.map(road => road.plan(speeds[Int(road)]))
+  level = town(if is_reversed { legs.reversed() } else { legs })
+  middles: [(i32, i32); 3] = [(2000, 0), (2000, 1000), (2000, -1000)]
+  ends: [(i32, i32); 3] = [(3800, 0), (3800, 0), (4000, -200)]
+  (tried, run) = (Int(roads[0]), Int(roads[1]))
+  var runner = runner_through(level, [middles[tried], ends[tried], (0, 0), middles[run], ends[run]])
+  runner.advance(level, seen(0, 4000 + stray.0, stray.1), start + 11s)
+  runner.advance(level, seen(1, 4000, 0, elapsed_ms), start + 11.05s)
+  expect runner.pace() == 1000 * Int(legs[run].par_ms) / elapsed_ms
+}
