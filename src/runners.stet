@@ -1,5 +1,5 @@
 // Works out where a player is on a level's routes, and how fast they're going, from their frames.
-import ./levels { Leg, Level, Place, Point }
+import ./levels { Leg, Level, Par, Place, Point }
 
 // A jump can pass closer to another branch than to the runner's own. So a runner has taken a leg
 // only once it's well along it, and has stayed nearest to it for a while.
@@ -22,7 +22,7 @@ pub type Runner {
   pub readonly place: Place,
   latest: Sighting,
   moved_at: MonotonicTime,
-  nearest_leg: Size? = none,
+  taken_leg: Size? = none,   // of those that it's on, the one that it was last nearest to
   heading: List<Bool> = [],  // for each leg, whether it seems to be on it
   heading_since: MonotonicTime,
   measured_pace: Size? = none,
@@ -34,7 +34,7 @@ pub type Runner {
   claim @place.checkpoint == @latest.checkpoint
 
 pub spec fn Runner.is_on(self, level: Level) -> Bool {
-  level.has_place(@place) and if @nearest_leg is some(leg) { leg < @place.along.size }
+  level.has_place(@place) and if @taken_leg is some(leg) { leg < @place.along.size }
 }
 
 pub fn Runner.new(
@@ -86,16 +86,21 @@ pub fn Runner.is_idle(self, now: MonotonicTime) -> Bool { now - @moved_at >= tim
 fn Runner.pace_on_reaching(self, level: Level, sighting: Sighting) -> Size? {
   proved require @is_on(level)
 
-  leg = level.legs_from(@latest.checkpoint)[@nearest_leg else return @measured_pace]
+  var par: Par? = none
+  for i, leg in level.legs_from(@latest.checkpoint) {
+    is_way_there = leg.to == sighting.checkpoint and @place.along[i] is not none
+    if is_way_there and (par is none or i == @taken_leg) { par = leg.par }
+  }
+
   elapsed_ms = Int(sighting.checkpoint_ms) - @latest.checkpoint_ms
-  if leg.to != sighting.checkpoint or elapsed_ms <= 0 { return @measured_pace }
-  leg_pace = leg.par.ms() * par_pace / elapsed_ms
+  if elapsed_ms <= 0 { return @measured_pace }
+  leg_pace = (par else return @measured_pace).ms() * par_pace / elapsed_ms
   ((@measured_pace else leg_pace) + leg_pace) / 2
 }
 
 // Moves the runner's place to its latest position. `legs` are those that leave its checkpoint.
 fn Runner.follow(edit self, legs: [Leg], now: MonotonicTime) {
-  proved require @place.along.size == legs.size
+  proved require @place.along.size == legs.size, if @taken_leg is some(leg) { leg < legs.size }
 
   fixes = legs.map(leg => nearest_point(leg, @latest.position))
   nearest = fixes.find_min_by(fix => fix.distance) else return
@@ -110,20 +115,27 @@ fn Runner.follow(edit self, legs: [Leg], now: MonotonicTime) {
   was_on = @place.along.map(along => along is not none)
   is_on = if has_settled or @is_newcomer { @heading } else { was_on }
   if has_settled or is_at_fork { @is_newcomer = false }
-  @nearest_leg = nearest
-  @place.along = measure(fixes, is_on, @place.along)
+  taken = nearest_leg(fixes, is_on, @taken_leg else nearest)
+  @taken_leg = taken
+  @place.along = measure(fixes, is_on, taken, @place.along)
+}
+
+// The nearest of the legs that a runner is on. In a tie, it stays on `current`.
+fn nearest_leg(fixes: [Fix], is_on: [Bool], current: Size) -> Size {
+  proved require current < fixes.size == is_on.size
+
+  var nearest = current
+  for leg, fix in fixes {
+    is_nearer = fix.distance < fixes[nearest].distance and not fix.ties(fixes[nearest])
+    if is_on[leg] and (is_nearer or not is_on[nearest]) { nearest = leg }
+  }
+
+  nearest
 }
 
 // How far a runner is along each leg that it's on. `before` is the answer for its previous frame.
-fn measure(fixes: [Fix], is_on: [Bool], before: [Duration?]) -> List<Duration?> {
-  proved require fixes.size > 0, fixes.size == is_on.size == before.size
-
-  var nearest: Size = 0
-  for leg, fix in fixes {
-    if is_on[leg] and (not is_on[nearest] or fix.distance < fixes[nearest].distance) {
-      nearest = leg
-    }
-  }
+fn measure(fixes: [Fix], is_on: [Bool], nearest: Size, before: [Duration?]) -> List<Duration?> {
+  proved require nearest < fixes.size, fixes.size == is_on.size == before.size
 
   List.filled_by(fixes.size, leg => {
     if not is_on[leg] { return none }
