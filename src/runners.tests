@@ -81,6 +81,12 @@ test "any frames leave a runner on its leg" (frames: List<(SampleCheckpoint, i32
   }
 }
 
+test "a runner who backs up to a fork isn't before the start of any leg" {
+  var runner = runner_at(seen(1, 0, 17))
+  runner.see(seen(1, 873, 16), 600ms)
+  expect runner.place.along == [some(160ms), some(0s)]
+}
+
 test "a leg with no length, such as a wait for a lift, is all at its start" {
   spot = Point { x: 5, y: 5 }
   expect nearest_point(Leg { to: 1, par: 4s, path: [spot, spot] }, spot).along == 0s
