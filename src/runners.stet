@@ -141,9 +141,10 @@ fn measure(fixes: [Fix], is_on: [Bool], nearest: Size, before: [Duration?]) -> L
     if not is_on[leg] { return none }
     if fixes[leg].ties(fixes[nearest]) { return some(fixes[leg].along) }
 
-    // It has veered away from this leg, so it's credited with what it gains on the nearest.
+    // It has veered away from this leg, so it gains or loses here what it does on the nearest, as
+    // far back as the leg's start.
     head_start = if (before[leg], before[nearest]) is (some(a), some(b)) { a - b } else { 0s }
-    some(fixes[nearest].along + head_start)
+    some(max(fixes[nearest].along + head_start, 0s))
   })
 }
 
