@@ -7,7 +7,18 @@
 - **Who knows a level's routes?** The spec doesn't say, so the operator lists them in a file. Games
   can't add a level.
 - **May anyone play?** Yes. There are no accounts or encryption, and the broker believes the times
-  and positions that a game reports.
+  and positions that a game reports. By default 16 addresses can fill it, and a name reaches other
+  games as it was sent, even with control characters.
+- **Can branches be within two jumps' height of each other?** If so, a player who jumps every second
+  is never nearest to one for long enough to have taken it, and gets ghosts from both. Going by the
+  branch that's nearest most often would put a high jumper on the wrong one. Games could settle it
+  by saying in each frame whether the player is on the ground.
+- **Do routes from different checkpoints meet before the next one?** Runners who came by different
+  ones aren't rivals until one reaches the next checkpoint, even side by side. The levels file could
+  instead list junctions that aren't checkpoints.
+- **Should the minimum stay run from a ghost's first frame?** It runs from the game's acknowledgment,
+  so a ghost is on screen for less, by the wait for its next frame. The alternative would let a ghost
+  that has gone silent hold a slot for longer.
 
 ## Rules that must always hold
 1. I never get my own ghost, even if I restart the game while the broker still remembers my last run.
@@ -37,7 +48,6 @@
 - A lineup changes by at most one pick every 200 ms, and has no swap for 2 seconds after an entrance.
 - A ghost on another branch fades out when its minimum stay is up, even with nobody to replace it.
 - A runner who hasn't moved for 3 seconds isn't picked, and as a ghost is the first to be replaced.
-- The minimum stay runs from when the game acknowledges the entrance.
 - A game gets no ghosts, and is nobody's ghost, until its first frame. Nobody is shown twice at once.
 - Frames beyond 60 a second, after a burst of 30, are dropped. Late frames don't count toward that,
   but they do keep a session alive.

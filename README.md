@@ -35,13 +35,15 @@ The levels file is a JSON list, like [examples/levels.json](examples/levels.json
   bends.
 
 A runner is placed at the nearest point on a leg out of its last checkpoint. So where a route doubles
-back within a jump of itself, put a checkpoint at the turn.
+back within a jump of itself, put a checkpoint at the turn. Legs out of one checkpoint may overlap.
+Where legs out of different ones meet, put a checkpoint there.
 
 ## What's proved
 Lineups:
 - No lineup holds its own player, or anyone twice, and no frame goes to the player who sent it.
 - A player has exactly as many slots as the limit they joined with, and every notice and frame is for
   one of those. A slot never changes ghost without an exit.
+- A join is welcomed only if the game then has the level and the limit that it asked for.
 - A game's acknowledgment of an entrance starts that stay, timed from when the broker reads it, and
   its acknowledgment of an exit frees that slot. Nothing else does either, and nobody else can.
 - Once a stay has started, nothing but the ghost's leaving ends it before the minimum.
@@ -51,10 +53,11 @@ Lineups:
 Frames and notices:
 - A frame is forwarded only to a game that has acknowledged that ghost's entrance and hasn't been
   given its exit, and only if its number is above all that were forwarded from that visit before.
-- Every such game is sent it, unless it's late, over the frame rate or at an unknown checkpoint.
+- Every such game is sent it, unless it's late, over the frame rate or at an unknown checkpoint. Late
+  frames don't count toward that rate.
 - Each review sends every entrance and exit that hasn't been acknowledged, and no other.
 - These are handed to the socket in order, addressed to the game that they're for. The network may
-  still lose them.
+  still lose them. The server sends no other frame or notice.
 
 Picking, at each review, going by the places and gaps that the broker has measured:
 - A new ghost is a runner on the viewer's level and branch who isn't idle.
@@ -76,7 +79,8 @@ listed under "What's checked at run time".
 - That each datagram is taken from the socket whole, and is read and written as PROTOCOL.md says. The
   proofs start from the parsed request, and end at the encoder.
 - Measuring a runner's leg, progress, pace and idleness, a level's table of routes, and the size of a
-  gap. Routes and gaps are compared with a search of every way, on generated levels.
+  gap. Routes and gaps are compared with a search of every way, on generated levels. Places and
+  paces are compared with a map, on a level whose legs overlap.
 - The rest of the picking: which rival is best, when a better one earns a swap, dropping a ghost on
   another branch, and the reason that a review gives for an exit.
 - That reviews come five times a second and make one pick for each lineup, and that neither a frame
