@@ -114,6 +114,9 @@ fn Server.handle(edit self, peer: net.Peer, datagram: [u8], now: MonotonicTime) 
     Broker.publish returned copies and not Server.deliver called
   }
 
+  // A game is welcomed only if the broker has agreed to this join's terms.
+  claim before Server.send(_, _, _, reply) { reply is not :welcome or Broker.join returned _ }
+
   // Every request is acted on once, as it was sent.
   claim wire.parse(datagram) called
   claim after wire.parse returned parsed {
@@ -168,9 +171,6 @@ fn Server.obey(edit self, peer: net.Peer, ticket: Ticket, request: Request, now:
   claim before Broker.publish(_, game, frame, at) {
     is_player and game == ticket and request == :frame(frame) and at == now
   }
-
-  // A game is welcomed only if the broker has agreed to this join's terms.
-  claim before Server.send(_, _, _, reply) { reply is not :welcome or Broker.join returned _ }
 
   // Leaving cuts stays short, so no other request may do it, even to join again at once.
   claim before Broker.leave(_, game) { is_player and game == ticket and request is :leave }
