@@ -1,39 +1,40 @@
 # Notes
 
 ## Open questions
-- **What is a late frame?** Here it's one whose number isn't above every number that the broker has
-  had from that game: a repeat, or one that was overtaken. A frame that's slow but in order is still
-  forwarded, since it's the newest position that anyone has.
-- **Who knows a level's routes?** The spec doesn't say, so the operator lists them in a file. Games
-  can't add a level.
-- **May anyone play?** Yes. There are no accounts or encryption, and the broker believes the times
-  and positions that a game reports. By default 16 addresses can fill it, and a name reaches other
-  games as it was sent, even with control characters.
-- **Can branches be within two jumps' height of each other?** If so, a player who jumps every second
-  is never nearest to one for long enough to have taken it, and gets ghosts from both. Going by the
-  branch that's nearest most often would put a high jumper on the wrong one. Games could settle it
-  by saying in each frame whether the player is on the ground.
-- **Do routes from different checkpoints meet before the next one?** Runners who came by different
-  ones aren't rivals until one reaches the next checkpoint, even side by side. The levels file could
-  instead list junctions that aren't checkpoints.
-- **Should the minimum stay run from a ghost's first frame?** It runs from the game's acknowledgment,
-  so a ghost is on screen for less, by the wait for its next frame. The alternative would let a ghost
-  that has gone silent hold a slot for longer.
+- **Should a replay's entrance that's never answered be withdrawn?** It's repeated for as long as
+  the game plays, as a live one is, and so it holds its run in memory after the level has stopped
+  keeping it. Games that do this on purpose can each hold 8 runs. A time limit would stop that.
 
 ## Rules that must always hold
-1. I never get my own ghost, even if I restart the game while the broker still remembers my last run.
+A ghost is either live or a replay, and these hold for both.
+
+1. I never get my own ghost, or a replay of my own run, even after restarting my game.
 2. I never have more ghosts than the limit that I asked for.
-3. A ghost that has faded in stays for the minimum time, unless its player leaves the level.
+3. A ghost that has faded in stays for the minimum time, unless it's live and its player leaves.
 4. I get a ghost's frames only between its entrance notice and its exit notice.
 5. A ghost never jumps back in time: late frames are dropped.
-6. A new ghost is on my branch of my level, and one is just ahead of me when that's possible.
+6. A new ghost is on my branch of my level, and one is just ahead of me when that's possible
+   without breaking rule 9.
 7. Nobody can use the broker to flood an address that didn't ask for ghosts.
+8. A replay shows only frames that its player really sent, in one finished run of my level, in order
+   and each once.
+9. A close live ghost never exits for a replay's sake, even if nobody is ahead. "Close" is moving, on
+   my branch and within 5 seconds either way, inclusive.
 
 ## Other rules
+- A frame is late if its number isn't above every number that the broker has had from that game. One
+  that's slow but in order is still forwarded.
+- The operator lists the levels and their routes in a file. Games can't add one.
+- Anyone may play. There are no accounts or encryption, the broker believes the times and positions
+  that a game reports, and a name reaches other games as it was sent.
+- The minimum stay runs from the game's acknowledgment of the entrance, not the ghost's first frame.
 - Gaps are in par time, along the quickest route from one runner to the other. Two runners are on the
   same branch if there is such a route. So someone before a fork can race people on either side.
 - A runner has taken a leg once it's a second of par along it and has been nearest to it for a
   second. Until then it's on every branch from its checkpoint. It changes leg in the same way.
+- A player who keeps jumping between two close branches has taken neither, and races people on both.
+- Runners who came by different checkpoints aren't rivals until one reaches the next, even side by
+  side.
 - A game that joins partway along a leg is on that leg from its first frame.
 - Legs out of one checkpoint that are equally near, to within a unit, are taken together. A runner on
   such a stretch races people on any of those legs, and on no other.
@@ -52,3 +53,33 @@
 - Frames beyond 60 a second, after a burst of 30, are dropped. Late frames don't count toward that,
   but they do keep a session alive.
 - A game that has left counts toward the quotas until 5 seconds after its last frame or its join.
+
+## Recording runs
+- `--replays` is how many runs each level keeps, from 0 to 32. With 0, nothing is recorded.
+- A run begins with a visit's first frame at checkpoint 0, and afresh whenever its checkpoint returns
+  to 0. It finishes with its first frame at a checkpoint that has no leg out. Frames that are late,
+  over the rate or at an unknown checkpoint aren't part of it.
+- It's abandoned if its player leaves first, it lasts over 5 minutes, or its checkpoint changes to one
+  that no leg leads to from the last. Which leg the runner seemed to be on doesn't matter.
+- At most 64 runs are recorded at once, over all levels. One that begins beyond that isn't recorded,
+  even if room comes up later.
+- A level keeps its most recently finished runs, with only the latest from each player.
+
+## Replays
+- Each viewer has its own playback. It starts from the run's first frame that's 2 to 5 seconds ahead
+  of the viewer, inclusive, on the viewer's branch, when it's picked. A run isn't offered if it has
+  no such frame, or less than the minimum stay remains from there.
+- A replay has the place, pace and idleness that its runner had at the frame that was sent last, or
+  until then at the one that it starts from.
+- It's picked and swapped like a live ghost, but its sum has 5 seconds added. In a tie, for a slot or
+  to keep one, live wins, and then the newer run.
+- A close live ghost is compared only with live newcomers. Once it has made way for one, the next
+  pick is live if any live runner can be picked, even if only a replay is just ahead.
+- A player and their replay are one person: while a lineup has either, the other isn't picked.
+- After a replay's exit is first sent, that run isn't offered to that visit for 10 seconds.
+- Playback begins when the entrance is acknowledged. Frames keep their numbers, positions and poses,
+  and the timing with which they arrived, to within 50 ms. An overloaded broker sends them late, and
+  skips none.
+- After its last frame, a replay exits with reason 1. It plays on if its player leaves, or if the
+  level stops keeping that run.
+- Replays don't count toward the quotas.

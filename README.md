@@ -26,6 +26,14 @@ It saves nothing, and games join again after a restart. With 1000 games in one l
 ghosts at 20 frames a second, it forwarded about 160,000 frames a second over loopback, in two thirds
 of a core and 4 MB. The work of picking grows with the square of a level's players.
 
+Know these limits before you open it to the public:
+- **There are no accounts,** and no encryption. Anyone who can reach the broker can play, it believes
+  what games report, and by default 16 addresses can fill it.
+- **Names pass unfiltered,** even with control characters, so games should clean them before showing
+  them.
+- **Close branches can't be told apart.** Where two are within two jumps' height of each other, a
+  player who keeps jumping gets ghosts from both.
+
 ## Describing levels
 The levels file is a JSON list, like [examples/levels.json](examples/levels.json). A level has:
 - `id`, which games give when they join.
