@@ -2,7 +2,7 @@
 part proofs/broker
 
 import ./levels { Level, LevelId, Place }
-import ./lineups { Lineup, Slot, Visit }
+import ./lineups { Lineup, Slot, Ghost }
 import ./messages { Frame, Join, Name, Outgoing, Refusal }
 import ./picker { Rival }
 import ./runners { Runner }
@@ -19,10 +19,10 @@ pub type Broker {
       and if player.runner is some(runner) { runner.is_on(level) }
   }
 
-  // A ghost that hasn't been given its exit is someone who's still playing the viewer's level.
+  // A live ghost that hasn't been given its exit is someone who's still playing the viewer's level.
   claim every _, viewer in @players {
     every slot in viewer.lineup.slots {
-      if slot is :entering(stay) | :showing(stay, _) {
+      if slot is :entering(stay) | :showing(stay, _) and stay.ghost.is_live() {
         is_playing(@players, stay.ghost, viewer.level)
       }
     }
@@ -31,7 +31,9 @@ pub type Broker {
   // Its list of watchers has the viewer, so none of its frames is missed.
   claim every ticket, viewer in @players {
     every slot in viewer.lineup.slots {
-      if slot is :entering(stay) | :showing(stay, _) { is_watched(@players, stay.ghost, ticket) }
+      if slot is :entering(stay) | :showing(stay, _) and stay.ghost.source is :live(ghost) {
+        is_watched(@players, ghost, ticket)
+      }
     }
   }
 
@@ -119,14 +121,15 @@ type Player {
   watchers: List<Ticket> = [],
 }
 
-spec fn is_playing(players: Map<Ticket, Player>, visit: Visit, level: LevelId) -> Bool {
-  players.get(visit.ticket) is some(player)
-    and player.lineup.owner == visit.player
+spec fn is_playing(players: Map<Ticket, Player>, ghost: Ghost, level: LevelId) -> Bool {
+  ghost.source is :live(ticket)
+    and players.get(ticket) is some(player)
+    and player.lineup.owner == ghost.player
     and player.level == level
 }
 
-spec fn is_watched(players: Map<Ticket, Player>, ghost: Visit, viewer: Ticket) -> Bool {
-  players.get(ghost.ticket) is some(player) and player.watchers.has(viewer)
+spec fn is_watched(players: Map<Ticket, Player>, ghost: Ticket, viewer: Ticket) -> Bool {
+  players.get(ghost) is some(player) and player.watchers.has(viewer)
 }
 
 pub fn Broker.new(take levels: Map<LevelId, Level>, min_stay: Duration) -> Broker {
@@ -276,7 +279,7 @@ spec fn Broker.may_forward(self, outgoing: Outgoing, from: Ticket, frame: Frame)
     and viewer.lineup.owner != sender.lineup.owner
     and viewer.lineup.slots.get(slot) is some(:showing(stay, _))
     and stay.number == appearance
-    and stay.ghost.ticket == from
+    and stay.ghost.source == :live(from)
 }
 
 spec fn Broker.reaches_every_viewer(self, copies: [Outgoing], from: Ticket, frame: Frame) -> Bool {
@@ -285,7 +288,7 @@ spec fn Broker.reaches_every_viewer(self, copies: [Outgoing], from: Ticket, fram
 
 spec fn reaches(copies: [Outgoing], to: Ticket, slots: [Slot], from: Ticket, frame: Frame) -> Bool {
   every index, slot in slots {
-    if slot is :showing(stay, _) and stay.ghost.ticket == from {
+    if slot is :showing(stay, _) and stay.ghost.source == :live(from) {
       copies.has(Outgoing { to, reply: :ghost_frame(index, stay.number, frame) })
     }
   }
@@ -298,7 +301,7 @@ fn Broker.copies_of(self, ticket: Ticket, frame: Frame) -> List<Outgoing> {
   claim @reaches_every_viewer(result, ticket, frame)
 
   sender = @players[ticket]
-  ghost = Visit { ticket, player: sender.lineup.owner }
+  ghost = Ghost { source: :live(ticket), player: sender.lineup.owner }
   var copies = List<Outgoing>()
   for at, to in sender.watchers {
     invariant @reaches_each(copies, sender.watchers[..at], ticket, frame)
@@ -318,7 +321,7 @@ fn Broker.copies_of(self, ticket: Ticket, frame: Frame) -> List<Outgoing> {
 }
 
 // A runner as others see it during one review.
-data Standing { visit: Visit, place: Place, pace: Size, is_idle: Bool }
+data Standing { ghost: Ghost, place: Place, pace: Size, is_idle: Bool }
 
 // Makes at most one change to each lineup.
 pub fn Broker.review(edit self, now: MonotonicTime) {
@@ -368,9 +371,10 @@ pub fn Broker.review(edit self, now: MonotonicTime) {
 }
 
 // How far `other` is ahead of `viewer`, if it's a moving runner on the same level and branch.
-spec fn Broker.lead_over(self, viewer: Player, other: Visit, now: MonotonicTime) -> Duration? {
+spec fn Broker.lead_over(self, viewer: Player, other: Ghost, now: MonotonicTime) -> Duration? {
   mine = try viewer.runner
-  theirs = try (try @players.get(other.ticket)).runner
+  :live(ticket) = other.source else return none
+  theirs = try (try @players.get(ticket)).runner
   if not is_playing(@players, other, viewer.level) or theirs.is_idle(now) { return none }
   (try @levels.get(viewer.level)).gap(mine.place, theirs.place)
 }
@@ -386,17 +390,17 @@ spec fn Broker.adds_only_rivals(self, viewer: Player, after: Lineup, now: Monoto
 // What one review owes a viewer, whose lineup it leaves as `after`.
 spec fn Broker.makes_a_race(self, viewer: Player, after: Lineup, now: MonotonicTime) -> Bool {
   before = viewer.lineup
-  has_newcomer = any other: Visit {
+  has_newcomer = any other: Ghost {
     before.would_take(other.player) and @lead_over(viewer, other, now) is not none
   }
 
-  newcomer_leads = any other: Visit {
+  newcomer_leads = any other: Ghost {
     before.would_take(other.player) and @is_just_ahead(viewer, other, now)
   }
 
-  had_leader = any ghost: Visit { before.keeps(ghost) and @is_just_ahead(viewer, ghost, now) }
-  has_leader = any ghost: Visit { after.keeps(ghost) and @is_just_ahead(viewer, ghost, now) }
-  nearly_had_leader = any ghost: Visit {
+  had_leader = any ghost: Ghost { before.keeps(ghost) and @is_just_ahead(viewer, ghost, now) }
+  has_leader = any ghost: Ghost { after.keeps(ghost) and @is_just_ahead(viewer, ghost, now) }
+  nearly_had_leader = any ghost: Ghost {
     before.keeps(ghost) and @lead_over(viewer, ghost, now) is some(lead) and -1s < lead <= 6s
   }
 
@@ -407,7 +411,7 @@ spec fn Broker.makes_a_race(self, viewer: Player, after: Lineup, now: MonotonicT
     and (if had_leader and not newcomer_leads { has_leader })
 }
 
-spec fn Broker.is_just_ahead(self, viewer: Player, other: Visit, now: MonotonicTime) -> Bool {
+spec fn Broker.is_just_ahead(self, viewer: Player, other: Ghost, now: MonotonicTime) -> Bool {
   @lead_over(viewer, other, now) is some(lead) and 0s < lead <= 5s
 }
 
@@ -424,7 +428,7 @@ fn revise(edit lineup: Lineup, rivals: [Rival], now: MonotonicTime) {
   claim races_with(old lineup, lineup, rivals, now)
   claim every i, slot in lineup.slots {
     if slot is :entering(stay) and (old lineup.slots).get(i) != slot {
-      any rival in rivals { rival.visit == stay.ghost and not rival.is_idle }
+      any rival in rivals { rival.ghost == stay.ghost and not rival.is_idle }
     }
   }
 
@@ -442,7 +446,7 @@ fn Broker.standings_by_level(self, now: MonotonicTime) -> Map<LevelId, List<Stan
   claim every ticket, player in @players {
     if player.runner is not none {
       result.get(player.level) is some(standings)
-        and any standing in standings { standing.visit.ticket == ticket }
+        and any standing in standings { standing.ghost.source == :live(ticket) }
     }
   }
 
@@ -450,7 +454,7 @@ fn Broker.standings_by_level(self, now: MonotonicTime) -> Map<LevelId, List<Stan
   for ticket, player in @players {
     runner = player.runner else continue
     standings.get_or_insert(player.level, []).push(Standing {
-      visit: Visit { ticket, player: player.lineup.owner },
+      ghost: Ghost { source: :live(ticket), player: player.lineup.owner },
       place: runner.place,
       pace: runner.pace(),
       is_idle: runner.is_idle(now),
@@ -467,7 +471,7 @@ fn rivals_of(viewer: Runner, level: Level, standings: [Standing]) -> List<Rival>
 
   claim every rival in result {
     any other in standings {
-      rival.visit == other.visit
+      rival.ghost == other.ghost
         and rival.is_idle == other.is_idle
         and level.gap(viewer.place, other.place) == rival.gap
     }
@@ -475,12 +479,12 @@ fn rivals_of(viewer: Runner, level: Level, standings: [Standing]) -> List<Rival>
 
   claim every other in standings {
     if level.gap(viewer.place, other.place) is not none {
-      any rival in result { rival.visit == other.visit }
+      any rival in result { rival.ghost == other.ghost }
     }
   }
 
   standings.filter_map(other => Rival {
-    visit: other.visit,
+    ghost: other.ghost,
     gap: try level.gap(viewer.place, other.place),
     pace_difference: other.pace - viewer.pace(),
     is_idle: other.is_idle,
@@ -496,8 +500,10 @@ fn find_watchers(edit players: Map<Ticket, Player>) {
 
   claim every ticket, viewer in players {
     every slot in viewer.lineup.slots {
-      if slot is :entering(stay) | :showing(stay, _) and players.has(stay.ghost.ticket) {
-        is_watched(players, stay.ghost, ticket)
+      if slot is :entering(stay) | :showing(stay, _)
+          and stay.ghost.source is :live(ghost)
+          and players.has(ghost) {
+        is_watched(players, ghost, ticket)
       }
     }
   }
@@ -535,8 +541,8 @@ fn watchers_by_ghost(players: Map<Ticket, Player>) -> Map<Ticket, List<Ticket>> 
 
       invariant lists_viewer(watchers, ticket, player.lineup.slots[..index])
 
-      if slot is :entering(stay) | :showing(stay, _) {
-        watchers.get_or_insert(stay.ghost.ticket, []).push(ticket)
+      if slot is :entering(stay) | :showing(stay, _) and stay.ghost.source is :live(ghost) {
+        watchers.get_or_insert(ghost, []).push(ticket)
       }
     }
   }
@@ -557,7 +563,8 @@ pub fn Broker.notices(self) -> List<Outgoing> {
     for index, slot in player.lineup.slots {
       match slot {
         :entering(stay) => {
-          ghost = @players.get(stay.ghost.ticket) else panic("leave ends all of a ghost's stays")
+          :live(ticket) = stay.ghost.source else panic("no run is offered yet")
+          ghost = @players.get(ticket) else panic("leave ends all of a ghost's stays")
           notices.push(Outgoing { to, reply: :entrance(index, stay.number, ghost.name) })
         }
         :leaving(stay, why) => notices.push(Outgoing { to, reply: :exit(index, stay.number, why) })
@@ -574,7 +581,8 @@ spec fn Broker.is_due(self, notice: Outgoing) -> Bool {
   @players.get(notice.to) is some(viewer) and match notice.reply {
     :entrance(slot, appearance, name) => viewer.lineup.slots.get(slot) is some(:entering(stay))
       and stay.number == appearance
-      and @players.get(stay.ghost.ticket)?.name == name
+      and stay.ghost.source is :live(ticket)
+      and @players.get(ticket)?.name == name
     :exit(slot, appearance, reason) => viewer.lineup.slots.get(slot) is some(:leaving(stay, why))
       and stay.number == appearance
       and why == reason
@@ -585,7 +593,8 @@ spec fn Broker.is_due(self, notice: Outgoing) -> Bool {
 // If this slot is waiting for an acknowledgment, its notice is among `notices`.
 spec fn Broker.announces(self, notices: [Outgoing], to: Ticket, index: Size, slot: Slot) -> Bool {
   match slot {
-    :entering(stay) => @players.get(stay.ghost.ticket) is some(ghost)
+    :entering(stay) => stay.ghost.source is :live(ticket)
+      and @players.get(ticket) is some(ghost)
       and notices.has(Outgoing { to, reply: :entrance(index, stay.number, ghost.name) })
     :leaving(stay, why) => notices.has(Outgoing { to, reply: :exit(index, stay.number, why) })
     :empty | :showing(_, _) => true

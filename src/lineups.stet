@@ -12,12 +12,21 @@ pub type SlotNumber = Int where 0 <= it < max_limit
 
 pub type PlayerId = distinct u64
 
-// One visit to a level. A player who restarts the game has two, until the old one times out.
-pub data Visit { ticket: Ticket, player: PlayerId }
+// Runs are numbered from 1, in the order that they finished.
+pub type RunId = u64
+
+// Where a ghost's frames come from: a visit to the level that's going on, or a finished run.
+pub type Source = live(Ticket) | replay(RunId)
+
+// One player can be several ghosts. A restarted game has two visits until the old one times out,
+// and either may have left a run.
+pub data Ghost { source: Source, player: PlayerId }
+
+pub fn Ghost.is_live(self) -> Bool { @source is :live(_) }
 
 // One stay of a ghost in a slot. A lineup numbers them from 1, so that a game can tell a stale
 // datagram from a current one.
-pub data Appearance { number: u64, ghost: Visit }
+pub data Appearance { number: u64, ghost: Ghost }
 
 pub type ExitReason = left_level | other_branch | replaced
 
@@ -27,7 +36,7 @@ pub type Slot =
   | showing(Appearance, since: MonotonicTime)
   | leaving(Appearance, ExitReason)
 
-pub fn Slot.ghost(self) -> Visit? {
+pub fn Slot.ghost(self) -> Ghost? {
   match self {
     :empty => none
     :entering(appearance) | :showing(appearance, _) | :leaving(appearance, _) => appearance.ghost
@@ -72,7 +81,7 @@ pub type Lineup {
   }
 
 // Whether this ghost is in the lineup, and hasn't been given its exit.
-pub spec fn Lineup.keeps(self, ghost: Visit) -> Bool {
+pub spec fn Lineup.keeps(self, ghost: Ghost) -> Bool {
   any slot in @slots {
     slot is :entering(stay) | :showing(stay, _) and stay.ghost == ghost
   }
@@ -114,7 +123,7 @@ pub fn Lineup.would_take(self, player: PlayerId) -> Bool {
 }
 
 // Does nothing unless there's room, and the lineup would take this player.
-pub fn Lineup.admit(edit self, ghost: Visit) {
+pub fn Lineup.admit(edit self, ghost: Ghost) {
   claim every i, slot in old @slots {
     @slots[i] == slot or (slot is :empty and @slots[i] is :entering(stay) and stay.ghost == ghost)
   }
@@ -150,7 +159,7 @@ pub fn Lineup.remove(edit self, ticket: Ticket) {
   claim every i, slot in old @slots { @slots[i] == once_gone(slot, ticket) }
 
   for edit slot in @slots {
-    if slot is :entering(stay) | :showing(stay, _) and stay.ghost.ticket == ticket {
+    if slot is :entering(stay) | :showing(stay, _) and stay.ghost.source == :live(ticket) {
       slot = :leaving(stay, :left_level)
     }
   }
@@ -159,7 +168,7 @@ pub fn Lineup.remove(edit self, ticket: Ticket) {
 // What a slot becomes when the player with this ticket leaves the level.
 pub spec fn once_gone(slot: Slot, ticket: Ticket) -> Slot {
   match slot {
-    :entering(stay) | :showing(stay, _) if stay.ghost.ticket == ticket =>
+    :entering(stay) | :showing(stay, _) if stay.ghost.source == :live(ticket) =>
       :leaving(stay, :left_level)
     else => slot
   }

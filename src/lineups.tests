@@ -1,7 +1,9 @@
 const start = MonotonicTime.distant_past()
 
-fn visit(player: u64, ticket: u64 = 0) -> Visit {
-  Visit { ticket: Ticket(100 * player + ticket), player: PlayerId(player) }
+fn ticket_of(player: u64, ticket: u64 = 0) -> Ticket { Ticket(100 * player + ticket) }
+
+fn visit(player: u64, ticket: u64 = 0) -> Ghost {
+  Ghost { source: :live(ticket_of(player, ticket)), player: PlayerId(player) }
 }
 
 // Player 1's lineup, with player 2 showing since the start.
@@ -46,10 +48,10 @@ test "the minimum stay runs from the first acknowledgment of the entrance" {
 test "a ghost that leaves the level gets an exit at once, even if it was still entering" {
   var lineup = showing_one(2)
   lineup.admit(visit(3))
-  lineup.remove(visit(2, ticket: 1).ticket)
+  lineup.remove(ticket_of(2, ticket: 1))
   expect lineup.slots[0] is :showing(_, _)
-  lineup.remove(visit(2).ticket)
-  lineup.remove(visit(3).ticket)
+  lineup.remove(ticket_of(2))
+  lineup.remove(ticket_of(3))
   expect lineup.slots.all(slot => slot is :leaving(_, :left_level))
 }
 

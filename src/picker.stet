@@ -1,6 +1,6 @@
 // Decides who should be in a lineup. It only proposes, one change at a time, and the lineup's own
 // rules have the last word.
-import ./lineups { ExitReason, Lineup, Slot, Visit }
+import ./lineups { ExitReason, Lineup, Slot, Ghost }
 import ./runners { par_pace }
 
 // A difference in pace counts for the gap that it would open in this time.
@@ -16,9 +16,9 @@ const calm = 2s
 
 // Another runner on the viewer's branch. `gap` is how far ahead it is, and `pace_difference` is
 // between the two runners' paces.
-pub data Rival { visit: Visit, gap: Duration, pace_difference: Int, is_idle: Bool = false }
+pub data Rival { ghost: Ghost, gap: Duration, pace_difference: Int, is_idle: Bool = false }
 
-pub type Change = admit(Visit) | dismiss(slot: Size, ExitReason)
+pub type Change = admit(Ghost) | dismiss(slot: Size, ExitReason)
 
 // Lower is a closer race.
 fn Rival.mismatch(self) -> Duration { @gap.abs() + (horizon / par_pace * @pace_difference).abs() }
@@ -47,7 +47,7 @@ fn newcomers_for(lineup: Lineup, rivals: [Rival]) -> Newcomers {
   for rival in rivals {
     is_best = improves_on(rival, found.best)
     is_best_ahead = rival.is_just_ahead() and improves_on(rival, found.best_ahead)
-    if (is_best or is_best_ahead) and not rival.is_idle and lineup.would_take(rival.visit.player) {
+    if (is_best or is_best_ahead) and not rival.is_idle and lineup.would_take(rival.ghost.player) {
       if is_best { found.best = rival }
       if is_best_ahead { found.best_ahead = rival }
     }
@@ -58,14 +58,14 @@ fn newcomers_for(lineup: Lineup, rivals: [Rival]) -> Newcomers {
 
 spec fn covers(found: Newcomers, lineup: Lineup, rivals: [Rival]) -> Bool {
   (if found.best is some(best) {
-    rivals.has(best) and not best.is_idle and lineup.would_take(best.visit.player)
+    rivals.has(best) and not best.is_idle and lineup.would_take(best.ghost.player)
   } else {
-    every rival in rivals { rival.is_idle or not lineup.would_take(rival.visit.player) }
+    every rival in rivals { rival.is_idle or not lineup.would_take(rival.ghost.player) }
   })
     and if found.best_ahead is some(best) {
-      rivals.has(best) and leads(best) and lineup.would_take(best.visit.player)
+      rivals.has(best) and leads(best) and lineup.would_take(best.ghost.player)
     } else {
-      every rival in rivals { not (leads(rival) and lineup.would_take(rival.visit.player)) }
+      every rival in rivals { not (leads(rival) and lineup.would_take(rival.ghost.player)) }
     }
 }
 
@@ -77,14 +77,14 @@ fn improves_on(rival: Rival, best: Rival?) -> Bool {
 pub fn choose(lineup: Lineup, rivals: [Rival], now: MonotonicTime) -> Change? {
   claim if result is some(:admit(ghost)) {
     lineup.would_take(ghost.player)
-      and any rival in rivals { rival.visit == ghost and not rival.is_idle }
+      and any rival in rivals { rival.ghost == ghost and not rival.is_idle }
   }
 
   claim if result is some(:dismiss(slot, _)) { slot < lineup.slots.size }
 
   // A free slot is filled if there's anyone to fill it.
   claim if lineup.has_room()
-      and (any rival in rivals { not rival.is_idle and lineup.would_take(rival.visit.player) }) {
+      and (any rival in rivals { not rival.is_idle and lineup.would_take(rival.ghost.player) }) {
     result is some(:admit(_))
   }
 
@@ -92,7 +92,7 @@ pub fn choose(lineup: Lineup, rivals: [Rival], now: MonotonicTime) -> Change? {
   claim if lineup.has_room()
       and not has_leading_ghost(lineup, rivals)
       and has_leading_newcomer(lineup, rivals) {
-    result is some(:admit(ghost)) and any rival in rivals { rival.visit == ghost and leads(rival) }
+    result is some(:admit(ghost)) and any rival in rivals { rival.ghost == ghost and leads(rival) }
   }
 
   // A full lineup makes room for such a rival, unless one of its ghosts is nearly just ahead.
@@ -102,8 +102,8 @@ pub fn choose(lineup: Lineup, rivals: [Rival], now: MonotonicTime) -> Change? {
   claim if result is some(:dismiss(slot, _)) and not has_leading_newcomer(lineup, rivals) {
     slot < lineup.slots.size
       and lineup.slots[slot] is :showing(stay, _)
-      and ((every rival in rivals { rival.visit != stay.ghost })
-        or (any rival in rivals { rival.visit == stay.ghost and not leads(rival) })
+      and ((every rival in rivals { rival.ghost != stay.ghost })
+        or (any rival in rivals { rival.ghost == stay.ghost and not leads(rival) })
         or any i, other in lineup.slots { i != slot and is_leading(other, rivals) })
   }
 
@@ -114,7 +114,7 @@ pub fn choose(lineup: Lineup, rivals: [Rival], now: MonotonicTime) -> Change? {
   }
 
   has_leader = ghosts.any(ghost => ghost is some(rival) and rival.is_just_ahead())
-  if lineup.has_room() and newcomers.next(has_leader) is some(rival) { return :admit(rival.visit) }
+  if lineup.has_room() and newcomers.next(has_leader) is some(rival) { return :admit(rival.ghost) }
 
   for slot, ghost in ghosts {
     if ghost is none and lineup.may_dismiss(slot, now) { return :dismiss(slot, :other_branch) }
@@ -163,7 +163,7 @@ spec fn nearly_leads(rival: Rival) -> Bool { not rival.is_idle and -1s < rival.g
 
 spec fn is_leading(slot: Slot, rivals: [Rival]) -> Bool {
   slot is :entering(stay) | :showing(stay, _)
-    and any rival in rivals { rival.visit == stay.ghost and leads(rival) }
+    and any rival in rivals { rival.ghost == stay.ghost and leads(rival) }
 }
 
 pub spec fn has_leading_ghost(lineup: Lineup, rivals: [Rival]) -> Bool {
@@ -171,7 +171,7 @@ pub spec fn has_leading_ghost(lineup: Lineup, rivals: [Rival]) -> Bool {
 }
 
 pub spec fn has_leading_newcomer(lineup: Lineup, rivals: [Rival]) -> Bool {
-  any rival in rivals { leads(rival) and lineup.would_take(rival.visit.player) }
+  any rival in rivals { leads(rival) and lineup.would_take(rival.ghost.player) }
 }
 
 // Every slot has a ghost that has had its minimum stay, and the pause after an entrance is over.
@@ -184,13 +184,13 @@ pub spec fn is_settled(lineup: Lineup, now: MonotonicTime) -> Bool {
 pub spec fn needs_swap(lineup: Lineup, rivals: [Rival], now: MonotonicTime) -> Bool {
   is_settled(lineup, now)
     and has_leading_newcomer(lineup, rivals)
-    and every rival in rivals { not (lineup.keeps(rival.visit) and nearly_leads(rival)) }
+    and every rival in rivals { not (lineup.keeps(rival.ghost) and nearly_leads(rival)) }
 }
 
 // It's none if no ghost is staying in the slot, or if the ghost is on another branch.
 fn rival_in(slot: Slot, rivals: [Rival]) -> Rival? {
   match slot {
-    :entering(stay) | :showing(stay, _) => rivals.first_where(rival => rival.visit == stay.ghost)
+    :entering(stay) | :showing(stay, _) => rivals.first_where(rival => rival.ghost == stay.ghost)
     :empty | :leaving(_, _) => none
   }
 }

@@ -4,10 +4,12 @@ import ./tickets { Ticket }
 const start = MonotonicTime.distant_past()
 const later = start + 5s
 
-fn visit(player: u64) -> Visit { Visit { ticket: Ticket(player), player: PlayerId(player) } }
+fn visit(player: u64) -> Ghost {
+  Ghost { source: :live(Ticket(player)), player: PlayerId(player) }
+}
 
 fn rival(player: u64, gap: Duration, pace_difference: Int = 0) -> Rival {
-  Rival { visit: visit(player), gap, pace_difference }
+  Rival { ghost: visit(player), gap, pace_difference }
 }
 
 fn idle(player: u64, gap: Duration) -> Rival { Rival { ..rival(player, gap), is_idle: true } }
@@ -119,6 +121,6 @@ test "while nothing moves, the first picks stay, with one ahead if there can be"
   }
 
   if limit > 0 and rivals.any(each => not each.is_idle and 0s < each.gap <= 5s) {
-    expect rivals.any(each => 0s < each.gap <= 5s and lineup.slots[0].holds(each.visit.player))
+    expect rivals.any(each => 0s < each.gap <= 5s and lineup.slots[0].holds(each.ghost.player))
   }
 }

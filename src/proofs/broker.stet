@@ -2,8 +2,9 @@
 part of broker
 
 spec fn Broker.has_standing(self, level: LevelId, standing: Standing, now: MonotonicTime) -> Bool {
-  is_playing(@players, standing.visit, level)
-    and @players[standing.visit.ticket].runner is some(runner)
+  is_playing(@players, standing.ghost, level)
+    and standing.ghost.source is :live(ticket)
+    and @players[ticket].runner is some(runner)
     and standing.place == runner.place
     and standing.is_idle == runner.is_idle(now)
 }
@@ -11,11 +12,11 @@ spec fn Broker.has_standing(self, level: LevelId, standing: Standing, now: Monot
 // `rivals` has everyone on the viewer's branch, with their true gaps.
 spec fn Broker.are_rivals(self, viewer: Player, rivals: [Rival], now: MonotonicTime) -> Bool {
   (every rival in rivals {
-    @lead_over(viewer, rival.visit, now) == if rival.is_idle { none } else { rival.gap }
+    @lead_over(viewer, rival.ghost, now) == if rival.is_idle { none } else { rival.gap }
   })
-    and every other: Visit {
+    and every other: Ghost {
       if @lead_over(viewer, other, now) is not none {
-        any rival in rivals { rival.visit == other }
+        any rival in rivals { rival.ghost == other }
       }
     }
 }
@@ -37,12 +38,12 @@ spec fn is_fair_pick(before: Lineup, after: Lineup, now: MonotonicTime) -> Bool 
 
 // The same as `makes_a_race`, in terms of the list that the picker is given.
 spec fn races_with(before: Lineup, after: Lineup, rivals: [Rival], now: MonotonicTime) -> Bool {
-  has_newcomer = any rival in rivals { not rival.is_idle and before.would_take(rival.visit.player) }
+  has_newcomer = any rival in rivals { not rival.is_idle and before.would_take(rival.ghost.player) }
   newcomer_leads = picker.has_leading_newcomer(before, rivals)
   had_leader = picker.has_leading_ghost(before, rivals)
   has_leader = picker.has_leading_ghost(after, rivals)
   is_consistent = every a in rivals {
-    every b in rivals { a.visit != b.visit or picker.leads(a) == picker.leads(b) }
+    every b in rivals { a.ghost != b.ghost or picker.leads(a) == picker.leads(b) }
   }
 
   (if before.has_room() and has_newcomer { fills_a_slot(before, after) })
@@ -74,8 +75,8 @@ spec fn Broker.is_reviewed(self, before: Player, after: Player, now: MonotonicTi
 
 spec fn lists_viewer(watchers: Map<Ticket, List<Ticket>>, viewer: Ticket, slots: [Slot]) -> Bool {
   every slot in slots {
-    if slot is :entering(stay) | :showing(stay, _) {
-      watchers.get(stay.ghost.ticket) is some(viewers) and viewers.has(viewer)
+    if slot is :entering(stay) | :showing(stay, _) and stay.ghost.source is :live(ghost) {
+      watchers.get(ghost) is some(viewers) and viewers.has(viewer)
     }
   }
 }
