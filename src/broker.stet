@@ -434,7 +434,8 @@ fn revise(edit lineup: Lineup, rivals: [Rival], now: MonotonicTime) {
 
   match picker.choose(lineup, rivals, now) else return {
     :admit(ghost) => lineup.admit(ghost)
-    :dismiss(slot, reason) => lineup.dismiss(slot, reason, now)
+    :dismiss(slot, reason) =>
+      lineup.dismiss(slot, reason, now, picker.is_kept_for_live(lineup.slots[slot], rivals))
   }
 }
 

@@ -50,6 +50,9 @@ pub type Lineup {
   pub readonly min_stay: Duration,
   pub readonly slots: List<Slot>,
   appearances: u64 = 0,
+
+  // A close live ghost has made way for another live runner, so a replay mustn't take its slot.
+  pub readonly wants_live: Bool = false,
 }
   claim @slots.size <= max_limit
 
@@ -72,6 +75,8 @@ pub type Lineup {
       if slot is :entering(stay) and (old @slots).get(i) != slot { stay.number > old @appearances }
     }
   }
+
+  claim every method except [admit, dismiss] { @wants_live == old @wants_live }
 
   // The limit never changes, and no slot skips a notice or swaps one ghost for another.
   claim every method { @owner == old @owner and @min_stay == old @min_stay }
@@ -136,6 +141,7 @@ pub fn Lineup.admit(edit self, ghost: Ghost) {
   index = @slots.find(:empty) else return
   @appearances += 1
   @slots[index] = :entering(Appearance { number: @appearances, ghost })
+  @wants_live = false
 }
 
 // A stay is timed from the game's acknowledgment, so that a lost notice can't shorten it.
@@ -146,11 +152,18 @@ pub fn Lineup.may_dismiss(self, index: Size, now: MonotonicTime) -> Bool {
 }
 
 // Does nothing to a ghost that hasn't had its minimum stay.
-pub fn Lineup.dismiss(edit self, index: Size, reason: ExitReason, now: MonotonicTime) {
+pub fn Lineup.dismiss(
+  edit self,
+  index: Size,
+  reason: ExitReason,
+  now: MonotonicTime,
+  for_live: Bool = false,
+) {
   proved require index < @slots.size
 
   if @may_dismiss(index, now) and @slots[index] is :showing(appearance, _) {
     @slots[index] = :leaving(appearance, reason)
+    if for_live { @wants_live = true }
   }
 }
 

@@ -14,6 +14,9 @@ const slack = 1s
 // There are no swaps for this long after a ghost has faded in.
 const calm = 2s
 
+// This is added to a replay's mismatch, to favor live people.
+const replay_handicap = 5s
+
 // Another runner on the viewer's branch. `gap` is how far ahead it is, and `pace_difference` is
 // between the two runners' paces.
 pub data Rival { ghost: Ghost, gap: Duration, pace_difference: Int, is_idle: Bool = false }
@@ -21,7 +24,27 @@ pub data Rival { ghost: Ghost, gap: Duration, pace_difference: Int, is_idle: Boo
 pub type Change = admit(Ghost) | dismiss(slot: Size, ExitReason)
 
 // Lower is a closer race.
-fn Rival.mismatch(self) -> Duration { @gap.abs() + (horizon / par_pace * @pace_difference).abs() }
+fn Rival.mismatch(self) -> Duration {
+  handicap = if @ghost.is_live() { 0s } else { replay_handicap }
+  @gap.abs() + (horizon / par_pace * @pace_difference).abs() + handicap
+}
+
+// Live wins, and then the newer run.
+fn Rival.wins_tie_with(self, other: Rival) -> Bool {
+  :replay(theirs) = other.ghost.source else return false
+  :replay(mine) = @ghost.source else return true
+  mine > theirs
+}
+
+fn Rival.beats(self, other: Rival) -> Bool {
+  (mine, theirs) = (@mismatch(), other.mismatch())
+  mine < theirs or (mine == theirs and @wins_tie_with(other))
+}
+
+// Such a ghost never exits for a replay's sake.
+fn Rival.is_close_live(self) -> Bool {
+  @ghost.is_live() and not @is_idle and @gap.abs() <= max_lead
+}
 
 fn Rival.is_just_ahead(self) -> Bool { not @is_idle and 0s < @gap <= max_lead }
 
@@ -40,14 +63,19 @@ fn Newcomers.next(self, has_leader: Bool) -> Rival? {
   if has_leader { @best } else { @best_ahead else @best }
 }
 
-fn newcomers_for(lineup: Lineup, rivals: [Rival]) -> Newcomers {
-  claim covers(result, lineup, rivals)
+fn Newcomers.has_replay(self) -> Bool {
+  @best?.ghost.is_live() == false or @best_ahead?.ghost.is_live() == false
+}
+
+fn newcomers_for(lineup: Lineup, rivals: [Rival], only_live: Bool) -> Newcomers {
+  claim covers(result, lineup, rivals, only_live)
 
   var found = Newcomers {}
   for rival in rivals {
+    if rival.is_idle or (only_live and not rival.ghost.is_live()) { continue }
     is_best = improves_on(rival, found.best)
     is_best_ahead = rival.is_just_ahead() and improves_on(rival, found.best_ahead)
-    if (is_best or is_best_ahead) and not rival.is_idle and lineup.would_take(rival.ghost.player) {
+    if (is_best or is_best_ahead) and lineup.would_take(rival.ghost.player) {
       if is_best { found.best = rival }
       if is_best_ahead { found.best_ahead = rival }
     }
@@ -56,22 +84,26 @@ fn newcomers_for(lineup: Lineup, rivals: [Rival]) -> Newcomers {
   found
 }
 
-spec fn covers(found: Newcomers, lineup: Lineup, rivals: [Rival]) -> Bool {
+pub spec fn could_enter(rival: Rival, lineup: Lineup, only_live: Bool) -> Bool {
+  not rival.is_idle
+    and lineup.would_take(rival.ghost.player)
+    and if only_live { rival.ghost.source is :live(_) }
+}
+
+spec fn covers(found: Newcomers, lineup: Lineup, rivals: [Rival], only_live: Bool) -> Bool {
   (if found.best is some(best) {
-    rivals.has(best) and not best.is_idle and lineup.would_take(best.ghost.player)
+    rivals.has(best) and could_enter(best, lineup, only_live)
   } else {
-    every rival in rivals { rival.is_idle or not lineup.would_take(rival.ghost.player) }
+    every rival in rivals { not could_enter(rival, lineup, only_live) }
   })
     and if found.best_ahead is some(best) {
-      rivals.has(best) and leads(best) and lineup.would_take(best.ghost.player)
+      rivals.has(best) and leads(best) and could_enter(best, lineup, only_live)
     } else {
-      every rival in rivals { not (leads(rival) and lineup.would_take(rival.ghost.player)) }
+      every rival in rivals { not (leads(rival) and could_enter(rival, lineup, only_live)) }
     }
 }
 
-fn improves_on(rival: Rival, best: Rival?) -> Bool {
-  rival.mismatch() < (best else return true).mismatch()
-}
+fn improves_on(rival: Rival, best: Rival?) -> Bool { rival.beats(best else return true) }
 
 // `rivals` is everyone on the viewer's branch, including those who are ghosts already.
 pub fn choose(lineup: Lineup, rivals: [Rival], now: MonotonicTime) -> Change? {
@@ -91,7 +123,7 @@ pub fn choose(lineup: Lineup, rivals: [Rival], now: MonotonicTime) -> Change? {
   // If no ghost is just ahead and someone else is, a free slot goes to a rival who's just ahead.
   claim if lineup.has_room()
       and not has_leading_ghost(lineup, rivals)
-      and has_leading_newcomer(lineup, rivals) {
+      and has_leading_newcomer(lineup, rivals, lineup.wants_live) {
     result is some(:admit(ghost)) and any rival in rivals { rival.ghost == ghost and leads(rival) }
   }
 
@@ -99,7 +131,7 @@ pub fn choose(lineup: Lineup, rivals: [Rival], now: MonotonicTime) -> Change? {
   claim if needs_swap(lineup, rivals, now) { result is some(:dismiss(_, _)) }
 
   // A ghost that's just ahead goes only if another ghost or a newcomer is too.
-  claim if result is some(:dismiss(slot, _)) and not has_leading_newcomer(lineup, rivals) {
+  claim if result is some(:dismiss(slot, _)) and not has_leading_newcomer(lineup, rivals, false) {
     slot < lineup.slots.size
       and lineup.slots[slot] is :showing(stay, _)
       and ((every rival in rivals { rival.ghost != stay.ghost })
@@ -107,14 +139,21 @@ pub fn choose(lineup: Lineup, rivals: [Rival], now: MonotonicTime) -> Change? {
         or any i, other in lineup.slots { i != slot and is_leading(other, rivals) })
   }
 
-  newcomers = newcomers_for(lineup, rivals)
+  newcomers = newcomers_for(lineup, rivals, only_live: false)
+  live = if newcomers.has_replay() {
+    newcomers_for(lineup, rivals, only_live: true)
+  } else {
+    newcomers
+  }
+
   ghosts = lineup.slots.map(slot => rival_in(slot, rivals))
   prove every i, seated in ghosts {
     if seated is some(ghost) and leads(ghost) { is_leading(lineup.slots[i], rivals) }
   }
 
   has_leader = ghosts.any(ghost => ghost is some(rival) and rival.is_just_ahead())
-  if lineup.has_room() and newcomers.next(has_leader) is some(rival) { return :admit(rival.ghost) }
+  wanted = if lineup.wants_live and live.best is not none { live } else { newcomers }
+  if lineup.has_room() and wanted.next(has_leader) is some(rival) { return :admit(rival.ghost) }
 
   for slot, ghost in ghosts {
     if ghost is none and lineup.may_dismiss(slot, now) { return :dismiss(slot, :other_branch) }
@@ -128,7 +167,7 @@ pub fn choose(lineup: Lineup, rivals: [Rival], now: MonotonicTime) -> Change? {
     invariant if worst is none {
       every i in 0..slot {
         if ghosts[i] is some(ghost) and lineup.may_dismiss(i, now) {
-          not should_swap(ghost, ghosts, newcomers)
+          not should_swap(ghost, ghosts, newcomers, live)
         }
       }
     }
@@ -137,11 +176,14 @@ pub fn choose(lineup: Lineup, rivals: [Rival], now: MonotonicTime) -> Change? {
       i < slot
         and ghosts[i] == ghost
         and lineup.may_dismiss(i, now)
-        and should_swap(ghost, ghosts, newcomers)
+        and should_swap(ghost, ghosts, newcomers, live)
     }
 
     ghost = seated else continue
-    if not lineup.may_dismiss(slot, now) or not should_swap(ghost, ghosts, newcomers) { continue }
+    if not lineup.may_dismiss(slot, now) or not should_swap(ghost, ghosts, newcomers, live) {
+      continue
+    }
+
     if worst is some((_, other)) and not is_worse(ghost, other) { continue }
     worst = (slot, ghost)
   }
@@ -151,7 +193,7 @@ pub fn choose(lineup: Lineup, rivals: [Rival], now: MonotonicTime) -> Change? {
     // With nobody nearly ahead, any ghost could go, and so the first could.
     prove ghosts[0] is some(ghost)
       and lineup.may_dismiss(0, now)
-      and should_swap(ghost, ghosts, newcomers)
+      and should_swap(ghost, ghosts, newcomers, live)
   }
 
   :dismiss((try worst).0, :replaced)
@@ -166,12 +208,18 @@ spec fn is_leading(slot: Slot, rivals: [Rival]) -> Bool {
     and any rival in rivals { rival.ghost == stay.ghost and leads(rival) }
 }
 
+pub spec fn holds_close_live(slot: Slot, rivals: [Rival]) -> Bool {
+  slot is :showing(stay, _) and stay.ghost.source is :live(_) and any rival in rivals {
+    rival.ghost == stay.ghost and not rival.is_idle and -5s <= rival.gap <= 5s
+  }
+}
+
 pub spec fn has_leading_ghost(lineup: Lineup, rivals: [Rival]) -> Bool {
   any slot in lineup.slots { is_leading(slot, rivals) }
 }
 
-pub spec fn has_leading_newcomer(lineup: Lineup, rivals: [Rival]) -> Bool {
-  any rival in rivals { leads(rival) and lineup.would_take(rival.ghost.player) }
+pub spec fn has_leading_newcomer(lineup: Lineup, rivals: [Rival], only_live: Bool) -> Bool {
+  any rival in rivals { leads(rival) and could_enter(rival, lineup, only_live) }
 }
 
 // Every slot has a ghost that has had its minimum stay, and the pause after an entrance is over.
@@ -182,8 +230,9 @@ pub spec fn is_settled(lineup: Lineup, now: MonotonicTime) -> Bool {
 }
 
 pub spec fn needs_swap(lineup: Lineup, rivals: [Rival], now: MonotonicTime) -> Bool {
+  only_live = every slot in lineup.slots { holds_close_live(slot, rivals) }
   is_settled(lineup, now)
-    and has_leading_newcomer(lineup, rivals)
+    and has_leading_newcomer(lineup, rivals, only_live)
     and every rival in rivals { not (lineup.keeps(rival.ghost) and nearly_leads(rival)) }
 }
 
@@ -195,22 +244,31 @@ fn rival_in(slot: Slot, rivals: [Rival]) -> Rival? {
   }
 }
 
+// Whether this slot, if its ghost is dismissed, has to be kept for a live runner.
+pub fn is_kept_for_live(slot: Slot, rivals: [Rival]) -> Bool {
+  rival_in(slot, rivals) is some(ghost) and ghost.is_close_live()
+}
+
 fn is_calm(lineup: Lineup, now: MonotonicTime) -> Bool {
   lineup.slots.all(slot => slot is :showing(_, since) and now - since >= calm)
 }
 
-fn is_worse(a: Rival, b: Rival) -> Bool { (a.is_idle, a.mismatch()) > (b.is_idle, b.mismatch()) }
+fn is_worse(a: Rival, b: Rival) -> Bool {
+  if a.is_idle == b.is_idle { b.beats(a) } else { a.is_idle }
+}
 
-// `ghosts` is the whole lineup, including `ghost`.
-fn should_swap(ghost: Rival, ghosts: [Rival?], newcomers: Newcomers) -> Bool {
+// `ghosts` is the whole lineup, including `ghost`. `live` is the newcomers if replays are left out.
+fn should_swap(ghost: Rival, ghosts: [Rival?], newcomers: Newcomers, live: Newcomers) -> Bool {
   claim if result and leads(ghost) {
     (any each in ghosts { each is some(other) and other != ghost and leads(other) })
       or (newcomers.best_ahead else newcomers.best) is some(rival) and leads(rival)
+      or (live.best_ahead else live.best) is some(runner) and leads(runner)
   }
 
   another_leads =
     ghosts.any(each => each is some(other) and other != ghost and other.is_just_ahead())
-  successor = newcomers.next(another_leads) else return false
+  challengers = if ghost.is_close_live() { live } else { newcomers }
+  successor = challengers.next(another_leads) else return false
   if successor.is_just_ahead() {
     if not ghosts.any(each => each is some(rival) and rival.is_still_ahead()) { return true }
   } else if ghost.is_still_ahead() and not another_leads {

@@ -124,3 +124,68 @@ test "while nothing moves, the first picks stay, with one ahead if there can be"
     expect rivals.any(each => 0s < each.gap <= 5s and lineup.slots[0].holds(each.ghost.player))
   }
 }
+
+// The run's number is its player's.
+fn replay(player: u64, gap: Duration) -> Rival {
+  Rival { ..rival(player, gap), ghost: Ghost { source: :replay(player), player: PlayerId(player) } }
+}
+
+fn lineup_showing(ghosts: [Rival]) -> Lineup {
+  var lineup = lineup_of(Limit(ghosts.size), [])
+  for index, each in ghosts {
+    lineup.admit(each.ghost)
+    lineup.confirm_entrance(u64(index + 1), start)
+  }
+
+  lineup
+}
+
+test "a replay has 5 seconds added, and a tie goes to live and then to the newer run" {
+  var rivals: List<Rival> = [replay(1, 2s), replay(2, 2s), rival(3, 4s, pace_difference: 300)]
+  if each(false, true) { rivals.reverse() }
+  expect choose(lineup_of(1, []), rivals, start) == :admit(visit(3))
+
+  rivals.retain(each => not each.ghost.is_live())
+  rivals.push(rival(3, 4.001s, pace_difference: 300))
+  expect choose(lineup_of(1, []), rivals, start) == :admit(replay(2, 2s).ghost)
+}
+
+test "of ghosts that are equally bad, the oldest replay goes" {
+  ghosts: List<Rival> = [rival(3, 14s), replay(1, 9s), replay(2, 9s)]
+  expect choose(lineup_showing(ghosts), ghosts + [rival(4, 1s)], later) == :dismiss(1, :replaced)
+}
+
+test "neither my own replay nor one of a ghost's player is picked" {
+  expect choose(lineup_of(2, [1]), [rival(1, -9s), replay(0, 2s), replay(1, 2s)], later) is none
+}
+
+test "a live ghost makes way for a replay only if it's idle, or over 5 seconds off" {
+  lineup = lineup_of(1, [1])
+  close = rival(1, each(-5s, -2s, 0s, 5s), pace_difference: each(0, 9000))
+  expect choose(lineup, [close, replay(2, 2s)], later) is none
+
+  distant = each(rival(1, -5.001s), rival(1, 5.001s, pace_difference: 9000), idle(1, 1s))
+  expect choose(lineup, [distant, replay(2, 2s)], later) == :dismiss(0, :replaced)
+}
+
+test "a replay takes a distant ghost's slot, though a close live one is a worse match" {
+  rivals = [rival(1, -2s, pace_difference: 9000), rival(2, -6s), replay(3, 2s)]
+  expect choose(lineup_of(2, [1, 2]), rivals, later) == :dismiss(1, :replaced)
+}
+
+test "a replay neither stops a close live ghost making way for a live one, nor takes the slot" {
+  newcomer = each(rival(2, -1s), rival(2, 5s, pace_difference: 300))
+  rivals = [rival(1, -4s), newcomer, replay(3, 2s)]
+  var lineup = lineup_of(1, [1])
+  expect choose(lineup, rivals, later) == :dismiss(0, :replaced)
+  lineup.dismiss(0, :replaced, later, is_kept_for_live(lineup.slots[0], rivals))
+  lineup.confirm_exit(1)
+  expect choose(lineup, rivals, later) == :admit(visit(2))
+  expect choose(lineup, [replay(3, 2s)], later) == :admit(replay(3, 2s).ghost)
+
+  // That holds for just the one pick.
+  lineup.admit(visit(2))
+  lineup.remove(Ticket(2))
+  lineup.confirm_exit(2)
+  expect choose(lineup, rivals, later) == :admit(replay(3, 2s).ghost)
+}

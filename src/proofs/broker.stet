@@ -39,7 +39,8 @@ spec fn is_fair_pick(before: Lineup, after: Lineup, now: MonotonicTime) -> Bool 
 // The same as `makes_a_race`, in terms of the list that the picker is given.
 spec fn races_with(before: Lineup, after: Lineup, rivals: [Rival], now: MonotonicTime) -> Bool {
   has_newcomer = any rival in rivals { not rival.is_idle and before.would_take(rival.ghost.player) }
-  newcomer_leads = picker.has_leading_newcomer(before, rivals)
+  newcomer_leads = picker.has_leading_newcomer(before, rivals, false)
+  wanted_leads = picker.has_leading_newcomer(before, rivals, before.wants_live)
   had_leader = picker.has_leading_ghost(before, rivals)
   has_leader = picker.has_leading_ghost(after, rivals)
   is_consistent = every a in rivals {
@@ -47,7 +48,7 @@ spec fn races_with(before: Lineup, after: Lineup, rivals: [Rival], now: Monotoni
   }
 
   (if before.has_room() and has_newcomer { fills_a_slot(before, after) })
-    and (if before.has_room() and newcomer_leads { has_leader })
+    and (if before.has_room() and wanted_leads { has_leader })
     and (if picker.needs_swap(before, rivals, now) { has_exit(after) })
     and (if is_consistent and had_leader and not newcomer_leads { has_leader })
 }
