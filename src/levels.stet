@@ -165,6 +165,20 @@ spec fn Level.has_route(self, from: Size, to: Size) -> Bool {
   @checkpoints.get(from) is some(start) and to < start.par_to.size and start.par_to[to] is not none
 }
 
+// The later checkpoints that are at most `limit` from `place`, and how far each is.
+pub fn Level.checkpoints_within(self, place: Place, limit: Duration) -> List<(Size, Duration)> {
+  proved require @has_place(place)
+
+  var near = List<(Size, Duration)>()
+  for checkpoint in 0..@checkpoints.size {
+    if @par_between(place, checkpoint) is some(par) and par <= limit {
+      near.push((checkpoint, par))
+    }
+  }
+
+  near
+}
+
 // The quickest way from `place` to a later checkpoint, if there's any.
 fn Level.par_between(self, place: Place, checkpoint: Size) -> Duration? {
   proved require @has_place(place) and @has_checkpoint(checkpoint)

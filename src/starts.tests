@@ -1,0 +1,72 @@
+import random
+import ./levels { LevelPlan, Point }
+import ./messages { Frame }
+import ./runners { Sighting }
+import ./samples { high_road, low_road, place_on }
+
+fn sample_at(place: Place) -> Sample {
+  position = Point { x: 0, y: 0 }
+  sighting = Sighting { checkpoint: u16(place.checkpoint), checkpoint_ms: 0, position }
+  frame = Frame { number: 1, sighting, pose: [] }
+  Sample { frame, at: MonotonicTime.distant_past(), place, pace: 1000, is_idle: false }
+}
+
+fn start_among(level: Level, places: [Place], viewer: Place) -> Size? {
+  run = places.map(sample_at)
+  Index.new(run).first_ahead(run, level, Viewpoint.new(level, viewer))
+}
+
+// Everyone is on the sample level's first leg.
+fn start_on_one_leg(viewer: Duration, run: [Duration]) -> Size? {
+  level = samples.forked_level()
+  places = run.map(along => place_on(level, 0, none, along))
+  start_among(level, places, place_on(level, 0, none, viewer))
+}
+
+test start_on_one_leg {
+  1s, [0s, 2.999s, 3s, 4s] => 2
+  1s, [0s, 6.001s, 6s, 3s] => 2
+  1s, [9s, 2s, 8s, 4s, 3s] => 3
+  1s, [2.999s, 6.001s]     => none
+  9s, [4s, 7s]             => none
+  0s, []                   => none
+}
+
+test "a start may be past a checkpoint or at the finish, but not on another branch" {
+  level = samples.forked_level()
+  run = [place_on(level, 1, low_road, 4s), place_on(level, 4, none, 0s)]
+  expect start_among(level, run, place_on(level, 0, none, 9s)) == 0
+  expect start_among(level, run, place_on(level, 0, none, 8.999s)) is none
+  expect start_among(level, run, place_on(level, 1, low_road, 2s)) == 0
+  expect start_among(level, run, place_on(level, 1, high_road, 2s)) is none
+  expect start_among(level, run, place_on(level, 3, none, 5s)) == 1
+}
+
+// Its legs are short, so that a window can span several checkpoints. 4 and 5 are finishes.
+fn tangled_level(edit rng: random.Rng) -> Level {
+  routes: List<(u16, u16)> = [(0, 1), (0, 1), (0, 2), (1, 2), (1, 3), (2, 3), (2, 5), (3, 4)]
+  legs =
+    routes.map(((from, to)) => levels.LegPlan { from, to, par_ms: u32(250 + 250 * rng.below(24)) })
+  checkpoints = List.filled(6, Point { x: 0, y: 0 })
+  levels.build_all([LevelPlan { id: 1, checkpoints, legs }])[1]
+}
+
+fn any_place(level: Level, edit rng: random.Rng) -> Place {
+  checkpoint = rng.below(6)
+  along = level.legs_from(checkpoint).map(_ => {
+    if rng.below(3) > 0 { some(250ms * rng.below(40) + 1ms * rng.below(2)) } else { none }
+  })
+
+  Place { checkpoint, along }
+}
+
+test "the index finds what a look at every frame does" (seed: u64) {
+  var rng = random.new(seed)
+  level = tangled_level(edit rng)
+  run = List.filled_by(rng.below(40), _ => any_place(level, edit rng))
+  for _ in 0..20 {
+    viewer = any_place(level, edit rng)
+    expect start_among(level, run, viewer)
+      == run.find_where(place => level.gap(viewer, place) is some(gap) and 2s <= gap <= 5s)
+  }
+}
