@@ -1,6 +1,9 @@
 // What several modules' tests share.
 import json
-import ./levels { Level, LevelPlan, Place }
+import ./levels { Level, LevelPlan, Place, Point }
+import ./messages { Frame }
+import ./recorder { Sample }
+import ./runners { Runner, Sighting }
 
 // Level 1 forks at checkpoint 1. Its first leg from there climbs to the high road, and its second
 // is the low road. On every leg, par is 100 units a second.
@@ -26,4 +29,34 @@ pub fn place_on(level: Level, checkpoint: Size, leg: Size?, progress: Duration) 
   })
 
   Place { checkpoint, along }
+}
+
+// The last checkpoint before `x` on the low road, and where that is.
+table checkpoint_before(x: Int) -> (u16, u32) {
+  0..=999     => (0, 0)
+  1000..=2999 => (1, 1000)
+  3000..=3999 => (3, 3000)
+  else        => (4, 4000)
+}
+
+// A frame on the low road, from a runner who reached each checkpoint at par.
+pub fn frame_at(number: Int, x: Int) -> Frame {
+  (checkpoint, distance) = checkpoint_before(x)
+  sighting = Sighting {
+    checkpoint,
+    checkpoint_ms: distance * 10,
+    position: Point { x: i32(x), y: 0 },
+  }
+
+  Frame { number: u32(number), sighting, pose: [u8(number % 256)] }
+}
+
+// The low road at par, in 401 frames that are 100 ms apart.
+pub fn par_run() -> List<Sample> {
+  level = forked_level()
+  List.filled_by(401, i => {
+    frame = frame_at(i + 1, 10 * i)
+    at = MonotonicTime.distant_past() + 100ms * i
+    Sample.new(frame, Runner.new(level, frame.sighting, at), at)
+  })
 }
