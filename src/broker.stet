@@ -5,13 +5,18 @@ import ./levels { Level, LevelId, Place }
 import ./lineups { Lineup, Slot, Ghost }
 import ./messages { Frame, Join, Name, Outgoing, Refusal }
 import ./picker { Rival }
+import ./recorder { Recorder }
+import ./replays { Playback, Replays }
 import ./runners { Runner }
+import ./runs { Archive, Capacity }
 import ./tickets { Ticket }
 
 pub type Broker {
   levels: Map<LevelId, Level>,
   min_stay: Duration,
   players: Map<Ticket, Player> = Map(),
+  recorder: Recorder = Recorder.new(),
+  archive: Archive,
 }
   // Every player is somewhere on a level that exists.
   claim every _, player in @players {
@@ -67,8 +72,8 @@ pub type Broker {
     every ticket: Ticket { @players.has(ticket) == (old @players).has(ticket) }
   }
 
-  // Only a review or someone's leaving can end a ghost's stay.
-  claim every pub method except [review, leave] {
+  // Only a review, someone's leaving or the end of a replay can end a ghost's stay.
+  claim every pub method except [review, leave, end_replays] {
     every ticket, before in old @players {
       @players.get(ticket) is some(after) and every i, slot in before.lineup.slots {
         if slot is :showing(_, _) { after.lineup.slots.get(i) == slot }
@@ -113,6 +118,7 @@ type Player {
   level: LevelId,
   name: Name,
   lineup: Lineup,
+  replays: Replays,
   runner: Runner? = none,  // until its first frame
   latest_frame: u32 = 0,
 
@@ -132,10 +138,15 @@ spec fn is_watched(players: Map<Ticket, Player>, ghost: Ticket, viewer: Ticket) 
   players.get(ghost) is some(player) and player.watchers.has(viewer)
 }
 
-pub fn Broker.new(take levels: Map<LevelId, Level>, min_stay: Duration) -> Broker {
+// Each level keeps `runs_kept` runs to replay.
+pub fn Broker.new(
+  take levels: Map<LevelId, Level>,
+  min_stay: Duration,
+  runs_kept: Capacity = 0,
+) -> Broker {
   claim result.players.is_empty() and result.min_stay == min_stay
 
-  Broker { levels, min_stay }
+  Broker { levels, min_stay, archive: Archive.new(runs_kept) }
 }
 
 pub spec fn Broker.has(self, ticket: Ticket) -> Bool { @players.has(ticket) }
@@ -168,7 +179,12 @@ pub fn Broker.join(edit self, ticket: Ticket, join: Join) fails Refusal {
 
   if not @levels.has(join.level) { fail :unknown_level }
   lineup = Lineup.new(join.player, join.limit, @min_stay)
-  @players[ticket] = Player { level: join.level, name: join.name, lineup }
+  @players[ticket] = Player {
+    level: join.level,
+    name: join.name,
+    lineup,
+    replays: Replays.new(join.limit),
+  }
 }
 
 pub fn Broker.leave(edit self, ticket: Ticket) {
@@ -188,6 +204,7 @@ pub fn Broker.leave(edit self, ticket: Ticket) {
   }
 
   if @players.swap_remove(ticket) is none { return }
+  @recorder.abandon(ticket)
   for _, edit player in @players { player.lineup.remove(ticket) }
 }
 
@@ -260,10 +277,17 @@ pub fn Broker.publish(edit self, ticket: Ticket, frame: Frame, now: MonotonicTim
   level = @levels[player.level]
   if not level.has_checkpoint(frame.sighting.checkpoint) { fail :unknown_checkpoint }
   player.latest_frame = frame.number
+  came_from = player.runner?.place.checkpoint
   if edit player.runner is some(runner) {
     runner.advance(level, frame.sighting, now)
   } else {
     player.runner = Runner.new(level, frame.sighting, now)
+  }
+
+  if @archive.capacity > 0
+      and player.runner is some(runner)
+      and @recorder.record(ticket, level, came_from, frame, runner, now) is some(samples) {
+    @archive.keep(player.level, player.lineup.owner, player.name, samples)
   }
 
   @copies_of(ticket, frame)
@@ -320,6 +344,25 @@ fn Broker.copies_of(self, ticket: Ticket, frame: Frame) -> List<Outgoing> {
   copies
 }
 
+pub fn Broker.has_replays(self) -> Bool {
+  @players.any((_, player) => player.replays.playing.any(playback => playback is not none))
+}
+
+// Returns the replays' frames that have come due.
+pub fn Broker.play(edit self, now: MonotonicTime) -> List<Outgoing> {
+  var frames = List<Outgoing>()
+  for ticket, edit player in @players {
+    frames.append(player.replays.play(player.lineup, ticket, now))
+  }
+
+  frames
+}
+
+// Gives an exit to each replay that has sent its last frame.
+pub fn Broker.end_replays(edit self, now: MonotonicTime) {
+  for _, edit player in @players { player.replays.end_finished(edit player.lineup, now) }
+}
+
 // A runner as others see it during one review.
 data Standing { ghost: Ghost, place: Place, pace: Size, is_idle: Bool }
 
@@ -359,10 +402,15 @@ pub fn Broker.review(edit self, now: MonotonicTime) {
     }
 
     runner = player.runner else continue
-    rivals = rivals_of(runner, @levels[player.level], standings[player.level])
+    level = @levels[player.level]
+    kept = @archive.runs_of(player.level)
+    offers = player.replays.offers(player.lineup, kept, level, runner.place, now)
+    var rivals = rivals_of(runner, level, standings[player.level])
+    rivals.append(rivals_of(runner, level, replay_standings(player.replays, offers)))
     spec before = player
     prove (old self).are_rivals(before, rivals, now)
     revise(edit player.lineup, rivals, now)
+    player.replays.follow(player.lineup, offers, now)
     proof race_with_rivals(old self, before, player.lineup, rivals, now)
     prove (old self).is_reviewed(before, player, now)
   }
@@ -465,6 +513,20 @@ fn Broker.standings_by_level(self, now: MonotonicTime) -> Map<LevelId, List<Stan
   standings
 }
 
+fn replay_standings(replays: Replays, offers: [Playback]) -> List<Standing> {
+  replays.playing.filter_map(playback => standing_of(try playback)) + offers.map(standing_of)
+}
+
+fn standing_of(playback: Playback) -> Standing {
+  sample = playback.current()
+  Standing {
+    ghost: playback.run.ghost(),
+    place: sample.place,
+    pace: sample.pace,
+    is_idle: sample.is_idle,
+  }
+}
+
 // This includes the viewer, whom the lineup won't take.
 fn rivals_of(viewer: Runner, level: Level, standings: [Standing]) -> List<Rival> {
   proved require level.has_place(viewer.place),
@@ -563,10 +625,15 @@ pub fn Broker.notices(self) -> List<Outgoing> {
   for to, player in @players {
     for index, slot in player.lineup.slots {
       match slot {
-        :entering(stay) => {
-          :live(ticket) = stay.ghost.source else panic("no run is offered yet")
+        :entering(stay) => if stay.ghost.source is :live(ticket) {
           ghost = @players.get(ticket) else panic("leave ends all of a ghost's stays")
           notices.push(Outgoing { to, reply: :entrance(index, stay.number, ghost.name) })
+        } else {
+          playback = player.replays.playing[index] else panic("a replay has a playback")
+          notices.push(Outgoing {
+            to,
+            reply: :replay_entrance(index, stay.number, playback.run.name),
+          })
         }
         :leaving(stay, why) => notices.push(Outgoing { to, reply: :exit(index, stay.number, why) })
         :empty | :showing(_, _) => {}
@@ -584,6 +651,12 @@ spec fn Broker.is_due(self, notice: Outgoing) -> Bool {
       and stay.number == appearance
       and stay.ghost.source is :live(ticket)
       and @players.get(ticket)?.name == name
+    :replay_entrance(slot, appearance, name) => viewer.lineup.slots.get(slot)
+        is some(:entering(stay))
+      and stay.number == appearance
+      and viewer.replays.playing.get(slot) is some(some(playback))
+      and playback.run.ghost() == stay.ghost
+      and playback.run.name == name
     :exit(slot, appearance, reason) => viewer.lineup.slots.get(slot) is some(:leaving(stay, why))
       and stay.number == appearance
       and why == reason
@@ -594,9 +667,17 @@ spec fn Broker.is_due(self, notice: Outgoing) -> Bool {
 // If this slot is waiting for an acknowledgment, its notice is among `notices`.
 spec fn Broker.announces(self, notices: [Outgoing], to: Ticket, index: Size, slot: Slot) -> Bool {
   match slot {
-    :entering(stay) => stay.ghost.source is :live(ticket)
-      and @players.get(ticket) is some(ghost)
-      and notices.has(Outgoing { to, reply: :entrance(index, stay.number, ghost.name) })
+    :entering(stay) => if stay.ghost.source is :live(ticket) {
+      @players.get(ticket) is some(ghost)
+        and notices.has(Outgoing { to, reply: :entrance(index, stay.number, ghost.name) })
+    } else {
+      @players.get(to) is some(viewer)
+        and viewer.replays.playing.get(index) is some(some(playback))
+        and notices.has(Outgoing {
+          to,
+          reply: :replay_entrance(index, stay.number, playback.run.name),
+        })
+    }
     :leaving(stay, why) => notices.has(Outgoing { to, reply: :exit(index, stay.number, why) })
     :empty | :showing(_, _) => true
   }

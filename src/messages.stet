@@ -32,6 +32,7 @@ pub type Reply =
   | welcome
   | refusal(Refusal)
   | entrance(slot: SlotNumber, appearance: u64, name: Name)
+  | replay_entrance(slot: SlotNumber, appearance: u64, name: Name)
   | exit(slot: SlotNumber, appearance: u64, ExitReason)
   | ghost_frame(slot: SlotNumber, appearance: u64, Frame)
 

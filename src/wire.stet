@@ -73,7 +73,7 @@ pub fn encode(ticket: Ticket, reply: Reply) -> List<u8> {
     :ticket(nonce) => bytes.put_be64(nonce)
     :welcome => {}
     :refusal(reason) => bytes.push(refusal_code(reason))
-    :entrance(slot, appearance, name) => {
+    :entrance(slot, appearance, name) | :replay_entrance(slot, appearance, name) => {
       put_stay(edit bytes, slot, appearance)
       bytes.extend(name)
     }
@@ -99,12 +99,13 @@ fn put_stay(edit bytes: List<u8>, slot: SlotNumber, appearance: u64) {
 }
 
 table kind_of(reply: Reply) -> u8 {
-  :ticket(_)            => 't'
-  :welcome              => 'w'
-  :refusal(_)           => 'r'
-  :entrance(_, _, _)    => 'e'
-  :exit(_, _, _)        => 'x'
-  :ghost_frame(_, _, _) => 'f'
+  :ticket(_)                => 't'
+  :welcome                  => 'w'
+  :refusal(_)               => 'r'
+  :entrance(_, _, _)        => 'e'
+  :replay_entrance(_, _, _) => 'p'
+  :exit(_, _, _)            => 'x'
+  :ghost_frame(_, _, _)     => 'f'
 }
 
 table refusal_code(reason: Refusal) -> u8 {

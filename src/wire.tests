@@ -31,6 +31,7 @@ test "each reply is written as PROTOCOL.md lays it out" {
   expect encode(ticket, :ticket(9)) == datagram("t", "0000000000000009")
   expect encode(ticket, :welcome) == datagram("w", "")
   expect encode(ticket, :entrance(2, 3, "é")) == datagram("e", "{stay} c3a9")
+  expect encode(ticket, :replay_entrance(2, 3, "é")) == datagram("p", "{stay} c3a9")
   expect encode(ticket, :ghost_frame(2, 3, sample_frame()))
     == datagram("f", "{stay} 00000005 ffffffff 00000100 ab")
   for index, reason in [Refusal.no_session, :unknown_level, :unknown_checkpoint, :full] {
