@@ -20,6 +20,7 @@ field out of range.
 | `w` | welcome | none |
 | `r` | refusal | `u8` reason: 1 no session, 2 unknown level, 3 unknown checkpoint, 4 full |
 | `e` | entrance | `u8` slot, `u64` appearance, name |
+| `p` | replay's entrance | the same as `e`, with the recorded player's name |
 | `x` | exit | `u8` slot, `u64` appearance, `u8` reason: 1 left the level, 2 other branch, 3 replaced |
 | `f` | ghost's frame | `u8` slot, `u64` appearance, `u32` number, `i32` x, `i32` y, pose |
 
@@ -60,6 +61,11 @@ ghost. The network can still repeat or reorder what the broker sends, so go by t
 The broker repeats a notice five times a second until you answer it. A ghost's frames start when its
 entrance has been answered, and stop before its exit is sent. Its slot is used again only when the
 exit has been answered.
+
+A broker that's run with `--replays` may also show a replay of another player's recent run. Its
+entrance is a `p`, so that you can tint it. Otherwise treat that just as an `e`, and answer it with an
+`E`, which starts the playback. Its frames have the numbers that they were recorded with, so they
+begin partway through, and after the last it exits with reason 1.
 
 If the broker stops, no exits come. So if you have ghosts and hear nothing for 10 seconds, fade them
 out and join again.

@@ -154,6 +154,51 @@ test "--min-stay says how long a better rival has to wait" {
   })
 }
 
+test "a replay keeps its frames and their timing, though its viewer seldom sends" {
+  with_server("--replays=4", () => {
+    // A scene takes a while to hand over even an instant reply.
+    asked = checkpoint().at
+    _ = ticket_for("ann")
+    scene_delay = checkpoint().at - asked
+
+    ann = joined("ann")
+    var sent_at = List<Int>()
+    for index, (pause, reached) in [(0s, 0), (730ms, 0), (1270ms, 1), (2s, 3), (1.5s, 4)] {
+      wait(pause)
+      sent_at.push(checkpoint().at)
+      _ = send("ann", frame(ann, u8(2 * index + 1), 200, u8(reached)), 0s)
+    }
+
+    _ = send("ann", message("L", ann), 0s)
+    bob = joined("bob", limit: 1)
+    entrance = message("p", bob, concat([first_stay, "ann"]))
+    expect send("bob", frame(bob, 1, 0)) == entrance
+    expect send("bob", frame(bob, 2, 0)) == entrance
+    began = checkpoint().at
+    for index, at in sent_at {
+      request: List<u8> = match index {
+        0 => message("E", bob, first_stay[1..])
+        4 => frame(bob, 3, 0)  // Bob has to be heard from once in 5 seconds.
+        else => []
+      }
+
+      position: List<u8> = [0, 0, 0, u8(2 * index + 1), 0, 0, 0, 200, 0, 0, 0, 0]
+      expect send("bob", request, 3s) == message("f", bob, concat([first_stay, position, "pose"]))
+      expect 0 <= (checkpoint().at - began - scene_delay) - (at - sent_at[0]) <= 50
+    }
+
+    expect send("bob", []) == message("x", bob, concat([first_stay, [1]]))
+  })
+}
+
+test "the broker doesn't start with --replays out of range" {
+  scenarios.run(main, autostart: false, files: [("levels.json", samples.levels_file)], () => {
+    count = each("33", "-1", "many")
+    ended = run_command("--listen 127.0.0.1:8090 --levels levels.json --replays={count}")
+    expect ended.exit_code == 2 and ended.stderr.contains("--replays")
+  })
+}
+
 test "someone else's ticket can't join, publish, acknowledge or leave" {
   with_server(() => {
     unused = ticket_for("cat")

@@ -11,6 +11,9 @@ import ./wire
 // How often lineups are reviewed, and unacknowledged notices are sent.
 const review_period = 200ms
 
+// How often replays' frames are sent, while any lineup has a replay.
+const play_period = 5ms
+
 pub type Server { socket: net.Socket, issuer: Issuer, sessions: Sessions, broker: Broker }
   // The broker's players are exactly the games that have joined, and haven't left or timed out.
   claim every ticket: Ticket {
@@ -34,13 +37,25 @@ pub fn Server.run(edit self) -> Bool {
   }
 
   claim before Server.review(_, now) { last Clock.monotonic returned now }
+  claim before Server.play(_, now) { last Clock.monotonic returned now }
 
-  var datagram = List<u8>(), next_review = Clock.monotonic()
+  var datagram = List<u8>(), next_review = Clock.monotonic(), next_round = next_review
   while not tasks.is_canceled() {
-    time_left = next_review - Clock.monotonic()
+    time_left = next_round - Clock.monotonic()
     if time_left <= 0s {
-      @review(Clock.monotonic())
-      next_review = Clock.monotonic() + review_period
+      @play(Clock.monotonic())
+      if next_review <= Clock.monotonic() {
+        @review(Clock.monotonic())
+        next_review = Clock.monotonic() + review_period
+        @play(Clock.monotonic())  // A crowd's review takes long enough for more to come due.
+      }
+
+      next_round = if @broker.has_replays() {
+        min(Clock.monotonic() + play_period, next_review)
+      } else {
+        next_review
+      }
+
       continue
     }
 
@@ -74,6 +89,7 @@ fn Server.review(edit self, now: MonotonicTime) {
   // The lineups are reviewed, and then every notice that's due is sent.
   claim Broker.notices called
   claim before Broker.review(_, at) { at == now }
+  claim before Broker.end_replays(_, at) { at == now }
   claim before Broker.notices(_) { Broker.review(_, now) returned _ }
   claim after Broker.notices returned notices { Server.deliver(_, notices) returned _ }
 
@@ -92,8 +108,25 @@ fn Server.review(edit self, now: MonotonicTime) {
     @broker.leave(ticket)
   }
 
+  @broker.end_replays(now)
   @broker.review(now)
   @deliver(@broker.notices())
+}
+
+fn Server.play(edit self, now: MonotonicTime) {
+  claim never uses network except [Udp.reply]
+  claim before Udp.reply(_, to, _) { (old self).has_player_at(to) }
+
+  // The frames that have come due go out once, and nothing else does.
+  claim Broker.play(_, now) called
+  claim after Broker.play returned frames { Server.deliver(_, frames) returned _ }
+  claim never uses Udp.reply except [Server.deliver]
+  claim before Server.deliver(_, frames) {
+    last Broker.play returned frames and not Server.deliver called
+  }
+
+  frames = @broker.play(now)
+  @deliver(frames)
 }
 
 fn Server.handle(edit self, peer: net.Peer, datagram: [u8], now: MonotonicTime) {
