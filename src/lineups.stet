@@ -20,7 +20,7 @@ pub type Source = live(Ticket) | replay(RunId)
 
 // One player can be several ghosts. A restarted game has two visits until the old one times out,
 // and either may have left a run.
-pub data Ghost { source: Source, player: PlayerId }
+pub data Ghost { player: PlayerId, source: Source }
 
 pub fn Ghost.is_live(self) -> Bool { @source is :live(_) }
 

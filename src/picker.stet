@@ -70,14 +70,21 @@ fn Newcomers.has_replay(self) -> Bool {
 fn newcomers_for(lineup: Lineup, rivals: [Rival], only_live: Bool) -> Newcomers {
   claim covers(result, lineup, rivals, only_live)
 
-  var found = Newcomers {}
+  // Once someone is just ahead, most of a crowd can be ruled out by their gaps alone.
+  var found = Newcomers {}, to_beat: Duration? = none
   for rival in rivals {
+    invariant to_beat is none or (found.best is not none and found.best_ahead is not none)
+
+    if to_beat is some(mismatch) and rival.gap.abs() > mismatch { continue }
     if rival.is_idle or (only_live and not rival.ghost.is_live()) { continue }
     is_best = improves_on(rival, found.best)
     is_best_ahead = rival.is_just_ahead() and improves_on(rival, found.best_ahead)
     if (is_best or is_best_ahead) and lineup.would_take(rival.ghost.player) {
       if is_best { found.best = rival }
-      if is_best_ahead { found.best_ahead = rival }
+      if is_best_ahead {
+        found.best_ahead = rival
+        to_beat = rival.mismatch()
+      }
     }
   }
 
