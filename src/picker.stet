@@ -1,6 +1,6 @@
 // Decides who should be in a lineup. It only proposes, one change at a time, and the lineup's own
 // rules have the last word.
-import ./lineups { ExitReason, Lineup, Slot, Ghost }
+import ./lineups { ExitReason, Ghost, Lineup, Slot }
 import ./runners { par_pace }
 
 // A difference in pace counts for the gap that it would open in this time.
@@ -146,6 +146,16 @@ pub fn choose(lineup: Lineup, rivals: [Rival], now: MonotonicTime) -> Change? {
         or any i, other in lineup.slots { i != slot and is_leading(other, rivals) })
   }
 
+  // A close live ghost goes only if a live runner could take its slot, and then one does.
+  spec has_live_newcomer = any rival in rivals { could_enter(rival, lineup, true) }
+  claim if result is some(:dismiss(slot, _)) and not has_live_newcomer {
+    slot < lineup.slots.size and not is_kept_for_live(lineup.slots[slot], rivals)
+  }
+
+  claim if result is some(:admit(ghost)) and lineup.wants_live and has_live_newcomer {
+    ghost.is_live()
+  }
+
   newcomers = newcomers_for(lineup, rivals, only_live: false)
   live = if newcomers.has_replay() {
     newcomers_for(lineup, rivals, only_live: true)
@@ -153,6 +163,7 @@ pub fn choose(lineup: Lineup, rivals: [Rival], now: MonotonicTime) -> Change? {
     newcomers
   }
 
+  prove covers(live, lineup, rivals, true)
   ghosts = lineup.slots.map(slot => rival_in(slot, rivals))
   prove every i, seated in ghosts {
     if seated is some(ghost) and leads(ghost) { is_leading(lineup.slots[i], rivals) }
@@ -197,10 +208,23 @@ pub fn choose(lineup: Lineup, rivals: [Rival], now: MonotonicTime) -> Change? {
 
   // If a swap is needed, the loop has found one.
   prove if needs_swap(lineup, rivals, now) { worst is not none } by {
-    // With nobody nearly ahead, any ghost could go, and so the first could.
-    prove ghosts[0] is some(ghost)
-      and lineup.may_dismiss(0, now)
-      and should_swap(ghost, ghosts, newcomers, live)
+    // With nobody nearly ahead, any ghost could go, unless it's close and live and only a replay
+    // leads.
+    prove every each in ghosts { each is some(ghost) and not nearly_leads(ghost) }
+    prove newcomers.best_ahead is some(rival) and leads(rival)
+    prove if has_leading_newcomer(lineup, rivals, true) {
+      live.best_ahead is some(rival) and leads(rival)
+    }
+
+    prove every i, slot in lineup.slots {
+      if has_leading_newcomer(lineup, rivals, true) or not holds_close_live(slot, rivals) {
+        ghosts[i] is some(ghost)
+          and lineup.may_dismiss(i, now)
+          and should_swap(ghost, ghosts, newcomers, live)
+      }
+    }
+
+    prove lineup.may_dismiss(0, now)
   }
 
   :dismiss((try worst).0, :replaced)
@@ -271,6 +295,15 @@ fn should_swap(ghost: Rival, ghosts: [Rival?], newcomers: Newcomers, live: Newco
       or (newcomers.best_ahead else newcomers.best) is some(rival) and leads(rival)
       or (live.best_ahead else live.best) is some(runner) and leads(runner)
   }
+
+  spec successor_ahead = if ghost.is_close_live() { live.best_ahead } else { newcomers.best_ahead }
+  claim if successor_ahead is some(rival)
+      and leads(rival)
+      and (every each in ghosts { each is some(other) and not nearly_leads(other) }) {
+    result
+  }
+
+  claim if result and ghost.is_close_live() { (live.best else live.best_ahead) is not none }
 
   another_leads =
     ghosts.any(each => each is some(other) and other != ghost and other.is_just_ahead())

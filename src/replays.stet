@@ -1,8 +1,8 @@
 // One viewer's replays: which runs it can be offered, and how far it has got through those that it
 // has. Its lineup decides when each enters and exits, as it does for live ghosts.
 import ./levels { Level, Place }
-import ./lineups { Lineup, RunId, Slot }
-import ./messages { Outgoing }
+import ./lineups { Limit, Lineup, RunId, Slot, SlotNumber }
+import ./messages { Outgoing, Reply }
 import ./recorder { Sample }
 import ./runs { Run }
 import ./starts { Viewpoint }
@@ -28,19 +28,39 @@ fn Playback.is_over(self) -> Bool { @next == @run.samples.size }
 
 // Moves past the samples that are due, `elapsed` after the playback began.
 fn Playback.advance(edit self, elapsed: Duration) {
-  claim @next >= old @next
+  claim @next >= old @next and @first == old @first and identical(@run, old @run)
 
   upcoming = @run.samples.get(@next) else return
   due = min(@run.samples[@first].at + elapsed, upcoming.at + max_burst)
   while @run.samples.get(@next) is some(sample) and sample.at <= due { @next += 1 }
 }
 
+fn Playback.play(
+  edit self,
+  to: Ticket,
+  slot: SlotNumber,
+  appearance: u64,
+  elapsed: Duration,
+) -> List<Outgoing> {
+  // They're the run's next frames, in order, with none left out.
+  claim @next == old @next + result.size and @first == old @first and identical(@run, old @run)
+  claim every i, each in result {
+    each
+      == Outgoing { to, reply: :ghost_frame(slot, appearance, @run.samples[old @next + i].frame) }
+  }
+
+  from = @next
+  @advance(elapsed)
+  @run.samples[from..@next].map(sample => Outgoing {
+    to,
+    reply: :ghost_frame(slot, appearance, sample.frame),
+  })
+}
+
 // `playing` has an entry for each of the lineup's slots.
 pub type Replays { pub readonly playing: List<Playback?>, exits: List<(RunId, MonotonicTime)> = [] }
 
-pub fn Replays.new(limit: lineups.Limit) -> Replays {
-  Replays { playing: List.filled(limit, none) }
-}
+pub fn Replays.new(limit: Limit) -> Replays { Replays { playing: List.filled(limit, none) } }
 
 // A slot has a playback just if it has a replay that hasn't been given its exit, and it's of that
 // run.
@@ -73,6 +93,7 @@ pub fn Replays.offers(
       and lineup.would_take(offer.run.player)
       and offer.run.may_start(offer.first, level, place, lineup.min_stay)
       and offer.next == offer.first
+      and not offer.current().is_idle
   }
 
   if kept.is_empty() { return [] }
@@ -81,7 +102,7 @@ pub fn Replays.offers(
   for run in kept {
     if not lineup.would_take(run.player) or @is_resting(run.id, now) { continue }
     first = run.start_for(level, viewer, lineup.min_stay) else continue
-    offers.push(Playback { run, first, next: first })
+    if not run.samples[first].is_idle { offers.push(Playback { run, first, next: first }) }
   }
 
   offers
@@ -95,12 +116,36 @@ fn Replays.is_resting(self, run: RunId, now: MonotonicTime) -> Bool {
 pub fn Replays.follow(edit self, lineup: Lineup, offers: [Playback], now: MonotonicTime) {
   proved require @playing.size == lineup.slots.size
 
+  claim @playing.size == old @playing.size
+  claim every i, slot in lineup.slots { follows((old @playing)[i], @playing[i], slot, offers) }
+
   for index, slot in lineup.slots {
+    invariant @playing.size == old @playing.size
+    invariant every i, each in lineup.slots {
+      if i < index {
+        follows((old @playing)[i], @playing[i], each, offers)
+      } else {
+        identical(@playing[i], (old @playing)[i])
+      }
+    }
+
     if slot is :entering(stay) and @playing[index] is none {
       @playing[index] = offers.first_where(offer => offer.run.ghost() == stay.ghost)
     } else if slot is :leaving(_, _) {
       @stop(index, now)
     }
+  }
+}
+
+pub spec fn follows(before: Playback?, after: Playback?, slot: Slot, offers: [Playback]) -> Bool {
+  match slot {
+    :entering(stay) if before is none => if after is some(playback) {
+      playback.run.ghost() == stay.ghost and any offer in offers { identical(offer, playback) }
+    } else {
+      every offer in offers { offer.run.ghost() != stay.ghost }
+    }
+    :leaving(_, _) => after is none
+    else => identical(after, before)
   }
 }
 
@@ -116,7 +161,11 @@ fn Replays.stop(edit self, index: Size, now: MonotonicTime) {
 pub fn Replays.end_finished(edit self, edit lineup: Lineup, now: MonotonicTime) {
   proved require @fits(lineup)
 
+  claim @fits(lineup) and @has_only_ended(old self, old lineup, lineup, now)
+
   for index in 0..@playing.size {
+    invariant @fits(lineup) and @has_only_ended(old self, old lineup, lineup, now)
+
     if @playing[index]?.is_over() == true and lineup.may_dismiss(index, now) {
       lineup.dismiss(index, :left_level, now)
       @stop(index, now)
@@ -124,20 +173,82 @@ pub fn Replays.end_finished(edit self, edit lineup: Lineup, now: MonotonicTime) 
   }
 }
 
+// Nothing has changed, except that replays which were over, and had had their stay, have exited.
+pub spec fn Replays.has_only_ended(
+  self,
+  earlier: Replays,
+  before: Lineup,
+  after: Lineup,
+  now: MonotonicTime,
+) -> Bool {
+  after.owner == before.owner
+    and after.min_stay == before.min_stay
+    and after.wants_live == before.wants_live
+    and after.slots.size == before.slots.size == @playing.size == earlier.playing.size
+    and every i, slot in before.slots {
+      (after.slots[i] == slot and identical(@playing[i], earlier.playing[i]))
+        or (slot is :showing(stay, since)
+          and not stay.ghost.is_live()
+          and now - since >= before.min_stay
+          and earlier.playing[i]?.is_over() == true
+          and after.slots[i] == :leaving(stay, :left_level)
+          and @playing[i] is none)
+    }
+}
+
 // Returns the frames that have come due for the viewer, whose ticket is `to`.
 pub fn Replays.play(edit self, lineup: Lineup, to: Ticket, now: MonotonicTime) -> List<Outgoing> {
   proved require @fits(lineup)
 
+  claim @continues(old self, lineup)
+  claim every each in result { each.to == to and @has_played(old self, lineup, each.reply) }
+
   var frames = List<Outgoing>()
   for index, slot in lineup.slots {
+    invariant @continues(old self, lineup)
+    invariant every i in index..@playing.size { identical(@playing[i], (old @playing)[i]) }
+    invariant every each in frames {
+      each.to == to
+        and @has_played(old self, lineup, each.reply)
+        and each.reply is :ghost_frame(i, _, _)
+        and i < index
+    }
+
     :showing(stay, since) = slot else continue
     edit playback = @playing[index] else continue
-    from = playback.next
-    playback.advance(now - since)
-    for sample in playback.run.samples[from..playback.next] {
-      frames.push(Outgoing { to, reply: :ghost_frame(index, stay.number, sample.frame) })
-    }
+    frames.append(playback.play(to, index, stay.number, now - since))
   }
 
   frames
+}
+
+// Each slot has the same run as it had, and has moved on in it only if it's showing.
+pub spec fn Replays.continues(self, earlier: Replays, lineup: Lineup) -> Bool {
+  @playing.size == earlier.playing.size and every i, each in earlier.playing {
+    if each is some(before) {
+      @playing[i] is some(after)
+        and identical(after.run, before.run)
+        and after.first == before.first
+        and if lineup.slots.get(i) is some(:showing(_, _)) {
+          after.next >= before.next
+        } else {
+          after.next == before.next
+        }
+    } else {
+      @playing[i] is none
+    }
+  }
+}
+
+// This is a frame for a slot that's showing, and its playback has passed it since `earlier`.
+pub spec fn Replays.has_played(self, earlier: Replays, lineup: Lineup, reply: Reply) -> Bool {
+  reply is :ghost_frame(slot, appearance, frame)
+    and lineup.slots.get(slot) is some(:showing(stay, _))
+    and stay.number == appearance
+    and earlier.playing.get(slot) is some(some(before))
+    and @playing.get(slot) is some(some(after))
+    and before.run.player != lineup.owner
+    and any i, sample in before.run.samples {
+      before.next <= i < after.next and sample.frame == frame
+    }
 }

@@ -1,5 +1,5 @@
 // The finished runs that each level keeps.
-import ./levels { Level, LevelId }
+import ./levels { Level, LevelId, Place }
 import ./lineups { Ghost, PlayerId, RunId }
 import ./messages { Name }
 import ./recorder { Sample }
@@ -22,6 +22,10 @@ pub spec fn are_on(samples: [Sample], level: Level) -> Bool {
   every sample in samples { level.has_place(sample.place) }
 }
 
+pub spec fn Run.is_of(self, id: LevelId, level: Level) -> Bool {
+  @level == id and are_on(@samples, level)
+}
+
 // The sample that this viewer's replay would start from, if the run can be offered to it.
 pub fn Run.start_for(self, level: Level, viewer: Viewpoint, min_stay: Duration) -> Size? {
   proved require level.has_place(viewer.place), are_on(@samples, level)
@@ -36,7 +40,7 @@ pub spec fn Run.may_start(
   self,
   first: Size,
   level: Level,
-  viewer: levels.Place,
+  viewer: Place,
   min_stay: Duration,
 ) -> Bool {
   starts.is_start(@samples, first, level, viewer)
