@@ -2,10 +2,10 @@
 part proofs/broker
 
 import ./levels { Level, LevelId, Place }
-import ./lineups { Lineup, Slot, Ghost }
+import ./lineups { Ghost, Lineup, Slot }
 import ./messages { Frame, Join, Name, Outgoing, Refusal }
 import ./picker { Rival }
-import ./recorder { Recorder }
+import ./recorder { Recorder, Sample }
 import ./replays { Playback, Replays }
 import ./runners { Runner }
 import ./runs { Archive, Capacity }
@@ -40,6 +40,36 @@ pub type Broker {
         is_watched(@players, ghost, ticket)
       }
     }
+  }
+
+  // A replay plays a run of the viewer's level, by the player whom the lineup takes it for.
+  claim every _, viewer in @players { viewer.replays.fits(viewer.lineup) }
+  claim every _, viewer in @players {
+    @levels.get(viewer.level) is some(level) and viewer.replays.are_of(viewer.level, level)
+  }
+
+  claim every id, level in @levels {
+    every run in @archive.runs_of(id) { run.is_of(id, level) }
+  }
+
+  // Only playing moves a playback, and nothing changes its run before its exit.
+  claim every pub method except [play] {
+    every ticket, before in old @players {
+      if @players.get(ticket) is some(after) { keeps_playbacks(before, after) }
+    }
+  }
+
+  // No recording outlasts its visit.
+  claim every ticket, samples in @recorder.runs {
+    @players.get(ticket) is some(player)
+      and @levels.get(player.level) is some(level)
+      and runs.are_on(samples, level)
+  }
+
+  // Only a frame adds to a recording, or finishes one.
+  claim every pub method except [publish] {
+    identical(@archive, old @archive)
+      and every ticket, samples in @recorder.runs { (old @recorder.runs).get(ticket) == samples }
   }
 
   // Only a frame moves a runner, or makes other frames late.
@@ -92,6 +122,13 @@ pub type Broker {
     }
   }
 
+  // Only a review keeps the next pick for a live runner, or stops doing so.
+  claim every pub method except [review] {
+    every ticket, before in old @players {
+      if @players.get(ticket) is some(after) { after.lineup.wants_live == before.lineup.wants_live }
+    }
+  }
+
   // Only an acknowledged entrance starts a stay, or sets the time that it began.
   claim every pub method except [confirm_entrance] {
     every ticket, after in @players {
@@ -132,6 +169,14 @@ spec fn is_playing(players: Map<Ticket, Player>, ghost: Ghost, level: LevelId) -
     and players.get(ticket) is some(player)
     and player.lineup.owner == ghost.player
     and player.level == level
+}
+
+spec fn keeps_playbacks(before: Player, after: Player) -> Bool {
+  every i, each in before.replays.playing {
+    if each is some(earlier) and after.replays.playing.get(i) is some(some(playback)) {
+      identical(playback, earlier)
+    }
+  }
 }
 
 spec fn is_watched(players: Map<Ticket, Player>, ghost: Ticket, viewer: Ticket) -> Bool {
@@ -272,6 +317,23 @@ pub fn Broker.publish(edit self, ticket: Ticket, frame: Frame, now: MonotonicTim
       }
   }
 
+  // A recording gains only its own game's frames, and a run is kept under the player who sent it.
+  claim every other, samples in @recorder.runs {
+    (old @recorder.runs).get(other) == samples
+      or (other == ticket and not is_late and (old self).is_recorded(samples, ticket, frame, now))
+  }
+
+  claim every id: LevelId {
+    every run in @archive.runs_of(id) {
+      (old @archive).runs_of(id).has(run)
+        or (id == sender.level
+          and run.player == sender.lineup.owner
+          and run.name == sender.name
+          and not is_late
+          and (old self).is_recorded(run.samples, ticket, frame, now))
+    }
+  }
+
   if @is_late(ticket, frame) { return [] }
   edit player = @players[ticket]
   level = @levels[player.level]
@@ -291,6 +353,21 @@ pub fn Broker.publish(edit self, ticket: Ticket, frame: Frame, now: MonotonicTim
   }
 
   @copies_of(ticket, frame)
+}
+
+// `samples` is this frame, either alone or after all that was recorded from its game.
+spec fn Broker.is_recorded(
+  self,
+  samples: [Sample],
+  from: Ticket,
+  frame: Frame,
+  now: MonotonicTime,
+) -> Bool {
+  samples.last() is some(last)
+    and last.frame == frame
+    and last.at == now
+    and (samples.size == 1
+      or @recorder.runs.get(from) is some(earlier) and samples == earlier + [last])
 }
 
 // The frame goes unchanged to another player, who has seen this ghost's entrance and not been given
@@ -350,17 +427,69 @@ pub fn Broker.has_replays(self) -> Bool {
 
 // Returns the replays' frames that have come due.
 pub fn Broker.play(edit self, now: MonotonicTime) -> List<Outgoing> {
+  // Each is one that its viewer's playback has just passed, and no playback goes back.
+  claim every each in result { has_played(old @players, @players, each) }
+  claim every ticket, before in old @players {
+    @players.get(ticket) is some(after) and has_played_on(before, after)
+  }
+
   var frames = List<Outgoing>()
   for ticket, edit player in @players {
+    invariant every other: Ticket { @players.has(other) == (old @players).has(other) }
+    invariant every other, before in old @players {
+      @players.get(other) is some(after)
+        and if _rest.has(other) { identical(after, before) } else { has_played_on(before, after) }
+    }
+
+    invariant every each in frames {
+      not _rest.has(each.to) and has_played(old @players, @players, each)
+    }
+
     frames.append(player.replays.play(player.lineup, ticket, now))
   }
 
   frames
 }
 
+spec fn has_played(
+  earlier: Map<Ticket, Player>,
+  players: Map<Ticket, Player>,
+  frame: Outgoing,
+) -> Bool {
+  earlier.get(frame.to) is some(before)
+    and players.get(frame.to) is some(after)
+    and after.replays.has_played(before.replays, before.lineup, frame.reply)
+}
+
+spec fn has_played_on(before: Player, after: Player) -> Bool {
+  identical(after, Player { ..before, replays: after.replays })
+    and after.replays.continues(before.replays, before.lineup)
+}
+
 // Gives an exit to each replay that has sent its last frame.
 pub fn Broker.end_replays(edit self, now: MonotonicTime) {
-  for _, edit player in @players { player.replays.end_finished(edit player.lineup, now) }
+  claim every ticket, before in old @players {
+    @players.get(ticket) is some(after) and has_only_ended(before, after, now)
+  }
+
+  for _, edit player in @players {
+    invariant every ticket: Ticket { @players.has(ticket) == (old @players).has(ticket) }
+    invariant every ticket, before in old @players {
+      @players.get(ticket) is some(after)
+        and if _rest.has(ticket) {
+          identical(after, before)
+        } else {
+          has_only_ended(before, after, now)
+        }
+    }
+
+    player.replays.end_finished(edit player.lineup, now)
+  }
+}
+
+spec fn has_only_ended(before: Player, after: Player, now: MonotonicTime) -> Bool {
+  identical(after, Player { ..before, lineup: after.lineup, replays: after.replays })
+    and after.replays.has_only_ended(before.replays, before.lineup, after.lineup, now)
 }
 
 // A runner as others see it during one review.
@@ -379,14 +508,17 @@ pub fn Broker.review(edit self, now: MonotonicTime) {
 
   // A new ghost is a moving runner on the viewer's branch of the viewer's level.
   claim every ticket, after in @players {
-    (old @players).get(ticket) is some(before)
-      and (old self).adds_only_rivals(before, after.lineup, now)
+    (old @players).get(ticket) is some(before) and (old self).adds_only_rivals(before, after, now)
   }
 
   // A free slot is filled, a ghost that's just ahead is found if there's none, and one is kept.
   claim every ticket, after in @players {
-    (old @players).get(ticket) is some(before)
-      and (old self).makes_a_race(before, after.lineup, now)
+    (old @players).get(ticket) is some(before) and (old self).makes_a_race(before, after, now)
+  }
+
+  // A close live ghost never exits for a replay's sake.
+  claim every ticket, after in @players {
+    (old @players).get(ticket) is some(before) and (old self).favors_live(before, after.lineup, now)
   }
 
   standings = @standings_by_level(now)
@@ -395,7 +527,7 @@ pub fn Broker.review(edit self, now: MonotonicTime) {
     invariant every ticket, before in old @players {
       @players.get(ticket) is some(after)
         and if _rest.has(ticket) {
-          after == before
+          identical(after, before)
         } else {
           (old self).is_reviewed(before, after, now)
         }
@@ -405,20 +537,23 @@ pub fn Broker.review(edit self, now: MonotonicTime) {
     level = @levels[player.level]
     kept = @archive.runs_of(player.level)
     offers = player.replays.offers(player.lineup, kept, level, runner.place, now)
-    var rivals = rivals_of(runner, level, standings[player.level])
-    rivals.append(rivals_of(runner, level, replay_standings(player.replays, offers)))
+    live = rivals_of(runner, level, standings[player.level])
+    replayed = replayed_rivals_of(runner, level, player.replays, offers)
     spec before = player
-    prove (old self).are_rivals(before, rivals, now)
+    prove (old self).are_live_rivals(before, live, now)
+    prove (old self).are_offers(before, offers)
+    proof join_rivals(old self, before, live, replayed, offers, now)
+    rivals = live + replayed
     revise(edit player.lineup, rivals, now)
     player.replays.follow(player.lineup, offers, now)
-    proof race_with_rivals(old self, before, player.lineup, rivals, now)
+    proof review_with_rivals(old self, before, player, rivals, offers, now)
     prove (old self).is_reviewed(before, player, now)
   }
 
   find_watchers(edit @players)
 }
 
-// How far `other` is ahead of `viewer`, if it's a moving runner on the same level and branch.
+// How far `other` is ahead of `viewer`, if it's live, moving, and on the same level and branch.
 spec fn Broker.lead_over(self, viewer: Player, other: Ghost, now: MonotonicTime) -> Duration? {
   mine = try viewer.runner
   :live(ticket) = other.source else return none
@@ -427,36 +562,105 @@ spec fn Broker.lead_over(self, viewer: Player, other: Ghost, now: MonotonicTime)
   (try @levels.get(viewer.level)).gap(mine.place, theirs.place)
 }
 
-spec fn Broker.adds_only_rivals(self, viewer: Player, after: Lineup, now: MonotonicTime) -> Bool {
-  every i, slot in after.slots {
+// The same for a replay, at its current frame.
+spec fn Broker.lead_of_replay(self, viewer: Player, playback: Playback) -> Duration? {
+  mine = (try viewer.runner).place
+  theirs = playback.current()
+  level = try @levels.get(viewer.level)
+  if theirs.is_idle or not level.has_place(mine) or not level.has_place(theirs.place) {
+    return none
+  }
+
+  level.gap(mine, theirs.place)
+}
+
+// It's of a run that the viewer's level keeps, and is about to start 2 to 5 seconds ahead, with the
+// minimum stay left.
+spec fn Broker.may_offer(self, viewer: Player, playback: Playback) -> Bool {
+  @archive.runs_of(viewer.level).has(playback.run)
+    and viewer.lineup.would_take(playback.run.player)
+    and playback.next == playback.first
+    and @lead_of_replay(viewer, playback) is some(lead)
+    and 2s <= lead <= 5s
+    and playback.run.samples.last() is some(last)
+    and last.at - playback.current().at >= viewer.lineup.min_stay
+}
+
+spec fn Broker.adds_only_rivals(self, viewer: Player, after: Player, now: MonotonicTime) -> Bool {
+  every i, slot in after.lineup.slots {
     if slot is :entering(stay) and viewer.lineup.slots.get(i) != slot {
-      @lead_over(viewer, stay.ghost, now) is not none
+      if stay.ghost.is_live() {
+        @lead_over(viewer, stay.ghost, now) is not none
+      } else {
+        after.replays.playing.get(i) is some(some(playback)) and @may_offer(viewer, playback)
+      }
     }
   }
 }
 
-// What one review owes a viewer, whose lineup it leaves as `after`.
-spec fn Broker.makes_a_race(self, viewer: Player, after: Lineup, now: MonotonicTime) -> Bool {
-  before = viewer.lineup
-  has_newcomer = any other: Ghost {
-    before.would_take(other.player) and @lead_over(viewer, other, now) is not none
-  }
+// Whether one of the viewer's ghosts leads it by more than `least`, and by no more than `most`.
+spec fn Broker.has_ghost_within(
+  self,
+  viewer: Player,
+  least: Duration,
+  most: Duration,
+  now: MonotonicTime,
+) -> Bool {
+  (any ghost: Ghost {
+    viewer.lineup.keeps(ghost)
+      and @lead_over(viewer, ghost, now) is some(lead)
+      and least < lead <= most
+  })
+    or any each in viewer.replays.playing {
+      each is some(playback)
+        and @lead_of_replay(viewer, playback) is some(lead)
+        and least < lead <= most
+    }
+}
 
+spec fn Broker.has_live_newcomer(self, viewer: Player, now: MonotonicTime) -> Bool {
+  any other: Ghost {
+    viewer.lineup.would_take(other.player) and @lead_over(viewer, other, now) is not none
+  }
+}
+
+// What one review owes a viewer, whom it leaves as `after`.
+spec fn Broker.makes_a_race(self, viewer: Player, after: Player, now: MonotonicTime) -> Bool {
+  before = viewer.lineup
   newcomer_leads = any other: Ghost {
     before.would_take(other.player) and @is_just_ahead(viewer, other, now)
   }
 
-  had_leader = any ghost: Ghost { before.keeps(ghost) and @is_just_ahead(viewer, ghost, now) }
-  has_leader = any ghost: Ghost { after.keeps(ghost) and @is_just_ahead(viewer, ghost, now) }
-  nearly_had_leader = any ghost: Ghost {
-    before.keeps(ghost) and @lead_over(viewer, ghost, now) is some(lead) and -1s < lead <= 6s
-  }
-
+  has_offer = any playback: Playback { @may_offer(viewer, playback) }
+  had_leader = @has_ghost_within(viewer, 0s, 5s, now)
+  has_leader = @has_ghost_within(after, 0s, 5s, now)
+  nearly_had_leader = @has_ghost_within(viewer, -1s, 6s, now)
   needs_swap = picker.is_settled(before, now) and newcomer_leads and not nearly_had_leader
-  (if before.has_room() and has_newcomer { fills_a_slot(before, after) })
+  (if before.has_room() and @has_live_newcomer(viewer, now) { fills_a_slot(before, after.lineup) })
     and (if before.has_room() and newcomer_leads { has_leader })
-    and (if needs_swap { has_exit(after) })
-    and (if had_leader and not newcomer_leads { has_leader })
+    and (if needs_swap { has_exit(after.lineup) })
+    and (if had_leader and not newcomer_leads and not has_offer { has_leader })
+}
+
+// A close live ghost goes only if a live runner could take its slot, and the next pick is then
+// live.
+spec fn Broker.favors_live(self, viewer: Player, after: Lineup, now: MonotonicTime) -> Bool {
+  before = viewer.lineup
+  has_newcomer = @has_live_newcomer(viewer, now)
+  (if before.wants_live { after.wants_live or fills_a_slot(before, after) })
+    and every i, slot in before.slots {
+      after.slots.get(i) == slot or match slot {
+        :showing(stay, _) => if @lead_over(viewer, stay.ghost, now) is some(lead)
+            and -5s <= lead <= 5s {
+          has_newcomer and after.wants_live
+        }
+        else => if before.wants_live and has_newcomer { is_live_entrance(after, i) }
+      }
+    }
+}
+
+spec fn is_live_entrance(lineup: Lineup, slot: Size) -> Bool {
+  lineup.slots.get(slot) is some(:entering(stay)) and stay.ghost.is_live()
 }
 
 spec fn Broker.is_just_ahead(self, viewer: Player, other: Ghost, now: MonotonicTime) -> Bool {
@@ -474,11 +678,8 @@ spec fn has_exit(lineup: Lineup) -> Bool {
 fn revise(edit lineup: Lineup, rivals: [Rival], now: MonotonicTime) {
   claim is_fair_pick(old lineup, lineup, now)
   claim races_with(old lineup, lineup, rivals, now)
-  claim every i, slot in lineup.slots {
-    if slot is :entering(stay) and (old lineup.slots).get(i) != slot {
-      any rival in rivals { rival.ghost == stay.ghost and not rival.is_idle }
-    }
-  }
+  claim favors_live_among(old lineup, lineup, rivals)
+  claim adds_only_from(old lineup, lineup, rivals)
 
   match picker.choose(lineup, rivals, now) else return {
     :admit(ghost) => lineup.admit(ghost)
@@ -513,8 +714,24 @@ fn Broker.standings_by_level(self, now: MonotonicTime) -> Map<LevelId, List<Stan
   standings
 }
 
-fn replay_standings(replays: Replays, offers: [Playback]) -> List<Standing> {
-  replays.playing.filter_map(playback => standing_of(try playback)) + offers.map(standing_of)
+// The replays that the viewer has, and those that it's offered.
+fn replayed_rivals_of(
+  viewer: Runner,
+  level: Level,
+  replays: Replays,
+  offers: [Playback],
+) -> List<Rival> {
+  proved require level.has_place(viewer.place),
+    every each in replays.playing {
+      if each is some(playback) { level.has_place(playback.current().place) }
+    },
+    every offer in offers { level.has_place(offer.current().place) }
+
+  claim are_replayed_rivals(result, viewer.place, level, replays, offers)
+
+  standings =
+    replays.playing.filter_map(playback => standing_of(try playback)) + offers.map(standing_of)
+  rivals_of(viewer, level, standings)
 }
 
 fn standing_of(playback: Playback) -> Standing {
@@ -558,7 +775,7 @@ fn find_watchers(edit players: Map<Ticket, Player>) {
   claim every ticket: Ticket { players.has(ticket) == (old players).has(ticket) }
   claim every ticket, after in players {
     (old players).get(ticket) is some(before)
-      and after == Player { ..before, watchers: after.watchers }
+      and identical(after, Player { ..before, watchers: after.watchers })
   }
 
   claim every ticket, viewer in players {

@@ -1,6 +1,6 @@
 // One viewer's replays: which runs it can be offered, and how far it has got through those that it
 // has. Its lineup decides when each enters and exits, as it does for live ghosts.
-import ./levels { Level, Place }
+import ./levels { Level, LevelId, Place }
 import ./lineups { Limit, Lineup, RunId, Slot, SlotNumber }
 import ./messages { Outgoing, Reply }
 import ./recorder { Sample }
@@ -67,6 +67,12 @@ pub fn Replays.new(limit: Limit) -> Replays { Replays { playing: List.filled(lim
 pub spec fn Replays.fits(self, lineup: Lineup) -> Bool {
   @playing.size == lineup.slots.size
     and every i, slot in lineup.slots { is_playback_for(@playing[i], slot) }
+}
+
+pub spec fn Replays.are_of(self, id: LevelId, level: Level) -> Bool {
+  every each in @playing {
+    if each is some(playback) { playback.run.is_of(id, level) }
+  }
 }
 
 spec fn is_playback_for(playback: Playback?, slot: Slot) -> Bool {

@@ -9,16 +9,152 @@ spec fn Broker.has_standing(self, level: LevelId, standing: Standing, now: Monot
     and standing.is_idle == runner.is_idle(now)
 }
 
-// `rivals` has everyone on the viewer's branch, with their true gaps.
-spec fn Broker.are_rivals(self, viewer: Player, rivals: [Rival], now: MonotonicTime) -> Bool {
+// `rivals` has everyone who's live on the viewer's branch, with their true gaps.
+spec fn Broker.are_live_rivals(self, viewer: Player, rivals: [Rival], now: MonotonicTime) -> Bool {
   (every rival in rivals {
-    @lead_over(viewer, rival.ghost, now) == if rival.is_idle { none } else { rival.gap }
+    rival.ghost.is_live() and @lead_over(viewer, rival.ghost, now) == lead_of(rival)
   })
     and every other: Ghost {
       if @lead_over(viewer, other, now) is not none {
         any rival in rivals { rival.ghost == other }
       }
     }
+}
+
+spec fn lead_of(rival: Rival) -> Duration? {
+  if rival.is_idle { none } else { rival.gap }
+}
+
+spec fn stands_for(rival: Rival, playback: Playback, viewer: Place, level: Level) -> Bool {
+  rival.ghost == playback.run.ghost()
+    and rival.is_idle == playback.current().is_idle
+    and gap_to(playback, viewer, level) == rival.gap
+}
+
+spec fn gap_to(playback: Playback, viewer: Place, level: Level) -> Duration? {
+  place = playback.current().place
+  if level.has_place(viewer) and level.has_place(place) { level.gap(viewer, place) } else { none }
+}
+
+spec fn are_replayed_rivals(
+  rivals: [Rival],
+  viewer: Place,
+  level: Level,
+  replays: Replays,
+  offers: [Playback],
+) -> Bool {
+  (every rival in rivals {
+    (any each in replays.playing {
+      each is some(playback) and stands_for(rival, playback, viewer, level)
+    }) or any offer in offers { stands_for(rival, offer, viewer, level) }
+  })
+    and every each in replays.playing {
+      if each is some(playback) and gap_to(playback, viewer, level) is not none {
+        any rival in rivals { rival.ghost == playback.run.ghost() }
+      }
+    }
+}
+
+spec fn Broker.are_offers(self, viewer: Player, offers: [Playback]) -> Bool {
+  @levels.get(viewer.level) is some(level) and every offer in offers {
+    @may_offer(viewer, offer) and offer.run.is_of(viewer.level, level)
+  }
+}
+
+spec fn Broker.is_placed(self, viewer: Player) -> Bool {
+  @levels.get(viewer.level) is some(level)
+    and (if viewer.runner is some(runner) { runner.is_on(level) })
+    and viewer.replays.fits(viewer.lineup)
+    and viewer.replays.are_of(viewer.level, level)
+}
+
+// `rivals` has all the live runners and playing replays on the viewer's branch, and otherwise only
+// offers.
+spec fn Broker.are_rivals(
+  self,
+  viewer: Player,
+  rivals: [Rival],
+  offers: [Playback],
+  now: MonotonicTime,
+) -> Bool {
+  (every rival in rivals {
+    if rival.ghost.is_live() {
+      @lead_over(viewer, rival.ghost, now) == lead_of(rival)
+    } else if viewer.lineup.would_take(rival.ghost.player) {
+      picker.leads(rival) and any offer in offers { offer.run.ghost() == rival.ghost }
+    } else {
+      any each in viewer.replays.playing {
+        each is some(playback) and playback.run.ghost() == rival.ghost
+      }
+    }
+  })
+    and (every other: Ghost {
+      if @lead_over(viewer, other, now) is not none {
+        any rival in rivals { rival.ghost == other }
+      }
+    })
+    and every each in viewer.replays.playing {
+      if each is some(playback) {
+        lead = @lead_of_replay(viewer, playback)
+        (if lead is not none {
+          any rival in rivals { rival.ghost == playback.run.ghost() }
+        })
+          and every rival in rivals {
+            rival.ghost != playback.run.ghost() or lead_of(rival) == lead
+          }
+      }
+    }
+}
+
+proof fn join_rivals(
+  broker: Broker,
+  viewer: Player,
+  live: [Rival],
+  replayed: [Rival],
+  offers: [Playback],
+  now: MonotonicTime,
+) {
+  require broker.is_placed(viewer),
+    broker.are_live_rivals(viewer, live, now),
+    broker.are_offers(viewer, offers)
+  require viewer.runner is some(runner)
+    and are_replayed_rivals(
+      replayed,
+      runner.place,
+      broker.levels[viewer.level],
+      viewer.replays,
+      offers,
+    )
+  claim broker.are_rivals(viewer, live + replayed, offers, now)
+}
+
+spec fn adds_only_from(before: Lineup, after: Lineup, rivals: [Rival]) -> Bool {
+  every i, slot in after.slots {
+    if slot is :entering(stay) and before.slots.get(i) != slot {
+      before.would_take(stay.ghost.player)
+        and any rival in rivals { rival.ghost == stay.ghost and not rival.is_idle }
+    }
+  }
+}
+
+// The same as `favors_live`, in terms of the list that the picker is given.
+spec fn favors_live_among(before: Lineup, after: Lineup, rivals: [Rival]) -> Bool {
+  has_newcomer = any rival in rivals { picker.could_enter(rival, before, true) }
+  (if before.wants_live { after.wants_live or fills_a_slot(before, after) })
+    and every i, slot in before.slots {
+      after.slots.get(i) == slot or match slot {
+        :showing(stay, _) => if is_close_live(stay.ghost, rivals) {
+          has_newcomer and after.wants_live
+        }
+        else => if before.wants_live and has_newcomer { is_live_entrance(after, i) }
+      }
+    }
+}
+
+spec fn is_close_live(ghost: Ghost, rivals: [Rival]) -> Bool {
+  ghost.is_live() and (any rival in rivals { rival.ghost == ghost }) and every rival in rivals {
+    rival.ghost != ghost or (not rival.is_idle and -5s <= rival.gap <= 5s)
+  }
 }
 
 // A pick may fill an empty slot, or end a stay that has lasted long enough.
@@ -53,25 +189,104 @@ spec fn races_with(before: Lineup, after: Lineup, rivals: [Rival], now: Monotoni
     and (if is_consistent and had_leader and not newcomer_leads { has_leader })
 }
 
+// What's known once the picker has had these rivals, and the replays have followed the lineup.
+spec fn Broker.is_revised(
+  self,
+  viewer: Player,
+  after: Player,
+  rivals: [Rival],
+  offers: [Playback],
+  now: MonotonicTime,
+) -> Bool {
+  @is_placed(viewer)
+    and @are_offers(viewer, offers)
+    and @are_rivals(viewer, rivals, offers, now)
+    and identical(after, Player { ..viewer, lineup: after.lineup, replays: after.replays })
+    and is_fair_pick(viewer.lineup, after.lineup, now)
+    and adds_only_from(viewer.lineup, after.lineup, rivals)
+    and after.replays.playing.size == viewer.replays.playing.size
+    and every i, slot in after.lineup.slots {
+      replays.follows(viewer.replays.playing[i], after.replays.playing[i], slot, offers)
+    }
+}
+
+proof fn review_with_rivals(
+  broker: Broker,
+  viewer: Player,
+  after: Player,
+  rivals: [Rival],
+  offers: [Playback],
+  now: MonotonicTime,
+) {
+  require broker.is_revised(viewer, after, rivals, offers, now)
+  require races_with(viewer.lineup, after.lineup, rivals, now),
+    favors_live_among(viewer.lineup, after.lineup, rivals)
+  claim broker.is_reviewed(viewer, after, now)
+
+  stays_placed(broker, viewer, after, rivals, offers, now)
+  race_with_rivals(broker, viewer, after, rivals, offers, now)
+}
+
+proof fn stays_placed(
+  broker: Broker,
+  viewer: Player,
+  after: Player,
+  rivals: [Rival],
+  offers: [Playback],
+  now: MonotonicTime,
+) {
+  require broker.is_revised(viewer, after, rivals, offers, now)
+  claim broker.is_placed(after) and broker.adds_only_rivals(viewer, after, now)
+}
+
+proof fn keeps_leader(
+  broker: Broker,
+  viewer: Player,
+  after: Player,
+  rivals: [Rival],
+  offers: [Playback],
+  now: MonotonicTime,
+) {
+  require broker.is_revised(viewer, after, rivals, offers, now)
+  require picker.has_leading_ghost(after.lineup, rivals)
+  claim broker.has_ghost_within(after, 0s, 5s, now)
+
+  stays_placed(broker, viewer, after, rivals, offers, now)
+}
+
 proof fn race_with_rivals(
   broker: Broker,
   viewer: Player,
-  after: Lineup,
+  after: Player,
   rivals: [Rival],
+  offers: [Playback],
   now: MonotonicTime,
 ) {
-  require broker.levels.get(viewer.level) is some(level)
-    and viewer.runner is some(runner)
-    and runner.is_on(level)
-  require broker.are_rivals(viewer, rivals, now), races_with(viewer.lineup, after, rivals, now)
+  require broker.is_revised(viewer, after, rivals, offers, now)
+  require races_with(viewer.lineup, after.lineup, rivals, now)
   claim broker.makes_a_race(viewer, after, now)
+
+  if picker.has_leading_ghost(after.lineup, rivals) {
+    keeps_leader(broker, viewer, after, rivals, offers, now)
+  }
+
+  prove if broker.has_ghost_within(viewer, 0s, 5s, now) {
+    picker.has_leading_ghost(viewer.lineup, rivals)
+  }
+
+  prove every a in rivals {
+    every b in rivals { a.ghost != b.ghost or picker.leads(a) == picker.leads(b) }
+  }
 }
 
 spec fn Broker.is_reviewed(self, before: Player, after: Player, now: MonotonicTime) -> Bool {
-  after == Player { ..before, lineup: after.lineup }
+  identical(after, Player { ..before, lineup: after.lineup, replays: after.replays })
+    and @is_placed(after)
+    and keeps_playbacks(before, after)
     and is_fair_pick(before.lineup, after.lineup, now)
-    and @adds_only_rivals(before, after.lineup, now)
-    and @makes_a_race(before, after.lineup, now)
+    and @adds_only_rivals(before, after, now)
+    and @makes_a_race(before, after, now)
+    and @favors_live(before, after.lineup, now)
 }
 
 spec fn lists_viewer(watchers: Map<Ticket, List<Ticket>>, viewer: Ticket, slots: [Slot]) -> Bool {
