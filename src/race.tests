@@ -6,6 +6,7 @@ import ./levels { Point }
 import ./lineups { Limit, PlayerId }
 import ./messages { Frame, Join, Outgoing, Reply, Request }
 import ./runners { Sighting }
+import ./runs { Capacity }
 import ./samples
 import ./tickets { Ticket }
 
@@ -26,7 +27,11 @@ type Game {
   checkpoint: u16 = 0,
   checkpoint_ms: u32 = 0,
   is_playing: Bool = true,
+  published: List<(MonotonicTime, Frame)> = [],  // those that reached the broker, and weren't late
 }
+
+// What the broker has sent of one game's run. `delay` is how long after the run it's being played.
+type Replay { game: Int, next: Int? = none, delay: Duration? = none }
 
 type Packet = to_broker(game: Int, Request) | to_game(Outgoing)
 
@@ -40,9 +45,10 @@ type Race {
   network: List<(MonotonicTime, Packet)> = [],
   // each appearance's last frame, or none after its exit
   last_sent: Map<(Ticket, u64), u32?> = Map(),  // each stay's last frame, or none after its exit
-  stays: List<Duration> = [],  // of ghosts whose players were still in the level
-  chances: Int = 0,  // how often a game had someone just ahead on its road
-  chances_taken: Int = 0,  // and how often it was showing such a ghost
+  replays: Map<(Ticket, u64), Replay> = Map(),
+  stays: List<Duration> = [],  // of replays, and of ghosts whose players were still in the level
+  chances: Int = 0,            // how often a game had someone just ahead on its road
+  chances_taken: Int = 0,      // and how often it was showing such a ghost
 }
 
 fn ticket_of(game: Int) -> Ticket { Ticket(u64(game)) }
@@ -62,7 +68,7 @@ table on_road(is_high: Bool, d: Int) -> (Int, Int, Int) {
 fn Game.checkpoint_and_position(self) -> (u16, Point) {
   (checkpoint, x, y) = on_road(@takes_high_road, @distance)
   jump = 12 * (10 - (Int(@frames) % 20 - 10).abs())
-  (u16(checkpoint), Point { x: i32(x), y: i32(y + jump) })
+  (if x >= 4000 { 4 } else { u16(checkpoint) }, Point { x: i32(x), y: i32(y + jump) })
 }
 
 fn Race.add_game(edit self, player: Int, limit: Limit) {
@@ -103,14 +109,36 @@ fn Race.run_game(edit self, index: Int) {
   }
 }
 
+fn Replay.check(edit self, frame: Frame, run: [(MonotonicTime, Frame)], now: MonotonicTime) {
+  next = @next else run.find_where(((_, sent)) => sent == frame) else panic("it was never sent")
+  (arrived, sent) = run[next]
+  expect frame == sent and (@delay is none or @delay == now - arrived)
+  @next = next + 1
+  @delay = now - arrived
+}
+
 fn Race.broker_sends(edit self, outgoing: [Outgoing]) {
   for each in outgoing {
     match each.reply {
       :entrance(_, appearance, _) => @last_sent[(each.to, appearance)] = 0
-      :exit(_, appearance, _) => @last_sent[(each.to, appearance)] = none
+      :replay_entrance(_, appearance, name) => {
+        @last_sent[(each.to, appearance)] = 0
+        game = name.to_int() else panic("a name is a number")
+        expect @games[game].published.last() is some((_, last)) and last.sighting.checkpoint == 4
+        @replays[(each.to, appearance)] = Replay { game }
+      }
+      :exit(_, appearance, reason) => {
+        @last_sent[(each.to, appearance)] = none
+        if reason is :left_level and @replays.get((each.to, appearance)) is some(replay) {
+          expect replay.next == @games[replay.game].published.size
+        }
+      }
       :ghost_frame(_, appearance, frame) => {
         expect @last_sent[(each.to, appearance)] is some(last) and last < frame.number
         @last_sent[(each.to, appearance)] = frame.number
+        if edit @replays.get((each.to, appearance)) is some(replay) {
+          replay.check(frame, @games[replay.game].published, @now)
+        }
       }
       else => panic("only the server sends other replies")
     }
@@ -123,7 +151,12 @@ fn Race.broker_receives(edit self, index: Int, request: Request) {
   if not @in_broker.has(index) { return }
   ticket = ticket_of(index)
   match request {
-    :frame(frame) => @broker_sends(@broker.publish(ticket, frame, @now))
+    :frame(frame) => {
+      edit published = @games[index].published
+      is_late = published.last() is some((_, last)) and frame.number <= last.number
+      if not is_late { published.push((@now, frame)) }
+      @broker_sends(@broker.publish(ticket, frame, @now))
+    }
     :entrance_seen(appearance) => @broker.confirm_entrance(ticket, appearance, @now)
     :exit_seen(appearance) => @broker.confirm_exit(ticket, appearance)
     :leave => {
@@ -137,12 +170,15 @@ fn Race.broker_receives(edit self, index: Int, request: Request) {
 // A slot beyond the game's limit would be out of range here.
 fn Race.game_receives(edit self, index: Int, reply: Reply) {
   match reply {
-    :entrance(slot, appearance, name) => {
+    :entrance(slot, appearance, name) | :replay_entrance(slot, appearance, name) => {
       view = @games[index].views[slot]
       if appearance > view.appearance {
         ghost = name.to_int() else panic("a name is a number")
         expect view.ghost is none
         expect @games[ghost].player != @games[index].player
+        expect not @games[index].views.any(
+          other => other.ghost is some(shown) and @games[shown].player == @games[ghost].player
+        )
         @games[index].views[slot] = View { appearance, ghost, since: @now }
       }
 
@@ -151,7 +187,11 @@ fn Race.game_receives(edit self, index: Int, reply: Reply) {
     :exit(slot, appearance, _) => {
       view = @games[index].views[slot]
       if appearance >= view.appearance {
-        if view.ghost is some(ghost) and @in_broker.has(ghost) { @stays.push(@now - view.since) }
+        is_replay = @replays.has((ticket_of(index), appearance))
+        if view.ghost is some(ghost) and (is_replay or @in_broker.has(ghost)) {
+          @stays.push(@now - view.since)
+        }
+
         @games[index].views[slot] = View { appearance }
       }
 
@@ -181,8 +221,14 @@ fn Game.lead_of(self, other: Game) -> Int? {
 }
 
 // A player arrives each second, until there's one for each limit.
-fn race(seed: u64, limits: [Limit], loss_percent: Int, length: Duration) -> Race {
-  broker = Broker.new(samples.all_levels(), min_stay)
+fn race(
+  seed: u64,
+  limits: [Limit],
+  loss_percent: Int,
+  length: Duration,
+  runs_kept: Capacity = 0,
+) -> Race {
+  broker = Broker.new(samples.all_levels(), min_stay, runs_kept)
   var state = Race { rng: random.new(seed), loss_percent, broker }
   for tick in 0..length / step {
     state.now += step
@@ -193,6 +239,7 @@ fn race(seed: u64, limits: [Limit], loss_percent: Int, length: Duration) -> Race
     }
 
     if tick % 4 == 0 {
+      state.broker.end_replays(state.now)
       state.broker.review(state.now)
       state.broker_sends(state.broker.notices())
     }
@@ -204,6 +251,8 @@ fn race(seed: u64, limits: [Limit], loss_percent: Int, length: Duration) -> Race
         :to_game(each) => state.game_receives(Int(u64(each.to)), each.reply)
       }
     }
+
+    state.broker_sends(state.broker.play(state.now))
   }
 
   state
@@ -214,6 +263,14 @@ test "the rules hold in a crowd, on a bad network" {
   limits: List<Limit> = [1, 2, 3, 0, 8, 1, 2, 3, 1, 2, 3, 4]
   ended = race(u64(each(1..5)), limits, loss_percent: each(10, 50), length: 90s)
   expect ended.stays.size >= 20
+  expect ended.stays.all(stay => stay >= min_stay)
+}
+
+test "they hold with replays too, which show just what their players sent" {
+  set_time_limit(120s)
+  limits: List<Limit> = [1, 8, 2, 3, 1]
+  ended = race(u64(each(1..5)), limits, each(10, 50), length: 4m, runs_kept: Capacity(each(1, 4)))
+  expect ended.replays.count((_, replay) => replay.next is not none) >= 5
   expect ended.stays.all(stay => stay >= min_stay)
 }
 

@@ -4,6 +4,7 @@ import ./levels { Point }
 import ./lineups { PlayerId }
 import ./messages { Frame }
 import ./runners { Sighting }
+import ./runs { Capacity }
 import ./samples
 
 with fake_net
@@ -19,8 +20,8 @@ fn Server.hear(edit self, game: Game, request: Request, after: Duration = 0s) ->
   Udp.reply.calls[earlier..].map(call => call.args.bytes[3])
 }
 
-fn frame(number: u32) -> Request {
-  sighting = Sighting { checkpoint: 0, checkpoint_ms: 0, position: Point { x: 100, y: 0 } }
+fn frame(number: u32, x: i32 = 100, checkpoint: u16 = 0) -> Request {
+  sighting = Sighting { checkpoint, checkpoint_ms: 0, position: Point { x, y: 0 } }
   :frame(Frame { number, sighting, pose: [] })
 }
 
@@ -34,10 +35,10 @@ fn Server.add_game(edit self, player: u8) -> Game {
 }
 
 // Returns a server, and a game that one other is showing.
-fn watched_game() -> (Server, Game) {
+fn watched_game(runs_kept: Capacity = 0) -> (Server, Game) {
   socket = net.listen_udp("127.0.0.1", 8090)
   quotas = Quotas { in_all: 2, per_address: 2 }
-  var server = Server.new(socket, Broker.new(samples.all_levels(), 5s), quotas)
+  var server = Server.new(socket, Broker.new(samples.all_levels(), 5s, runs_kept), quotas)
   ann = server.add_game(1)
   bob = server.add_game(2)
   server.review(start)
@@ -58,4 +59,24 @@ test "a late frame still keeps its session alive" {
   expect server.hear(bob, frame(1), 4s).is_empty()
   server.review(start + 8.9s)
   expect server.sessions.is_live(bob.ticket, bob.peer)
+}
+
+test "frames that were over the rate aren't replayed" {
+  var (server, bob) = watched_game(runs_kept: 1)
+  for number in u32(2)..=40 { _ = server.hear(bob, frame(number, 300)) }
+  for index, checkpoint in [u16(1), 3, 4] {
+    _ = server.hear(bob, frame(u32(41 + index), 300, checkpoint), 5s)
+  }
+
+  _ = server.hear(bob, :leave, 5s)
+  ann = server.broker.notices()[0].to
+  server.broker.confirm_exit(ann, 1)
+  server.broker.review(start + 5s)
+  server.broker.confirm_entrance(ann, 2, start + 5s)
+  played = server.broker.play(start + 5s) + server.broker.play(start + 10s)
+  expect played.filter_map(each => if each.reply is :ghost_frame(_, _, sent) {
+    some(Int(sent.number))
+  } else {
+    none
+  }) == List.filled_by(29, i => i + 2) + [41, 42, 43]
 }
