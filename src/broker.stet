@@ -535,9 +535,15 @@ pub fn Broker.review(edit self, now: MonotonicTime) {
 
     runner = player.runner else continue
     level = @levels[player.level]
-    kept = @archive.runs_of(player.level)
-    offers = player.replays.offers(player.lineup, kept, level, runner.place, now)
     live = rivals_of(runner, level, standings[player.level])
+    kept = @archive.runs_of(player.level)
+    playing = replayed_rivals_of(runner, level, player.replays, [])
+    offers = if not kept.is_empty() and picker.could_use_replay(player.lineup, live, playing, now) {
+      player.replays.offers(player.lineup, kept, level, runner.place, now)
+    } else {
+      []
+    }
+
     replayed = replayed_rivals_of(runner, level, player.replays, offers)
     spec before = player
     prove (old self).are_live_rivals(before, live, now)

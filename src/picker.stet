@@ -51,8 +51,8 @@ fn Rival.is_just_ahead(self) -> Bool { not @is_idle and 0s < @gap <= max_lead }
 fn Rival.is_still_ahead(self) -> Bool { not @is_idle and -slack < @gap <= max_lead + slack }
 
 // The margin grows with the mismatch, since one distant ghost is as good as another.
-fn Rival.clearly_beats(self, ghost: Rival) -> Bool {
-  ghost.is_idle or @mismatch() * 3 / 2 + 1s < ghost.mismatch()
+fn clearly_beats(mismatch: Duration, ghost: Rival) -> Bool {
+  ghost.is_idle or mismatch * 3 / 2 + 1s < ghost.mismatch()
 }
 
 // The best of the rivals who could become ghosts, and the best of those that are just ahead.
@@ -270,7 +270,11 @@ pub spec fn needs_swap(lineup: Lineup, rivals: [Rival], now: MonotonicTime) -> B
 // It's none if no ghost is staying in the slot, or if the ghost is on another branch.
 fn rival_in(slot: Slot, rivals: [Rival]) -> Rival? {
   match slot {
-    :entering(stay) | :showing(stay, _) => rivals.first_where(rival => rival.ghost == stay.ghost)
+    :entering(stay) | :showing(stay, _) => if stay.ghost.is_live() {
+      rivals.first_where(rival => rival.ghost == stay.ghost)
+    } else {
+      rivals.last_where(rival => rival.ghost == stay.ghost)  // Replays are listed after the crowd.
+    }
     :empty | :leaving(_, _) => none
   }
 }
@@ -315,5 +319,22 @@ fn should_swap(ghost: Rival, ghosts: [Rival?], newcomers: Newcomers, live: Newco
     return false
   }
 
-  successor.clearly_beats(ghost)
+  clearly_beats(successor.mismatch(), ghost)
+}
+
+// If this is false, no offer of a replay could change what `choose` says, so none need be looked
+// for.
+pub fn could_use_replay(
+  lineup: Lineup,
+  live: [Rival],
+  playing: [Rival],
+  now: MonotonicTime,
+) -> Bool {
+  if lineup.has_room() { return true }
+  if not is_calm(lineup, now) { return false }
+  ghosts = lineup.slots.filter_map(slot => rival_in(slot, playing) else rival_in(slot, live))
+  ghosts.any(ghost => {
+    another_leads = ghosts.any(other => other != ghost and other.is_just_ahead())
+    not ghost.is_close_live() and (not another_leads or clearly_beats(replay_handicap, ghost))
+  })
 }

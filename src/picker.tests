@@ -189,3 +189,37 @@ test "a replay neither stops a close live ghost making way for a live one, nor t
   lineup.confirm_exit(2)
   expect choose(lineup, rivals, later) == :admit(replay(3, 2s).ghost)
 }
+
+test "an offer matters if it would get the slot, even where that stops a swap" {
+  lineup = lineup_of(2, [1, 2])
+  live: List<Rival> = [rival(1, 0s), rival(2, -5.05s), rival(3, 0s)]
+  expect choose(lineup, live, later) == :dismiss(1, :replaced)
+  expect choose(lineup, live + [replay(4, 2s)], later) is none
+  expect could_use_replay(lineup, live, [], later)
+}
+
+test "offers are skipped only where they'd change nothing" (
+  standings: List<(i8, i8, Bool, Bool)>,
+  limit: Limit,
+  lead: u8,
+) {
+  everyone = List.filled_by(standings.size, i => {
+    (gap, pace, is_idle, is_replay) = standings[i]
+    runner = if is_replay and i < limit {
+      replay(u64(i + 1), 50ms * gap)
+    } else {
+      rival(u64(i + 1), 50ms * gap)
+    }
+
+    Rival { ..runner, pace_difference: 2 * Int(pace), is_idle: is_idle and pace % 4 == 0 }
+  })
+
+  lineup = lineup_showing(everyone.first_items(limit))
+  live = everyone.filter(each => each.ghost.is_live())
+  playing = everyone.filter(each => not each.ghost.is_live())
+  now = each(start + 1s, later)
+  if not could_use_replay(lineup, live, playing, now) {
+    offer = replay(u64(everyone.size + 1), 2s + 10ms * lead)
+    expect choose(lineup, live + playing + [offer], now) == choose(lineup, live + playing, now)
+  }
+}

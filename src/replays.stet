@@ -102,7 +102,6 @@ pub fn Replays.offers(
       and not offer.current().is_idle
   }
 
-  if kept.is_empty() { return [] }
   viewer = Viewpoint.new(level, place)
   var offers = List<Playback>()
   for run in kept {
