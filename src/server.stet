@@ -114,19 +114,18 @@ fn Server.review(edit self, now: MonotonicTime) {
 }
 
 fn Server.play(edit self, now: MonotonicTime) {
-  claim never uses network except [Udp.reply]
-  claim before Udp.reply(_, to, _) { (old self).has_player_at(to) }
+  claim never uses network except [Server.deliver_in_bursts]
+  claim before Udp.reply_all(_, to, _, _) { (old self).has_player_at(to) }
 
   // The frames that have come due go out once, and nothing else does.
   claim Broker.play(_, now) called
-  claim after Broker.play returned frames { Server.deliver(_, frames) returned _ }
-  claim never uses Udp.reply except [Server.deliver]
-  claim before Server.deliver(_, frames) {
-    last Broker.play returned frames and not Server.deliver called
+  claim after Broker.play returned frames { Server.deliver_in_bursts(_, frames) returned _ }
+  claim before Server.deliver_in_bursts(_, frames) {
+    last Broker.play returned frames and not Server.deliver_in_bursts called
   }
 
   frames = @broker.play(now)
-  @deliver(frames)
+  @deliver_in_bursts(frames)
 }
 
 fn Server.handle(edit self, peer: net.Peer, datagram: [u8], now: MonotonicTime) {
@@ -269,6 +268,27 @@ fn Server.deliver(self, outgoing: [Outgoing]) {
   }
 
   for each in outgoing { @send(@sessions.peer(each.to), each.to, each.reply) }
+}
+
+// Like `deliver`, but messages in a row for one game share a call, which is far less work.
+fn Server.deliver_in_bursts(self, outgoing: [Outgoing]) {
+  proved require every each in outgoing { @broker.has(each.to) }
+
+  spec bursts = outgoing.chunks_by(each => each.to)
+  claim never uses network except [Udp.reply_all]
+  claim before Udp.reply_all(_, to, _, _) { @has_player_at(to) }
+  claim Udp.reply_all.calls.size == bursts.size
+  claim before Udp.reply_all(_, to, bytes, sizes) {
+    bursts.get(Udp.reply_all.calls.size) is some(burst)
+      and (every each in burst { @sessions.player_at(each.to) == to })
+      and (bytes, sizes) == wire.encode_all(burst)
+  }
+
+  for burst in outgoing.chunks_by(each => each.to) {
+    first = burst.first() else panic("no chunk is empty")
+    (bytes, sizes) = wire.encode_all(burst)
+    _ = Udp.reply_all(@socket, @sessions.peer(first.to), bytes, sizes)
+  }
 }
 
 fn Server.answer(self, peer: net.Peer, ticket: Ticket, reply: Reply) {

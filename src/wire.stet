@@ -2,7 +2,7 @@
 import cursor
 import ./levels { Point }
 import ./lineups { ExitReason, Limit, PlayerId, SlotNumber }
-import ./messages { Frame, Join, Name, Pose, Refusal, Reply, Request }
+import ./messages { Frame, Join, Name, Outgoing, Pose, Refusal, Reply, Request }
 import ./runners { Sighting }
 import ./tickets { Ticket }
 
@@ -91,6 +91,18 @@ pub fn encode(ticket: Ticket, reply: Reply) -> List<u8> {
   }
 
   bytes
+}
+
+// Returns the datagrams back to back, and the size of each.
+pub fn encode_all(outgoing: [Outgoing]) -> (List<u8>, List<Int>) {
+  var bytes = List<u8>(), sizes = List<Int>()
+  for each in outgoing {
+    datagram = encode(each.to, each.reply)
+    bytes.extend(datagram)
+    sizes.push(datagram.size)
+  }
+
+  (bytes, sizes)
 }
 
 fn put_stay(edit bytes: List<u8>, slot: SlotNumber, appearance: u64) {

@@ -43,6 +43,12 @@ test "each reply is written as PROTOCOL.md lays it out" {
   }
 }
 
+test "a burst is its datagrams in order, and their sizes" (replies: List<Reply>) {
+  datagrams = replies.map(reply => encode(ticket, reply))
+  expect encode_all(replies.map(reply => Outgoing { to: ticket, reply }))
+    == (datagrams.flat_map(each => copy each), datagrams.map(each => Int(each.size)))
+}
+
 test "the longest name and pose are read, and anything out of range isn't" {
   longest = datagram("F", frame_fields + "00".repeat(64))
   expect parse(longest) is not none and longest.size <= max_request_size
