@@ -172,7 +172,7 @@ fn gather(port: net.Port, games: Int, width: Int, player: Int? = none) -> Crowd 
   crowd
 }
 
-fn Crowd.fill_and_measure(edit self) {
+fn Crowd.fill_and_measure(edit self, ghosts_fps: Int) {
   while not @games.all(game => game.views.all(view => view.frame > 0)) {
     check(@elapsed_ms() < 30_000, "some games never got all their ghosts")
     @play_round()
@@ -183,7 +183,7 @@ fn Crowd.fill_and_measure(edit self) {
   for _ in 0..100 { @play_round() }
   Console.print("every lineup was full after {filled_ms} ms")
   Console.print(
-    "{@delays_ms.size} of {100 * players * limit} frames came in {@elapsed_ms() - filled_ms} ms"
+    "{@delays_ms.size} of {5 * ghosts_fps * players * limit} frames came in {@elapsed_ms() - filled_ms} ms"
   )
 }
 
@@ -191,7 +191,7 @@ fn live_crowd(port: net.Port) {
   server = start_broker(port)
   var crowd = gather(port, players, width: 10_000)
   check(join(crowd.sockets[0], players, players).get(12) == 4, "a full broker didn't refuse a game")
-  crowd.fill_and_measure()
+  crowd.fill_and_measure(1s / frame_period)
   delays = crowd.delays_ms.sorted()
   Console.print("99% were read within {delays[delays.size * 99 / 100]} ms of being sent")
 
@@ -227,11 +227,12 @@ fn replay_crowd(port: net.Port, run_length: Duration, fps: Int) {
 
   // The viewers are all one player, so that none is another's live ghost.
   var crowd = gather(port, players, width: (run_length - 12s).ms() / 10, player: players)
-  crowd.fill_and_measure()
+  crowd.fill_and_measure(fps)
   lags = crowd.lags_ms.sorted()
   check(not lags.is_empty(), "the ghosts weren't replays")
   Console.print("99% of replays' frames were within {lags[lags.size * 99 / 100]} ms of their time")
   Console.print("all were within {lags[lags.size - 1]} ms")
+  check(lags[lags.size / 2] <= 50, "the broker fell behind")  // A busy machine can delay a few.
   check(exec.stop(server, :term, 10s) is :exited(0), "the broker didn't stop cleanly")
 }
 
