@@ -3,8 +3,9 @@
 A UDP broker that shows each player of a platform game a few live ghosts, chosen to make a close
 race. Games publish their positions and checkpoint times. The broker picks rivals on the same branch
 with a similar pace, keeps one just ahead when it can, forwards their frames, and says when each
-should fade in and out. [PROTOCOL.md](PROTOCOL.md) is all that a game needs, and
-[NOTES.md](NOTES.md) has the rules for picking.
+should fade in and out. In a quiet level, replays of recent runs can stand in.
+[PROTOCOL.md](PROTOCOL.md) is all that a game needs, and [NOTES.md](NOTES.md) has the rules for
+picking and recording.
 
 ## Running it
     stet build
@@ -21,6 +22,7 @@ Each prints that the other fades in, and Ann sees Bob fade out when he leaves.
 | `--min-stay` | 5s | How long a ghost is kept, at the least |
 | `--max-players` | 1000 | How many games may play at once |
 | `--max-per-address` | 64 | How many of them may share an IPv4 address or an IPv6 /64 |
+| `--replays` | 0 | How many recent runs each level keeps to replay, up to 32. With 0, nothing is recorded |
 
 It saves nothing, and games join again after a restart. With 1000 games in one level, each with 8
 ghosts at 20 frames a second, it forwarded about 160,000 frames a second over loopback, in two thirds
@@ -33,6 +35,25 @@ Know these limits before you open it to the public:
   them.
 - **Close branches can't be told apart.** Where two are within two jumps' height of each other, a
   player who keeps jumping gets ghosts from both.
+
+## Replays
+Turn them on only once your games know the `p` entrance. One that ignores it loses the use of that
+slot. The broker can't tell a real run from a made-up one, and replays either.
+
+**Memory.** A recorded frame takes up to about 280 bytes, plus 40 for each extra leg out of its
+checkpoint. That's 0.2 MB for a run of 40 seconds at 20 frames a second, and 5 MB for the longest, of
+5 minutes at 60. Allow for `replays × levels + 128` runs: those that are kept, 64 that are being
+recorded, and the worth of 64 that are still playing after their level has dropped them. With
+`--replays 32` and the longest runs, that's 640 MB, plus 160 MB for each level. Recording 64 such runs
+and then playing 32 of them to 1000 games took 230 MB.
+
+A hostile game can take more, since an entrance that it never answers holds its run for as long as
+that game plays. That's up to 8 more runs for each of `--max-players`, or 40 GB by default, though it
+would take ten hours to record them all.
+
+**Speed.** With 1000 games in one level, each showing 8 replays of 5-minute runs at 20 frames a second,
+every frame that was timed came within 45 ms. At 60 a second the broker still kept up, but 1% were
+over 58 ms late, and the worst was 77 ms. slow/longest_runs.sh measures that.
 
 ## Describing levels
 The levels file is a JSON list, like [examples/levels.json](examples/levels.json). A level has:
@@ -47,33 +68,45 @@ back within a jump of itself, put a checkpoint at the turn. Legs out of one chec
 Where legs out of different ones meet, put a checkpoint there.
 
 ## What's proved
-Lineups:
+Lineups, whether their ghosts are live or replays:
 - No lineup holds its own player, or anyone twice, and no frame goes to the player who sent it.
 - A player has exactly as many slots as the limit they joined with, and every notice and frame is for
   one of those. A slot never changes ghost without an exit.
 - A join is welcomed only if the game then has the level and the limit that it asked for.
 - A game's acknowledgment of an entrance starts that stay, timed from when the broker reads it, and
   its acknowledgment of an exit frees that slot. Nothing else does either, and nobody else can.
-- Once a stay has started, nothing but the ghost's leaving ends it before the minimum.
+- Once a stay has started, nothing but a live ghost's leaving ends it before the minimum.
 - A player who says that they're leaving, or whose session times out, gets an exit in every lineup
-  that had them.
+  that had them live.
 
 Frames and notices:
-- A frame is forwarded only to a game that has acknowledged that ghost's entrance and hasn't been
+- A live frame is forwarded only to a game that has acknowledged that ghost's entrance and hasn't been
   given its exit, and only if its number is above all that were forwarded from that visit before.
 - Every such game is sent it, unless it's late, over the frame rate or at an unknown checkpoint. Late
   frames don't count toward that rate.
 - Each review sends every entrance and exit that hasn't been acknowledged, and no other.
 - These are handed to the socket in order, addressed to the game that they're for. The network may
-  still lose them. The server sends no other frame or notice.
+  still lose them. Apart from replays' frames, the server sends no other frame or notice.
+
+Replays:
+- A run holds only frames that one visit sent, in the order that they came, from checkpoint 0 to a
+  finish within 5 minutes. It's kept under that visit's player, name and level.
+- At most 64 runs are being recorded, and no level keeps more than `--replays`.
+- A replay is of one run of the viewer's level, by another player. Its frames go only to a game that
+  has acknowledged its entrance and hasn't been given its exit.
+- Each is a frame of that run that the playback has just passed, and a playback never goes back.
 
 Picking, at each review, going by the places and gaps that the broker has measured:
-- A new ghost is a runner on the viewer's level and branch who isn't idle.
-- If there's a free slot and such a runner who could take it, a slot is filled. If one of them is
-  just ahead, the lineup then has a ghost that's just ahead.
-- A full lineup gives an exit to make room for a runner who's just ahead, if no ghost is within a
-  second of being so, and each has had its minimum stay and at least 2 seconds.
-- A lineup doesn't lose its last ghost that's just ahead, unless a newcomer is just ahead too.
+- A new ghost is on the viewer's level and branch, and isn't idle. If it's a replay, it starts 2 to 5
+  seconds ahead, with at least the minimum stay left.
+- If there's a free slot and such a live runner who could take it, a slot is filled. If one of them
+  is just ahead, the lineup then has a ghost that's just ahead.
+- A full lineup gives an exit to make room for a live runner who's just ahead, if no ghost is within
+  a second of being so, and each has had its minimum stay and at least 2 seconds.
+- No pick takes away a lineup's last ghost that's just ahead, unless a newcomer or a kept run is just
+  ahead too.
+- A live ghost that's moving, on the viewer's branch and within 5 seconds is swapped out only if a
+  live runner could take its slot. The next pick is then live, if any live runner can be picked.
 
 Strangers:
 - A game starts playing only by sending a ticket that passes the check for its own address and port.
@@ -91,6 +124,11 @@ listed under "What's checked at run time".
   paces are compared with a map, on a level whose legs overlap.
 - The rest of the picking: which rival is best, when a better one earns a swap, dropping a ghost on
   another branch, and the reason that a review gives for an exit.
+- When a run begins and is abandoned, and which runs a level keeps.
+- That a run is offered whenever it should be, from its first frame that's far enough ahead, and not
+  for 10 seconds after its exit. The search is compared with a look at every frame, on generated runs.
+- That a replay's frames are sent on time, that those due together go in order with none missed or
+  repeated, and that it exits after the last.
 - That reviews come five times a second and make one pick for each lineup, and that neither a frame
   nor a notice is listed twice for one game.
 - That a ticket expires and is no good for another address, that a valid join is welcomed, and that
@@ -102,4 +140,5 @@ listed under "What's checked at run time".
 
 ## What's checked at run time
 The broker would stop if its socket had no port, a sender had no IP address, a runner's progress
-weren't a finite number, or one lineup had 2^64 entrances. No datagram is known to cause any of those.
+weren't a finite number, a run's index named a frame that it lacks, a burst of frames were empty, or
+there were 2^64 runs, or entrances in one lineup. No datagram is known to cause any of those.

@@ -58,13 +58,14 @@ for number in range(1, int(seconds * 20) + 1):
     send(b"F", ticket, struct.pack(">IHIii", number, checkpoint, checkpoint_ms, x, 0))
 
     for kind, to, fields in replies(began + number / 20):
-        if to != ticket or kind not in b"exf":
+        if to != ticket or kind not in b"epxf":
             continue
         index, appearance = struct.unpack_from(">BQ", fields)
         slot = slots[index]
-        if kind == b"e":
+        if kind in b"ep":
+            ghost = fields[9:].decode() + ("'s replay" if kind == b"p" else "")
             if appearance > slot["appearance"]:
-                slot.update(appearance=appearance, ghost=fields[9:].decode(), frame=0)
+                slot.update(appearance=appearance, ghost=ghost, frame=0)
             send(b"E", ticket, fields[1:9])
         elif kind == b"x":
             if appearance >= slot["appearance"]:
