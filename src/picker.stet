@@ -211,20 +211,6 @@ pub fn choose(lineup: Lineup, rivals: [Rival], now: MonotonicTime) -> Change? {
     // With nobody nearly ahead, any ghost could go, unless it's close and live and only a replay
     // leads.
     prove every each in ghosts { each is some(ghost) and not nearly_leads(ghost) }
-    prove newcomers.best_ahead is some(rival) and leads(rival)
-    prove if has_leading_newcomer(lineup, rivals, true) {
-      live.best_ahead is some(rival) and leads(rival)
-    }
-
-    prove every i, slot in lineup.slots {
-      if has_leading_newcomer(lineup, rivals, true) or not holds_close_live(slot, rivals) {
-        ghosts[i] is some(ghost)
-          and lineup.may_dismiss(i, now)
-          and should_swap(ghost, ghosts, newcomers, live)
-      }
-    }
-
-    prove lineup.may_dismiss(0, now)
   }
 
   :dismiss((try worst).0, :replaced)

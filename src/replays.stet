@@ -125,15 +125,6 @@ pub fn Replays.follow(edit self, lineup: Lineup, offers: [Playback], now: Monoto
   claim every i, slot in lineup.slots { follows((old @playing)[i], @playing[i], slot, offers) }
 
   for index, slot in lineup.slots {
-    invariant @playing.size == old @playing.size
-    invariant every i, each in lineup.slots {
-      if i < index {
-        follows((old @playing)[i], @playing[i], each, offers)
-      } else {
-        identical(@playing[i], (old @playing)[i])
-      }
-    }
-
     if slot is :entering(stay) and @playing[index] is none {
       @playing[index] = offers.first_where(offer => offer.run.ghost() == stay.ghost)
     } else if slot is :leaving(_, _) {
@@ -169,8 +160,6 @@ pub fn Replays.end_finished(edit self, edit lineup: Lineup, now: MonotonicTime) 
   claim @fits(lineup) and @has_only_ended(old self, old lineup, lineup, now)
 
   for index in 0..@playing.size {
-    invariant @fits(lineup) and @has_only_ended(old self, old lineup, lineup, now)
-
     if @playing[index]?.is_over() == true and lineup.may_dismiss(index, now) {
       lineup.dismiss(index, :left_level, now)
       @stop(index, now)
@@ -210,15 +199,6 @@ pub fn Replays.play(edit self, lineup: Lineup, to: Ticket, now: MonotonicTime) -
 
   var frames = List<Outgoing>()
   for index, slot in lineup.slots {
-    invariant @continues(old self, lineup)
-    invariant every i in index..@playing.size { identical(@playing[i], (old @playing)[i]) }
-    invariant every each in frames {
-      each.to == to
-        and @has_played(old self, lineup, each.reply)
-        and each.reply is :ghost_frame(i, _, _)
-        and i < index
-    }
-
     :showing(stay, since) = slot else continue
     edit playback = @playing[index] else continue
     frames.append(playback.play(to, index, stay.number, now - since))

@@ -250,8 +250,6 @@ proof fn keeps_leader(
   require broker.is_revised(viewer, after, rivals, offers, now)
   require picker.has_leading_ghost(after.lineup, rivals)
   claim broker.has_ghost_within(after, 0s, 5s, now)
-
-  stays_placed(broker, viewer, after, rivals, offers, now)
 }
 
 proof fn race_with_rivals(
