@@ -95,7 +95,9 @@ pub type Broker {
   }
 
   claim every pub method {
-    @min_stay == old @min_stay and identical(@levels, old @levels)
+    @min_stay == old @min_stay
+      and identical(@levels, old @levels)
+      and @archive.capacity == old @archive.capacity
   }
 
   claim every pub method except [join, leave] {
@@ -190,6 +192,7 @@ pub fn Broker.new(
   runs_kept: Capacity = 0,
 ) -> Broker {
   claim result.players.is_empty() and result.min_stay == min_stay
+  claim result.archive.capacity == runs_kept
 
   Broker { levels, min_stay, archive: Archive.new(runs_kept) }
 }
@@ -330,7 +333,8 @@ pub fn Broker.publish(edit self, ticket: Ticket, frame: Frame, now: MonotonicTim
           and run.player == sender.lineup.owner
           and run.name == sender.name
           and not is_late
-          and (old self).is_recorded(run.samples, ticket, frame, now))
+          and (old self).is_recorded(run.samples, ticket, frame, now)
+          and is_whole_run(run.samples, @levels[sender.level]))
     }
   }
 
@@ -368,6 +372,15 @@ spec fn Broker.is_recorded(
     and last.at == now
     and (samples.size == 1
       or @recorder.runs.get(from) is some(earlier) and samples == earlier + [last])
+}
+
+spec fn is_whole_run(samples: [Sample], level: Level) -> Bool {
+  samples.first() is some(first)
+    and samples.last() is some(last)
+    and first.frame.sighting.checkpoint == 0
+    and level.has_checkpoint(last.frame.sighting.checkpoint)
+    and level.legs_from(last.frame.sighting.checkpoint).is_empty()
+    and last.at - first.at <= 5m
 }
 
 // The frame goes unchanged to another player, who has seen this ghost's entrance and not been given
