@@ -52,8 +52,8 @@ that game plays. That's up to 8 more runs for each of `--max-players`, or 40 GB 
 would take ten hours to record them all.
 
 **Speed.** With 1000 games in one level, each showing 8 replays of 5-minute runs at 20 frames a second,
-every frame that was timed came within 45 ms. At 60 a second the broker still kept up, but 1% were
-over 58 ms late, and the worst was 77 ms. slow/longest_runs.sh measures that.
+every frame that was timed came within 45 ms. At 60 a second it didn't fall behind, but it missed the
+50 ms target: the worst were about 110 ms late. slow/longest_runs.sh measures that.
 
 ## Describing levels
 The levels file is a JSON list, like [examples/levels.json](examples/levels.json). A level has:
