@@ -1,9 +1,10 @@
 # Notes
 
 ## Open questions
-- **Should a replay's entrance that's never answered be withdrawn?** It's repeated for as long as
-  the game plays, as a live one is, and so it holds its run in memory after the level has stopped
-  keeping it. Games that do this on purpose can each hold 8 runs. A time limit would stop that.
+- **Should a skip cut the minimum stay short?** A skipped ghost is to exit "promptly", but SPEC.md and
+  rule 3 keep a ghost for the minimum time, and the ticket on skips doesn't lift that. So an early skip
+  counts at once, and its exit waits until the stay is up: 5 seconds at most, by default. A game can
+  hide the ghost until then.
 
 ## Rules that must always hold
 A ghost is either live or a replay, and these hold for both.
@@ -14,12 +15,15 @@ A ghost is either live or a replay, and these hold for both.
 4. I get a ghost's frames only between its entrance notice and its exit notice.
 5. A ghost never jumps back in time: late frames are dropped.
 6. A new ghost is on my branch of my level, and one is just ahead of me when that's possible
-   without breaking rule 9.
+   without breaking rule 9 or 10.
 7. Nobody can use the broker to flood an address that didn't ask for ghosts.
 8. A replay shows only frames that its player really sent, in one finished run of my level, in order
    and each once.
 9. A close live ghost never exits for a replay's sake, even if nobody is ahead. "Close" is moving, on
    my branch and within 5 seconds either way, inclusive.
+10. None of the last 32 people that I skipped in this visit is picked for me again, live or as a
+    replay.
+11. My skips change nobody else's lineup, and nobody can skip for me.
 
 ## Other rules
 - A frame is late if its number isn't above every number that the broker has had from that game. One
@@ -80,6 +84,21 @@ A ghost is either live or a replay, and these hold for both.
 - Playback begins when the entrance is acknowledged. Frames keep their numbers, positions and poses,
   and the timing with which they arrived, to within 50 ms. An overloaded broker sends them late, and
   skips none.
+- An entrance that's still unanswered 5 seconds after it was first sent is withdrawn at the next
+  review, by an exit with reason 3, and lets go of its run. A live entrance is never withdrawn.
 - After its last frame, a replay exits with reason 1. It plays on if its player leaves, or if the
   level stops keeping that run.
 - Replays don't count toward the quotas.
+
+## Skips
+- A skipped ghost exits with reason 4 at the next review, even if nobody can replace it. If it's within
+  its minimum stay, it exits when that's up or its player leaves, and its frames go on until then.
+- A skip may take the place of the answer to an entrance. That ghost has no stay and no frames, even
+  if the entrance is answered afterward.
+- A skip counts until that appearance's exit has been answered, and a skip of any other appearance is
+  ignored. It doesn't change an exit that was already sent, or that's due because the player had left.
+- A skip is of the person, by their player number, whatever their name or visit.
+- A visit remembers the last 32 people that it skipped, and a new visit starts with none. A repeated
+  skip takes no more room, but makes that person the latest.
+- A skipped ghost's slot is filled like any free one, so a replay may follow a close live ghost.
+- A skip doesn't keep a session alive. From any address but the game's own, it gets refusal 1.
