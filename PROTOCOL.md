@@ -21,7 +21,7 @@ field out of range.
 | `r` | refusal | `u8` reason: 1 no session, 2 unknown level, 3 unknown checkpoint, 4 full |
 | `e` | entrance | `u8` slot, `u64` appearance, name |
 | `p` | replay's entrance | the same as `e`, with the recorded player's name |
-| `x` | exit | `u8` slot, `u64` appearance, `u8` reason: 1 left the level, 2 other branch, 3 replaced |
+| `x` | exit | `u8` slot, `u64` appearance, `u8` reason: 1 left the level, 2 other branch, 3 replaced or withdrawn |
 | `f` | ghost's frame | `u8` slot, `u64` appearance, `u32` number, `i32` x, `i32` y, pose |
 
 ## Joining a level
@@ -65,7 +65,8 @@ exit has been answered.
 A broker that's run with `--replays` may also show a replay of another player's recent run. Its
 entrance is a `p`, so that you can tint it. Otherwise treat that just as an `e`, and answer it with an
 `E`, which starts the playback. Its frames have the numbers that they were recorded with, so they
-begin partway through, and after the last it exits with reason 1.
+begin partway through, and after the last it exits with reason 1. A `p` that's still unanswered 5
+seconds after it was first sent is withdrawn, by an exit with reason 3.
 
 If the broker stops, no exits come. So if you have ghosts and hear nothing for 10 seconds, fade them
 out and join again.

@@ -37,19 +37,19 @@ Know these limits before you open it to the public:
   player who keeps jumping gets ghosts from both.
 
 ## Replays
-Turn them on only once your games know the `p` entrance. One that ignores it loses the use of that
-slot. The broker can't tell a real run from a made-up one, and replays either.
+Turn them on only once your games know the `p` entrance. One that ignores it has a slot tied up for
+5 seconds by each replay that it's offered. The broker can't tell a real run from a made-up one, and
+replays either.
 
 **Memory.** A recorded frame takes up to about 280 bytes, plus 40 for each extra leg out of its
 checkpoint. That's 0.2 MB for a run of 40 seconds at 20 frames a second, and 5 MB for the longest, of
-5 minutes at 60. Allow for `replays × levels + 128` runs: those that are kept, 64 that are being
-recorded, and the worth of 64 that are still playing after their level has dropped them. With
-`--replays 32` and the longest runs, that's 640 MB, plus 160 MB for each level. Recording 64 such runs
+5 minutes at 60. Allow for `replays × levels + 130` runs: those that are kept, 64 that are being
+recorded, and the worth of 66 that are still in a lineup after their level has dropped them. With
+`--replays 32` and the longest runs, that's 650 MB, plus 160 MB for each level. Recording 64 such runs
 and then playing 32 of them to 1000 games took 230 MB.
 
-A hostile game can take more, since an entrance that it never answers holds its run for as long as
-that game plays. That's up to 8 more runs for each of `--max-players`, or 40 GB by default, though it
-would take ten hours to record them all.
+That covers games that never answer an entrance, too. A replay's is withdrawn after 5 seconds, so a
+game can hold a dropped run only for that long, plus the time that it takes to play.
 
 **Speed.** With 1000 games in one level, each showing 8 replays of 5-minute runs at 20 frames a second,
 every frame that was timed came within 45 ms. At 60 a second it didn't fall behind, but it missed the

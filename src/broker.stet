@@ -479,7 +479,7 @@ spec fn has_played_on(before: Player, after: Player) -> Bool {
     and after.replays.continues(before.replays, before.lineup)
 }
 
-// Gives an exit to each replay that has sent its last frame.
+// Gives an exit to each replay that has sent its last frame, or has waited too long for an answer.
 pub fn Broker.end_replays(edit self, now: MonotonicTime) {
   claim every ticket, before in old @players {
     @players.get(ticket) is some(after) and has_only_ended(before, after, now)

@@ -167,6 +167,13 @@ pub fn Lineup.dismiss(
   }
 }
 
+// Takes back an entrance. Does nothing once it has been acknowledged.
+pub fn Lineup.withdraw(edit self, index: Size) {
+  proved require index < @slots.size
+
+  if @slots[index] is :entering(appearance) { @slots[index] = :leaving(appearance, :replaced) }
+}
+
 // Ends the stay of a ghost that has left the level, however short it was.
 pub fn Lineup.remove(edit self, ticket: Ticket) {
   claim every i, slot in old @slots { @slots[i] == once_gone(slot, ticket) }

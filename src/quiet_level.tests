@@ -1,5 +1,5 @@
 // A few games on the sample level, with replays on. Each sends a frame every 100 ms, and
-// acknowledges its notices at once.
+// acknowledges its notices at once, unless a test says otherwise.
 import ./broker { Broker }
 import ./lineups { Limit, PlayerId }
 import ./messages { Frame, Join, Outgoing }
@@ -28,11 +28,15 @@ fn Habit.frame(self, number: Int) -> Frame {
   frame
 }
 
+// What a game does with a notice.
+type Answer = acknowledge | ignore
+
 // The times in `notices` and `frames` are since the game joined.
 type Game {
   habit: Habit,
   joined_at: MonotonicTime,
   is_playing: Bool = true,
+  on_entrance: Answer = :acknowledge,
   sent: Int = 0,
   notices: List<Text> = [],
   frames: List<(Duration, Frame)> = [],
@@ -88,7 +92,10 @@ fn Scene.deliver(edit self, outgoing: [Outgoing]) {
       :entrance(_, number, name) | :replay_entrance(_, number, name) => {
         kind = if each.reply is :entrance(_, _, _) { "e" } else { "p" }
         game.notices.push("{at.float_seconds()}: {kind}{number} {name}")
-        @broker.confirm_entrance(each.to, number, @now)
+        match game.on_entrance {
+          :acknowledge => @broker.confirm_entrance(each.to, number, @now)
+          :ignore => {}
+        }
       }
       :exit(_, number, reason) => {
         game.notices.push("{at.float_seconds()}: x{number} {reason}")
@@ -245,4 +252,24 @@ test "a replay has the pace that its runner had at that point" {
   scene.leave(dee)
   (x, notice) = each((0, "0: p1 dee"), (1500, "0: p1 ann"))
   expect scene.visit("bob", :stands(x), limit: 1).notices == [notice]
+}
+
+test "a replay's entrance is withdrawn after 5 seconds unanswered, and is back 10 seconds later" {
+  var scene = after_ann()
+  bob = scene.join("bob", :stands(0), limit: 1)
+  scene.games[bob].on_entrance = :ignore
+  scene.pass(15.1s)
+  repeats = List.filled_by(25, i => "{(200ms * i).float_seconds()}: p1 ann")
+  expect scene.games[bob].notices == repeats + ["5: x1 replaced", "15: p2 ann"]
+  expect scene.games[bob].frames.is_empty()
+}
+
+test "a live entrance is repeated for as long as it's unanswered" {
+  var scene = after_ann()
+  _ = scene.join("cy", :moves_near(100))
+  bob = scene.join("bob", :stands(0), limit: 1)
+  scene.games[bob].on_entrance = :ignore
+  scene.pass(20.1s)
+  expect scene.games[bob].notices
+    == List.filled_by(101, i => "{(200ms * i).float_seconds()}: e1 cy")
 }

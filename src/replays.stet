@@ -10,6 +10,9 @@ import ./tickets { Ticket }
 
 const rest_after_exit = 10s
 
+// Without this limit, a game could keep a run in memory for ever by not answering its entrance.
+const time_to_answer = 5s
+
 // A playback that has fallen behind sends this much of its run at a time. Otherwise each round of
 // an overloaded broker would be longer than the last, until it never read its socket.
 const max_burst = 50ms
@@ -19,6 +22,7 @@ pub type Playback {
   pub readonly run: Frozen<Run>,
   pub readonly first: Size,
   pub readonly next: Size,
+  pub readonly offered_at: MonotonicTime,  // the review that first sends its entrance
 }
   claim @first < @run.samples.size and @first <= @next <= @run.samples.size
 
@@ -107,7 +111,9 @@ pub fn Replays.offers(
   for run in kept {
     if not lineup.would_take(run.player) or @is_resting(run.id, now) { continue }
     first = run.start_for(level, viewer, lineup.min_stay) else continue
-    if not run.samples[first].is_idle { offers.push(Playback { run, first, next: first }) }
+    if not run.samples[first].is_idle {
+      offers.push(Playback { run, first, next: first, offered_at: now })
+    }
   }
 
   offers
@@ -153,15 +159,19 @@ fn Replays.stop(edit self, index: Size, now: MonotonicTime) {
   @exits.push((playback.run.id, now))
 }
 
-// Gives an exit to each replay that has sent its last frame.
+// Gives an exit to each replay that has sent its last frame, or has waited too long for an answer.
 pub fn Replays.end_finished(edit self, edit lineup: Lineup, now: MonotonicTime) {
   proved require @fits(lineup)
 
   claim @fits(lineup) and @has_only_ended(old self, old lineup, lineup, now)
 
   for index in 0..@playing.size {
-    if @playing[index]?.is_over() == true and lineup.may_dismiss(index, now) {
+    playback = @playing[index] else continue
+    if playback.is_over() and lineup.may_dismiss(index, now) {
       lineup.dismiss(index, :left_level, now)
+      @stop(index, now)
+    } else if lineup.slots[index] is :entering(_) and now - playback.offered_at >= time_to_answer {
+      lineup.withdraw(index)
       @stop(index, now)
     }
   }

@@ -76,3 +76,22 @@ test "a replay that's replaced stops at once, and isn't offered for 10 seconds" 
   expect viewer.offers(14.999s).is_empty()
   expect viewer.offers(15s).size == 1
 }
+
+test "an entrance that's unanswered for 5 seconds is withdrawn, and lets go of its run" {
+  var viewer = viewer_of(samples.par_run())
+  viewer.replays.end_finished(edit viewer.lineup, start + 4.999s)
+  expect viewer.lineup.slots[0] is :entering(_)
+  viewer.replays.end_finished(edit viewer.lineup, start + 5s)
+  expect viewer.replays.playing[0] is none
+
+  // An answer that crosses the exit comes too late.
+  viewer.lineup.confirm_entrance(1, start + 5s)
+  expect viewer.lineup.slots[0] is :leaving(_, :replaced) and viewer.play(6s).is_empty()
+}
+
+test "an entrance that's answered just in time isn't withdrawn" {
+  var viewer = viewer_of(samples.par_run())
+  viewer.lineup.confirm_entrance(1, start + 4.999s)
+  viewer.replays.end_finished(edit viewer.lineup, start + each(5s, 10s))
+  expect viewer.lineup.slots[0] is :showing(_, _)
+}
