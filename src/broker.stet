@@ -105,7 +105,7 @@ pub type Broker {
   }
 
   // Only a review, someone's leaving or the end of a replay can end a ghost's stay.
-  claim every pub method except [review, leave, end_replays] {
+  claim every pub method except [review, leave, end_stays] {
     every ticket, before in old @players {
       @players.get(ticket) is some(after) and every i, slot in before.lineup.slots {
         if slot is :showing(_, _) { after.lineup.slots.get(i) == slot }
@@ -282,6 +282,12 @@ pub fn Broker.confirm_exit(edit self, ticket: Ticket, appearance: u64) {
   }
 
   @players[ticket].lineup.confirm_exit(appearance)
+}
+
+pub fn Broker.skip(edit self, ticket: Ticket, appearance: u64) {
+  proved require @has(ticket)
+
+  @players[ticket].lineup.skip(appearance)
 }
 
 pub fn Broker.is_late(self, ticket: Ticket, frame: Frame) -> Bool {
@@ -479,8 +485,9 @@ spec fn has_played_on(before: Player, after: Player) -> Bool {
     and after.replays.continues(before.replays, before.lineup)
 }
 
-// Gives an exit to each replay that has sent its last frame, or has waited too long for an answer.
-pub fn Broker.end_replays(edit self, now: MonotonicTime) {
+// Gives the exits that don't depend on the picker: to ghosts that were skipped, and to replays that
+// have sent their last frame or waited too long for an answer.
+pub fn Broker.end_stays(edit self, now: MonotonicTime) {
   claim every ticket, before in old @players {
     @players.get(ticket) is some(after) and has_only_ended(before, after, now)
   }
@@ -496,6 +503,8 @@ pub fn Broker.end_replays(edit self, now: MonotonicTime) {
         }
     }
 
+    player.lineup.end_skipped(now)
+    player.replays.follow(player.lineup, [], now)
     player.replays.end_finished(edit player.lineup, now)
   }
 }

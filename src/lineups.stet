@@ -8,6 +8,8 @@ import ./tickets { Ticket }
 pub const max_limit = 8
 pub type Limit = Int where 0 <= it <= max_limit
 
+const max_skips = 32
+
 pub type SlotNumber = Int where 0 <= it < max_limit
 
 pub type PlayerId = distinct u64
@@ -28,7 +30,7 @@ pub fn Ghost.is_live(self) -> Bool { @source is :live(_) }
 // datagram from a current one.
 pub data Appearance { number: u64, ghost: Ghost }
 
-pub type ExitReason = left_level | other_branch | replaced
+pub type ExitReason = left_level | other_branch | replaced | skipped
 
 pub type Slot =
   | empty
@@ -36,14 +38,14 @@ pub type Slot =
   | showing(Appearance, since: MonotonicTime)
   | leaving(Appearance, ExitReason)
 
-pub fn Slot.ghost(self) -> Ghost? {
+fn Slot.appearance(self) -> Appearance? {
   match self {
     :empty => none
-    :entering(appearance) | :showing(appearance, _) | :leaving(appearance, _) => appearance.ghost
+    :entering(appearance) | :showing(appearance, _) | :leaving(appearance, _) => appearance
   }
 }
 
-pub fn Slot.holds(self, player: PlayerId) -> Bool { @ghost()?.player == player }
+pub fn Slot.holds(self, player: PlayerId) -> Bool { @appearance()?.ghost.player == player }
 
 pub type Lineup {
   pub readonly owner: PlayerId,
@@ -53,6 +55,9 @@ pub type Lineup {
 
   // A close live ghost has made way for another live runner, so a replay mustn't take its slot.
   pub readonly wants_live: Bool = false,
+
+  // The people whom the game has skipped, with the latest last.
+  pub readonly skipped: List<PlayerId> = [],
 }
   claim @slots.size <= max_limit
 
@@ -122,9 +127,12 @@ pub fn Lineup.has_room(self) -> Bool { @slots.has(:empty) }
 
 // Whether this player could be a new ghost here.
 pub fn Lineup.would_take(self, player: PlayerId) -> Bool {
-  claim result == (player != @owner and every slot in @slots { not is_occupied_by(slot, player) })
+  claim result
+    == (player != @owner
+      and not @skipped.has(player)
+      and every slot in @slots { not is_occupied_by(slot, player) })
 
-  player != @owner and not @slots.any(slot => slot.holds(player))
+  player != @owner and not @slots.any(slot => slot.holds(player)) and not @skipped.has(player)
 }
 
 // Does nothing unless there's room, and the lineup would take this player.
@@ -167,6 +175,25 @@ pub fn Lineup.dismiss(
   }
 }
 
+// Remembers the person behind this appearance, if it's still in a slot. `end_skipped` gives the
+// exit.
+pub fn Lineup.skip(edit self, number: u64) {
+  slot = @slots.first_where(each => each.appearance()?.number == number) else return
+  stay = slot.appearance() else return
+  @skipped.retain(player => player != stay.ghost.player)
+  @skipped.push(stay.ghost.player)
+  if @skipped.size > max_skips { @skipped.remove(0) }
+}
+
+// Gives an exit to each skipped ghost, unless that would cut its minimum stay short.
+pub fn Lineup.end_skipped(edit self, now: MonotonicTime) {
+  for index in 0..@slots.size {
+    stay = @slots[index].appearance() else continue
+    may_go = @slots[index] is :entering(_) or @may_dismiss(index, now)
+    if may_go and @skipped.has(stay.ghost.player) { @slots[index] = :leaving(stay, :skipped) }
+  }
+}
+
 // Takes back an entrance. Does nothing once it has been acknowledged.
 pub fn Lineup.withdraw(edit self, index: Size) {
   proved require index < @slots.size
@@ -180,7 +207,7 @@ pub fn Lineup.remove(edit self, ticket: Ticket) {
 
   for edit slot in @slots {
     if slot is :entering(stay) | :showing(stay, _) and stay.ghost.source == :live(ticket) {
-      slot = :leaving(stay, :left_level)
+      slot = :leaving(stay, if @skipped.has(stay.ghost.player) { :skipped } else { :left_level })
     }
   }
 }
@@ -194,12 +221,15 @@ pub spec fn once_gone(slot: Slot, ticket: Ticket) -> Slot {
   }
 }
 
-// An acknowledgment that's repeated, stale or made up does nothing, here and in `confirm_exit`.
+// An acknowledgment that's repeated, stale or made up does nothing, here and in `confirm_exit`. Nor
+// does one that comes after a skip.
 pub fn Lineup.confirm_entrance(edit self, number: u64, now: MonotonicTime) {
   claim every i, slot in old @slots { @slots[i] == once_entered(slot, number, now) }
 
   index = @slots.find_where(slot => slot is :entering(stay) and stay.number == number) else return
-  if @slots[index] is :entering(appearance) { @slots[index] = :showing(appearance, now) }
+  if @slots[index] is :entering(appearance) and not @skipped.has(appearance.ghost.player) {
+    @slots[index] = :showing(appearance, now)
+  }
 }
 
 // A stay begins now, and only for the appearance that was acknowledged.

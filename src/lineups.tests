@@ -60,3 +60,47 @@ test "a game can't drop a ghost by acknowledging an exit that wasn't announced" 
   lineup.confirm_exit(1)
   expect lineup == showing_one(1)
 }
+
+test "a skip counts at once, but its exit waits for the minimum stay" {
+  var lineup = showing_one(1)
+  lineup.skip(1)
+  lineup.end_skipped(start + 4.999s)
+  expect lineup.slots == showing_one(1).slots
+  lineup.end_skipped(start + 5s)
+  expect lineup.slots[0] is :leaving(_, :skipped)
+  lineup.confirm_exit(1)
+  lineup.admit(each(visit(2), visit(2, ticket: 1), Ghost { ..visit(2), source: :replay(1) }))
+  expect lineup.slots == [:empty]
+}
+
+test "a skipped ghost whose player leaves doesn't wait, and still exits as skipped" {
+  var lineup = showing_one(1)
+  lineup.skip(1)
+  lineup.remove(ticket_of(2))
+  expect lineup.slots[0] is :leaving(_, :skipped)
+}
+
+test "an entrance that was skipped starts no stay, even if it's then acknowledged" {
+  var lineup = showing_one(2)
+  lineup.admit(visit(3))
+  lineup.skip(2)
+  lineup.confirm_entrance(2, start)
+  lineup.end_skipped(start)
+  expect lineup.slots[0] is :showing(_, _) and lineup.slots[1] is :leaving(_, :skipped)
+}
+
+test "a repeated skip takes no more room, and makes that person the latest" {
+  var lineup = showing_one(2)
+  lineup.skip(1)
+  for player in u64(3)..=34 {
+    if player == 34 { lineup.skip(1) }
+    lineup.admit(visit(player))
+    for _ in 0..3 { lineup.skip(player - 1) }
+    lineup.end_skipped(start)
+    lineup.confirm_exit(player - 1)
+  }
+
+  expect lineup.would_take(PlayerId(3))
+  expect lineup.skipped
+    == List.filled_by(30, i => PlayerId(u64(i + 4))) + [PlayerId(2), PlayerId(34)]
+}

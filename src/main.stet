@@ -32,7 +32,7 @@ claim never uses Broker.publish except [Server.obey]
 
 // A review given the wrong time could cut a stay short, and this one is given the clock's.
 claim never uses Broker.review except [Server.review]
-claim never uses Broker.end_replays except [Server.review]
+claim never uses Broker.end_stays except [Server.review]
 
 // Frames that were taken from a playback anywhere else would never be sent.
 claim never uses Broker.play except [Server.play]

@@ -29,7 +29,7 @@ fn Habit.frame(self, number: Int) -> Frame {
 }
 
 // What a game does with a notice.
-type Answer = acknowledge | ignore
+type Answer = acknowledge | ignore | skip
 
 // The times in `notices` and `frames` are since the game joined.
 type Game {
@@ -50,10 +50,18 @@ fn Scene.new(runs_kept: Capacity = 4) -> Scene {
   Scene { broker: Broker.new(levels, 5s, runs_kept) }
 }
 
-// The name's initial is its player id.
-fn Scene.join(edit self, name: Str, habit: Habit, limit: Limit = 0, level: u16 = 1) -> Int {
+// The name's initial is its player id, unless that's given.
+fn Scene.join(
+  edit self,
+  name: Str,
+  habit: Habit,
+  limit: Limit = 0,
+  level: u16 = 1,
+  id: u64? = none,
+) -> Int {
   game = @games.size
-  @broker.join(Ticket(u64(game)), Join { nonce: 0, player: PlayerId(name[0]), level, limit, name })
+  player = PlayerId(id else name[0])
+  @broker.join(Ticket(u64(game)), Join { nonce: 0, player, level, limit, name })
   @games.push(Game { habit, joined_at: @now })
   game
 }
@@ -62,6 +70,8 @@ fn Scene.leave(edit self, game: Int) {
   @broker.leave(Ticket(u64(game)))
   @games[game].is_playing = false
 }
+
+fn Scene.skip(edit self, game: Int, appearance: u64) { @broker.skip(Ticket(u64(game)), appearance) }
 
 fn Scene.pass(edit self, length: Duration) {
   for _ in 0..length / 100ms {
@@ -74,7 +84,7 @@ fn Scene.pass(edit self, length: Duration) {
 
     @deliver(@broker.play(@now))
     if (@now - start).ms() % 200 == 0 {
-      @broker.end_replays(@now)
+      @broker.end_stays(@now)
       @broker.review(@now)
       @deliver(@broker.notices())
       @deliver(@broker.play(@now))
@@ -95,6 +105,7 @@ fn Scene.deliver(edit self, outgoing: [Outgoing]) {
         match game.on_entrance {
           :acknowledge => @broker.confirm_entrance(each.to, number, @now)
           :ignore => {}
+          :skip => @broker.skip(each.to, number)
         }
       }
       :exit(_, number, reason) => {
@@ -272,4 +283,111 @@ test "a live entrance is repeated for as long as it's unanswered" {
   scene.pass(20.1s)
   expect scene.games[bob].notices
     == List.filled_by(101, i => "{(200ms * i).float_seconds()}: e1 cy")
+}
+
+test "a skipped ghost makes way for the next best, and keeps its own ghosts" {
+  var scene = Scene.new(0)
+  cy = scene.join("cy", :moves_near(100), limit: 2)
+  _ = scene.join("dee", :moves_near(400))
+  bob = scene.join("bob", :moves_near(0), limit: 1)
+  scene.pass(8s)
+  scene.skip(bob, 1)
+  scene.pass(30.3s)
+  expect scene.games[bob].notices == ["0: e1 cy", "8: x1 skipped", "8.2: e2 dee"]
+  expect scene.games[bob].frames.all(
+    ((at, frame)) => (frame.sighting.position.x < 400) == (at <= 8s)
+  )
+  expect scene.games[cy].notices == ["0: e1 dee", "0.2: e2 bob"]
+}
+
+test "a skip outlasts the person's visit and name, but not the skipper's visit" {
+  var scene = Scene.new(0)
+  cy = scene.join("cy", :moves_near(600))
+  dee = scene.join("dee", :moves_near(300))
+  bob = scene.join("bob", :moves_near(500), limit: 1)
+  scene.pass(8s)
+  scene.skip(bob, 1)
+  scene.pass(20s)
+  scene.leave(dee)
+  scene.pass(10s)
+  scene.leave(cy)
+  _ = scene.join("max", :moves_near(600), id: 'c')
+  scene.pass(10s)
+  expect scene.games[bob].notices
+    == ["0: e1 cy", "8: x1 skipped", "8.2: e2 dee", "28: x2 left_level"]
+  scene.leave(bob)
+  expect scene.visit("bob", :moves_near(500), limit: 1).notices == ["0: e1 max"]
+}
+
+test "skipping a replay skips its player, and their later runs, for that game alone" {
+  var scene = after_ann()
+  bob = scene.join("bob", :stands(0), limit: 3)
+  scene.pass(8s)
+  scene.skip(bob, 1)
+  scene.pass(20s)
+  ann = scene.join("Ann", :runs, id: 'a')
+  scene.pass(40.2s)
+  scene.leave(ann)
+  scene.pass(15s)
+  expect scene.games[bob].notices == ["0: p1 ann", "8: x1 skipped"]
+  expect scene.games[bob].frames.last() == (8s, frame_at(101, 1000))
+  expect scene.visit("eve", :stands(0)).notices == ["0: p1 Ann"]
+}
+
+test "a skip in place of an answer gets the exit, and no frames" {
+  (first, x) = each(("e1 cy", 100), ("p1 ann", 900))
+  var scene = after_ann()
+  _ = scene.join("cy", :moves_near(x))
+  bob = scene.join("bob", :moves_near(0), limit: 1)
+  scene.games[bob].on_entrance = :skip
+  scene.pass(400ms)
+  expect scene.games[bob].notices == ["0: {first}", "0.2: x1 skipped"]
+  expect scene.games[bob].frames.is_empty()
+}
+
+test "the next best enters after a skipped entrance" {
+  var scene = Scene.new(0)
+  _ = scene.join("cy", :moves_near(100))
+  _ = scene.join("dee", :moves_near(400))
+  bob = scene.join("bob", :moves_near(0), limit: 1)
+  scene.games[bob].on_entrance = :skip
+  scene.pass(100ms)
+  scene.games[bob].on_entrance = :acknowledge
+  scene.pass(10s)
+  expect scene.games[bob].notices == ["0: e1 cy", "0.2: x1 skipped", "0.4: e2 dee"]
+  expect scene.games[bob].frames.all(((_, frame)) => frame.sighting.position.x >= 400)
+}
+
+test "one early skip ends a ghost when its minimum stay is up, and its frames go on until then" {
+  (first, x) = each(("e1 cy", 100), ("p1 ann", 900))
+  var scene = after_ann()
+  _ = scene.join("cy", :moves_near(x))
+  bob = scene.join("bob", :moves_near(0), limit: 1)
+  scene.pass(1s)
+  scene.skip(bob, 1)
+  scene.pass(4.2s)
+  expect scene.games[bob].notices == ["0: {first}", "5: x1 skipped"]
+  expect scene.games[bob].frames.last()?.0 == 5s
+}
+
+test "a skipped close live ghost's slot may go to a replay, though someone is live" {
+  var scene = after_ann()
+  _ = scene.join("cy", :moves_near(100))
+  _ = scene.join("dee", :moves_near(900))
+  bob = scene.join("bob", :moves_near(0), limit: 1)
+  scene.pass(8s)
+  scene.skip(bob, 1)
+  scene.pass(1s)
+  expect scene.games[bob].notices == ["0: e1 cy", "8: x1 skipped", "8.2: p2 ann"]
+}
+
+test "the 33rd person who's skipped makes a visit forget the first" {
+  var scene = Scene.new(0)
+  for x in 100..=420 by 10 { _ = scene.join("{x}", :moves_near(x), id: u64(x)) }
+  bob = scene.join("bob", :moves_near(0), limit: 1)
+  scene.games[bob].on_entrance = :skip
+  scene.pass(13.3s)
+  entered = scene.games[bob].notices.filter(notice => notice.contains(": e"))
+  expect entered.map(notice => notice.last_bytes(3).to_int())
+    == List.filled_by(34, i => some(100 + 10 * (i % 33)))
 }

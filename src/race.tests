@@ -239,7 +239,7 @@ fn race(
     }
 
     if tick % 4 == 0 {
-      state.broker.end_replays(state.now)
+      state.broker.end_stays(state.now)
       state.broker.review(state.now)
       state.broker_sends(state.broker.notices())
     }

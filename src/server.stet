@@ -89,7 +89,7 @@ fn Server.review(edit self, now: MonotonicTime) {
   // The lineups are reviewed, and then every notice that's due is sent.
   claim Broker.notices called
   claim before Broker.review(_, at) { at == now }
-  claim before Broker.end_replays(_, at) { at == now }
+  claim before Broker.end_stays(_, at) { at == now }
   claim before Broker.notices(_) { Broker.review(_, now) returned _ }
   claim after Broker.notices returned notices { Server.deliver(_, notices) returned _ }
 
@@ -108,7 +108,7 @@ fn Server.review(edit self, now: MonotonicTime) {
     @broker.leave(ticket)
   }
 
-  @broker.end_replays(now)
+  @broker.end_stays(now)
   @broker.review(now)
   @deliver(@broker.notices())
 }

@@ -38,7 +38,7 @@ test "each reply is written as PROTOCOL.md lays it out" {
     expect encode(ticket, :refusal(reason)) == datagram("r", "0{index + 1}")
   }
 
-  for index, reason in [ExitReason.left_level, :other_branch, :replaced] {
+  for index, reason in [ExitReason.left_level, :other_branch, :replaced, :skipped] {
     expect encode(ticket, :exit(2, 3, reason)) == datagram("x", "{stay} 0{index + 1}")
   }
 }
