@@ -12,6 +12,7 @@ field out of range.
 | `F` | frame | `u32` number, `u16` checkpoint, `u32` checkpoint time in ms, `i32` x, `i32` y, pose (0 to 64 bytes) |
 | `E` | entrance seen | `u64` appearance |
 | `X` | exit seen | `u64` appearance |
+| `S` | skip | `u64` appearance |
 | `L` | leave | none |
 
 | Kind | From the broker | Fields after the ticket |
@@ -21,7 +22,7 @@ field out of range.
 | `r` | refusal | `u8` reason: 1 no session, 2 unknown level, 3 unknown checkpoint, 4 full |
 | `e` | entrance | `u8` slot, `u64` appearance, name |
 | `p` | replay's entrance | the same as `e`, with the recorded player's name |
-| `x` | exit | `u8` slot, `u64` appearance, `u8` reason: 1 left the level, 2 other branch, 3 replaced or withdrawn |
+| `x` | exit | `u8` slot, `u64` appearance, `u8` reason: 1 left the level, 2 other branch, 3 replaced or withdrawn, 4 skipped |
 | `f` | ghost's frame | `u8` slot, `u64` appearance, `u32` number, `i32` x, `i32` y, pose |
 
 ## Joining a level
@@ -70,3 +71,16 @@ seconds after it was first sent is withdrawn, by an exit with reason 3.
 
 If the broker stops, no exits come. So if you have ghosts and hear nothing for 10 seconds, fade them
 out and join again.
+
+## Skipping a ghost
+To be rid of a ghost, live or replay, send a skip with its appearance. A skip has no reply of its own,
+so repeat it until the exit comes, and answer that as usual. Its reason is 4, unless the ghost was
+already on its way out.
+
+- The exit comes within about 200 ms, except that a ghost still has the broker's minimum stay, which
+  is 5 seconds by default. Its frames go on until then, so hide it if you like.
+- You may skip in place of answering an entrance. That exit doesn't wait, and you get no frames.
+- You skip the person. Neither they nor their replays are picked for you again in this visit, under
+  any name, while they're among the last 32 that you've skipped.
+- A skip counts until you've answered that appearance's exit. Any other is ignored.
+- Like an `E`, it has to come from your own address and port, and doesn't keep your session alive.

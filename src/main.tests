@@ -154,6 +154,66 @@ test "--min-stay says how long a better rival has to wait" {
   })
 }
 
+fn skip(ticket: u64, appearance: u64) -> List<u8> { message("S", ticket, appearance.be_bytes()) }
+
+// Returns their tickets, once Ann has shown Bob for 8 seconds and had 9 frames from each.
+fn ann_after_bobs_stay() -> (u64, u64) {
+  (ann, bob) = ann_watching_bob()
+  for number in u8(2)..=9 {
+    expect send("ann", frame(ann, number, 100), 1s).is_empty()
+    _ = send("bob", frame(bob, number, 200 + number), 0s)
+    expect send("ann", []).starts_with("GR1f")
+  }
+
+  (ann, bob)
+}
+
+// Bob has left, and Ann has yet to answer his exit. Returns what she gets when he comes back.
+fn after_bob_rejoins(ann: u64, last_words: [List<u8>]) -> List<u8> {
+  for bytes in last_words { _ = send("ann", bytes, 0s) }
+  _ = send("bob", frame(joined("bob"), 1, 200), 0s)
+  send("ann", frame(ann, 10, 100), 1s)
+}
+
+test "a skipped ghost's exit is repeated until it's answered, and no frames follow it" {
+  with_server(() => {
+    (ann, bob) = ann_after_bobs_stay()
+    exit = message("x", ann, concat([first_stay, [4]]))
+    expect send("ann", skip(ann, 1)) == exit
+    _ = send("bob", frame(bob, 10, 210), 0s)
+    expect send("ann", skip(ann, 1)) == exit
+    expect send("ann", message("X", ann, first_stay[1..]), 1s).is_empty()
+  })
+}
+
+test "a skip is ignored if it's for another appearance, malformed, forged or after the exit's answer" {
+  with_server(() => {
+    (ann, bob) = ann_after_bobs_stay()
+    for bytes in [skip(ann, 0), skip(ann, 2), skip(ann, 1) + [0]] {
+      expect send("ann", bytes).is_empty()
+    }
+
+    expect send("eve", skip(ann, 1)) == refusal(ann, 1)
+    expect send("ann", []).is_empty()
+
+    _ = send("bob", message("L", bob), 0s)
+    expect send("ann", []) == message("x", ann, concat([first_stay, [1]]))
+    expect after_bob_rejoins(ann, [message("X", ann, first_stay[1..]), skip(ann, 1)])
+      == message("e", ann, concat([[0], u64(2).be_bytes(), "bob"]))
+  })
+}
+
+test "a skip between an exit and its answer counts, but leaves its reason alone" {
+  with_server(() => {
+    (ann, bob) = ann_after_bobs_stay()
+    exit = message("x", ann, concat([first_stay, [1]]))
+    _ = send("bob", message("L", bob), 0s)
+    expect send("ann", []) == exit
+    expect send("ann", skip(ann, 1)) == exit
+    expect after_bob_rejoins(ann, [message("X", ann, first_stay[1..])]).is_empty()
+  })
+}
+
 test "a replay keeps its frames and their timing, though its viewer seldom sends" {
   with_server("--replays=4", () => {
     // A scene takes a while to hand over even an instant reply.

@@ -22,6 +22,7 @@ pub type Request =
   | frame(Frame)
   | entrance_seen(appearance: u64)
   | exit_seen(appearance: u64)
+  | skip(appearance: u64)
   | leave
 
 pub type Refusal = no_session | unknown_level | unknown_checkpoint | full

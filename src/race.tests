@@ -159,6 +159,7 @@ fn Race.broker_receives(edit self, index: Int, request: Request) {
     }
     :entrance_seen(appearance) => @broker.confirm_entrance(ticket, appearance, @now)
     :exit_seen(appearance) => @broker.confirm_exit(ticket, appearance)
+    :skip(appearance) => @broker.skip(ticket, appearance)
     :leave => {
       @broker.leave(ticket)
       @in_broker.swap_remove(index)

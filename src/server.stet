@@ -233,7 +233,7 @@ fn Server.obey(edit self, peer: net.Peer, ticket: Ticket, request: Request, now:
       @sessions.end(ticket)
       @broker.leave(ticket)
     }
-    :frame(_) | :entrance_seen(_) | :exit_seen(_) if not is_live => fail :no_session
+    :frame(_) | :entrance_seen(_) | :exit_seen(_) | :skip(_) if not is_live => fail :no_session
     :frame(frame) => {
       @sessions.keep_alive(ticket, now)
       if not @broker.is_late(ticket, frame) and @sessions.count_frame(ticket, now) {
@@ -242,6 +242,7 @@ fn Server.obey(edit self, peer: net.Peer, ticket: Ticket, request: Request, now:
     }
     :entrance_seen(appearance) => @broker.confirm_entrance(ticket, appearance, now)
     :exit_seen(appearance) => @broker.confirm_exit(ticket, appearance)
+    :skip(appearance) => @broker.skip(ticket, appearance)
   }
 }
 

@@ -61,6 +61,13 @@ test "a late frame still keeps its session alive" {
   expect server.sessions.is_live(bob.ticket, bob.peer)
 }
 
+test "a skip doesn't keep its session alive" {
+  var (server, bob) = watched_game()
+  expect server.hear(bob, :skip(1), 4s).is_empty()
+  server.review(start + 5s)
+  expect not server.sessions.is_live(bob.ticket, bob.peer)
+}
+
 test "frames that were over the rate aren't replayed" {
   var (server, bob) = watched_game(runs_kept: 1)
   for number in u32(2)..=40 { _ = server.hear(bob, frame(number, 300)) }

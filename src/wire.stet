@@ -37,6 +37,7 @@ fn read_message(edit fields: cursor.Cursor) -> (Ticket, Request) {
     'F' => :frame(read_frame(edit fields))
     'E' => :entrance_seen(fields.be64())
     'X' => :exit_seen(fields.be64())
+    'S' => :skip(fields.be64())
     'L' => :leave
     else => fail Malformed {}
   }

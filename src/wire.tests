@@ -23,6 +23,7 @@ test "each request is read as PROTOCOL.md lays it out" {
   expect parse(datagram("F", "{frame_fields} ab")) == (ticket, :frame(sample_frame()))
   expect parse(datagram("E", "0000000000000003")) == (ticket, :entrance_seen(3))
   expect parse(datagram("X", "0000000000000003")) == (ticket, :exit_seen(3))
+  expect parse(datagram("S", "0000000000000003")) == (ticket, :skip(3))
   expect parse(datagram("L", "")) == (ticket, :leave)
 }
 
@@ -71,14 +72,14 @@ fn is_request(bytes: [u8]) -> Bool {
     'H' => bytes.size == 20 and bytes.be64(4) == 0
     'J' => 31 <= bytes.size <= 63 and bytes[30] <= 8 and bytes[31..].utf8() is not none
     'F' => 30 <= bytes.size <= 94
-    'E' | 'X' => bytes.size == 20
+    'E' | 'X' | 'S' => bytes.size == 20
     'L' => bytes.size == 12
     else => false
   }
 }
 
 test "a datagram of any size, with any one byte set, is read just if it's a request" {
-  blank = concat(["GR1", each("H", "J", "F", "E", "X", "L"), [u8(0); max_request_size]])
+  blank = concat(["GR1", each("H", "J", "F", "E", "X", "S", "L"), [u8(0); max_request_size]])
   value = u8(each(1, 8, 9, 0x80))
   for size in 1..=max_request_size {
     for at in 0..=size {
@@ -90,5 +91,5 @@ test "a datagram of any size, with any one byte set, is read just if it's a requ
 }
 
 test "no datagram makes the parser panic" (rest: List<u8>) {
-  _ = parse(concat([datagram(each("H", "J", "F", "E", "X", "L"), ""), rest]))
+  _ = parse(concat([datagram(each("H", "J", "F", "E", "X", "S", "L"), ""), rest]))
 }
