@@ -391,3 +391,23 @@ test "the 33rd person who's skipped makes a visit forget the first" {
   expect entered.map(notice => notice.last_bytes(3).to_int())
     == List.filled_by(34, i => some(100 + 10 * (i % 33)))
 }
+
+// Returns all that the others get, while Bob pauses for tenths of a second and then sends a skip.
+fn others_while_bob_skips(skips: [(u8, u8)]) -> List<Game> {
+  var scene = after_ann()
+  bob = scene.join("bob", :runs, limit: 2)
+  _ = scene.join("cy", :moves_near(400), limit: 1)
+  _ = scene.join("dee", :runs, limit: 3)
+  end = scene.now + 20s
+  for (pause, appearance) in skips.first_items(6) {
+    scene.pass(100ms * (pause % 32))
+    scene.skip(bob, appearance % 4)
+  }
+
+  scene.pass(end - scene.now)
+  copy scene.games[bob + 1..]
+}
+
+test "whatever one game skips, the others get the same notices and frames" (skips: List<(u8, u8)>) {
+  expect others_while_bob_skips(skips) == others_while_bob_skips([])
+}

@@ -14,7 +14,12 @@ const start = MonotonicTime.distant_past()
 const step = 50ms
 const min_stay = 5s
 
-type View { appearance: u64 = 0, ghost: Int? = none, since: MonotonicTime = start }
+type View {
+  appearance: u64 = 0,
+  ghost: Int? = none,
+  since: MonotonicTime = start,
+  is_unwanted: Bool = false,
+}
 
 // A game's name is its position in `Race.games`, so that a test can tell whose ghost it was given.
 type Game {
@@ -28,6 +33,8 @@ type Game {
   checkpoint_ms: u32 = 0,
   is_playing: Bool = true,
   published: List<(MonotonicTime, Frame)> = [],  // those that reached the broker, and weren't late
+  announced: Map<u64, Int?> = Map(),  // each appearance's player, or none once its exit is answered
+  skipped: Set<Int> = Set(),  // the players for whom a skip reached the broker in time
 }
 
 // What the broker has sent of one game's run. `delay` is how long after the run it's being played.
@@ -38,6 +45,7 @@ type Packet = to_broker(game: Int, Request) | to_game(Outgoing)
 type Race {
   rng: random.Rng,
   loss_percent: Int,
+  skips: Bool,
   broker: Broker,
   now: MonotonicTime = start,
   games: List<Game> = [],
@@ -46,9 +54,10 @@ type Race {
   // each appearance's last frame, or none after its exit
   last_sent: Map<(Ticket, u64), u32?> = Map(),  // each stay's last frame, or none after its exit
   replays: Map<(Ticket, u64), Replay> = Map(),
+  skipped_unseen: Set<(Ticket, u64)> = Set(),  // these never faded in, so they had no stay
   stays: List<Duration> = [],  // of replays, and of ghosts whose players were still in the level
-  chances: Int = 0,            // how often a game had someone just ahead on its road
-  chances_taken: Int = 0,      // and how often it was showing such a ghost
+  chances: Int = 0,  // how often a game had someone just ahead on its road
+  chances_taken: Int = 0,  // and how often it was showing such a ghost
 }
 
 fn ticket_of(game: Int) -> Ticket { Ticket(u64(game)) }
@@ -101,6 +110,13 @@ fn Race.run_game(edit self, index: Int) {
   sighting = Sighting { checkpoint, checkpoint_ms: game.checkpoint_ms, position }
   @transmit(:to_broker(index, :frame(Frame { number: game.frames, sighting, pose: [] })))
 
+  // A game tires of a ghost after 10 seconds on average, and repeats its skip until the exit.
+  for slot in 0..@games[index].views.size {
+    edit view = @games[index].views[slot]
+    if @skips and view.ghost is not none and @rng.below(200) == 0 { view.is_unwanted = true }
+    if view.is_unwanted { @transmit(:to_broker(index, :skip(view.appearance))) }
+  }
+
   // The player finishes or crashes, and starts again while the broker still has the old visit.
   if position.x >= 4000 or @rng.below(2000) == 0 {
     @games[index].is_playing = false
@@ -117,8 +133,27 @@ fn Replay.check(edit self, frame: Frame, run: [(MonotonicTime, Frame)], now: Mon
   @delay = now - arrived
 }
 
+// A crowd has fewer than 32 players, so nobody who's skipped is ever forgotten.
+fn Race.check_skips(edit self, sent: Outgoing) {
+  viewer = Int(u64(sent.to))
+  match sent.reply {
+    :entrance(_, appearance, name) | :replay_entrance(_, appearance, name) => {
+      player = @games[name.to_int() else panic("a name is a number")].player
+      expect not @games[viewer].skipped.has(player)
+      @games[viewer].announced[appearance] = player
+    }
+    :exit(_, appearance, :skipped) => {
+      expect @games[viewer].announced[appearance] is some(player)
+        and @games[viewer].skipped.has(player)
+      if @last_sent[(sent.to, appearance)] == 0 { @skipped_unseen.add((sent.to, appearance)) }
+    }
+    else => {}
+  }
+}
+
 fn Race.broker_sends(edit self, outgoing: [Outgoing]) {
   for each in outgoing {
+    @check_skips(each)
     match each.reply {
       :entrance(_, appearance, _) => @last_sent[(each.to, appearance)] = 0
       :replay_entrance(_, appearance, name) => {
@@ -158,8 +193,14 @@ fn Race.broker_receives(edit self, index: Int, request: Request) {
       @broker_sends(@broker.publish(ticket, frame, @now))
     }
     :entrance_seen(appearance) => @broker.confirm_entrance(ticket, appearance, @now)
-    :exit_seen(appearance) => @broker.confirm_exit(ticket, appearance)
-    :skip(appearance) => @broker.skip(ticket, appearance)
+    :exit_seen(appearance) => {
+      @games[index].announced[appearance] = none
+      @broker.confirm_exit(ticket, appearance)
+    }
+    :skip(appearance) => {
+      if @games[index].announced[appearance] is some(player) { @games[index].skipped.add(player) }
+      @broker.skip(ticket, appearance)
+    }
     :leave => {
       @broker.leave(ticket)
       @in_broker.swap_remove(index)
@@ -189,7 +230,8 @@ fn Race.game_receives(edit self, index: Int, reply: Reply) {
       view = @games[index].views[slot]
       if appearance >= view.appearance {
         is_replay = @replays.has((ticket_of(index), appearance))
-        if view.ghost is some(ghost) and (is_replay or @in_broker.has(ghost)) {
+        had_stay = not @skipped_unseen.has((ticket_of(index), appearance))
+        if view.ghost is some(ghost) and had_stay and (is_replay or @in_broker.has(ghost)) {
           @stays.push(@now - view.since)
         }
 
@@ -228,9 +270,10 @@ fn race(
   loss_percent: Int,
   length: Duration,
   runs_kept: Capacity = 0,
+  skips: Bool = false,
 ) -> Race {
   broker = Broker.new(samples.all_levels(), min_stay, runs_kept)
-  var state = Race { rng: random.new(seed), loss_percent, broker }
+  var state = Race { rng: random.new(seed), loss_percent, skips, broker }
   for tick in 0..length / step {
     state.now += step
     if tick % 20 == 0 and limits.get(tick / 20) is some(limit) { state.add_game(tick / 20, limit) }
@@ -273,6 +316,14 @@ test "they hold with replays too, which show just what their players sent" {
   ended = race(u64(each(1..5)), limits, each(10, 50), length: 4m, runs_kept: Capacity(each(1, 4)))
   expect ended.replays.count((_, replay) => replay.next is not none) >= 5
   expect ended.stays.all(stay => stay >= min_stay)
+}
+
+test "they hold while games skip ghosts, and nobody who was skipped comes back" {
+  set_time_limit(120s)
+  limits: List<Limit> = [1, 8, 2, 3, 1, 2]
+  ended = race(u64(each(1..5)), limits, each(10, 50), length: 3m, runs_kept: 4, skips: true)
+  expect ended.games.sum(game => game.skipped.size) >= 50 and ended.replays.size >= 5
+  expect ended.stays.size >= 50 and ended.stays.all(stay => stay >= min_stay)
 }
 
 // The fastest of these runners is 75% faster than the slowest, so leads don't last long.

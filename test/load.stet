@@ -1,6 +1,7 @@
 // Fills the built broker: 1000 games in one level, each with 8 ghosts, the longest name and pose,
 // and 20 frames a second. Then one game floods it. A second broker is filled in the same way, but
 // all of its ghosts are replays. RUN_SECONDS and RUN_FPS set their runs' length and frame rate.
+// In a third, every game skips every entrance.
 import exec
 import io
 import net
@@ -30,10 +31,12 @@ type Game {
   checkpoint: u16 = 0,
   frames: u32 = 0,
   views: [View; limit] = [View {}; limit],
+  skipped: List<Int> = [],
 }
 
 type Crowd {
   started: MonotonicTime,
+  skips: Bool = false,
   sockets: List<net.Socket> = [],
   games: List<Game> = [],
   by_ticket: Map<u64, Int> = Map(),
@@ -112,8 +115,13 @@ fn Crowd.read_replies(edit self, socket: Int) {
       check(reply[3] == 'p' or ghost != player, "a game got its own ghost")
       began_ms = (Clock.monotonic() - @started).ms()
       replay = if reply[3] == 'p' { some(Replay { began_ms }) } else { none }
-      if appearance > view.appearance { view = View { appearance, ghost, replay } }
-      _ = Udp.write(@sockets[socket], message("E", ticket, appearance.be_bytes()))
+      if appearance > view.appearance {
+        view = View { appearance, ghost, replay }
+        if @skips { @games[player].skipped.push(ghost) }
+      }
+
+      answer = if @skips { "S" } else { "E" }
+      _ = Udp.write(@sockets[socket], message(answer, ticket, appearance.be_bytes()))
     } else {
       view = View { appearance }
       _ = Udp.write(@sockets[socket], message("X", ticket, appearance.be_bytes()))
@@ -236,6 +244,21 @@ fn replay_crowd(port: net.Port, run_length: Duration, fps: Int) {
   check(exec.stop(server, :term, 10s) is :exited(0), "the broker didn't stop cleanly")
 }
 
+fn skipping_crowd(port: net.Port) {
+  server = start_broker(port)
+  var crowd = gather(port, players, width: 10_000)
+  crowd.skips = true
+  while crowd.games.any(game => game.skipped.size < 33) {
+    check(crowd.elapsed_ms() < 60_000, "some games ran out of ghosts to skip")
+    crowd.play_round()
+  }
+
+  Console.print("every game had skipped 33 ghosts after {crowd.elapsed_ms()} ms")
+  check(crowd.games.all(game => Set.of(game.skipped[..33]).size == 33), "a skipped ghost came back")
+  check(crowd.delays_ms.is_empty(), "a skipped entrance got frames")
+  check(exec.stop(server, :term, 10s) is :exited(0), "the broker didn't stop cleanly")
+}
+
 fn number(text: Str) -> Int { text.to_int() else panic("a setting isn't a number") }
 
 fn main() {
@@ -247,4 +270,5 @@ fn main() {
     1s * number(Env.get("RUN_SECONDS") else "15"),
     number(Env.get("RUN_FPS") else "20"),
   )
+  skipping_crowd(port)
 }
