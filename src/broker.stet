@@ -104,7 +104,7 @@ pub type Broker {
     every ticket: Ticket { @players.has(ticket) == (old @players).has(ticket) }
   }
 
-  // Only a review, someone's leaving or the end of a replay can end a ghost's stay.
+  // Only a review, someone's leaving, a skip or the end of a replay can end a ghost's stay.
   claim every pub method except [review, leave, end_stays] {
     every ticket, before in old @players {
       @players.get(ticket) is some(after) and every i, slot in before.lineup.slots {
@@ -121,6 +121,13 @@ pub type Broker {
           (old @players).get(ticket) is some(before) and before.lineup.slots.get(i) == slot
         }
       }
+    }
+  }
+
+  // Only a skip changes whom a visit remembers, and a new visit remembers nobody.
+  claim every pub method except [skip] {
+    every ticket, after in @players {
+      after.lineup.skipped == ((old @players).get(ticket)?.lineup.skipped else [])
     }
   }
 
@@ -246,7 +253,7 @@ pub fn Broker.leave(edit self, ticket: Ticket) {
   claim if (old @players).has(ticket) {
     every viewer, after in @players {
       (old @players).get(viewer) is some(before) and every i, slot in before.lineup.slots {
-        after.lineup.slots.get(i) == lineups.once_gone(slot, ticket)
+        after.lineup.slots.get(i) == before.lineup.once_gone(slot, ticket)
       }
     }
   }
@@ -263,7 +270,7 @@ pub fn Broker.confirm_entrance(edit self, ticket: Ticket, appearance: u64, now: 
   claim every viewer, after in @players {
     (old @players).get(viewer) is some(before) and every i, slot in before.lineup.slots {
       after.lineup.slots.get(i)
-        == if viewer == ticket { lineups.once_entered(slot, appearance, now) } else { slot }
+        == if viewer == ticket { before.lineup.once_entered(slot, appearance, now) } else { slot }
     }
   }
 
@@ -286,6 +293,16 @@ pub fn Broker.confirm_exit(edit self, ticket: Ticket, appearance: u64) {
 
 pub fn Broker.skip(edit self, ticket: Ticket, appearance: u64) {
   proved require @has(ticket)
+
+  // This game remembers that person, and nothing changes for any other.
+  claim every viewer, after in @players {
+    (old @players).get(viewer) is some(before)
+      and if viewer == ticket {
+        after.lineup.has_skipped(before.lineup, appearance)
+      } else {
+        identical(after, before)
+      }
+  }
 
   @players[ticket].lineup.skip(appearance)
 }
@@ -488,6 +505,16 @@ spec fn has_played_on(before: Player, after: Player) -> Bool {
 // Gives the exits that don't depend on the picker: to ghosts that were skipped, and to replays that
 // have sent their last frame or waited too long for an answer.
 pub fn Broker.end_stays(edit self, now: MonotonicTime) {
+  // No ghost goes before its minimum stay is up, even if it was skipped.
+  claim every ticket, before in old @players {
+    @players.get(ticket) is some(after) and every i, slot in before.lineup.slots {
+      if slot is :showing(_, since) and now - since < before.lineup.min_stay {
+        after.lineup.slots.get(i) == slot
+      }
+    }
+  }
+
+  // Each exit that's due is given, and no other.
   claim every ticket, before in old @players {
     @players.get(ticket) is some(after) and has_only_ended(before, after, now)
   }
@@ -511,7 +538,22 @@ pub fn Broker.end_stays(edit self, now: MonotonicTime) {
 
 spec fn has_only_ended(before: Player, after: Player, now: MonotonicTime) -> Bool {
   identical(after, Player { ..before, lineup: after.lineup, replays: after.replays })
-    and after.replays.has_only_ended(before.replays, before.lineup, after.lineup, now)
+    and after.lineup.owner == before.lineup.owner
+    and after.lineup.min_stay == before.lineup.min_stay
+    and after.lineup.wants_live == before.lineup.wants_live
+    and after.lineup.skipped == before.lineup.skipped
+    and after.lineup.slots.size == before.lineup.slots.size
+    and after.replays.fits(after.lineup)
+    and keeps_playbacks(before, after)
+    and every i, slot in before.lineup.slots {
+      before.replays.playing.get(i) is some(playback)
+        and after.lineup.slots[i] == replays.once_ended(
+          before.lineup.once_skips_end(slot, now),
+          playback,
+          before.lineup.min_stay,
+          now,
+        )
+    }
 }
 
 // A runner as others see it during one review.
@@ -528,7 +570,8 @@ pub fn Broker.review(edit self, now: MonotonicTime) {
     }
   }
 
-  // A new ghost is a moving runner on the viewer's branch of the viewer's level.
+  // A new ghost is a moving runner on the viewer's branch of the viewer's level, and wasn't
+  // skipped.
   claim every ticket, after in @players {
     (old @players).get(ticket) is some(before) and (old self).adds_only_rivals(before, after, now)
   }
@@ -569,7 +612,7 @@ pub fn Broker.review(edit self, now: MonotonicTime) {
     replayed = replayed_rivals_of(runner, level, player.replays, offers)
     spec before = player
     prove (old self).are_live_rivals(before, live, now)
-    prove (old self).are_offers(before, offers)
+    prove (old self).are_offers(before, offers, now)
     proof join_rivals(old self, before, live, replayed, offers, now)
     rivals = live + replayed
     revise(edit player.lineup, rivals, now)
@@ -617,11 +660,14 @@ spec fn Broker.may_offer(self, viewer: Player, playback: Playback) -> Bool {
 spec fn Broker.adds_only_rivals(self, viewer: Player, after: Player, now: MonotonicTime) -> Bool {
   every i, slot in after.lineup.slots {
     if slot is :entering(stay) and viewer.lineup.slots.get(i) != slot {
-      if stay.ghost.is_live() {
-        @lead_over(viewer, stay.ghost, now) is not none
-      } else {
-        after.replays.playing.get(i) is some(some(playback)) and @may_offer(viewer, playback)
-      }
+      not viewer.lineup.skipped.has(stay.ghost.player)
+        and if stay.ghost.is_live() {
+          @lead_over(viewer, stay.ghost, now) is not none
+        } else {
+          after.replays.playing.get(i) is some(some(playback))
+            and @may_offer(viewer, playback)
+            and playback.offered_at == now
+        }
     }
   }
 }

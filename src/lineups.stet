@@ -83,6 +83,20 @@ pub type Lineup {
 
   claim every method except [admit, dismiss] { @wants_live == old @wants_live }
 
+  // It remembers up to 32 different people, and none of them is given an entrance.
+  claim @skipped.size <= 32
+  claim every i, player in @skipped {
+    every j, other in @skipped { i == j or player != other }
+  }
+  claim every method except [skip] { @skipped == old @skipped }
+  claim every method {
+    every i, slot in @slots {
+      if slot is :entering(stay) and (old @slots).get(i) != slot {
+        not @skipped.has(stay.ghost.player)
+      }
+    }
+  }
+
   // The limit never changes, and no slot skips a notice or swaps one ghost for another.
   claim every method { @owner == old @owner and @min_stay == old @min_stay }
   claim every method {
@@ -118,6 +132,7 @@ spec fn is_exit(slot: Slot, stay: Appearance) -> Bool { slot is :leaving(left, _
 
 pub fn Lineup.new(owner: PlayerId, limit: Limit, min_stay: Duration) -> Lineup {
   claim result.owner == owner and result.min_stay == min_stay
+  claim result.skipped.is_empty()
   claim result.slots.size == limit and every slot in result.slots { slot is :empty }
 
   Lineup { owner, min_stay, slots: List.filled(limit, Slot.empty) }
@@ -178,6 +193,8 @@ pub fn Lineup.dismiss(
 // Remembers the person behind this appearance, if it's still in a slot. `end_skipped` gives the
 // exit.
 pub fn Lineup.skip(edit self, number: u64) {
+  claim @has_skipped(old self, number)
+
   slot = @slots.first_where(each => each.appearance()?.number == number) else return
   stay = slot.appearance() else return
   @skipped.retain(player => player != stay.ghost.player)
@@ -185,12 +202,36 @@ pub fn Lineup.skip(edit self, number: u64) {
   if @skipped.size > max_skips { @skipped.remove(0) }
 }
 
+// Nothing has changed, except that whoever has this appearance is now the latest of the last 32.
+pub spec fn Lineup.has_skipped(self, before: Lineup, number: u64) -> Bool {
+  @slots == before.slots
+    and @wants_live == before.wants_live
+    and (every slot in @slots {
+      if stay_in(slot) is some(stay) and stay.number == number {
+        others = before.skipped.filter(player => player != stay.ghost.player)
+        @skipped == others.last_items(31) + [stay.ghost.player]
+      }
+    })
+    and if (every slot in @slots { stay_in(slot)?.number != number }) { @skipped == before.skipped }
+}
+
 // Gives an exit to each skipped ghost, unless that would cut its minimum stay short.
 pub fn Lineup.end_skipped(edit self, now: MonotonicTime) {
+  claim every i, slot in old @slots { @slots[i] == (old self).once_skips_end(slot, now) }
+
   for index in 0..@slots.size {
     stay = @slots[index].appearance() else continue
     may_go = @slots[index] is :entering(_) or @may_dismiss(index, now)
     if may_go and @skipped.has(stay.ghost.player) { @slots[index] = :leaving(stay, :skipped) }
+  }
+}
+
+pub spec fn Lineup.once_skips_end(self, slot: Slot, now: MonotonicTime) -> Slot {
+  match slot {
+    :entering(stay) if @skipped.has(stay.ghost.player) => :leaving(stay, :skipped)
+    :showing(stay, since) if @skipped.has(stay.ghost.player) and now - since >= @min_stay =>
+      :leaving(stay, :skipped)
+    else => slot
   }
 }
 
@@ -203,7 +244,7 @@ pub fn Lineup.withdraw(edit self, index: Size) {
 
 // Ends the stay of a ghost that has left the level, however short it was.
 pub fn Lineup.remove(edit self, ticket: Ticket) {
-  claim every i, slot in old @slots { @slots[i] == once_gone(slot, ticket) }
+  claim every i, slot in old @slots { @slots[i] == (old self).once_gone(slot, ticket) }
 
   for edit slot in @slots {
     if slot is :entering(stay) | :showing(stay, _) and stay.ghost.source == :live(ticket) {
@@ -213,10 +254,10 @@ pub fn Lineup.remove(edit self, ticket: Ticket) {
 }
 
 // What a slot becomes when the player with this ticket leaves the level.
-pub spec fn once_gone(slot: Slot, ticket: Ticket) -> Slot {
+pub spec fn Lineup.once_gone(self, slot: Slot, ticket: Ticket) -> Slot {
   match slot {
     :entering(stay) | :showing(stay, _) if stay.ghost.source == :live(ticket) =>
-      :leaving(stay, :left_level)
+      :leaving(stay, if @skipped.has(stay.ghost.player) { :skipped } else { :left_level })
     else => slot
   }
 }
@@ -224,7 +265,7 @@ pub spec fn once_gone(slot: Slot, ticket: Ticket) -> Slot {
 // An acknowledgment that's repeated, stale or made up does nothing, here and in `confirm_exit`. Nor
 // does one that comes after a skip.
 pub fn Lineup.confirm_entrance(edit self, number: u64, now: MonotonicTime) {
-  claim every i, slot in old @slots { @slots[i] == once_entered(slot, number, now) }
+  claim every i, slot in old @slots { @slots[i] == (old self).once_entered(slot, number, now) }
 
   index = @slots.find_where(slot => slot is :entering(stay) and stay.number == number) else return
   if @slots[index] is :entering(appearance) and not @skipped.has(appearance.ghost.player) {
@@ -232,9 +273,13 @@ pub fn Lineup.confirm_entrance(edit self, number: u64, now: MonotonicTime) {
   }
 }
 
-// A stay begins now, and only for the appearance that was acknowledged.
-pub spec fn once_entered(slot: Slot, number: u64, now: MonotonicTime) -> Slot {
-  if slot is :entering(stay) and stay.number == number { :showing(stay, now) } else { slot }
+// A stay begins now, and only for the appearance that was acknowledged, if it wasn't skipped.
+pub spec fn Lineup.once_entered(self, slot: Slot, number: u64, now: MonotonicTime) -> Slot {
+  if slot is :entering(stay) and stay.number == number and not @skipped.has(stay.ghost.player) {
+    :showing(stay, now)
+  } else {
+    slot
+  }
 }
 
 pub fn Lineup.confirm_exit(edit self, number: u64) {

@@ -29,6 +29,7 @@ claim never uses Broker.confirm_exit except [Server.obey]
 claim never uses Broker.join except [Server.obey]
 claim never uses Broker.leave except [Server.obey, Server.review]
 claim never uses Broker.publish except [Server.obey]
+claim never uses Broker.skip except [Server.obey]
 
 // A review given the wrong time could cut a stay short, and this one is given the clock's.
 claim never uses Broker.review except [Server.review]

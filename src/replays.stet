@@ -32,7 +32,7 @@ fn Playback.is_over(self) -> Bool { @next == @run.samples.size }
 
 // Moves past the samples that are due, `elapsed` after the playback began.
 fn Playback.advance(edit self, elapsed: Duration) {
-  claim @next >= old @next and @first == old @first and identical(@run, old @run)
+  claim @next >= old @next and identical(self, Playback { ..old self, next: @next })
 
   upcoming = @run.samples.get(@next) else return
   due = min(@run.samples[@first].at + elapsed, upcoming.at + max_burst)
@@ -47,7 +47,7 @@ fn Playback.play(
   elapsed: Duration,
 ) -> List<Outgoing> {
   // They're the run's next frames, in order, with none left out.
-  claim @next == old @next + result.size and @first == old @first and identical(@run, old @run)
+  claim @next == old @next + result.size and identical(self, Playback { ..old self, next: @next })
   claim every i, each in result {
     each
       == Outgoing { to, reply: :ghost_frame(slot, appearance, @run.samples[old @next + i].frame) }
@@ -103,6 +103,7 @@ pub fn Replays.offers(
       and lineup.would_take(offer.run.player)
       and offer.run.may_start(offer.first, level, place, lineup.min_stay)
       and offer.next == offer.first
+      and offer.offered_at == now
       and not offer.current().is_idle
   }
 
@@ -177,7 +178,8 @@ pub fn Replays.end_finished(edit self, edit lineup: Lineup, now: MonotonicTime) 
   }
 }
 
-// Nothing has changed, except that replays which were over, and had had their stay, have exited.
+// Nothing has changed, except that the replays whose time is up have exited and let go of their
+// runs.
 pub spec fn Replays.has_only_ended(
   self,
   earlier: Replays,
@@ -188,16 +190,31 @@ pub spec fn Replays.has_only_ended(
   after.owner == before.owner
     and after.min_stay == before.min_stay
     and after.wants_live == before.wants_live
+    and after.skipped == before.skipped
     and after.slots.size == before.slots.size == @playing.size == earlier.playing.size
     and every i, slot in before.slots {
-      (after.slots[i] == slot and identical(@playing[i], earlier.playing[i]))
-        or (slot is :showing(stay, since)
-          and not stay.ghost.is_live()
-          and now - since >= before.min_stay
-          and earlier.playing[i]?.is_over() == true
-          and after.slots[i] == :leaving(stay, :left_level)
-          and @playing[i] is none)
+      after.slots[i] == once_ended(slot, earlier.playing[i], before.min_stay, now)
+        and if after.slots[i] == slot {
+          identical(@playing[i], earlier.playing[i])
+        } else {
+          @playing[i] is none
+        }
     }
+}
+
+pub spec fn once_ended(
+  slot: Slot,
+  playback: Playback?,
+  min_stay: Duration,
+  now: MonotonicTime,
+) -> Slot {
+  replay = playback else return slot
+  match slot {
+    :entering(stay) if now - replay.offered_at >= 5s => :leaving(stay, :replaced)
+    :showing(stay, since) if replay.is_over() and now - since >= min_stay =>
+      :leaving(stay, :left_level)
+    else => slot
+  }
 }
 
 // Returns the frames that have come due for the viewer, whose ticket is `to`.
@@ -224,6 +241,7 @@ pub spec fn Replays.continues(self, earlier: Replays, lineup: Lineup) -> Bool {
       @playing[i] is some(after)
         and identical(after.run, before.run)
         and after.first == before.first
+        and after.offered_at == before.offered_at
         and if lineup.slots.get(i) is some(:showing(_, _)) {
           after.next >= before.next
         } else {

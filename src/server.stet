@@ -90,6 +90,7 @@ fn Server.review(edit self, now: MonotonicTime) {
   claim Broker.notices called
   claim before Broker.review(_, at) { at == now }
   claim before Broker.end_stays(_, at) { at == now }
+  claim before Broker.review(_, _) { Broker.end_stays(_, now) returned _ }
   claim before Broker.notices(_) { Broker.review(_, now) returned _ }
   claim after Broker.notices returned notices { Server.deliver(_, notices) returned _ }
 
@@ -197,6 +198,14 @@ fn Server.obey(edit self, peer: net.Peer, ticket: Ticket, request: Request, now:
 
   claim if is_player and request is :entrance_seen(_) { Broker.confirm_entrance called }
   claim if is_player and request is :exit_seen(_) { Broker.confirm_exit called }
+
+  // The same goes for skips, so nobody can skip for another game. They keep no session alive.
+  claim before Broker.skip(_, game, appearance) {
+    is_player and game == ticket and request == :skip(appearance)
+  }
+
+  claim if is_player and request is :skip(_) { Broker.skip called }
+  claim if request is :skip(_) { identical(@sessions, old @sessions) }
 
   // A join or a frame reaches the broker as the game sent it.
   claim before Broker.join(_, game, join) { game == ticket and request == :join(join) }

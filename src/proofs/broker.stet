@@ -55,9 +55,9 @@ spec fn are_replayed_rivals(
     }
 }
 
-spec fn Broker.are_offers(self, viewer: Player, offers: [Playback]) -> Bool {
+spec fn Broker.are_offers(self, viewer: Player, offers: [Playback], now: MonotonicTime) -> Bool {
   @levels.get(viewer.level) is some(level) and every offer in offers {
-    @may_offer(viewer, offer) and offer.run.is_of(viewer.level, level)
+    @may_offer(viewer, offer) and offer.run.is_of(viewer.level, level) and offer.offered_at == now
   }
 }
 
@@ -116,7 +116,7 @@ proof fn join_rivals(
 ) {
   require broker.is_placed(viewer),
     broker.are_live_rivals(viewer, live, now),
-    broker.are_offers(viewer, offers)
+    broker.are_offers(viewer, offers, now)
   require viewer.runner is some(runner)
     and are_replayed_rivals(
       replayed,
@@ -161,6 +161,7 @@ spec fn is_close_live(ghost: Ghost, rivals: [Rival]) -> Bool {
 spec fn is_fair_pick(before: Lineup, after: Lineup, now: MonotonicTime) -> Bool {
   after.owner == before.owner
     and after.min_stay == before.min_stay
+    and after.skipped == before.skipped
     and after.slots.size == before.slots.size
     and every i, slot in before.slots {
       after.slots[i] == slot or match slot {
@@ -199,7 +200,7 @@ spec fn Broker.is_revised(
   now: MonotonicTime,
 ) -> Bool {
   @is_placed(viewer)
-    and @are_offers(viewer, offers)
+    and @are_offers(viewer, offers, now)
     and @are_rivals(viewer, rivals, offers, now)
     and identical(after, Player { ..viewer, lineup: after.lineup, replays: after.replays })
     and is_fair_pick(viewer.lineup, after.lineup, now)
