@@ -3,7 +3,8 @@
 A UDP broker that shows each player of a platform game a few live ghosts, chosen to make a close
 race. Games publish their positions and checkpoint times. The broker picks rivals on the same branch
 with a similar pace, keeps one just ahead when it can, forwards their frames, and says when each
-should fade in and out. In a quiet level, replays of recent runs can stand in.
+should fade in and out. In a quiet level, replays of recent runs can stand in, and a player can skip
+anyone whom they'd rather not see.
 [PROTOCOL.md](PROTOCOL.md) is all that a game needs, and [NOTES.md](NOTES.md) has the rules for
 picking and recording.
 
@@ -73,9 +74,11 @@ Lineups, whether their ghosts are live or replays:
 - A player has exactly as many slots as the limit they joined with, and every notice and frame is for
   one of those. A slot never changes ghost without an exit.
 - A join is welcomed only if the game then has the level and the limit that it asked for.
-- A game's acknowledgment of an entrance starts that stay, timed from when the broker reads it, and
-  its acknowledgment of an exit frees that slot. Nothing else does either, and nobody else can.
-- Once a stay has started, nothing but a live ghost's leaving ends it before the minimum.
+- A game's acknowledgment of an entrance that it hasn't skipped starts that stay, timed from when the
+  broker reads it, and its acknowledgment of an exit frees that slot. Nothing else does either, and
+  nobody else can.
+- Once a stay has started, nothing but a live ghost's leaving ends it before the minimum, not even a
+  skip.
 - A player who says that they're leaving, or whose session times out, gets an exit in every lineup
   that had them live.
 
@@ -95,8 +98,19 @@ Replays:
 - A replay is of one run of the viewer's level, by another player. Its frames go only to a game that
   has acknowledged its entrance and hasn't been given its exit.
 - Each is a frame of that run that the playback has just passed, and a playback never goes back.
+- An entrance that's still unanswered is withdrawn, and lets go of its run, at the first review that's
+  5 seconds or more after the one that picked it.
 
-Picking, at each review, going by the places and gaps that the broker has measured:
+Skips:
+- A visit remembers just the last 32 different people that it skipped, starting with none. None of them
+  is picked for it, live or as a replay.
+- A skip counts just if it comes from the game's own address, for an appearance that's still in one of
+  its slots. It changes nothing about any other game, and keeps no session alive.
+- A review gives an exit to each ghost of a person who's remembered, if its entrance is unanswered or it
+  has had its minimum stay. An exit that was already given keeps its reason.
+
+Picking, at each review, going by the places and gaps that the broker has measured, and leaving out
+newcomers whom the viewer has skipped:
 - A new ghost is on the viewer's level and branch, and isn't idle. If it's a replay, it starts 2 to 5
   seconds ahead, with at least the minimum stay left.
 - If there's a free slot and such a live runner who could take it, a slot is filled. If one of them
@@ -123,7 +137,8 @@ listed under "What's checked at run time".
   gap. Routes and gaps are compared with a search of every way, on generated levels. Places and
   paces are compared with a map, on a level whose legs overlap.
 - The rest of the picking: which rival is best, when a better one earns a swap, dropping a ghost on
-  another branch, and the reason that a review gives for an exit.
+  another branch, and the reason that the picker gives for an exit.
+- That later reviews give other games the same ghosts, whatever one game has skipped.
 - When a run begins and is abandoned, and which runs a level keeps.
 - That a run is offered whenever it should be, from its first frame that's far enough ahead, and not
   for 10 seconds after its exit. The search is compared with a look at every frame, on generated runs.
