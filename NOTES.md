@@ -99,6 +99,7 @@ A ghost is either live or a replay, and these hold for both.
   ignored. It doesn't change an exit that was already sent, or that's due because the player had left.
 - A skip is of the person, by their player number, whatever their name or visit.
 - A visit remembers the last 32 people that it skipped, and a new visit starts with none. A repeated
-  skip takes no more room, but makes that person the latest.
+  skip takes no more room, but makes that person the latest. Someone who's forgotten while their exit
+  waits for a long minimum stay keeps their slot, until the skip is repeated.
 - A skipped ghost's slot is filled like any free one, so a replay may follow a close live ghost.
 - A skip doesn't keep a session alive. From any address but the game's own, it gets refusal 1.
