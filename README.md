@@ -54,7 +54,7 @@ game can hold a dropped run only for that long, plus the time that it takes to p
 
 **Speed.** With 1000 games in one level, each showing 8 replays of 5-minute runs at 20 frames a second,
 every frame that was timed came within 45 ms. At 60 a second it didn't fall behind, but it missed the
-50 ms target: the worst were about 110 ms late. slow/longest_runs.sh measures that.
+50 ms target: the worst were 80 to 145 ms late, over several runs. slow/longest_runs.sh measures that.
 
 ## Describing levels
 The levels file is a JSON list, like [examples/levels.json](examples/levels.json). A level has:
