@@ -35,7 +35,8 @@ Know these limits before you open it to the public:
 - **Names pass unfiltered,** even with control characters, so games should clean them before showing
   them.
 - **Close branches can't be told apart.** Where two are within two jumps' height of each other, a
-  player who keeps jumping gets ghosts from both.
+  player who keeps jumping gets ghosts from both. They can also get ghosts from any other branch out
+  of that checkpoint, however far off ([REVIEWS.md](REVIEWS.md), bug 2).
 
 ## Replays
 Turn them on only once your games know the `p` entrance. One that ignores it has a slot tied up for
@@ -69,70 +70,80 @@ back within a jump of itself, put a checkpoint at the turn. Legs out of one chec
 Where legs out of different ones meet, put a checkpoint there.
 
 ## What's proved
+A game's *lineup* is its slots and their ghosts, and a *visit* lasts from a join until the game leaves.
+The broker picks ghosts in *reviews*, five times a second. A player is known only by the number that
+their game gives, so someone who changes it is a new person, even to a game that has skipped them.
+
 Lineups, whether their ghosts are live or replays:
 - No lineup holds its own player, or anyone twice, and no frame goes to the player who sent it.
 - A player has exactly as many slots as the limit they joined with, and every notice and frame is for
   one of those. A slot never changes ghost without an exit.
 - A join is welcomed only if the game then has the level and the limit that it asked for.
-- A game's acknowledgment of an entrance that it hasn't skipped starts that stay, timed from when the
-  broker reads it, and its acknowledgment of an exit frees that slot. Nothing else does either, and
-  nobody else can.
+- A ghost's stay starts when the broker reads the game's answer to its entrance, unless the game has
+  skipped that person. Its slot is freed when the game answers its exit. Nothing else starts a stay or
+  frees a slot, and nobody can answer for another game.
 - Once a stay has started, nothing but a live ghost's leaving ends it before the minimum, not even a
   skip.
 - A player who says that they're leaving, or whose session times out, gets an exit in every lineup
   that had them live.
 
 Frames and notices:
-- A live frame is forwarded only to a game that has acknowledged that ghost's entrance and hasn't been
+- A live frame is forwarded only to a game that has answered that ghost's entrance and hasn't been
   given its exit, and only if its number is above all that were forwarded from that visit before.
 - Every such game is sent it, unless it's late, over the frame rate or at an unknown checkpoint. Late
   frames don't count toward that rate.
-- Each review sends every entrance and exit that hasn't been acknowledged, and no other.
-- These are handed to the socket in order, addressed to the game that they're for. The network may
-  still lose them. Apart from replays' frames, the server sends no other frame or notice.
+- Each review sends every entrance and exit that hasn't been answered, and no other.
+- Live frames and notices are handed to the socket in order, addressed to the game that they're for.
+  The network may still lose them. Apart from replays' frames, the server sends no other frame or
+  notice.
 
 Replays:
 - A run holds only frames that one visit sent, in the order that they came, from checkpoint 0 to a
   finish within 5 minutes. It's kept under that visit's player, name and level.
 - At most 64 runs are being recorded, and no level keeps more than `--replays`.
 - A replay is of one run of the viewer's level, by another player. Its frames go only to a game that
-  has acknowledged its entrance and hasn't been given its exit.
-- Each is a frame of that run that the playback has just passed, and a playback never goes back.
-- An entrance that's still unanswered is withdrawn, and lets go of its run, at the first review that's
-  5 seconds or more after the one that picked it.
+  has answered its entrance and hasn't been given its exit.
+- A replay sends only that run's frames, and never goes back to an earlier part of it.
+- A replay's entrance that's still unanswered is withdrawn, and lets go of its run, at the first review
+  that's 5 seconds or more after the one that picked it.
 
 Skips:
-- A visit remembers just the last 32 different people that it skipped, starting with none. None of them
-  is picked for it, live or as a replay.
-- A skip counts just if it comes from the game's own address, for an appearance that's still in one of
-  its slots. It changes nothing about any other game, and keeps no session alive.
-- A review gives an exit to each ghost of a person who's remembered, if its entrance is unanswered or it
-  has had its minimum stay. An exit that was already given keeps its reason.
+- A visit remembers the last 32 different people that it skipped, starting with none. None of them is
+  picked for it, live or as a replay.
+- A skip counts if it comes from the game's own address, for an appearance that's still in one of its
+  slots, and not otherwise. The skip itself changes nothing about any other game, and keeps no session
+  alive.
+- A ghost of one of those 32 gets its exit at the next review, if its entrance is unanswered or it has
+  had its minimum stay. An exit that was already given keeps its reason.
 
-Picking, at each review, going by the places and gaps that the broker has measured, and leaving out
-newcomers whom the viewer has skipped:
+Picking, at each review. These rules go by the branches and gaps that the broker has measured, and
+**the measuring isn't proved, and can be wrong**: see "Close branches" above. "Just ahead" is by up to
+5 seconds. An available runner is another player who's live, moving and on the viewer's branch, and is
+neither skipped nor already in the lineup.
 - A new ghost is on the viewer's level and branch, and isn't idle. If it's a replay, it starts 2 to 5
   seconds ahead, with at least the minimum stay left.
-- If there's a free slot and such a live runner who could take it, a slot is filled. If one of them
-  is just ahead, the lineup then has a ghost that's just ahead.
-- A full lineup gives an exit to make room for a live runner who's just ahead, if no ghost is within
-  a second of being so, and each has had its minimum stay and at least 2 seconds.
-- No pick takes away a lineup's last ghost that's just ahead, unless a newcomer or a kept run is just
-  ahead too.
-- A live ghost that's moving, on the viewer's branch and within 5 seconds is swapped out only if a
-  live runner could take its slot. The next pick is then live, if any live runner can be picked.
+- If there's a free slot and an available runner, a slot is filled. If such a runner is just ahead, the
+  lineup then has a ghost that's just ahead.
+- A full lineup gives an exit to make room for an available runner who's just ahead, if no ghost is
+  within a second of being just ahead, and each has had its minimum stay and at least 2 seconds.
+- No pick takes away a lineup's last ghost that's just ahead, unless an available runner or a replay
+  could be just ahead in its place.
+- A live ghost that's moving, on the viewer's branch and within 5 seconds is swapped out only if
+  there's an available runner. The next pick is then live, if there still is one.
 
 Strangers:
 - A game starts playing only by sending a ticket that passes the check for its own address and port.
 - A datagram from an address that isn't playing gets one reply at most, which is no longer than it
   was. Everything else goes to addresses that are playing.
 
-No lookup, index, conversion or sum in this project's code can stop the broker, apart from what's
-listed under "What's checked at run time".
+No lookup, index, conversion or sum in this project's code can crash the broker, apart from what's
+listed under "What's checked at run time". Nothing is proved about its time or memory, and with
+`--replays`, made-up runs can stall it for seconds ([REVIEWS.md](REVIEWS.md), bug 1).
 
 ## What's only tested
 - That each datagram is taken from the socket whole, and is read and written as PROTOCOL.md says. The
   proofs start from the parsed request, and end at the encoder.
+- That the broker is given the minimum stay, quotas and number of runs that its options say.
 - Measuring a runner's leg, progress, pace and idleness, a level's table of routes, and the size of a
   gap. Routes and gaps are compared with a search of every way, on generated levels. Places and
   paces are compared with a map, on a level whose legs overlap.
