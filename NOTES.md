@@ -1,10 +1,7 @@
 # Notes
 
 ## Open questions
-- **Should a skip cut the minimum stay short?** A skipped ghost is to exit "promptly", but SPEC.md and
-  rule 3 keep a ghost for the minimum time, and the ticket on skips doesn't lift that. So an early skip
-  counts at once, and its exit waits until the stay is up: 5 seconds at most, by default. A game can
-  hide the ghost until then.
+None.
 
 ## Rules that must always hold
 A ghost is either live or a replay, and these hold for both.
