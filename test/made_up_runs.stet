@@ -2,11 +2,12 @@
 // is forwarded during a review, in any level. The broker is given the time, so that a run needn't
 // take 5 minutes to record. slow/made_up_runs.py does that over UDP.
 import json
+import random
 import /src/broker { Broker }
-import /src/levels { LevelPlan, Point }
+import /src/levels { LegPlan, LevelPlan, Point }
 import /src/lineups { Limit, PlayerId }
 import /src/messages { Frame, Join }
-import /src/runners { Sighting }
+import /src/runners { Runner, Sighting }
 import /src/tickets { Ticket }
 
 const example: Str = embed "../examples/levels.json"
@@ -84,7 +85,62 @@ fn crowd_at_the_fork_is_quick(at_fork: Size, at_finish: Size) -> Bool {
   )
 }
 
+// Its legs are 2 units apart, with different pars, so that a runner can be on any of them at once.
+fn stacked_level(legs: Size, edit rng: random.Rng) -> LevelPlan {
+  LevelPlan {
+    id: 1,
+    checkpoints: [Point { x: 0, y: 0 }, Point { x: 40_000, y: 0 }],
+    legs: List.filled_by(legs, leg => LegPlan {
+      from: 0,
+      to: 1,
+      par_ms: u32(20_000 + rng.below(100_000)),
+      via: [0, 40_000].map(x => Point { x: i32(x), y: i32(2 * leg) }),
+    }),
+  }
+}
+
+// It hops about at random, but never to where a replay could start, which would end the search.
+fn run_with_no_start(plan: LevelPlan, viewer: Sighting, edit rng: random.Rng) -> List<Sighting> {
+  level = levels.build_all([plan])[1]
+  var run: List<Sighting> = [seen(0, 0, 0)], now = MonotonicTime.distant_past()
+  var runner = Runner.new(level, run[0], now)
+  place = Runner.new(level, viewer, now).place
+  while run.size < run_size {
+    hop = seen(0, rng.below(Int(viewer.position.x) + 6000), rng.below(2 * plan.legs.size - 1))
+    var moved = copy runner
+    moved.advance(level, hop, now + frame_period)
+    if level.gap(place, moved.place) is some(gap) and 2s <= gap <= 5s { continue }
+    run.push(hop)
+    runner = moved
+    now += frame_period
+  }
+
+  run
+}
+
+fn drawn_runs_are_quick(legs: Size, viewer: Sighting, edit rng: random.Rng) -> Bool {
+  plan = stacked_level(legs, edit rng)
+  ending = [seen(1, 40_000, 0)]
+  plain = List.filled_by(run_size, i => seen(0, 2 * i, 0))
+  viewers = List.filled(256, viewer)
+  is_quick(
+    "{legs} legs, from x = {viewer.position.x}",
+    review_time([plan], run_with_no_start(plan, viewer, edit rng) + ending, viewers),
+    review_time([plan], plain + ending, viewers),
+  )
+}
+
 fn main() -> u8 {
-  results = [crowd_at_the_fork_is_quick(64, 0), crowd_at_the_fork_is_quick(256, 384)]
+  var results: List<Bool> = [
+    crowd_at_the_fork_is_quick(64, 0),
+    crowd_at_the_fork_is_quick(256, 384),
+  ]
+  var rng = random.new(1)
+  for legs in [2, 3, 8] {
+    for viewer in [seen(0, 0, 0), seen(0, 10_000, 1)] {
+      results.push(drawn_runs_are_quick(legs, viewer, edit rng))
+    }
+  }
+
   if results.has(false) { 1 } else { 0 }
 }
