@@ -69,7 +69,7 @@ A ghost is either live or a replay, and these hold for both.
 ## Replays
 - Each viewer has its own playback. It starts from the run's first frame that's 2 to 5 seconds ahead
   of the viewer, inclusive, on the viewer's branch, when it's picked. A run isn't offered if it has
-  no such frame, or less than the minimum stay remains from there.
+  no such frame, or less than the minimum stay remains from there. README.md gives the search's limit.
 - A replay has the place, pace and idleness that its runner had at the frame that was sent last, or
   until then at the one that it starts from.
 - It's picked and swapped like a live ghost, but its sum has 5 seconds added. In a tie, for a slot or

@@ -57,6 +57,12 @@ game can hold a dropped run only for that long, plus the time that it takes to p
 every frame that was timed came within 45 ms. At 60 a second it didn't fall behind, but it missed the
 50 ms target: the worst were 80 to 145 ms late, over several runs. slow/longest_runs.sh measures that.
 
+**Made-up runs.** No run is declined for its frames. Instead, the search for where a viewer's replay
+starts stops after 200 steps, and takes the earliest start that it has found, if any. The longest plain
+run needs about 35. Simulated 5-minute runs, with jumps, deaths and changes of road, got their exact
+start in each of 6 million searches. With 256 games and 32 runs that were made to be slow, picking
+took 10 ms at a fork of three legs and 30 ms at one of eight, where plain runs took 2 to 4 ms.
+
 ## Describing levels
 The levels file is a JSON list, like [examples/levels.json](examples/levels.json). A level has:
 - `id`, which games give when they join.
@@ -137,8 +143,7 @@ Strangers:
   was. Everything else goes to addresses that are playing.
 
 No lookup, index, conversion or sum in this project's code can crash the broker, apart from what's
-listed under "What's checked at run time". Nothing is proved about its time or memory, and with
-`--replays`, made-up runs can stall it for seconds ([REVIEWS.md](REVIEWS.md), bug 1).
+listed under "What's checked at run time". Nothing is proved about its time or memory.
 
 ## What's only tested
 - That each datagram is taken from the socket whole, and is read and written as PROTOCOL.md says. The
@@ -153,6 +158,7 @@ listed under "What's checked at run time". Nothing is proved about its time or m
 - When a run begins and is abandoned, and which runs a level keeps.
 - That a run is offered whenever it should be, from its first frame that's far enough ahead, and not
   for 10 seconds after its exit. The search is compared with a look at every frame, on generated runs.
+- That made-up runs don't hold up other players (test/made_up_runs.stet and slow/made_up_runs.py).
 - That a replay's frames are sent on time, that those due together go in order with none missed or
   repeated, and that it exits after the last.
 - That reviews come five times a second and make one pick for each lineup, and that neither a frame
@@ -166,5 +172,5 @@ listed under "What's checked at run time". Nothing is proved about its time or m
 
 ## What's checked at run time
 The broker would stop if its socket had no port, a sender had no IP address, a runner's progress
-weren't a finite number, a run's index named a frame that it lacks, a burst of frames were empty, or
-there were 2^64 runs, or entrances in one lineup. No datagram is known to cause any of those.
+weren't a finite number, a run's index named a frame or a leg that it lacks, a burst of frames were
+empty, or there were 2^64 runs, or entrances in one lineup. No datagram is known to cause any of those.

@@ -1,100 +1,215 @@
 // Finds where a replay starts: the run's first frame that's 2 to 5 seconds ahead of a viewer.
 //
 // A review asks that of every run for every viewer, and a run can have 18,000 frames that go back
-// and forth, so each run has an index. It cuts every leg into bands as wide as the window. A window
-// then covers the top of one band and the bottom of the next, and a binary search finds when the
-// runner first got that high in the one, and that low in the other.
+// and forth, so each run has an index. Two runners can share several legs, and their gap is then
+// the smallest on any of them. So the index is a k-d tree, with a dimension for each leg: it halves
+// the frames into ever smaller groups, and a search passes over each group that can't hold a start.
 import ./levels { Level, Place }
 import ./recorder { Sample }
 
 const min_lead = 2s
 const max_lead = 5s
 
-// A way to measure a distance past a checkpoint: along one leg, or if that's none, as `progress`
-// does.
-data Ruler { checkpoint: Size, leg: Size? }
+// Frames can be made up so that few groups are passed over, and everyone waits for a search. So it
+// has a limit. Looking at a group is one step, and the longest plain run takes about 35.
+const max_steps = 200
+const steps_for_gap = 4
 
-// Where a viewer is on each ruler that a start could be measured by. It's below 0 on those of
-// checkpoints that it has yet to reach.
-pub type Viewpoint { pub readonly place: Place, readings: List<(Ruler, Duration)> }
+// A group is split into single frames once it's this small, or has been halved this often. Made-up
+// frames can give lopsided halves, which would otherwise make an index slow to build.
+const small_group = 8
+const max_halvings = 40
+
+// A distance past a checkpoint, in milliseconds, which are quicker to subtract than Durations.
+type Reading = Int where -(1 << 60) <= it <= 1 << 60
+
+// Where a frame is taken to be on a leg that it isn't on, which is too far off to matter.
+const off_leg: Reading = 1 << 60
+
+// Where a viewer is on each leg that it's on, and from each checkpoint that it's about to reach,
+// which is below 0.
+pub type Viewpoint {
+  pub readonly place: Place,
+  on_legs: List<(Size, Reading)>,
+  beyond: List<(Size, Reading)>,
+}
 
 pub fn Viewpoint.new(level: Level, place: Place) -> Viewpoint {
   proved require level.has_place(place)
 
   claim result.place == place
 
-  var readings = along_legs(place)
+  var viewer = Viewpoint { place, on_legs: [], beyond: [] }
+  for leg, along in place.along { viewer.on_legs.push((leg, (along else continue).ms())) }
   for (checkpoint, par) in level.checkpoints_within(place, max_lead) {
-    readings.push((Ruler { checkpoint, leg: none }, -par))
+    viewer.beyond.push((checkpoint, -par.ms()))
   }
 
-  Viewpoint { place, readings }
+  viewer
 }
 
-fn along_legs(place: Place) -> List<(Ruler, Duration)> {
-  var readings = List<(Ruler, Duration)>()
-  for leg, along in place.along {
-    readings.push((Ruler { checkpoint: place.checkpoint, leg }, along else continue))
+// A sample's number, and how far it is along each leg.
+data Mark { sample: Size, along: [Duration?] }
+
+fn Mark.on(self, leg: Size) -> Reading {
+  along = @along.get(leg) else panic("places at one checkpoint have the same legs")
+  along?.ms() else off_leg
+}
+
+// `earliest` is its first sample, and the next `inside` groups of the tree are its parts.
+data Group { earliest: Size, inside: Size }
+
+// How far along a leg a group's frames are.
+data Span { lowest: Reading, highest: Reading }
+
+// A run's frames at one checkpoint. Each group has as many `spans` as there are `legs`.
+type Tree { legs: Size, groups: List<Group> = [], spans: List<Span> = [] }
+  claim @spans.size == @groups.size * @legs
+
+// Adds a group, and then its parts. `marks` are in the run's order.
+fn Tree.add(edit self, marks: [Mark], halvings_left: Size = max_halvings) {
+  claim terminates
+  decreases halvings_left + marks.size
+
+  [first, ..] = marks else return
+  var widest = 0, width = 0, middle = 0
+  for leg in 0..@legs {
+    var span = Span { lowest: first.on(leg), highest: first.on(leg) }
+    for mark in marks {
+      span.lowest = min(span.lowest, mark.on(leg))
+      span.highest = max(span.highest, mark.on(leg))
+    }
+
+    @spans.push(span)
+    if span.highest - span.lowest > width {
+      widest = leg
+      width = span.highest - span.lowest
+      middle = span.lowest + width / 2
+    }
   }
 
-  readings
+  at = @groups.size
+  @groups.push(Group { earliest: first.sample, inside: 0 })
+  if width == 0 { return }  // A second frame at one place is never the first to match.
+  if marks.size <= small_group or halvings_left == 0 {
+    // allow(deep-input): `halvings_left` limits the depth
+    for mark in marks { @add([mark], 0) }
+  } else {
+    // The half that was reached first goes first, since a start there may rule out the other.
+    is_low = first.on(widest) <= middle
+    @add(marks.filter(mark => (mark.on(widest) <= middle) == is_low), halvings_left - 1)
+    @add(marks.filter(mark => (mark.on(widest) <= middle) != is_low), halvings_left - 1)
+  }
+
+  @groups[at].inside = @groups.size - at - 1
 }
 
-// A sample in a band, and the least and greatest readings in that band so far.
-data Mark { sample: Size, lowest: Duration, highest: Duration }
+fn Tree.spans_of(self, group: Size) -> [Span] {
+  proved require group < @groups.size
 
-pub type Index { bands: Map<(Ruler, Int), List<Mark>> = Map() }
+  @spans[group * @legs..(group + 1) * @legs]
+}
 
-fn band_of(reading: Duration) -> Int { reading.ms().floor_div((max_lead - min_lead).ms()) }
+pub type Index { trees: Map<Size, Tree> = Map() }
 
 pub fn Index.new(samples: [Sample]) -> Index {
-  var index = Index {}, seen = Set<Place>()
+  var by_checkpoint = Map<Size, List<Mark>>()
   for number, sample in samples {
-    place = sample.place
-    if not seen.add(place) { continue }  // A second frame at one place is never the first to match.
-    for (ruler, along) in along_legs(place) { index.add(number, ruler, along) }
-    if place.progress() <= max_lead {
-      index.add(number, Ruler { checkpoint: place.checkpoint, leg: none }, place.progress())
-    }
+    mark = Mark { sample: number, along: sample.place.along }
+    by_checkpoint.get_or_insert(sample.place.checkpoint, []).push(mark)
+  }
+
+  var index = Index {}
+  for checkpoint, marks in by_checkpoint {
+    [first, ..] = marks else continue
+    index.trees.get_or_insert(checkpoint, Tree { legs: first.along.size }).add(marks)
   }
 
   index
 }
 
-fn Index.add(edit self, sample: Size, ruler: Ruler, reading: Duration) {
-  edit marks = @bands.get_or_insert((ruler, band_of(reading)), [])
-  lowest = min(marks.last()?.lowest else reading, reading)
-  highest = max(marks.last()?.highest else reading, reading)
-  marks.push(Mark { sample, lowest, highest })
+fn Span.may_lead(self, viewer: Reading) -> Bool {
+  @lowest - viewer <= max_lead.ms() and @highest - viewer >= min_lead.ms()
 }
 
-// `samples` are those that the index was made from.
+// Whether a group at the viewer's own checkpoint may hold a start. Its lead would be on a leg where
+// the group doesn't fall short, and would only count if no other leg had a smaller gap, either way.
+fn may_lead_on_a_leg(spans: [Span], viewer: [(Size, Reading)]) -> Bool {
+  var least: Int = off_leg, most = max_lead.ms()
+  for (leg, mine) in viewer {
+    span = spans.get(leg) else panic("places at one checkpoint have the same legs")
+    falls_short = span.highest - mine < min_lead.ms()
+    least = min(least, if falls_short { least } else { span.lowest - mine })
+    most = min(most, if falls_short { mine - span.lowest } else { most })
+  }
+
+  max(least, min_lead.ms()) <= most
+}
+
+// What `Place.progress` could be for a group's frames.
+fn progress_of(spans: [Span]) -> Span {
+  var progress = Span { lowest: off_leg, highest: off_leg }
+  for span in spans {
+    progress.lowest = min(progress.lowest, span.lowest)
+    progress.highest = min(progress.highest, span.highest)
+  }
+
+  if progress.highest == off_leg { progress.lowest = 0 }  // A frame may be on no leg.
+  progress
+}
+
+// The earliest start so far, and the steps that it has taken.
+data Search { first: Size? = none, steps: Int = 0 }
+
+fn Search.scan(edit self, tree: Tree, is_match: fn(Size) -> Bool, may_match: fn([Span]) -> Bool) {
+  var at = 0
+  while @steps < max_steps and tree.groups.get(at) is some(group) {
+    @steps += 1
+    if (@first is some(found) and found <= group.earliest) or not may_match(tree.spans_of(at)) {
+      at += group.inside
+    } else if group.inside == 0 {
+      @steps += steps_for_gap
+      if is_match(group.earliest) { @first = group.earliest }
+    }
+
+    at += 1
+  }
+}
+
+// `samples` are those that the index was made from. A search that runs out of steps gives the
+// earliest start that it has found, if any.
 pub fn Index.first_ahead(self, samples: [Sample], level: Level, viewer: Viewpoint) -> Size? {
   proved require level.has_place(viewer.place),
     every sample in samples { level.has_place(sample.place) }
 
   claim if result is some(first) { is_start(samples, first, level, viewer.place) }
 
-  var first: Size? = none
-  for (ruler, mine) in viewer.readings {
-    (low, high) = (mine + min_lead, mine + max_lead)
-    for band in [band_of(low), band_of(high)] {
-      marks = @bands.get((ruler, band)) else continue
-      if first is some(found) and marks.first() is some(mark) and mark.sample >= found { continue }
-      outside = marks.partition_point(mark => mark.highest < low or mark.lowest > high)
-
-      // The first of these is a match, unless both are on another leg too, with a smaller gap.
-      for mark in marks[outside..] {
-        if first is some(found) and mark.sample >= found { break }
-        sample = samples.get(mark.sample) else panic("an index is used with its own samples")
-        if level.gap(viewer.place, sample.place) is some(gap) and min_lead <= gap <= max_lead {
-          first = mark.sample
-        }
-      }
-    }
+  var search = Search {}
+  if @trees.get(viewer.place.checkpoint) is some(tree) {
+    search.scan(
+      tree,
+      number => leads(samples, number, level, viewer.place),
+      spans => may_lead_on_a_leg(spans, viewer.on_legs),
+    )
   }
 
-  first
+  for (checkpoint, mine) in viewer.beyond {
+    tree = @trees.get(checkpoint) else continue
+    search.scan(
+      tree,
+      number => leads(samples, number, level, viewer.place),
+      spans => progress_of(spans).may_lead(mine),
+    )
+  }
+
+  search.first
+}
+
+fn leads(samples: [Sample], number: Size, level: Level, viewer: Place) -> Bool {
+  proved require level.has_place(viewer), every sample in samples { level.has_place(sample.place) }
+
+  sample = samples.get(number) else panic("an index is used with its own samples")
+  level.gap(viewer, sample.place) is some(gap) and min_lead <= gap <= max_lead
 }
 
 pub spec fn is_start(samples: [Sample], first: Size, level: Level, viewer: Place) -> Bool {

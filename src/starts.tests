@@ -1,7 +1,7 @@
 import random
-import ./levels { LevelPlan, Point }
+import ./levels { LegPlan, LevelPlan, Point }
 import ./messages { Frame }
-import ./runners { Sighting }
+import ./runners { Runner, Sighting }
 import ./samples { high_road, low_road, place_on }
 
 fn sample_at(place: Place) -> Sample {
@@ -45,8 +45,7 @@ test "a start may be past a checkpoint or at the finish, but not on another bran
 // Its legs are short, so that a window can span several checkpoints. 4 and 5 are finishes.
 fn tangled_level(edit rng: random.Rng) -> Level {
   routes: List<(u16, u16)> = [(0, 1), (0, 1), (0, 2), (1, 2), (1, 3), (2, 3), (2, 5), (3, 4)]
-  legs =
-    routes.map(((from, to)) => levels.LegPlan { from, to, par_ms: u32(250 + 250 * rng.below(24)) })
+  legs = routes.map(((from, to)) => LegPlan { from, to, par_ms: u32(250 + 250 * rng.below(24)) })
   checkpoints = List.filled(6, Point { x: 0, y: 0 })
   levels.build_all([LevelPlan { id: 1, checkpoints, legs }])[1]
 }
@@ -68,5 +67,66 @@ test "the index finds what a look at every frame does" (seed: u64) {
     viewer = any_place(level, edit rng)
     expect start_among(level, run, viewer)
       == run.find_where(place => level.gap(viewer, place) is some(gap) and 2s <= gap <= 5s)
+  }
+}
+
+// Three roads with drawn pars share their first 500 units. Then one goes on along the floor, one
+// along a ledge that's within a jump of it, and one far above.
+fn close_roads(edit rng: random.Rng) -> Level {
+  legs = [i32(0), 100, 600].map(y => LegPlan {
+    from: 0,
+    to: 1,
+    par_ms: u32(10_000 + rng.below(30_000)),
+    via: [Point { x: 500, y: 0 }, Point { x: 500, y }, Point { x: 2000, y }],
+  })
+
+  checkpoints: List<Point> = [Point { x: 0, y: 0 }, Point { x: 2000, y: 0 }]
+  levels.build_all([LevelPlan { id: 1, checkpoints, legs }])[1]
+}
+
+// A player spends this many frames on the legs out of one checkpoint, at 60 a second. They jump,
+// wait, turn back, die and change road.
+fn real_run(level: Level, checkpoint: u16, frames: Size, edit rng: random.Rng) -> List<Place> {
+  legs = level.legs_from(checkpoint)
+  var ground = legs[0].path[0], road = 0, bend = 1, speed = 2, jump = 0
+  var now = MonotonicTime.distant_past()
+  var runner = Runner.new(level, Sighting { checkpoint, checkpoint_ms: 0, position: ground }, now)
+  (life, rest) = (200 + rng.below(2000), 1 + rng.below(60))
+  List.filled_by(frames, _ => {
+    if rng.below(life) == 0 {
+      ground = legs[0].path[0]
+      bend = 1
+    }
+
+    if rng.below(600) == 0 { road = rng.below(legs.size) }
+    if rng.below(90) == 0 { speed = rng.below(5) - 1 }
+    if jump % 48 > 0 or rng.below(rest) == 0 { jump += 1 }
+    goal = legs[road].path[min(bend, legs[road].path.size - 1)]
+    (dx, dy) = (Int(goal.x) - ground.x, Int(goal.y) - ground.y)
+    if dx.abs() + dy.abs() < 6 { bend += 1 }
+    ground = Point { x: ground.x + i32(speed * dx.sign()), y: ground.y + i32(speed * dy.sign()) }
+    position = Point { ..ground, y: ground.y + i32(80 * (jump % 48) * (48 - jump % 48) / 576) }
+    now += 1s / 60
+    runner.advance(level, Sighting { checkpoint, checkpoint_ms: 0, position }, now)
+    runner.place
+  })
+}
+
+test "the search doesn't give up on the longest real runs" (seed: u64, are_close: Bool) {
+  set_time_limit(120s)
+  var rng = random.new(seed)
+  (level, fork) = if are_close {
+    (close_roads(edit rng), u16(0))
+  } else {
+    (samples.forked_level(), u16(1))
+  }
+
+  places = real_run(level, fork, 18_000, edit rng)
+  run = places.map(sample_at)
+  index = Index.new(run)
+  viewers = real_run(level, fork, 2000, edit rng)
+  for i in 0..viewers.size by 100 {
+    expect index.first_ahead(run, level, Viewpoint.new(level, viewers[i]))
+      == places.find_where(place => level.gap(viewers[i], place) is some(gap) and 2s <= gap <= 5s)
   }
 }

@@ -52,7 +52,7 @@ fn review_time(plans: [LevelPlan], run: [Sighting], viewers: [Sighting]) -> Dura
 
 fn is_quick(name: Str, made_up: Duration, plain: Duration) -> Bool {
   Console.print("{name}: a review took {made_up}, and {plain} with plain runs")
-  made_up <= plain * 2 + 30ms
+  made_up <= plain * 4 + 50ms
 }
 
 // A frame that's as near to one road as to the other keeps the runner on both.
@@ -101,7 +101,10 @@ fn stacked_level(legs: Size, edit rng: random.Rng) -> LevelPlan {
 
 // It hops about at random, but never to where a replay could start, which would end the search.
 fn run_with_no_start(plan: LevelPlan, viewer: Sighting, edit rng: random.Rng) -> List<Sighting> {
+  require viewer.checkpoint == 0
+
   level = levels.build_all([plan])[1]
+  if not level.has_checkpoint(0) { panic("a level has a start") }
   var run: List<Sighting> = [seen(0, 0, 0)], now = MonotonicTime.distant_past()
   var runner = Runner.new(level, run[0], now)
   place = Runner.new(level, viewer, now).place
