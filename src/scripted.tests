@@ -1,0 +1,129 @@
+// Games that follow a script. Each sends 20 frames a second, and answers its notices at once.
+import math
+import ./broker { Broker }
+import ./levels { LegPlan, Level, LevelPlan, Point }
+import ./lineups { Limit, PlayerId }
+import ./messages { Frame, Join }
+import ./runners { Sighting }
+import ./tickets { Ticket }
+
+// A game's ticket is its position in `games`. The times in `notices` are in seconds.
+type Game { name: Text, frames: u32 = 0, notices: List<Text> = [] }
+type Scene { broker: Broker, ms: Int, games: List<Game> = [] }
+
+fn Scene.new(level: Level, from: Duration = 0s) -> Scene {
+  Scene { broker: Broker.new(Map.of_pairs([(1, level)]), 5s, 4), ms: from.ms() }
+}
+
+// The name's initial is its player number.
+fn Scene.join(edit self, name: Str, limit: Limit = 0) -> Int {
+  game = @games.size
+  @broker.join(Ticket(u64(game)), Join {
+    nonce: 0,
+    player: PlayerId(name[0]),
+    level: 1,
+    limit,
+    name,
+  })
+
+  @games.push(Game { name })
+  game
+}
+
+// `script` gives the frame that each game sends at a time in milliseconds, if it sends one.
+fn Scene.play(edit self, until: Duration, script: fn(Int) -> List<Sighting?>) {
+  while @ms <= until.ms() {
+    now = MonotonicTime.distant_past() + 1h + 1ms * @ms
+    for game, each in script(@ms) {
+      sighting = each else continue
+      @games[game].frames += 1
+      _ = @broker.publish(
+        Ticket(u64(game)),
+        Frame { number: @games[game].frames, sighting, pose: [] },
+        now,
+      )
+    }
+
+    _ = @broker.play(now)
+    if @ms % 200 == 0 { @review(now) }
+    @ms += 50
+  }
+}
+
+fn Scene.review(edit self, now: MonotonicTime) {
+  @broker.end_stays(now)
+  @broker.review(now)
+  for each in @broker.notices() {
+    notice = match each.reply {
+      :entrance(_, number, name) | :replay_entrance(_, number, name) => {
+        @broker.confirm_entrance(each.to, number, now)
+        if each.reply is :entrance(_, _, _) { "e {name}" } else { "p {name}" }
+      }
+      :exit(_, number, reason) => {
+        @broker.confirm_exit(each.to, number)
+        "x {reason}"
+      }
+      else => panic("not a notice")
+    }
+
+    @games[Int(u64(each.to))].notices.push("{(1ms * @ms).float_seconds()}: {notice}")
+  }
+}
+
+fn at(x: Int, y: Int = 0) -> Sighting? {
+  Sighting { checkpoint: 0, checkpoint_ms: 0, position: Point { x: i32(x), y: i32(y) } }
+}
+
+fn straight_level() -> Level {
+  checkpoints: List<Point> = [Point { x: 0, y: 0 }, Point { x: 9000, y: 0 }]
+  levels.build_all([
+    LevelPlan { id: 1, checkpoints, legs: [LegPlan { from: 0, to: 1, par_ms: 90_000 }] },
+  ])[1]
+}
+
+// They join in that order.
+fn cy_dee_and_bob() -> (Scene, Int) {
+  var scene = Scene.new(straight_level())
+  for name in ["cy", "dee"] { _ = scene.join(name) }
+  bob = scene.join("bob", limit: 1)
+  (scene, bob)
+}
+
+fn dee_dips(ms: Int) -> List<Sighting?> {
+  [100, if 8000 <= ms < 8200 { 790 } else { 820 }, 300].map(x => at(x + ms / 10))
+}
+
+test "a swap brings in its newcomer, who was just ahead for only a moment" {
+  var (scene, bob) = cy_dee_and_bob()
+  scene.play(30s, dee_dips)
+  expect scene.games[bob].notices == ["0: e cy", "8: x replaced", "8.2: e dee"]
+}
+
+test "a ghost comes back if the one that it made way for has left" {
+  var (scene, bob) = cy_dee_and_bob()
+  scene.play(8s, dee_dips)
+  scene.broker.leave(Ticket(1))
+  scene.play(30s, ms => [at(100 + ms / 10), none, at(300 + ms / 10)])
+  expect scene.games[bob].notices == ["0: e cy", "8: x replaced", "8.2: e cy"]
+}
+
+test "a runner who hovers at 5 seconds ahead causes one swap" {
+  var (scene, bob) = cy_dee_and_bob()
+  scene.play(30s, ms => {
+    sway = (30.0 * (math.tau * F64(ms) / 700.0).cos()).round().to_int_clamped(-30, 30)
+    [100, 810 + sway, 300].map(x => at(x + ms / 10))
+  })
+
+  expect scene.games[bob].notices == ["0: e cy", "5.2: x replaced", "5.4: e dee"]
+}
+
+test "a swap brings in its newcomer, though another ghost was ahead for only a moment" {
+  var scene = Scene.new(straight_level())
+  for name in ["cy", "dee", "eve"] { _ = scene.join(name) }
+  bob = scene.join("bob", limit: 2)
+  scene.play(30s, ms => {
+    [750, 250, if 8000 <= ms < 8200 { 310 } else { 290 }, 300].map(x => at(x + ms / 10))
+  })
+
+  expect scene.games[bob].notices == ["0: e cy", "0.2: e eve", "8: x replaced", "8.2: e dee"]
+}
