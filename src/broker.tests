@@ -1,3 +1,4 @@
+import random
 import ./levels { Point }
 import ./lineups { Limit, PlayerId }
 import ./runners { Sighting }
@@ -243,5 +244,77 @@ test "each frame goes once to each game that's showing it, and each notice is se
     }
 
     expect seats.all(seat => latest.has(seat.ghost))
+  }
+}
+
+// Some are idle, and some are left out, as if they were on another branch.
+fn scatter(ghosts: [Ghost], edit rng: random.Rng) -> List<Rival> {
+  ghosts.filter_map(ghost => {
+    if rng.below(12) == 0 { return none }
+    gap = 500ms * (rng.below(30) - 15)
+    Rival { ghost, gap, pace_difference: 100 * rng.below(3), is_idle: rng.below(12) == 0 }
+  })
+}
+
+fn lineup_showing(ghosts: [Ghost], limit: Limit) -> Lineup {
+  var lineup = Lineup.new(PlayerId(99), limit, 5s)
+  for index, ghost in ghosts {
+    lineup.admit(ghost)
+    lineup.confirm_entrance(u64(index + 1), start)
+  }
+
+  lineup
+}
+
+fn next_entrance(take lineup: Lineup, rivals: [Rival]) -> Ghost? {
+  revise(edit lineup, rivals, start + 6s)
+  for slot in lineup.slots {
+    if slot is :entering(stay) { return stay.ghost }
+  }
+
+  none
+}
+
+test "a swap brings in the one that it was made for, however the runners then move" (seed: u64) {
+  var rng = random.new(seed)
+  everyone = List.filled_by(6, i => Ghost {
+    player: PlayerId(u64(i)),
+    source: if rng.below(3) == 0 { :replay(u64(i)) } else { :live(Ticket(u64(i))) },
+  })
+
+  limit = Limit(1 + rng.below(3))
+  var lineup = lineup_showing(everyone[..limit], limit)
+  at_swap = scatter(everyone, edit rng)
+  revise(edit lineup, at_swap, start + 5s)
+  some(:leaving(gone, :replaced)) =
+    lineup.slots.first_where(slot => slot is :leaving(_, _)) else return
+
+  // The game may be slow to answer.
+  for _ in 0..rng.below(3) {
+    revise(
+      edit lineup,
+      everyone.map(ghost => Rival { ghost, gap: 1s, pace_difference: 0 }),
+      start + 5s,
+    )
+  }
+
+  lineup.confirm_exit(gone.number)
+  meant = next_entrance(lineup, at_swap.filter(rival => rival.ghost != gone.ghost))
+  staying = everyone[..limit].filter(ghost => ghost != gone.ghost)
+  moved = scatter(everyone, edit rng)
+  shown = moved.filter(rival => staying.has(rival.ghost))
+  var free = moved.filter(rival => not rival.is_idle and not staying.has(rival.ghost))
+  if lineup.wants_live and free.any(rival => rival.ghost.is_live()) {
+    free.retain(rival => rival.ghost.is_live())
+  }
+
+  newcomer = free.filter(rival => rival.ghost == meant)
+  loses_leader = free.any(rival => 0s < rival.gap <= 5s)
+    and not (shown + newcomer).any(rival => not rival.is_idle and -1s < rival.gap <= 6s)
+  if newcomer.is_empty() or loses_leader {
+    expect next_entrance(lineup, moved)
+      == next_entrance(lineup_showing(staying, limit), shown + free)
+  } else {
+    expect next_entrance(lineup, moved) == meant
   }
 }
