@@ -12,7 +12,8 @@ A ghost is either live or a replay, and these hold for both.
 4. I get a ghost's frames only between its entrance notice and its exit notice.
 5. A ghost never jumps back in time: late frames are dropped.
 6. A new ghost is on my branch of my level, and one is just ahead of me when that's possible
-   without breaking rule 9 or 10.
+   without breaking rule 9 or 10. A ghost that's shown, or that a swap was made for, has a second of
+   slack at each end.
 7. Nobody can use the broker to flood an address that didn't ask for ghosts.
 8. A replay shows only frames that its player really sent, in one finished run of my level, in order
    and each once.
@@ -21,6 +22,10 @@ A ghost is either live or a replay, and these hold for both.
 10. None of the last 32 people that I skipped in this visit is picked for me again, live or as a
     replay.
 11. My skips change nobody else's lineup, and nobody can skip for me.
+12. Nobody can hold up my ghosts' frames by what they put in a recorded run.
+13. A ghost that exits to make way is followed by the one that it made way for, unless that one can no
+    longer be picked, or would leave no ghost within a second of being just ahead while someone else
+    who can be picked is just ahead.
 
 ## Other rules
 - A frame is late if its number isn't above every number that the broker has had from that game. One
@@ -47,6 +52,8 @@ A ghost is either live or a replay, and these hold for both.
   end before it's swapped for that reason.
 - A ghost is otherwise swapped only if its sum is over one and a half times the newcomer's, plus a
   second. The only ghost that's ahead gives way only for another that's ahead.
+- A swap's newcomer takes the first slot that comes free. If rule 13 passes them over at the review
+  after the exit is answered, the slot is filled like any other, and they have no claim on a later one.
 - A lineup changes by at most one pick every 200 ms, and has no swap for 2 seconds after an entrance.
 - A ghost on another branch fades out when its minimum stay is up, even with nobody to replace it.
 - A runner who hasn't moved for 3 seconds isn't picked, and as a ghost is the first to be replaced.

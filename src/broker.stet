@@ -755,10 +755,15 @@ fn revise(edit lineup: Lineup, rivals: [Rival], now: MonotonicTime) {
   claim favors_live_among(old lineup, lineup, rivals)
   claim adds_only_from(old lineup, lineup, rivals)
 
-  match picker.choose(lineup, rivals, now) else return {
+  change = picker.choose(lineup, rivals, now)
+  lineup.end_swap()
+  match change else return {
     :admit(ghost) => lineup.admit(ghost)
-    :dismiss(slot, reason) =>
-      lineup.dismiss(slot, reason, now, picker.is_kept_for_live(lineup.slots[slot], rivals))
+    :dismiss(slot, none) => lineup.dismiss(slot, :other_branch, now)
+    :dismiss(slot, successor) => {
+      for_live = picker.is_kept_for_live(lineup.slots[slot], rivals)
+      lineup.dismiss(slot, :replaced, now, for_live, successor)
+    }
   }
 }
 

@@ -318,3 +318,15 @@ test "a swap brings in the one that it was made for, however the runners then mo
     expect next_entrance(lineup, moved) == meant
   }
 }
+
+test "a successor who missed their pick has no claim on a later one" {
+  everyone = [u64(1), 2, 3].map(id => Ghost { player: PlayerId(id), source: :live(Ticket(id)) })
+  rivals =
+    List.filled_by(3, i => Rival { ghost: everyone[i], gap: [-9s, 4s, 1s][i], pace_difference: 0 })
+  var lineup = lineup_showing(everyone[..1], 1)
+  revise(edit lineup, rivals[..2], start + 5s)
+  lineup.confirm_exit(1)
+  expect next_entrance(lineup, rivals) == everyone[1]
+  revise(edit lineup, [], start + 5.2s)
+  expect next_entrance(lineup, rivals) == everyone[2]
+}

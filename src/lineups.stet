@@ -56,6 +56,9 @@ pub type Lineup {
   // A close live ghost has made way for another live runner, so a replay mustn't take its slot.
   pub readonly wants_live: Bool = false,
 
+  // The newcomer that a swap has been made for, until the pick that follows it.
+  pub readonly successor: Ghost? = none,
+
   // The people whom the game has skipped, with the latest last.
   pub readonly skipped: List<PlayerId> = [],
 }
@@ -82,6 +85,7 @@ pub type Lineup {
   }
 
   claim every method except [admit, dismiss] { @wants_live == old @wants_live }
+  claim every method except [dismiss, end_swap] { @successor == old @successor }
 
   // It remembers up to 32 different people, and none of them is given an entrance.
   claim @skipped.size <= 32
@@ -181,13 +185,20 @@ pub fn Lineup.dismiss(
   reason: ExitReason,
   now: MonotonicTime,
   for_live: Bool = false,
+  successor: Ghost? = none,
 ) {
   proved require index < @slots.size
 
   if @may_dismiss(index, now) and @slots[index] is :showing(appearance, _) {
     @slots[index] = :leaving(appearance, reason)
     if for_live { @wants_live = true }
+    if successor is not none { @successor = successor }
   }
+}
+
+// Forgets the successor, unless the game has yet to answer the exit that made way for it.
+pub fn Lineup.end_swap(edit self) {
+  if not @slots.any(slot => slot is :leaving(_, :replaced)) { @successor = none }
 }
 
 // Remembers the person behind this appearance, if it's still in a slot. `end_skipped` gives the

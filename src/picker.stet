@@ -1,6 +1,6 @@
 // Decides who should be in a lineup. It only proposes, one change at a time, and the lineup's own
 // rules have the last word.
-import ./lineups { ExitReason, Ghost, Lineup, Slot }
+import ./lineups { Ghost, Lineup, Slot }
 import ./runners { par_pace }
 
 // A difference in pace counts for the gap that it would open in this time.
@@ -21,7 +21,8 @@ const replay_handicap = 5s
 // between the two runners' paces.
 pub data Rival { ghost: Ghost, gap: Duration, pace_difference: Int, is_idle: Bool = false }
 
-pub type Change = admit(Ghost) | dismiss(slot: Size, ExitReason)
+// A ghost that's dismissed with no successor is on another branch.
+pub type Change = admit(Ghost) | dismiss(slot: Size, successor: Ghost?)
 
 // Lower is a closer race.
 fn Rival.mismatch(self) -> Duration {
@@ -58,7 +59,7 @@ fn clearly_beats(mismatch: Duration, ghost: Rival) -> Bool {
 // The best of the rivals who could become ghosts, and the best of those that are just ahead.
 data Newcomers { best: Rival? = none, best_ahead: Rival? = none }
 
-// Who gets a free slot. `has_leader` says whether one of the other ghosts is ahead.
+// The best for a slot. `has_leader` says whether one of the other ghosts is ahead.
 fn Newcomers.next(self, has_leader: Bool) -> Rival? {
   if has_leader { @best } else { @best_ahead else @best }
 }
@@ -169,41 +170,42 @@ pub fn choose(lineup: Lineup, rivals: [Rival], now: MonotonicTime) -> Change? {
     if seated is some(ghost) and leads(ghost) { is_leading(lineup.slots[i], rivals) }
   }
 
-  has_leader = ghosts.any(ghost => ghost is some(rival) and rival.is_just_ahead())
-  wanted = if lineup.wants_live and live.best is not none { live } else { newcomers }
-  if lineup.has_room() and wanted.next(has_leader) is some(rival) { return :admit(rival.ghost) }
+  if lineup.has_room() {
+    only_live = lineup.wants_live and live.best is not none
+    wanted = if only_live { live } else { newcomers }
+    successor = waiting_successor(lineup, rivals, only_live)
+    if next_to_enter(successor, wanted, ghosts) is some(rival) { return :admit(rival.ghost) }
+  }
 
   for slot, ghost in ghosts {
-    if ghost is none and lineup.may_dismiss(slot, now) { return :dismiss(slot, :other_branch) }
+    if ghost is none and lineup.may_dismiss(slot, now) { return :dismiss(slot, none) }
   }
 
   if not is_calm(lineup, now) { return none }
 
   // A swap only frees a slot. A later call fills it, once the game has acknowledged the exit.
-  var worst: (Size, Rival)? = none
+  var worst: Swap? = none
   for slot, seated in ghosts {
     invariant if worst is none {
       every i in 0..slot {
         if ghosts[i] is some(ghost) and lineup.may_dismiss(i, now) {
-          not should_swap(ghost, ghosts, newcomers, live)
+          successor_to(ghost, ghosts, newcomers, live) is none
         }
       }
     }
 
-    invariant if worst is some((i, ghost)) {
-      i < slot
-        and ghosts[i] == ghost
-        and lineup.may_dismiss(i, now)
-        and should_swap(ghost, ghosts, newcomers, live)
+    invariant if worst is some(swap) {
+      swap.slot < slot
+        and ghosts[swap.slot] == swap.ghost
+        and lineup.may_dismiss(swap.slot, now)
+        and successor_to(swap.ghost, ghosts, newcomers, live) == swap.successor
     }
 
     ghost = seated else continue
-    if not lineup.may_dismiss(slot, now) or not should_swap(ghost, ghosts, newcomers, live) {
-      continue
-    }
-
-    if worst is some((_, other)) and not is_worse(ghost, other) { continue }
-    worst = (slot, ghost)
+    if not lineup.may_dismiss(slot, now) { continue }
+    if worst is some(other) and not is_worse(ghost, other.ghost) { continue }
+    successor = successor_to(ghost, ghosts, newcomers, live) else continue
+    worst = Swap { slot, ghost, successor }
   }
 
   // If a swap is needed, the loop has found one.
@@ -213,7 +215,31 @@ pub fn choose(lineup: Lineup, rivals: [Rival], now: MonotonicTime) -> Change? {
     prove every each in ghosts { each is some(ghost) and not nearly_leads(ghost) }
   }
 
-  :dismiss((try worst).0, :replaced)
+  swap = try worst
+  :dismiss(swap.slot, swap.successor.ghost)
+}
+
+data Swap { slot: Size, ghost: Rival, successor: Rival }
+
+// The newcomer that the last swap was made for, if it can still be picked.
+fn waiting_successor(lineup: Lineup, rivals: [Rival], only_live: Bool) -> Rival? {
+  ghost = try lineup.successor
+  if not lineup.would_take(ghost.player) or (only_live and not ghost.is_live()) { return none }
+  rivals.first_where(rival => rival.ghost == ghost and not rival.is_idle)
+}
+
+// Who gets a free slot. A successor has the slack of a ghost that's already shown.
+fn next_to_enter(successor: Rival?, newcomers: Newcomers, ghosts: [Rival?]) -> Rival? {
+  if successor is some(rival)
+      and (rival.is_still_ahead() or is_one_still_ahead(ghosts) or newcomers.best_ahead is none) {
+    return rival
+  }
+
+  newcomers.next(ghosts.any(each => each is some(ghost) and ghost.is_just_ahead()))
+}
+
+fn is_one_still_ahead(ghosts: [Rival?]) -> Bool {
+  ghosts.any(each => each is some(ghost) and ghost.is_still_ahead())
 }
 
 pub spec fn leads(rival: Rival) -> Bool { not rival.is_idle and 0s < rival.gap <= 5s }
@@ -278,9 +304,10 @@ fn is_worse(a: Rival, b: Rival) -> Bool {
   if a.is_idle == b.is_idle { b.beats(a) } else { a.is_idle }
 }
 
-// `ghosts` is the whole lineup, including `ghost`. `live` is the newcomers if replays are left out.
-fn should_swap(ghost: Rival, ghosts: [Rival?], newcomers: Newcomers, live: Newcomers) -> Bool {
-  claim if result and leads(ghost) {
+// Whom this ghost should be swapped for, if anyone. `ghosts` is the whole lineup, including
+// `ghost`. `live` is the newcomers if replays are left out.
+fn successor_to(ghost: Rival, ghosts: [Rival?], newcomers: Newcomers, live: Newcomers) -> Rival? {
+  claim if result is not none and leads(ghost) {
     (any each in ghosts { each is some(other) and other != ghost and leads(other) })
       or (newcomers.best_ahead else newcomers.best) is some(rival) and leads(rival)
       or (live.best_ahead else live.best) is some(runner) and leads(runner)
@@ -290,22 +317,24 @@ fn should_swap(ghost: Rival, ghosts: [Rival?], newcomers: Newcomers, live: Newco
   claim if successor_ahead is some(rival)
       and leads(rival)
       and (every each in ghosts { each is some(other) and not nearly_leads(other) }) {
-    result
+    result is not none
   }
 
-  claim if result and ghost.is_close_live() { (live.best else live.best_ahead) is not none }
+  claim if result is not none and ghost.is_close_live() {
+    (live.best else live.best_ahead) is not none
+  }
 
   another_leads =
     ghosts.any(each => each is some(other) and other != ghost and other.is_just_ahead())
   challengers = if ghost.is_close_live() { live } else { newcomers }
-  successor = challengers.next(another_leads) else return false
+  successor = try challengers.next(another_leads)
   if successor.is_just_ahead() {
-    if not ghosts.any(each => each is some(rival) and rival.is_still_ahead()) { return true }
+    if not is_one_still_ahead(ghosts) { return successor }
   } else if ghost.is_still_ahead() and not another_leads {
-    return false
+    return none
   }
 
-  clearly_beats(successor.mismatch(), ghost)
+  if clearly_beats(successor.mismatch(), ghost) { successor } else { none }
 }
 
 // If this is false, no offer of a replay could change what `choose` says, so none need be looked

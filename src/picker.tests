@@ -47,13 +47,13 @@ test "neither the viewer nor an idle runner is picked" {
 test "a ghost is swapped only for one that's clearly better, and not before its time" {
   lineup = lineup_of(1, [1])
   expect choose(lineup, [rival(1, -4s), rival(2, -2s)], later) is none
-  expect choose(lineup, [rival(1, -4s), rival(2, -1.9s)], later) == :dismiss(0, :replaced)
+  expect choose(lineup, [rival(1, -4s), rival(2, -1.9s)], later) == :dismiss(0, visit(2))
   expect choose(lineup, [rival(1, -4s), rival(2, -1.9s)], later - 1ms) is none
 }
 
 test "the worst ghost makes way for one that's just ahead" {
   rivals = [rival(1, -1s), rival(2, -3s), rival(3, -2s), rival(4, 5s)]
-  expect choose(lineup_of(3, [1, 2, 3]), rivals, later) == :dismiss(1, :replaced)
+  expect choose(lineup_of(3, [1, 2, 3]), rivals, later) == :dismiss(1, visit(4))
 }
 
 test "a neck-and-neck ghost isn't swapped when the lead changes hands" {
@@ -62,9 +62,9 @@ test "a neck-and-neck ghost isn't swapped when the lead changes hands" {
 
 test "the only ghost that's ahead gives way to nobody but another that's ahead" {
   expect choose(lineup_of(1, [1]), [rival(1, 5s), rival(2, -0.1s)], later) is none
-  expect choose(lineup_of(1, [1]), [rival(1, 5s), rival(2, 0.1s)], later) == :dismiss(0, :replaced)
+  expect choose(lineup_of(1, [1]), [rival(1, 5s), rival(2, 0.1s)], later) == :dismiss(0, visit(2))
   expect choose(lineup_of(2, [1, 3]), [rival(1, 5s), rival(2, -0.1s), rival(3, 1s)], later)
-    == :dismiss(0, :replaced)
+    == :dismiss(0, visit(2))
 }
 
 test "a ghost that's only level with me doesn't excuse dropping the one that's ahead" {
@@ -75,13 +75,12 @@ test "a ghost that's only level with me doesn't excuse dropping the one that's a
 test "an idle ghost goes first, but stays if there's nobody else" {
   lineup = lineup_of(2, [1, 2])
   expect choose(lineup, [rival(1, -1m), idle(2, 1s)], later) is none
-  expect choose(lineup, [rival(1, -1m), idle(2, 1s), rival(3, -9s)], later)
-    == :dismiss(1, :replaced)
+  expect choose(lineup, [rival(1, -1m), idle(2, 1s), rival(3, -9s)], later) == :dismiss(1, visit(3))
 }
 
 test "a ghost on another branch goes once it has had its stay" {
   expect choose(lineup_of(2, [1]), [], later - 1ms) is none
-  expect choose(lineup_of(2, [1]), [], later) == :dismiss(0, :other_branch)
+  expect choose(lineup_of(2, [1]), [], later) == :dismiss(0, none)
 }
 
 test "swaps come one at a time, with a pause between them" {
@@ -94,7 +93,7 @@ test "swaps come one at a time, with a pause between them" {
   expect choose(lineup, rivals, later) is none
   lineup.confirm_entrance(3, later)
   expect choose(lineup, rivals, later + 1.9s) is none
-  expect choose(lineup, rivals, later + 2s) == :dismiss(0, :replaced)
+  expect choose(lineup, rivals, later + 2s) == :dismiss(0, visit(4))
 }
 
 test "while nothing moves, the first picks stay, with one ahead if there can be" (
@@ -152,7 +151,7 @@ test "a replay has 5 seconds added, and a tie goes to live and then to the newer
 
 test "of ghosts that are equally bad, the oldest replay goes" {
   ghosts: List<Rival> = [rival(3, 14s), replay(1, 9s), replay(2, 9s)]
-  expect choose(lineup_showing(ghosts), ghosts + [rival(4, 1s)], later) == :dismiss(1, :replaced)
+  expect choose(lineup_showing(ghosts), ghosts + [rival(4, 1s)], later) == :dismiss(1, visit(4))
 }
 
 test "neither my own replay nor one of a ghost's player is picked" {
@@ -165,19 +164,19 @@ test "a live ghost makes way for a replay only if it's idle, or over 5 seconds o
   expect choose(lineup, [close, replay(2, 2s)], later) is none
 
   distant = each(rival(1, -5.001s), rival(1, 5.001s, pace_difference: 9000), idle(1, 1s))
-  expect choose(lineup, [distant, replay(2, 2s)], later) == :dismiss(0, :replaced)
+  expect choose(lineup, [distant, replay(2, 2s)], later) == :dismiss(0, replay(2, 2s).ghost)
 }
 
 test "a replay takes a distant ghost's slot, though a close live one is a worse match" {
   rivals = [rival(1, -2s, pace_difference: 9000), rival(2, -6s), replay(3, 2s)]
-  expect choose(lineup_of(2, [1, 2]), rivals, later) == :dismiss(1, :replaced)
+  expect choose(lineup_of(2, [1, 2]), rivals, later) == :dismiss(1, replay(3, 2s).ghost)
 }
 
 test "a replay neither stops a close live ghost making way for a live one, nor takes the slot" {
   newcomer = each(rival(2, -1s), rival(2, 5s, pace_difference: 300))
   rivals = [rival(1, -4s), newcomer, replay(3, 2s)]
   var lineup = lineup_of(1, [1])
-  expect choose(lineup, rivals, later) == :dismiss(0, :replaced)
+  expect choose(lineup, rivals, later) == :dismiss(0, visit(2))
   lineup.dismiss(0, :replaced, later, is_kept_for_live(lineup.slots[0], rivals))
   lineup.confirm_exit(1)
   expect choose(lineup, rivals, later) == :admit(visit(2))
@@ -193,7 +192,7 @@ test "a replay neither stops a close live ghost making way for a live one, nor t
 test "an offer matters if it would get the slot, even where that stops a swap" {
   lineup = lineup_of(2, [1, 2])
   live: List<Rival> = [rival(1, 0s), rival(2, -5.05s), rival(3, 0s)]
-  expect choose(lineup, live, later) == :dismiss(1, :replaced)
+  expect choose(lineup, live, later) == :dismiss(1, visit(3))
   expect choose(lineup, live + [replay(4, 2s)], later) is none
   expect could_use_replay(lineup, live, [], later)
 }
