@@ -5,6 +5,7 @@ import ./levels { LegPlan, Level, LevelPlan, Point }
 import ./lineups { Limit, PlayerId }
 import ./messages { Frame, Join }
 import ./runners { Sighting }
+import ./samples
 import ./tickets { Ticket }
 
 // A game's ticket is its position in `games`. The times in `notices` are in seconds.
@@ -126,4 +127,28 @@ test "a swap brings in its newcomer, though another ghost was ahead for only a m
   })
 
   expect scene.games[bob].notices == ["0: e cy", "0.2: e eve", "8: x replaced", "8.2: e dee"]
+}
+
+// On the sample level. Its checkpoint times are those of a runner who takes `slowness` times par.
+fn low_road(x: Int, slowness: u32 = 1) -> Sighting? {
+  var sighting = samples.frame_at(1, min(x, 4000)).sighting
+  sighting.checkpoint_ms *= slowness
+  sighting
+}
+
+test "a slow replay makes way for its own player, who's just ahead" {
+  var scene = Scene.new(samples.forked_level(), from: -81s)
+  _ = scene.join("ann")
+  scene.play(-1ms, ms => [low_road((ms + 81_000) / 20, slowness: 2)])
+  bob = scene.join("bob", Limit(each(3, 1)))
+  scene.play(30s, ms => [low_road(((ms - 1000) / 5).clamp(0, 200 + ms / 10)), low_road(ms / 10)])
+  expect scene.games[bob].notices == ["0: p ann", "6: x replaced", "6.2: e ann"]
+}
+
+test "a ghost who stands at the finish makes way for her own replay" {
+  var scene = Scene.new(samples.forked_level())
+  _ = scene.join("ann")
+  bob = scene.join("bob", Limit(each(1, 3)))
+  scene.play(69s, ms => [low_road(200 + ms / 10), low_road(ms % 39_000 / 10)])
+  expect scene.games[bob].notices == ["0: e ann", "39: x replaced", "39.2: p ann"]
 }
