@@ -152,3 +152,26 @@ test "a ghost who stands at the finish makes way for her own replay" {
   scene.play(69s, ms => [low_road(200 + ms / 10), low_road(ms % 39_000 / 10)])
   expect scene.games[bob].notices == ["0: e ann", "39: x replaced", "39.2: p ann"]
 }
+
+// Ann has finished a run at `recorded` units a second. Bob then runs at par, while `runner` goes
+// at `speed` from `x`. Returns his notices, with the runner's name changed to Ann's.
+fn race_beside_replay(runner: Str, limit: Limit, recorded: Int, x: Int, speed: Int) -> List<Text> {
+  var scene = Scene.new(samples.forked_level(), from: -81s)
+  _ = scene.join("ann")
+  scene.play(-1ms, ms => [low_road((ms + 81_000) * recorded / 1000)])
+  scene.broker.leave(Ticket(0))
+  _ = scene.join(runner)
+  bob = scene.join("bob", limit)
+  scene.play(35s, ms => [none, low_road(x + ms * speed / 1000), low_road(ms / 10)])
+  scene.games[bob].notices.map(notice => notice.replace(runner, "ann"))
+}
+
+test "a person and their replay replace each other just when two people would, in one slot" (
+  recorded: u8,
+  x: u8,
+  speed: u8,
+  limit: Limit,
+) {
+  expect race_beside_replay("ann", max(limit, 1), 50 + Int(recorded), 5 * Int(x), speed)
+    == race_beside_replay("cy", 1, 50 + Int(recorded), 5 * Int(x), speed)
+}
