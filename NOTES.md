@@ -1,7 +1,8 @@
 # Notes
 
 ## Open questions
-None.
+- **Should two live visits with one player number replace each other,** as a person and their replay
+  do? They don't, so after a game restarts, its old ghost keeps out the new one until it times out.
 
 ## Rules that must always hold
 A ghost is either live or a replay, and these hold for both.
@@ -26,6 +27,8 @@ A ghost is either live or a replay, and these hold for both.
 13. A ghost that exits to make way is followed by the one that it made way for, unless that one can no
     longer be picked, or would leave no ghost within a second of being just ahead while someone else
     who can be picked is just ahead.
+14. Someone who's just ahead of me isn't kept out by their own replay, or their replay by them, for
+    longer than by any other ghost.
 
 ## Other rules
 - A frame is late if its number isn't above every number that the broker has had from that game. One
@@ -83,7 +86,9 @@ A ghost is either live or a replay, and these hold for both.
   to keep one, live wins, and then the newer run.
 - A close live ghost is compared only with live newcomers. Once it has made way for one, the next
   pick is live if any live runner can be picked, even if only a replay is just ahead.
-- A player and their replay are one person: while a lineup has either, the other isn't picked.
+- A player and their replay are one person, so a lineup has only one of them. Either is swapped for the
+  other by the usual rules, even if there are free slots. It enters once the exit has been answered.
+  A player's newer run replaces their older one in the same way.
 - After a replay's exit is first sent, that run isn't offered to that visit for 10 seconds.
 - Playback begins when the entrance is acknowledged. Frames keep their numbers, positions and poses,
   and the timing with which they arrived, to within 50 ms. An overloaded broker sends them late, and

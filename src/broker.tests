@@ -330,3 +330,23 @@ test "a successor who missed their pick has no claim on a later one" {
   revise(edit lineup, [], start + 5.2s)
   expect next_entrance(lineup, rivals) == everyone[2]
 }
+
+test "a double waits for the exit to be answered, while someone else takes a free slot" {
+  everyone = [u64(1), 2, 3].map(id => Ghost { player: PlayerId(id), source: :live(Ticket(id)) })
+  rivals =
+    List.filled_by(3, i => Rival { ghost: everyone[i], gap: [4s, 1s, 2s][i], pace_difference: 0 })
+  replay = Rival {
+    ghost: Ghost { ..everyone[0], source: :replay(1) },
+    gap: -9s,
+    pace_difference: 0,
+  }
+
+  var lineup = lineup_showing([replay.ghost], 2)
+  revise(edit lineup, [rivals[0], replay], start + 5s)
+  expect next_entrance(lineup, rivals[..1]) is none
+  revise(edit lineup, rivals, start + 5.2s)
+  lineup.confirm_entrance(2, start + 5.2s)
+  expect lineup.slots[1].holds(PlayerId(2))
+  lineup.confirm_exit(1)
+  expect next_entrance(lineup, rivals) == everyone[0]
+}

@@ -26,6 +26,11 @@ pub data Ghost { player: PlayerId, source: Source }
 
 pub fn Ghost.is_live(self) -> Bool { @source is :live(_) }
 
+// A person's replay and any other ghost of theirs are each other's doubles.
+pub fn Ghost.is_double_of(self, other: Ghost) -> Bool {
+  @player == other.player and @source != other.source and not (@is_live() and other.is_live())
+}
+
 // One stay of a ghost in a slot. A lineup numbers them from 1, so that a game can tell a stale
 // datagram from a current one.
 pub data Appearance { number: u64, ghost: Ghost }
@@ -152,6 +157,11 @@ pub fn Lineup.would_take(self, player: PlayerId) -> Bool {
       and every slot in @slots { not is_occupied_by(slot, player) })
 
   player != @owner and not @slots.any(slot => slot.holds(player)) and not @skipped.has(player)
+}
+
+// Such a ghost can't take a free slot, but its double can be swapped for it.
+pub fn Lineup.shows_double_of(self, ghost: Ghost) -> Bool {
+  @slots.any(slot => slot is :showing(stay, _) and stay.ghost.is_double_of(ghost))
 }
 
 // Does nothing unless there's room, and the lineup would take this player.

@@ -189,7 +189,7 @@ pub fn choose(lineup: Lineup, rivals: [Rival], now: MonotonicTime) -> Change? {
     invariant if worst is none {
       every i in 0..slot {
         if ghosts[i] is some(ghost) and lineup.may_dismiss(i, now) {
-          successor_to(ghost, ghosts, newcomers, live) is none
+          successor_to(ghost, ghosts, challengers_to(ghost, rivals, newcomers, live)) is none
         }
       }
     }
@@ -198,13 +198,15 @@ pub fn choose(lineup: Lineup, rivals: [Rival], now: MonotonicTime) -> Change? {
       swap.slot < slot
         and ghosts[swap.slot] == swap.ghost
         and lineup.may_dismiss(swap.slot, now)
-        and successor_to(swap.ghost, ghosts, newcomers, live) == swap.successor
+        and successor_to(swap.ghost, ghosts, challengers_to(swap.ghost, rivals, newcomers, live))
+          == swap.successor
     }
 
     ghost = seated else continue
     if not lineup.may_dismiss(slot, now) { continue }
     if worst is some(other) and not is_worse(ghost, other.ghost) { continue }
-    successor = successor_to(ghost, ghosts, newcomers, live) else continue
+    successor =
+      successor_to(ghost, ghosts, challengers_to(ghost, rivals, newcomers, live)) else continue
     worst = Swap { slot, ghost, successor }
   }
 
@@ -297,36 +299,50 @@ pub fn is_kept_for_live(slot: Slot, rivals: [Rival]) -> Bool {
 }
 
 fn is_calm(lineup: Lineup, now: MonotonicTime) -> Bool {
-  lineup.slots.all(slot => slot is :showing(_, since) and now - since >= calm)
+  lineup.slots.all(slot => slot is :empty or (slot is :showing(_, since) and now - since >= calm))
 }
 
 fn is_worse(a: Rival, b: Rival) -> Bool {
   if a.is_idle == b.is_idle { b.beats(a) } else { a.is_idle }
 }
 
-// Whom this ghost should be swapped for, if anyone. `ghosts` is the whole lineup, including
-// `ghost`. `live` is the newcomers if replays are left out.
-fn successor_to(ghost: Rival, ghosts: [Rival?], newcomers: Newcomers, live: Newcomers) -> Rival? {
-  claim if result is not none and leads(ghost) {
-    (any each in ghosts { each is some(other) and other != ghost and leads(other) })
-      or (newcomers.best_ahead else newcomers.best) is some(rival) and leads(rival)
-      or (live.best_ahead else live.best) is some(runner) and leads(runner)
+// Who could have this ghost's slot: the newcomers, and its own double. `live` is the newcomers if
+// replays are left out.
+fn challengers_to(
+  ghost: Rival,
+  rivals: [Rival],
+  newcomers: Newcomers,
+  live: Newcomers,
+) -> Newcomers {
+  if ghost.is_close_live() { return live }
+  var found = newcomers
+  for rival in rivals {
+    if not rival.ghost.is_double_of(ghost.ghost) or rival.is_idle { continue }
+    if improves_on(rival, found.best) { found.best = rival }
+    if rival.is_just_ahead() and improves_on(rival, found.best_ahead) { found.best_ahead = rival }
   }
 
-  spec successor_ahead = if ghost.is_close_live() { live.best_ahead } else { newcomers.best_ahead }
-  claim if successor_ahead is some(rival)
+  found
+}
+
+// Whom this ghost should be swapped for, if anyone. `ghosts` is the whole lineup, including
+// `ghost`.
+fn successor_to(ghost: Rival, ghosts: [Rival?], challengers: Newcomers) -> Rival? {
+  claim if result is not none and leads(ghost) {
+    (any each in ghosts { each is some(other) and other != ghost and leads(other) })
+      or (challengers.best_ahead else challengers.best) is some(rival) and leads(rival)
+  }
+
+  claim if challengers.best_ahead is some(rival)
       and leads(rival)
       and (every each in ghosts { each is some(other) and not nearly_leads(other) }) {
     result is not none
   }
 
-  claim if result is not none and ghost.is_close_live() {
-    (live.best else live.best_ahead) is not none
-  }
+  claim result is none or result == challengers.best or result == challengers.best_ahead
 
   another_leads =
     ghosts.any(each => each is some(other) and other != ghost and other.is_just_ahead())
-  challengers = if ghost.is_close_live() { live } else { newcomers }
   successor = try challengers.next(another_leads)
   if successor.is_just_ahead() {
     if not is_one_still_ahead(ghosts) { return successor }

@@ -154,8 +154,18 @@ test "of ghosts that are equally bad, the oldest replay goes" {
   expect choose(lineup_showing(ghosts), ghosts + [rival(4, 1s)], later) == :dismiss(1, visit(4))
 }
 
-test "neither my own replay nor one of a ghost's player is picked" {
-  expect choose(lineup_of(2, [1]), [rival(1, -9s), replay(0, 2s), replay(1, 2s)], later) is none
+test "neither my own replay nor one of a ghost's player gets a free slot" {
+  rivals = [rival(1, -9s), replay(0, 2s), replay(1, 2s)]
+  expect choose(lineup_of(2, [1]), rivals, start) is none
+  expect choose(lineup_of(2, [1]), rivals, later) == :dismiss(0, rivals[2].ghost)
+}
+
+test "a live ghost makes way for its own replay after its stay, and never while it's close" {
+  lineup = lineup_of(Limit(each(1, 3)), [1])
+  own = replay(1, 2s)
+  expect choose(lineup, [rival(1, -5s), own], later) is none
+  expect choose(lineup, [rival(1, -5.001s), own], later - 1ms) is none
+  expect choose(lineup, [rival(1, -5.001s), own], later) == :dismiss(0, own.ghost)
 }
 
 test "a live ghost makes way for a replay only if it's idle, or over 5 seconds off" {
@@ -218,7 +228,13 @@ test "offers are skipped only where they'd change nothing" (
   playing = everyone.filter(each => not each.ghost.is_live())
   now = each(start + 1s, later)
   if not could_use_replay(lineup, live, playing, now) {
-    offer = replay(u64(everyone.size + 1), 2s + 10ms * lead)
+    player = if each(false, true) and live.first() is some(double) {
+      u64(double.ghost.player)
+    } else {
+      u64(everyone.size + 1)
+    }
+
+    offer = replay(player, 2s + 10ms * lead)
     expect choose(lineup, live + playing + [offer], now) == choose(lineup, live + playing, now)
   }
 }

@@ -87,7 +87,8 @@ spec fn is_playback_for(playback: Playback?, slot: Slot) -> Bool {
   }
 }
 
-// A playback of each of these runs that could join the lineup of a viewer at `place`.
+// A playback of each of these runs that could join the lineup of a viewer at `place`, or replace
+// its double there.
 pub fn Replays.offers(
   self,
   lineup: Lineup,
@@ -100,7 +101,7 @@ pub fn Replays.offers(
 
   claim every offer in result {
     kept.has(offer.run)
-      and lineup.would_take(offer.run.player)
+      and (lineup.would_take(offer.run.player) or lineup.shows_double_of(offer.run.ghost()))
       and offer.run.may_start(offer.first, level, place, lineup.min_stay)
       and offer.next == offer.first
       and offer.offered_at == now
@@ -110,7 +111,8 @@ pub fn Replays.offers(
   viewer = Viewpoint.new(level, place)
   var offers = List<Playback>()
   for run in kept {
-    if not lineup.would_take(run.player) or @is_resting(run.id, now) { continue }
+    could_enter = lineup.would_take(run.player) or lineup.shows_double_of(run.ghost())
+    if not could_enter or @is_resting(run.id, now) { continue }
     first = run.start_for(level, viewer, lineup.min_stay) else continue
     if not run.samples[first].is_idle {
       offers.push(Playback { run, first, next: first, offered_at: now })

@@ -5,6 +5,7 @@ import ./levels { LegPlan, Level, LevelPlan, Point }
 import ./lineups { Limit, PlayerId }
 import ./messages { Frame, Join }
 import ./runners { Sighting }
+import ./runs { Capacity }
 import ./samples
 import ./tickets { Ticket }
 
@@ -12,8 +13,8 @@ import ./tickets { Ticket }
 type Game { name: Text, frames: u32 = 0, notices: List<Text> = [] }
 type Scene { broker: Broker, ms: Int, games: List<Game> = [] }
 
-fn Scene.new(level: Level, from: Duration = 0s) -> Scene {
-  Scene { broker: Broker.new(Map.of_pairs([(1, level)]), 5s, 4), ms: from.ms() }
+fn Scene.new(level: Level, from: Duration = 0s, runs_kept: Capacity = 4) -> Scene {
+  Scene { broker: Broker.new(Map.of_pairs([(1, level)]), 5s, runs_kept), ms: from.ms() }
 }
 
 // The name's initial is its player number.
@@ -156,7 +157,8 @@ test "a ghost who stands at the finish makes way for her own replay" {
 // Ann has finished a run at `recorded` units a second. Bob then runs at par, while `runner` goes
 // at `speed` from `x`. Returns his notices, with the runner's name changed to Ann's.
 fn race_beside_replay(runner: Str, limit: Limit, recorded: Int, x: Int, speed: Int) -> List<Text> {
-  var scene = Scene.new(samples.forked_level(), from: -81s)
+  // If the runner finishes, that run pushes out Ann's, whoever they are.
+  var scene = Scene.new(samples.forked_level(), from: -81s, runs_kept: 1)
   _ = scene.join("ann")
   scene.play(-1ms, ms => [low_road((ms + 81_000) * recorded / 1000)])
   scene.broker.leave(Ticket(0))
@@ -174,4 +176,9 @@ test "a person and their replay replace each other just when two people would, i
 ) {
   expect race_beside_replay("ann", max(limit, 1), 50 + Int(recorded), 5 * Int(x), speed)
     == race_beside_replay("cy", 1, 50 + Int(recorded), 5 * Int(x), speed)
+}
+
+test "a replay that's far behind makes way for its player's newer run" {
+  expect race_beside_replay("ann", 3, recorded: 50, x: 0, speed: 400)
+    == ["0: p ann", "10: x replaced", "10.2: p ann", "17.2: x left_level"]
 }
