@@ -182,3 +182,49 @@ test "a replay that's far behind makes way for its player's newer run" {
   expect race_beside_replay("ann", 3, recorded: 50, x: 0, speed: 400)
     == ["0: p ann", "10: x replaced", "10.2: p ann", "17.2: x left_level"]
 }
+
+// A floor, a ledge 100 units above it and a shaft that goes straight down, or just the first two.
+fn floor_and_ledge(has_shaft: Bool) -> Level {
+  ends: [(i32, i32); 4] = [(0, 0), (4000, 0), (4000, 100), (0, -4000)]
+  var legs: List<LegPlan> = [
+    LegPlan { from: 0, to: 1, par_ms: 40_000 },
+    LegPlan { from: 0, to: 2, par_ms: 40_000, via: [Point { x: 50, y: 100 }] },
+  ]
+
+  if has_shaft { legs.push(LegPlan { from: 0, to: 3, par_ms: 40_000 }) }
+  levels.build_all([
+    LevelPlan { id: 1, checkpoints: ends.map(((x, y)) => Point { x, y }), legs },
+  ])[1]
+}
+
+// The height of someone who jumps 80 units every 0.8 seconds.
+fn jumping(ms: Int) -> Int { ms % 800 * (800 - ms % 800) / 2000 }
+
+test "a player who jumps between two close branches has left a distant third" {
+  var scene = Scene.new(floor_and_ledge(has_shaft: true))
+  cy = scene.join("cy", limit: 1)
+  _ = scene.join("dee", limit: 1)
+  bob = scene.join("bob", limit: 1)
+  in_shaft = each(0, 3000)
+  scene.play(30s, ms => [
+    at(0, -200 - ms / 10),
+    at(300 + ms / 10),
+    if ms < in_shaft { at(0, -ms / 10) } else { at((ms - in_shaft) / 10, jumping(ms - in_shaft)) },
+  ])
+
+  expect scene.games[bob].notices == ["0: e cy", "5: x other_branch", "5.2: e dee"]
+  expect scene.games[cy].notices == ["0: e bob", "5: x other_branch"]
+}
+
+test "such a player keeps his ghost if he joins partway, at any point in a jump" {
+  var scene = Scene.new(floor_and_ledge(has_shaft: false))
+  dee = scene.join("dee", limit: 1)
+  bob = scene.join("bob", limit: 1)
+  phase = 10 * each(0..80)
+  scene.play(30s, ms => [at(800 + ms / 10), at(500 + ms / 10, jumping(ms + phase))])
+  for (game, other) in [(bob, "dee"), (dee, "bob")] {
+    expect ["0", "0.2", "0.4", "0.6"].any(
+      time => scene.games[game].notices == ["{time}: e {other}"]
+    )
+  }
+}
