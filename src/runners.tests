@@ -256,3 +256,54 @@ test "pace is by the road that was run, whatever was tried first and wherever th
   runner.advance(level, seen(1, 4000, 0, elapsed_ms), start + 11.05s)
   expect runner.pace() == 1000 * Int(legs[run].par_ms) / elapsed_ms
 }
+
+// Four roads run side by side. Only the ledge is within a jump of the floor.
+table Storey | y: i32 {
+  cellar     | -1000
+  floor      | 0
+  ledge      | 100
+  roof       | 1000
+}
+
+fn Storey.plan(self, par_ms: ParMs = 40_000) -> LegPlan {
+  LegPlan { from: 0, to: 1, par_ms, via: points([(0, @y), (4000, @y)]) }
+}
+
+type JumpFrames = Int where 8 <= it <= 20
+type JumpHeight = Int where 0 <= it <= 200
+
+// Each part of its past is some frames on a road, or else at the fork. With no past, it has just
+// joined.
+test "a runner who keeps jumping stays on its floor and leaves distant roads, whatever its past" (
+  past: List<(Storey?, u8)>,
+  period: JumpFrames,
+  height: JumpHeight,
+  phase: u8,
+) {
+  level = town(Storey.all.map(storey => storey.plan()))
+  earlier = past.flat_map(((storey, frames)) => {
+    List.filled(
+      frames % 40,
+      if storey is some(road) { seen(0, 1500, road.y) } else { seen(0, 0, 0) },
+    )
+  })
+
+  sightings = earlier + List.filled_by(100, frame => {
+    at = (frame + phase) % period
+    seen(0, i32(1500 + 5 * frame), i32(4 * height * at * (period - at) / period / period))
+  })
+
+  var runner = Runner.new(level, sightings[0], start), roads = Set<List<Storey>>()
+  for frame, sighting in sightings {
+    runner.advance(level, sighting, start + 50ms * frame)
+    if frame >= earlier.size + 20 {
+      roads.add(Storey.all.filter(storey => runner.place.along[Int(storey)] is not none))
+    }
+  }
+
+  // Positions can't tell that a runner has left the ledge, if it keeps jumping up to it.
+  was_on_ledge = past.any(((storey, _)) => storey == :ledge)
+  for on in roads {
+    expect on == [:floor] or on == [:floor, :ledge] or (was_on_ledge and on == [:ledge])
+  }
+}
