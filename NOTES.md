@@ -40,11 +40,12 @@ A ghost is either live or a replay, and these hold for both.
 - Gaps are in par time, along the quickest route from one runner to the other. Two runners are on the
   same branch if there is such a route. So someone before a fork can race people on either side.
 - A runner has taken a leg once it's a second of par along it and has been nearest to it for a
-  second. Until then it's on every branch from its checkpoint. It changes leg in the same way.
-- A player who keeps jumping between two close branches has taken neither, and races people on both.
+  second. Until then it's on every branch from its checkpoint that it hasn't left, by README.md's rule
+  for close branches. It changes leg in the same way.
 - Runners who came by different checkpoints aren't rivals until one reaches the next, even side by
   side.
-- A game that joins partway along a leg is on that leg from its first frame.
+- A game that joins partway along a leg is on that leg from its first frame. Until it has taken one,
+  it's on each that it has been nearest to in the last second.
 - Legs out of one checkpoint that are equally near, to within a unit, are taken together. A runner on
   such a stretch races people on any of those legs, and on no other.
 - Pace is par time over actual time, and the latest leg counts for half. It's par until a leg has

@@ -34,9 +34,11 @@ Know these limits before you open it to the public:
   what games report, and by default 16 addresses can fill it.
 - **Names pass unfiltered,** even with control characters, so games should clean them before showing
   them.
-- **Close branches can't be told apart.** Where two are within two jumps' height of each other, a
-  player who keeps jumping gets ghosts from both. They can also get ghosts from any other branch out
-  of that checkpoint, however far off ([REVIEWS.md](REVIEWS.md), bug 2).
+- **Close branches can't always be told apart.** A player has left a branch after a second without
+  being nearest to it. Then, or on joining partway, they're on every branch that they've been nearest
+  to in the last second. So where two are within two jumps' height of each other, a player who keeps
+  jumping may get ghosts from both. The limit is that someone who has spent a whole second nearest to
+  the upper one, even in mid-air, is on that one alone for as long as they jump near it every second.
 
 ## Replays
 Turn them on only once your games know the `p` entrance. One that ignores it has a slot tied up for

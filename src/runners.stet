@@ -2,7 +2,8 @@
 import ./levels { Leg, Level, Par, Place, Point }
 
 // A jump can pass closer to another branch than to the runner's own. So a runner has taken a leg
-// only once it's well along it, and has stayed nearest to it for a while.
+// only once it's well along it, and has stayed nearest to it for a while. It has left one once it
+// has stayed away for as long, and is then on those that it has lately been nearest to.
 const fork_zone = 1s
 const time_to_settle = 1s
 
@@ -18,20 +19,33 @@ pub const par_pace = 1000
 // `checkpoint_ms` is what the run's clock read then.
 pub data Sighting { checkpoint: u16, checkpoint_ms: u32, position: Point }
 
+// Whether a runner seems to be on a leg, or has within the time to settle.
+type Heading = on | lately(until: MonotonicTime) | off
+
+fn Heading.next(self, seems_on: Bool, now: MonotonicTime) -> Heading {
+  match self {
+    _ if seems_on => :on
+    :on => :lately(now + time_to_settle)
+    :lately(until) if now < until => self
+    :lately(_) | :off => :off
+  }
+}
+
 pub type Runner {
   pub readonly place: Place,
   latest: Sighting,
   moved_at: MonotonicTime,
-  taken_leg: Size? = none,   // of those that it's on, the one that it was last nearest to
-  heading: List<Bool> = [],  // for each leg, whether it seems to be on it
-  heading_since: MonotonicTime,
+  taken_leg: Size? = none,       // of those that it's on, the one that it was last nearest to
+  heading: List<Heading>,        // for each leg
+  heading_since: MonotonicTime,  // when that last changed
   measured_pace: Size? = none,
 
   // A game may join far along a branch. So until it has settled, or been seen at a fork or reaching
-  // a checkpoint, it's on whichever legs it seems to be.
+  // a checkpoint, it's on whichever legs it has lately seemed to be.
   is_newcomer: Bool,
 }
   claim @place.checkpoint == @latest.checkpoint
+  claim @heading.size == @place.along.size
 
 pub spec fn Runner.is_on(self, level: Level) -> Bool {
   level.has_place(@place) and if @taken_leg is some(leg) { leg < @place.along.size }
@@ -52,6 +66,7 @@ pub fn Runner.new(
     place: Place { checkpoint: sighting.checkpoint, along: List.filled(legs.size, some(0s)) },
     latest: sighting,
     moved_at: now,
+    heading: List.filled(legs.size, if is_newcomer { Heading.off } else { :on }),
     heading_since: now,
     is_newcomer,
   }
@@ -105,19 +120,19 @@ fn Runner.follow(edit self, legs: [Leg], now: MonotonicTime) {
   fixes = legs.map(leg => nearest_point(leg, @latest.position))
   nearest = fixes.find_min_by(fix => fix.distance) else return
   is_at_fork = fixes.any(fix => fix.ties(fixes[nearest]) and fix.along < fork_zone)
-  heading = fixes.map(fix => is_at_fork or fix.ties(fixes[nearest]))
-  if heading != @heading {
-    @heading = heading
-    @heading_since = now
-  }
+  seems_on = fixes.map(fix => is_at_fork or fix.ties(fixes[nearest]))
+  if seems_on != @heading.map(heading => heading is :on) { @heading_since = now }
+  for leg, edit heading in @heading { heading = heading.next(seems_on[leg], now) }
 
   has_settled = now - @heading_since >= time_to_settle
   was_on = @place.along.map(along => along is not none)
-  is_on = if has_settled or @is_newcomer { @heading } else { was_on }
+  lately_on = @heading.map(heading => heading is not :off)
+  has_left_one = any leg in 0..legs.size { was_on[leg] and not lately_on[leg] }
+  is_on = if has_settled or has_left_one or @is_newcomer { lately_on } else { was_on }
   if has_settled or is_at_fork { @is_newcomer = false }
   taken = nearest_leg(fixes, is_on, @taken_leg else nearest)
   @taken_leg = taken
-  @place.along = measure(fixes, is_on, taken, @place.along)
+  @place.along = measure(fixes, is_on, taken, @place.along, is_at_fork)
 }
 
 // The nearest of the legs that a runner is on. In a tie, it stays on `current`.
@@ -134,17 +149,24 @@ fn nearest_leg(fixes: [Fix], is_on: [Bool], current: Size) -> Size {
 }
 
 // How far a runner is along each leg that it's on. `before` is the answer for its previous frame.
-fn measure(fixes: [Fix], is_on: [Bool], nearest: Size, before: [Duration?]) -> List<Duration?> {
+fn measure(
+  fixes: [Fix],
+  is_on: [Bool],
+  nearest: Size,
+  before: [Duration?],
+  is_at_fork: Bool,
+) -> List<Duration?> {
   proved require nearest < fixes.size, fixes.size == is_on.size == before.size
 
   List.filled_by(fixes.size, leg => {
     if not is_on[leg] { return none }
     if fixes[leg].ties(fixes[nearest]) { return some(fixes[leg].along) }
+    (some(here), some(there)) = (before[leg], before[nearest])
+      else return some(fixes[if is_at_fork { nearest } else { leg }].along)
 
     // It has veered away from this leg, so it gains or loses here what it does on the nearest, as
     // far back as the leg's start.
-    head_start = if (before[leg], before[nearest]) is (some(a), some(b)) { a - b } else { 0s }
-    some(max(fixes[nearest].along + head_start, 0s))
+    some(max(fixes[nearest].along + (here - there), 0s))
   })
 }
 

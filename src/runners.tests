@@ -212,9 +212,12 @@ test "a runner that's first seen anywhere is placed like one that has been there
   var runner = Runner.new(level, seen(0, first.position().0, first.position().1), start)
   expect runner.place == runner_through(level, [first.position()]).place
 
-  // Its first frame may have caught it in a jump, so that one doesn't bind it.
+  // Its first frame may have caught it in a jump, so that one counts for only a second.
+  settled = runner_through(level, [second.position()]).place
   runner.advance(level, seen(0, second.position().0, second.position().1), start + 50ms)
-  expect runner.place == runner_through(level, [second.position()]).place
+  for leg, along in settled.along { expect along is none or runner.place.along[leg] == along }
+  runner.advance(level, seen(0, second.position().0, second.position().1), start + 1.05s)
+  expect runner.place == settled
 }
 
 test "a run at par has par pace, though another leg is as near at its end" {
@@ -306,4 +309,12 @@ test "a runner who keeps jumping stays on its floor and leaves distant roads, wh
   for on in roads {
     expect on == [:floor] or on == [:floor, :ledge] or (was_on_ledge and on == [:ledge])
   }
+}
+
+test "a runner who joins in a jump has its own progress on each close road" {
+  level = town([Storey.floor.plan(), Storey.ledge.plan(par_ms: 84_000)])
+  (first, second) = each((0, 80), (80, 0))
+  var runner = Runner.new(level, seen(0, 1500, i32(first)), start)
+  runner.advance(level, seen(0, 1500, i32(second)), start + 50ms)
+  expect runner.place.along == [some(15s), some(32s)]
 }
