@@ -131,10 +131,13 @@ pub type Broker {
     }
   }
 
-  // Only a review keeps the next pick for a live runner, or stops doing so.
+  // Only a review keeps the next pick for a live runner or a swap's successor, or stops doing so.
   claim every pub method except [review] {
     every ticket, before in old @players {
-      if @players.get(ticket) is some(after) { after.lineup.wants_live == before.lineup.wants_live }
+      if @players.get(ticket) is some(after) {
+        after.lineup.wants_live == before.lineup.wants_live
+          and after.lineup.successor == before.lineup.successor
+      }
     }
   }
 
@@ -541,6 +544,7 @@ spec fn has_only_ended(before: Player, after: Player, now: MonotonicTime) -> Boo
     and after.lineup.owner == before.lineup.owner
     and after.lineup.min_stay == before.lineup.min_stay
     and after.lineup.wants_live == before.lineup.wants_live
+    and after.lineup.successor == before.lineup.successor
     and after.lineup.skipped == before.lineup.skipped
     and after.lineup.slots.size == before.lineup.slots.size
     and after.replays.fits(after.lineup)
@@ -584,6 +588,13 @@ pub fn Broker.review(edit self, now: MonotonicTime) {
   // A close live ghost never exits for a replay's sake.
   claim every ticket, after in @players {
     (old @players).get(ticket) is some(before) and (old self).favors_live(before, after.lineup, now)
+  }
+
+  // A swap brings in the newcomer that it was made for.
+  claim every ticket, after in @players {
+    (old @players).get(ticket) is some(before)
+      and remembers_successor(before.lineup, after.lineup)
+      and (old self).completes_swap(before, after, now)
   }
 
   standings = @standings_by_level(now)
@@ -649,7 +660,7 @@ spec fn Broker.lead_of_replay(self, viewer: Player, playback: Playback) -> Durat
 // minimum stay left.
 spec fn Broker.may_offer(self, viewer: Player, playback: Playback) -> Bool {
   @archive.runs_of(viewer.level).has(playback.run)
-    and viewer.lineup.would_take(playback.run.player)
+    and viewer.lineup.could_have(playback.run.ghost())
     and playback.next == playback.first
     and @lead_of_replay(viewer, playback) is some(lead)
     and 2s <= lead <= 5s
@@ -705,15 +716,57 @@ spec fn Broker.makes_a_race(self, viewer: Player, after: Player, now: MonotonicT
     before.would_take(other.player) and @is_just_ahead(viewer, other, now)
   }
 
+  // This one may be in the lineup already, as a replay.
+  runner_leads = any other: Ghost {
+    before.could_have(other) and @is_just_ahead(viewer, other, now)
+  }
+
   has_offer = any playback: Playback { @may_offer(viewer, playback) }
   had_leader = @has_ghost_within(viewer, 0s, 5s, now)
   has_leader = @has_ghost_within(after, 0s, 5s, now)
   nearly_had_leader = @has_ghost_within(viewer, -1s, 6s, now)
-  needs_swap = picker.is_settled(before, now) and newcomer_leads and not nearly_had_leader
+  needs_swap = picker.is_settled(before, now) and runner_leads and not nearly_had_leader
+  successor_will_do = before.successor is some(ghost)
+    and admits(before, after.lineup, ghost)
+    and @has_ghost_within(after, -1s, 6s, now)
   (if before.has_room() and @has_live_newcomer(viewer, now) { fills_a_slot(before, after.lineup) })
-    and (if before.has_room() and newcomer_leads { has_leader })
-    and (if needs_swap { has_exit(after.lineup) })
-    and (if had_leader and not newcomer_leads and not has_offer { has_leader })
+    and (if before.has_room() and newcomer_leads { has_leader or successor_will_do })
+    and (if needs_swap { has_exit(after.lineup) or fills_a_slot(before, after.lineup) })
+    and (if had_leader and not runner_leads and not has_offer { has_leader })
+}
+
+// A live successor who can be picked gets a free slot, unless no ghost would then be nearly just
+// ahead, and someone else who's just ahead gets it.
+spec fn Broker.completes_swap(self, viewer: Player, after: Player, now: MonotonicTime) -> Bool {
+  before = viewer.lineup
+  if before.has_room()
+      and before.successor is some(ghost)
+      and before.would_take(ghost.player)
+      and @lead_over(viewer, ghost, now) is some(lead) {
+    admits(before, after.lineup, ghost)
+      or (not (-1s < lead <= 6s)
+        and not @has_ghost_within(viewer, -1s, 6s, now)
+        and @has_ghost_within(after, 0s, 5s, now))
+  }
+}
+
+// A swap names a successor, who's remembered for as long as its exit is unanswered.
+spec fn remembers_successor(before: Lineup, after: Lineup) -> Bool {
+  every i, slot in before.slots {
+    if after.slots.get(i) is some(:leaving(_, :replaced)) {
+      if slot is :leaving(_, _) {
+        after.successor == before.successor
+      } else {
+        after.successor is not none
+      }
+    }
+  }
+}
+
+spec fn admits(before: Lineup, after: Lineup, ghost: Ghost) -> Bool {
+  any i, slot in before.slots {
+    slot is :empty and after.slots.get(i) is some(:entering(stay)) and stay.ghost == ghost
+  }
 }
 
 // A close live ghost goes only if a live runner could take its slot, and the next pick is then
@@ -754,6 +807,8 @@ fn revise(edit lineup: Lineup, rivals: [Rival], now: MonotonicTime) {
   claim races_with(old lineup, lineup, rivals, now)
   claim favors_live_among(old lineup, lineup, rivals)
   claim adds_only_from(old lineup, lineup, rivals)
+  claim remembers_successor(old lineup, lineup)
+  claim completes_swap_among(old lineup, lineup, rivals)
 
   change = picker.choose(lineup, rivals, now)
   lineup.end_swap()

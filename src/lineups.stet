@@ -159,9 +159,10 @@ pub fn Lineup.would_take(self, player: PlayerId) -> Bool {
   player != @owner and not @slots.any(slot => slot.holds(player)) and not @skipped.has(player)
 }
 
-// Such a ghost can't take a free slot, but its double can be swapped for it.
-pub fn Lineup.shows_double_of(self, ghost: Ghost) -> Bool {
-  @slots.any(slot => slot is :showing(stay, _) and stay.ghost.is_double_of(ghost))
+// Whether this ghost could enter, either now or in place of its double.
+pub fn Lineup.could_have(self, ghost: Ghost) -> Bool {
+  @would_take(ghost.player)
+    or @slots.any(slot => slot is :showing(stay, _) and stay.ghost.is_double_of(ghost))
 }
 
 // Does nothing unless there's room, and the lineup would take this player.

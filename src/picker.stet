@@ -116,7 +116,8 @@ fn improves_on(rival: Rival, best: Rival?) -> Bool { rival.beats(best else retur
 // `rivals` is everyone on the viewer's branch, including those who are ghosts already.
 pub fn choose(lineup: Lineup, rivals: [Rival], now: MonotonicTime) -> Change? {
   claim if result is some(:admit(ghost)) {
-    lineup.would_take(ghost.player)
+    lineup.has_room()
+      and lineup.would_take(ghost.player)
       and any rival in rivals { rival.ghost == ghost and not rival.is_idle }
   }
 
@@ -129,17 +130,34 @@ pub fn choose(lineup: Lineup, rivals: [Rival], now: MonotonicTime) -> Change? {
   }
 
   // If no ghost is just ahead and someone else is, a free slot goes to a rival who's just ahead.
+  // A swap's successor may have it instead, if that leaves a ghost that's nearly just ahead.
   claim if lineup.has_room()
       and not has_leading_ghost(lineup, rivals)
       and has_leading_newcomer(lineup, rivals, lineup.wants_live) {
-    result is some(:admit(ghost)) and any rival in rivals { rival.ghost == ghost and leads(rival) }
+    result is some(:admit(ghost))
+      and ((any rival in rivals { rival.ghost == ghost and leads(rival) })
+        or (ghost == lineup.successor and nearly_leads_with(ghost, lineup, rivals)))
   }
 
-  // A full lineup makes room for such a rival, unless one of its ghosts is nearly just ahead.
-  claim if needs_swap(lineup, rivals, now) { result is some(:dismiss(_, _)) }
+  // A successor who can be picked is passed over only to get a ghost that's just ahead.
+  claim if lineup.successor is some(successor) and is_owed_slot(successor, lineup, rivals) {
+    result is some(:admit(ghost))
+      and (ghost == successor
+        or (not nearly_leads_with(successor, lineup, rivals)
+          and any rival in rivals { rival.ghost == ghost and leads(rival) }))
+  }
 
-  // A ghost that's just ahead goes only if another ghost or a newcomer is too.
-  claim if result is some(:dismiss(slot, _)) and not has_leading_newcomer(lineup, rivals, false) {
+  // A lineup makes room for a rival who's just ahead, even one whose double it has, unless one of
+  // its ghosts is nearly just ahead.
+  claim if needs_swap(lineup, rivals, now) { result is not none }
+
+  // Swaps come one at a time.
+  claim if result is some(:dismiss(_, some(_))) {
+    every slot in lineup.slots { slot is not :leaving(_, _) }
+  }
+
+  // A ghost that's just ahead goes only if another ghost, a newcomer or a double is too.
+  claim if result is some(:dismiss(slot, _)) and not has_leading_challenger(lineup, rivals) {
     slot < lineup.slots.size
       and lineup.slots[slot] is :showing(stay, _)
       and ((every rival in rivals { rival.ghost != stay.ghost })
@@ -182,26 +200,60 @@ pub fn choose(lineup: Lineup, rivals: [Rival], now: MonotonicTime) -> Change? {
   }
 
   if not is_calm(lineup, now) { return none }
+  found = best_swap(lineup, rivals, ghosts, newcomers, live, now)
+  prove if needs_swap(lineup, rivals, now) { found is not none } by {
+    // With nobody nearly ahead, any ghost could go for a challenger who leads, and one has such a
+    // challenger.
+    prove every each in ghosts {
+      if each is some(ghost) { not nearly_leads(ghost) }
+    }
+
+    prove every i, slot in lineup.slots {
+      slot is :empty or (ghosts[i] is not none and lineup.may_dismiss(i, now))
+    }
+
+    prove any i, each in ghosts {
+      each is some(ghost)
+        and lineup.may_dismiss(i, now)
+        and challengers_to(ghost, rivals, newcomers, live).best_ahead is some(rival)
+        and leads(rival)
+    }
+  }
 
   // A swap only frees a slot. A later call fills it, once the game has acknowledged the exit.
-  var worst: Swap? = none
-  for slot, seated in ghosts {
-    invariant if worst is none {
-      every i in 0..slot {
-        if ghosts[i] is some(ghost) and lineup.may_dismiss(i, now) {
-          successor_to(ghost, ghosts, challengers_to(ghost, rivals, newcomers, live)) is none
-        }
+  swap = try found
+  :dismiss(swap.slot, swap.successor.ghost)
+}
+
+data Swap { slot: Size, ghost: Rival, successor: Rival }
+
+// The worst of the ghosts that should be swapped. `ghosts` has an entry for each slot.
+fn best_swap(
+  lineup: Lineup,
+  rivals: [Rival],
+  ghosts: [Rival?],
+  newcomers: Newcomers,
+  live: Newcomers,
+  now: MonotonicTime,
+) -> Swap? {
+  proved require ghosts.size == lineup.slots.size
+
+  claim if result is some(swap) {
+    swap.slot < ghosts.size
+      and ghosts[swap.slot] == swap.ghost
+      and lineup.may_dismiss(swap.slot, now)
+      and swap.successor
+        == successor_to(swap.ghost, ghosts, challengers_to(swap.ghost, rivals, newcomers, live))
+  } else {
+    every i, each in ghosts {
+      if each is some(ghost) and lineup.may_dismiss(i, now) {
+        successor_to(ghost, ghosts, challengers_to(ghost, rivals, newcomers, live)) is none
       }
     }
+  }
 
-    invariant if worst is some(swap) {
-      swap.slot < slot
-        and ghosts[swap.slot] == swap.ghost
-        and lineup.may_dismiss(swap.slot, now)
-        and successor_to(swap.ghost, ghosts, challengers_to(swap.ghost, rivals, newcomers, live))
-          == swap.successor
-    }
-
+  var worst: Swap? = none
+  for slot, seated in ghosts {
     ghost = seated else continue
     if not lineup.may_dismiss(slot, now) { continue }
     if worst is some(other) and not is_worse(ghost, other.ghost) { continue }
@@ -210,18 +262,8 @@ pub fn choose(lineup: Lineup, rivals: [Rival], now: MonotonicTime) -> Change? {
     worst = Swap { slot, ghost, successor }
   }
 
-  // If a swap is needed, the loop has found one.
-  prove if needs_swap(lineup, rivals, now) { worst is not none } by {
-    // With nobody nearly ahead, any ghost could go, unless it's close and live and only a replay
-    // leads.
-    prove every each in ghosts { each is some(ghost) and not nearly_leads(ghost) }
-  }
-
-  swap = try worst
-  :dismiss(swap.slot, swap.successor.ghost)
+  worst
 }
-
-data Swap { slot: Size, ghost: Rival, successor: Rival }
 
 // The newcomer that the last swap was made for, if it can still be picked.
 fn waiting_successor(lineup: Lineup, rivals: [Rival], only_live: Bool) -> Rival? {
@@ -263,22 +305,59 @@ pub spec fn has_leading_ghost(lineup: Lineup, rivals: [Rival]) -> Bool {
   any slot in lineup.slots { is_leading(slot, rivals) }
 }
 
+pub spec fn has_nearly_leading_ghost(lineup: Lineup, rivals: [Rival]) -> Bool {
+  any rival in rivals { lineup.keeps(rival.ghost) and nearly_leads(rival) }
+}
+
 pub spec fn has_leading_newcomer(lineup: Lineup, rivals: [Rival], only_live: Bool) -> Bool {
   any rival in rivals { leads(rival) and could_enter(rival, lineup, only_live) }
 }
 
-// Every slot has a ghost that has had its minimum stay, and the pause after an entrance is over.
+pub spec fn has_leading_challenger(lineup: Lineup, rivals: [Rival]) -> Bool {
+  any rival in rivals { leads(rival) and lineup.could_have(rival.ghost) }
+}
+
+// A ghost that's listed twice is as far ahead both times.
+pub spec fn agree(rivals: [Rival]) -> Bool {
+  every a in rivals {
+    every b in rivals {
+      a.ghost != b.ghost or (leads(a) == leads(b) and nearly_leads(a) == nearly_leads(b))
+    }
+  }
+}
+
+pub spec fn is_owed_slot(successor: Ghost, lineup: Lineup, rivals: [Rival]) -> Bool {
+  lineup.has_room() and agree(rivals) and any rival in rivals {
+    rival.ghost == successor and could_enter(rival, lineup, lineup.wants_live)
+  }
+}
+
+// Whether some ghost would be nearly just ahead, if the lineup took this one.
+pub spec fn nearly_leads_with(ghost: Ghost, lineup: Lineup, rivals: [Rival]) -> Bool {
+  any rival in rivals {
+    nearly_leads(rival) and (rival.ghost == ghost or lineup.keeps(rival.ghost))
+  }
+}
+
+// Every ghost has had its minimum stay, and the pause after an entrance is over.
 pub spec fn is_settled(lineup: Lineup, now: MonotonicTime) -> Bool {
   lineup.slots.size > 0 and every slot in lineup.slots {
-    slot is :showing(_, since) and now - since >= lineup.min_stay and now - since >= 2s
+    slot is :empty
+      or (slot is :showing(_, since) and now - since >= lineup.min_stay and now - since >= 2s)
   }
 }
 
 pub spec fn needs_swap(lineup: Lineup, rivals: [Rival], now: MonotonicTime) -> Bool {
   only_live = every slot in lineup.slots { holds_close_live(slot, rivals) }
+  has_leading_double = any slot in lineup.slots {
+    slot is :showing(stay, _)
+      and not holds_close_live(slot, rivals)
+      and any rival in rivals { leads(rival) and rival.ghost.is_double_of(stay.ghost) }
+  }
+
   is_settled(lineup, now)
-    and has_leading_newcomer(lineup, rivals, only_live)
-    and every rival in rivals { not (lineup.keeps(rival.ghost) and nearly_leads(rival)) }
+    and (has_leading_newcomer(lineup, rivals, only_live) or has_leading_double)
+    and not has_nearly_leading_ghost(lineup, rivals)
 }
 
 // It's none if no ghost is staying in the slot, or if the ghost is on another branch.
@@ -314,6 +393,12 @@ fn challengers_to(
   newcomers: Newcomers,
   live: Newcomers,
 ) -> Newcomers {
+  claim if ghost.is_close_live() {
+    result == live
+  } else {
+    adds_doubles(result, newcomers, ghost, rivals)
+  }
+
   if ghost.is_close_live() { return live }
   var found = newcomers
   for rival in rivals {
@@ -323,6 +408,20 @@ fn challengers_to(
   }
 
   found
+}
+
+spec fn adds_doubles(
+  found: Newcomers,
+  newcomers: Newcomers,
+  ghost: Rival,
+  rivals: [Rival],
+) -> Bool {
+  if any rival in rivals { leads(rival) and rival.ghost.is_double_of(ghost.ghost) } {
+    found.best_ahead is some(best) and (leads(best) or best == newcomers.best_ahead)
+  } else {
+    found.best_ahead == newcomers.best_ahead
+      and (found.best == newcomers.best or found.best is some(best) and not leads(best))
+  }
 }
 
 // Whom this ghost should be swapped for, if anyone. `ghosts` is the whole lineup, including
@@ -335,7 +434,9 @@ fn successor_to(ghost: Rival, ghosts: [Rival?], challengers: Newcomers) -> Rival
 
   claim if challengers.best_ahead is some(rival)
       and leads(rival)
-      and (every each in ghosts { each is some(other) and not nearly_leads(other) }) {
+      and (every each in ghosts {
+        if each is some(other) { not nearly_leads(other) }
+      }) {
     result is not none
   }
 

@@ -101,7 +101,7 @@ pub fn Replays.offers(
 
   claim every offer in result {
     kept.has(offer.run)
-      and (lineup.would_take(offer.run.player) or lineup.shows_double_of(offer.run.ghost()))
+      and lineup.could_have(offer.run.ghost())
       and offer.run.may_start(offer.first, level, place, lineup.min_stay)
       and offer.next == offer.first
       and offer.offered_at == now
@@ -111,8 +111,7 @@ pub fn Replays.offers(
   viewer = Viewpoint.new(level, place)
   var offers = List<Playback>()
   for run in kept {
-    could_enter = lineup.would_take(run.player) or lineup.shows_double_of(run.ghost())
-    if not could_enter or @is_resting(run.id, now) { continue }
+    if not lineup.could_have(run.ghost()) or @is_resting(run.id, now) { continue }
     first = run.start_for(level, viewer, lineup.min_stay) else continue
     if not run.samples[first].is_idle {
       offers.push(Playback { run, first, next: first, offered_at: now })
@@ -192,6 +191,7 @@ pub spec fn Replays.has_only_ended(
   after.owner == before.owner
     and after.min_stay == before.min_stay
     and after.wants_live == before.wants_live
+    and after.successor == before.successor
     and after.skipped == before.skipped
     and after.slots.size == before.slots.size == @playing.size == earlier.playing.size
     and every i, slot in before.slots {

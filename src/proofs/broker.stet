@@ -80,7 +80,7 @@ spec fn Broker.are_rivals(
   (every rival in rivals {
     if rival.ghost.is_live() {
       @lead_over(viewer, rival.ghost, now) == lead_of(rival)
-    } else if viewer.lineup.would_take(rival.ghost.player) {
+    } else if viewer.lineup.could_have(rival.ghost) {
       picker.leads(rival) and any offer in offers { offer.run.ghost() == rival.ghost }
     } else {
       any each in viewer.replays.playing {
@@ -176,18 +176,28 @@ spec fn is_fair_pick(before: Lineup, after: Lineup, now: MonotonicTime) -> Bool 
 // The same as `makes_a_race`, in terms of the list that the picker is given.
 spec fn races_with(before: Lineup, after: Lineup, rivals: [Rival], now: MonotonicTime) -> Bool {
   has_newcomer = any rival in rivals { not rival.is_idle and before.would_take(rival.ghost.player) }
-  newcomer_leads = picker.has_leading_newcomer(before, rivals, false)
+  challenger_leads = picker.has_leading_challenger(before, rivals)
   wanted_leads = picker.has_leading_newcomer(before, rivals, before.wants_live)
   had_leader = picker.has_leading_ghost(before, rivals)
   has_leader = picker.has_leading_ghost(after, rivals)
-  is_consistent = every a in rivals {
-    every b in rivals { a.ghost != b.ghost or picker.leads(a) == picker.leads(b) }
-  }
-
+  successor_will_do = before.successor is some(ghost)
+    and admits(before, after, ghost)
+    and picker.has_nearly_leading_ghost(after, rivals)
   (if before.has_room() and has_newcomer { fills_a_slot(before, after) })
-    and (if before.has_room() and wanted_leads { has_leader })
-    and (if picker.needs_swap(before, rivals, now) { has_exit(after) })
-    and (if is_consistent and had_leader and not newcomer_leads { has_leader })
+    and (if before.has_room() and wanted_leads { has_leader or successor_will_do })
+    and (if picker.needs_swap(before, rivals, now) {
+      has_exit(after) or fills_a_slot(before, after)
+    })
+    and (if picker.agree(rivals) and had_leader and not challenger_leads { has_leader })
+}
+
+// The same as `completes_swap`, in terms of that list, and for a replay too.
+spec fn completes_swap_among(before: Lineup, after: Lineup, rivals: [Rival]) -> Bool {
+  if before.successor is some(ghost) and picker.is_owed_slot(ghost, before, rivals) {
+    admits(before, after, ghost)
+      or (not picker.nearly_leads_with(ghost, before, rivals)
+        and picker.has_leading_ghost(after, rivals))
+  }
 }
 
 // What's known once the picker has had these rivals, and the replays have followed the lineup.
@@ -221,11 +231,14 @@ proof fn review_with_rivals(
 ) {
   require broker.is_revised(viewer, after, rivals, offers, now)
   require races_with(viewer.lineup, after.lineup, rivals, now),
-    favors_live_among(viewer.lineup, after.lineup, rivals)
+    favors_live_among(viewer.lineup, after.lineup, rivals),
+    remembers_successor(viewer.lineup, after.lineup),
+    completes_swap_among(viewer.lineup, after.lineup, rivals)
   claim broker.is_reviewed(viewer, after, now)
 
   stays_placed(broker, viewer, after, rivals, offers, now)
   race_with_rivals(broker, viewer, after, rivals, offers, now)
+  swap_with_rivals(broker, viewer, after, rivals, offers, now)
 }
 
 proof fn stays_placed(
@@ -273,9 +286,42 @@ proof fn race_with_rivals(
     picker.has_leading_ghost(viewer.lineup, rivals)
   }
 
-  prove every a in rivals {
-    every b in rivals { a.ghost != b.ghost or picker.leads(a) == picker.leads(b) }
+  prove picker.agree(rivals)
+  if picker.has_nearly_leading_ghost(after.lineup, rivals) {
+    keeps_near_leader(broker, viewer, after, rivals, offers, now)
   }
+}
+
+proof fn keeps_near_leader(
+  broker: Broker,
+  viewer: Player,
+  after: Player,
+  rivals: [Rival],
+  offers: [Playback],
+  now: MonotonicTime,
+) {
+  require broker.is_revised(viewer, after, rivals, offers, now)
+  require picker.has_nearly_leading_ghost(after.lineup, rivals)
+  claim broker.has_ghost_within(after, -1s, 6s, now)
+}
+
+proof fn swap_with_rivals(
+  broker: Broker,
+  viewer: Player,
+  after: Player,
+  rivals: [Rival],
+  offers: [Playback],
+  now: MonotonicTime,
+) {
+  require broker.is_revised(viewer, after, rivals, offers, now)
+  require completes_swap_among(viewer.lineup, after.lineup, rivals)
+  claim broker.completes_swap(viewer, after, now)
+
+  if picker.has_leading_ghost(after.lineup, rivals) {
+    keeps_leader(broker, viewer, after, rivals, offers, now)
+  }
+
+  prove picker.agree(rivals)
 }
 
 spec fn Broker.is_reviewed(self, before: Player, after: Player, now: MonotonicTime) -> Bool {
@@ -286,6 +332,8 @@ spec fn Broker.is_reviewed(self, before: Player, after: Player, now: MonotonicTi
     and @adds_only_rivals(before, after, now)
     and @makes_a_race(before, after, now)
     and @favors_live(before, after.lineup, now)
+    and remembers_successor(before.lineup, after.lineup)
+    and @completes_swap(before, after, now)
 }
 
 spec fn lists_viewer(watchers: Map<Ticket, List<Ticket>>, viewer: Ticket, slots: [Slot]) -> Bool {
