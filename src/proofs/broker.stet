@@ -286,6 +286,12 @@ proof fn race_with_rivals(
     picker.has_leading_ghost(viewer.lineup, rivals)
   }
 
+  prove every other: Ghost {
+    if viewer.lineup.would_take(other.player) and broker.is_just_ahead(viewer, other, now) {
+      picker.has_leading_newcomer(viewer.lineup, rivals, viewer.lineup.wants_live)
+    }
+  }
+
   prove picker.agree(rivals)
   if picker.has_nearly_leading_ghost(after.lineup, rivals) {
     keeps_near_leader(broker, viewer, after, rivals, offers, now)
