@@ -45,19 +45,19 @@ Turn them on only once your games know the `p` entrance. One that ignores it has
 5 seconds by each replay that it's offered. The broker can't tell a real run from a made-up one, and
 replays either.
 
-**Memory.** A recorded frame takes up to about 280 bytes, plus 40 for each extra leg out of its
-checkpoint. That's 0.2 MB for a run of 40 seconds at 20 frames a second, and 5 MB for the longest, of
+**Memory.** A recorded frame takes up to about 310 bytes, plus 40 for each extra leg out of its
+checkpoint. That's 0.25 MB for a run of 40 seconds at 20 frames a second, and 5.6 MB for the longest, of
 5 minutes at 60. Allow for `replays × levels + 130` runs: those that are kept, 64 that are being
 recorded, and the worth of 66 that are still in a lineup after their level has dropped them. With
-`--replays 32` and the longest runs, that's 650 MB, plus 160 MB for each level. Recording 64 such runs
-and then playing 32 of them to 1000 games took 230 MB.
+`--replays 32` and the longest runs, that's 730 MB, plus 180 MB for each level. Recording 64 such runs
+and then playing 32 of them to 1000 games took 240 MB.
 
 That covers games that never answer an entrance, too. A replay's is withdrawn after 5 seconds, so a
 game can hold a dropped run only for that long, plus the time that it takes to play.
 
 **Speed.** With 1000 games in one level, each showing 8 replays of 5-minute runs at 20 frames a second,
 every frame that was timed came within 45 ms. At 60 a second it didn't fall behind, but it missed the
-50 ms target: the worst were 80 to 145 ms late, over several runs. slow/longest_runs.sh measures that.
+50 ms target: the worst were 60 to 145 ms late, over several runs. slow/longest_runs.sh measures that.
 
 **Made-up runs.** No run is declined for its frames. Instead, the search for where a viewer's replay
 starts stops after 200 steps, and takes the earliest start that it has found, if any. The longest plain
@@ -127,15 +127,19 @@ Skips:
 Picking, at each review. These rules go by the branches and gaps that the broker has measured, and
 **the measuring isn't proved, and can be wrong**: see "Close branches" above. "Just ahead" is by up to
 5 seconds. An available runner is another player who's live, moving and on the viewer's branch, and is
-neither skipped nor already in the lineup.
+neither skipped nor already in the lineup. A *successor* is the newcomer that a swap was made for.
 - A new ghost is on the viewer's level and branch, and isn't idle. If it's a replay, it starts 2 to 5
   seconds ahead, with at least the minimum stay left.
 - If there's a free slot and an available runner, a slot is filled. If such a runner is just ahead, the
-  lineup then has a ghost that's just ahead.
+  lineup then has a ghost that's just ahead, or within a second of that if a successor took the slot.
 - A full lineup gives an exit to make room for an available runner who's just ahead, if no ghost is
-  within a second of being just ahead, and each has had its minimum stay and at least 2 seconds.
-- No pick takes away a lineup's last ghost that's just ahead, unless an available runner or a replay
-  could be just ahead in its place.
+  within a second of being just ahead, and each has had its minimum stay and at least 2 seconds. So it
+  does if that runner's own replay is in the lineup. With a free slot, it then gives an exit or fills one.
+- No pick takes away a lineup's last ghost that's just ahead, unless a live runner or a replay could be
+  just ahead in its place.
+- A lineup remembers a successor until the swap's exit has been answered. One who's an available runner
+  gets a free slot, unless no ghost would then be within a second of being just ahead, and one that's
+  just ahead gets it.
 - A live ghost that's moving, on the viewer's branch and within 5 seconds is swapped out only if
   there's an available runner. The next pick is then live, if there still is one.
 
@@ -156,6 +160,8 @@ listed under "What's checked at run time". Nothing is proved about its time or m
   paces are compared with a map, on a level whose legs overlap.
 - The rest of the picking: which rival is best, when a better one earns a swap, dropping a ghost on
   another branch, and the reason that the picker gives for an exit.
+- That the right newcomer is named as a successor, and that one that's a replay gets its slot.
+- That a person and their replay replace each other just when two different people would.
 - That later reviews give other games the same ghosts, whatever one game has skipped.
 - When a run begins and is abandoned, and which runs a level keeps.
 - That a run is offered whenever it should be, from its first frame that's far enough ahead, and not

@@ -1,5 +1,7 @@
 # Reviews
 
+Bugs 1 to 4 have since been fixed. Bug 5 is still open.
+
 ## 2027-01-08, of b75eb6c
 I ran the built broker over UDP, and tried:
 - The ticket's cases 1, 2, 3, 5, 6 and 7 (6 covers the skip of case 4), an early skip, and a skip that's
