@@ -1,10 +1,8 @@
 import random
-import ./levels { Point }
 import ./lineups { Limit, PlayerId }
-import ./runners { Sighting }
-import ./samples
+import ./sample_ghosts { lineup_showing, replay, replay_of, rival, visit }
+import ./samples { frame_at, start }
 
-const start = MonotonicTime.distant_past()
 const ann = Ticket(1)
 const bob = Ticket(2)
 
@@ -17,18 +15,13 @@ fn join_as(player: u64, limit: Limit, level: LevelId = 1) -> Join {
   Join { nonce: 0, player: PlayerId(player), level, limit, name: "p{player}" }
 }
 
-fn frame(number: u32, x: i32, y: i32 = 0, checkpoint: u16 = 0) -> Frame {
-  sighting = Sighting { checkpoint, checkpoint_ms: 0, position: Point { x, y } }
-  Frame { number, sighting, pose: [7] }
-}
-
 // Ann has one slot, and Bob has none.
 fn ann_and_bob(bobs_join: Join = join_as(2, 0)) -> Broker {
   var broker = new_broker()
   broker.join(ann, join_as(1, 1))
   broker.join(bob, bobs_join)
-  _ = broker.publish(ann, frame(1, 100), start)
-  _ = broker.publish(bob, frame(1, 200), start)
+  _ = broker.publish(ann, frame_at(1, 100), start)
+  _ = broker.publish(bob, frame_at(1, 200), start)
   broker.review(start)
   broker
 }
@@ -43,12 +36,12 @@ test "an entrance is repeated, and frames are held back, until it's acknowledged
   var broker = ann_and_bob()
   broker.review(start + 1s)
   expect broker.notices() == [Outgoing { to: ann, reply: :entrance(0, 1, "p2") }]
-  expect broker.publish(bob, frame(2, 210), start + 1s).is_empty()
+  expect broker.publish(bob, frame_at(2, 210), start + 1s).is_empty()
 
   broker.confirm_entrance(ann, 1, start + 1s)
   expect broker.notices().is_empty()
-  expect broker.publish(bob, frame(3, 220), start + 1s)
-    == [Outgoing { to: ann, reply: :ghost_frame(0, 1, frame(3, 220)) }]
+  expect broker.publish(bob, frame_at(3, 220), start + 1s)
+    == [Outgoing { to: ann, reply: :ghost_frame(0, 1, frame_at(3, 220)) }]
 }
 
 test "one game's acknowledgment does nothing to another's appearance with that number" {
@@ -65,10 +58,10 @@ test "one game's acknowledgment does nothing to another's appearance with that n
 
 test "a frame that's repeated or overtaken is dropped, and doesn't move its runner" {
   var broker = ann_watching_bob()
-  expect broker.publish(bob, frame(9, 290), start).size == 1
-  expect broker.publish(bob, frame(each(0, 8, 9), 280), start).is_empty()
+  expect broker.publish(bob, frame_at(9, 290), start).size == 1
+  expect broker.publish(bob, frame_at(each(0, 8, 9), 280), start).is_empty()
   expect broker.players[bob].runner?.place.progress() == 2.9s
-  expect broker.publish(bob, frame(10, 300), start).size == 1
+  expect broker.publish(bob, frame_at(10, 300), start).size == 1
 }
 
 test "there are no ghosts from another level, or from my own other visit" {
@@ -81,7 +74,7 @@ test "a nearer runner on the other branch is passed over for one on mine" {
   for (player, x, y) in runners {
     broker.join(Ticket(player), join_as(player, if player == 1 { 2 } else { 0 }))
     for number in u32(1)..=2 {
-      _ = broker.publish(Ticket(player), frame(number, x, y, checkpoint: 1), start + 1s * number)
+      _ = broker.publish(Ticket(player), frame_at(number, x, y, checkpoint: 1), start + 1s * number)
     }
   }
 
@@ -94,7 +87,7 @@ test "games that join partway through a run get no ghosts from the other branch"
   runners: [(u64, i32, i32); 3] = [(1, 2000, 0), (2, 1550, 500), (3, 2200, 0)]
   for (player, x, y) in runners {
     broker.join(Ticket(player), join_as(player, if player == 1 { 2 } else { 0 }))
-    _ = broker.publish(Ticket(player), frame(1, x, y, checkpoint: 1), start)
+    _ = broker.publish(Ticket(player), frame_at(1, x, y, checkpoint: 1), start)
   }
 
   for _ in 0..2 { broker.review(start) }
@@ -112,10 +105,10 @@ test "a ghost that leaves the level gets its exit at once" {
 test "a ticket that's used again gets a second exit, while its first is unacknowledged" {
   var broker = new_broker()
   broker.join(ann, join_as(1, 2))
-  _ = broker.publish(ann, frame(1, 100), start)
+  _ = broker.publish(ann, frame_at(1, 100), start)
   for player in [u64(2), 3] {
     broker.join(bob, join_as(player, 0))
-    _ = broker.publish(bob, frame(1, 200), start)
+    _ = broker.publish(bob, frame_at(1, 200), start)
     broker.review(start)
     broker.leave(bob)
   }
@@ -129,22 +122,22 @@ test "a ticket that's used again gets a second exit, while its first is unacknow
 test "a watcher who leaves gets no more frames" {
   var broker = ann_watching_bob()
   broker.leave(ann)
-  expect broker.publish(bob, frame(2, 210), start).is_empty()
+  expect broker.publish(bob, frame_at(2, 210), start).is_empty()
 }
 
 test "a ghost that takes the other branch has its minimum stay, and no frames after its exit" {
   var broker = ann_watching_bob()
   for number in u32(2)..5 {
     now = start + 1s * number
-    _ = broker.publish(ann, frame(number, 1500 + i32(number), checkpoint: 1), now)
-    expect broker.publish(bob, frame(number, 1500 + i32(number), 500, checkpoint: 1), now).size == 1
+    _ = broker.publish(ann, frame_at(number, 1500 + number, checkpoint: 1), now)
+    expect broker.publish(bob, frame_at(number, 1500 + number, 500, checkpoint: 1), now).size == 1
     broker.review(now)
     expect broker.notices().is_empty()
   }
 
   broker.review(start + 5s)
   expect broker.notices() == [Outgoing { to: ann, reply: :exit(0, 1, :other_branch) }]
-  expect broker.publish(bob, frame(5, 1600, 500, checkpoint: 1), start + 5s).is_empty()
+  expect broker.publish(bob, frame_at(5, 1600, 500, checkpoint: 1), start + 5s).is_empty()
 
   broker.confirm_exit(ann, 1)
   broker.review(start + 5.2s)
@@ -154,7 +147,7 @@ test "a ghost that takes the other branch has its minimum stay, and no frames af
 test "an unknown level or checkpoint is refused" {
   var broker = ann_watching_bob()
   expect broker.join(Ticket(3), join_as(3, 1, level: 3)) fails :unknown_level
-  expect broker.publish(bob, frame(2, 210, checkpoint: 5), start) fails :unknown_checkpoint
+  expect broker.publish(bob, frame_at(2, 210, checkpoint: 5), start) fails :unknown_checkpoint
 }
 
 test "a ticket that's used again has each frame forwarded once" {
@@ -166,8 +159,8 @@ test "a ticket that's used again has each frame forwarded once" {
   broker.enter(2, 3, start)
   broker.review(start)
   broker.confirm_entrance(ann, 2, start)
-  expect broker.publish(bob, frame(2, 210), start)
-    == [Outgoing { to: ann, reply: :ghost_frame(1, 2, frame(2, 210)) }]
+  expect broker.publish(bob, frame_at(2, 210), start)
+    == [Outgoing { to: ann, reply: :ghost_frame(1, 2, frame_at(2, 210)) }]
 }
 
 // There are few of each, so that tickets are used again and players meet their other visits.
@@ -186,7 +179,7 @@ data Seat { viewer: Ticket, slot: Int, appearance: u64, ghost: Ticket }
 // A game's name is its ticket.
 fn Broker.enter(edit self, ticket: u64, player: u64, now: MonotonicTime) {
   @join(Ticket(ticket), Join { ..join_as(player, 2), name: "{ticket}" })
-  _ = @publish(Ticket(ticket), frame(1, 100), now)
+  _ = @publish(Ticket(ticket), frame_at(1, 100), now)
 }
 
 test "each frame goes once to each game that's showing it, and each notice is sent once" (
@@ -207,7 +200,7 @@ test "each frame goes once to each game that's showing it, and each notice is se
         seats.retain(seat => seat.viewer != Ticket(ticket))
       }
       :publish(ticket, number, x) => if latest.get(Ticket(ticket)) is some(last) {
-        sent = frame(last + u32(number), 10 * i32(x))
+        sent = frame_at(last + u32(number), 10 * Int(x))
         copies = broker.publish(Ticket(ticket), sent, now)
         latest[Ticket(ticket)] = sent.number
         viewers = seats.filter(seat => number > 0 and seat.ghost == Ticket(ticket))
@@ -256,16 +249,6 @@ fn scatter(ghosts: [Ghost], edit rng: random.Rng) -> List<Rival> {
   })
 }
 
-fn lineup_showing(ghosts: [Ghost], limit: Limit) -> Lineup {
-  var lineup = Lineup.new(PlayerId(99), limit, 5s)
-  for index, ghost in ghosts {
-    lineup.admit(ghost)
-    lineup.confirm_entrance(u64(index + 1), start)
-  }
-
-  lineup
-}
-
 fn next_entrance(take lineup: Lineup, rivals: [Rival]) -> Ghost? {
   revise(edit lineup, rivals, start + 6s)
   for slot in lineup.slots {
@@ -277,13 +260,14 @@ fn next_entrance(take lineup: Lineup, rivals: [Rival]) -> Ghost? {
 
 test "a swap brings in the one that it was made for, however the runners then move" (seed: u64) {
   var rng = random.new(seed)
-  everyone = List.filled_by(6, i => Ghost {
-    player: PlayerId(u64(i)),
-    source: if rng.below(3) == 0 { :replay(u64(i)) } else { :live(Ticket(u64(i))) },
+  everyone = List.filled_by(6, i => if rng.below(3) == 0 {
+    replay_of(u64(i + 1))
+  } else {
+    visit(u64(i + 1))
   })
 
   limit = Limit(1 + rng.below(3))
-  var lineup = lineup_showing(everyone[..limit], limit)
+  var lineup = lineup_showing(limit, everyone[..limit])
   at_swap = scatter(everyone, edit rng)
   revise(edit lineup, at_swap, start + 5s)
   some(:leaving(gone, :replaced)) =
@@ -299,54 +283,44 @@ test "a swap brings in the one that it was made for, however the runners then mo
   }
 
   lineup.confirm_exit(gone.number)
-  meant = next_entrance(lineup, at_swap.filter(rival => rival.ghost != gone.ghost))
+  meant = next_entrance(lineup, at_swap.filter(each => each.ghost != gone.ghost))
   staying = everyone[..limit].filter(ghost => ghost != gone.ghost)
   moved = scatter(everyone, edit rng)
-  shown = moved.filter(rival => staying.has(rival.ghost))
-  var free = moved.filter(rival => not rival.is_idle and not staying.has(rival.ghost))
-  if lineup.wants_live and free.any(rival => rival.ghost.is_live()) {
-    free.retain(rival => rival.ghost.is_live())
+  shown = moved.filter(each => staying.has(each.ghost))
+  var free = moved.filter(each => not each.is_idle and not staying.has(each.ghost))
+  if lineup.wants_live and free.any(each => each.ghost.is_live()) {
+    free.retain(each => each.ghost.is_live())
   }
 
-  newcomer = free.filter(rival => rival.ghost == meant)
-  loses_leader = free.any(rival => 0s < rival.gap <= 5s)
-    and not (shown + newcomer).any(rival => not rival.is_idle and -1s < rival.gap <= 6s)
+  newcomer = free.filter(each => each.ghost == meant)
+  loses_leader = free.any(each => 0s < each.gap <= 5s)
+    and not (shown + newcomer).any(each => not each.is_idle and -1s < each.gap <= 6s)
   if newcomer.is_empty() or loses_leader {
     expect next_entrance(lineup, moved)
-      == next_entrance(lineup_showing(staying, limit), shown + free)
+      == next_entrance(lineup_showing(limit, staying), shown + free)
   } else {
     expect next_entrance(lineup, moved) == meant
   }
 }
 
 test "a successor who missed their pick has no claim on a later one" {
-  everyone = [u64(1), 2, 3].map(id => Ghost { player: PlayerId(id), source: :live(Ticket(id)) })
-  rivals =
-    List.filled_by(3, i => Rival { ghost: everyone[i], gap: [-9s, 4s, 1s][i], pace_difference: 0 })
-  var lineup = lineup_showing(everyone[..1], 1)
+  rivals = [rival(1, -9s), rival(2, 4s), rival(3, 1s)]
+  var lineup = lineup_showing(1, [visit(1)])
   revise(edit lineup, rivals[..2], start + 5s)
   lineup.confirm_exit(1)
-  expect next_entrance(lineup, rivals) == everyone[1]
+  expect next_entrance(lineup, rivals) == visit(2)
   revise(edit lineup, [], start + 5.2s)
-  expect next_entrance(lineup, rivals) == everyone[2]
+  expect next_entrance(lineup, rivals) == visit(3)
 }
 
 test "a double waits for the exit to be answered, while someone else takes a free slot" {
-  everyone = [u64(1), 2, 3].map(id => Ghost { player: PlayerId(id), source: :live(Ticket(id)) })
-  rivals =
-    List.filled_by(3, i => Rival { ghost: everyone[i], gap: [4s, 1s, 2s][i], pace_difference: 0 })
-  replay = Rival {
-    ghost: Ghost { ..everyone[0], source: :replay(1) },
-    gap: -9s,
-    pace_difference: 0,
-  }
-
-  var lineup = lineup_showing([replay.ghost], 2)
-  revise(edit lineup, [rivals[0], replay], start + 5s)
+  rivals = [rival(1, 4s), rival(2, 1s), rival(3, 2s)]
+  var lineup = lineup_showing(2, [replay_of(1)])
+  revise(edit lineup, [rivals[0], replay(1, -9s)], start + 5s)
   expect next_entrance(lineup, rivals[..1]) is none
   revise(edit lineup, rivals, start + 5.2s)
   lineup.confirm_entrance(2, start + 5.2s)
   expect lineup.slots[1].holds(PlayerId(2))
   lineup.confirm_exit(1)
-  expect next_entrance(lineup, rivals) == everyone[0]
+  expect next_entrance(lineup, rivals) == visit(1)
 }

@@ -1,47 +1,43 @@
-import ./samples { forked_level, high_road, low_road, place_on }
-
-fn at(checkpoint: Size, leg: Size?, along: Duration) -> Place {
-  place_on(forked_level(), checkpoint, leg, along)
-}
+import ./samples { forked_level, high_road, low_road, place_at, place_on }
 
 fn gap(me: Place, rival: Place) -> Duration? { forked_level().gap(me, rival) }
 
 test "a gap is measured along the route, across checkpoints" {
-  expect gap(at(0, 0, 2s), at(0, 0, 5s)) == 3s
-  expect gap(at(0, 0, 5s), at(0, 0, 2s)) == -3s
-  expect gap(at(0, 0, 9s), at(1, high_road, 1s)) == 2s
-  expect gap(at(3, 0, 9s), at(4, none, 0s)) == 1s
+  expect gap(place_at(0, 0, 2s), place_at(0, 0, 5s)) == 3s
+  expect gap(place_at(0, 0, 5s), place_at(0, 0, 2s)) == -3s
+  expect gap(place_at(0, 0, 9s), place_at(1, high_road, 1s)) == 2s
+  expect gap(place_at(3, 0, 9s), place_at(4, none, 0s)) == 1s
 }
 
 test "a rival on the long way round is still ahead of someone before the fork" {
-  expect gap(at(0, 0, 9s), at(2, 0, 1s)) == 17s
+  expect gap(place_at(0, 0, 9s), place_at(2, 0, 1s)) == 17s
 }
 
 test "the gap to a rival past a merge follows my own branch" {
-  expect gap(at(1, low_road, 5s), at(3, 0, 1s)) == 16s
-  expect gap(at(1, high_road, 5s), at(3, 0, 1s)) == 26s
-  expect gap(at(3, 0, 1s), at(1, high_road, 5s)) == -26s
+  expect gap(place_at(1, low_road, 5s), place_at(3, 0, 1s)) == 16s
+  expect gap(place_at(1, high_road, 5s), place_at(3, 0, 1s)) == 26s
+  expect gap(place_at(3, 0, 1s), place_at(1, high_road, 5s)) == -26s
 }
 
 test "runners on different branches have no gap" {
-  expect gap(at(1, low_road, 5s), at(1, high_road, 5s)) is none
-  expect gap(at(1, low_road, 19s), at(2, 0, 14s)) is none
-  expect gap(at(2, 0, 14s), at(1, low_road, 19s)) is none
+  expect gap(place_at(1, low_road, 5s), place_at(1, high_road, 5s)) is none
+  expect gap(place_at(1, low_road, 19s), place_at(2, 0, 14s)) is none
+  expect gap(place_at(2, 0, 14s), place_at(1, low_road, 19s)) is none
 }
 
 test "a runner who hasn't chosen a leg is on every branch" {
-  expect gap(at(1, none, 1s), at(1, each(high_road, low_road), 3s)) == 2s
-  expect gap(at(1, none, 1s), at(2, 0, 0s)) == 14s
+  expect gap(place_at(1, none, 1s), place_at(1, each(high_road, low_road), 3s)) == 2s
+  expect gap(place_at(1, none, 1s), place_at(2, 0, 0s)) == 14s
 }
 
 test "I'm as far ahead of a rival as it's behind me" {
   places = [
-    at(0, 0, 3s),
-    at(1, none, 1s),
-    at(1, 0, 4s),
-    at(1, 1, 6s),
-    at(2, 0, 0s),
-    at(4, none, 0s),
+    place_at(0, 0, 3s),
+    place_at(1, none, 1s),
+    place_at(1, 0, 4s),
+    place_at(1, 1, 6s),
+    place_at(2, 0, 0s),
+    place_at(4, none, 0s),
   ]
   for me in places {
     for rival in places { expect gap(me, rival) == gap(rival, me).map(lead => -lead) }

@@ -1,27 +1,14 @@
-const start = MonotonicTime.distant_past()
-
-fn ticket_of(player: u64, ticket: u64 = 0) -> Ticket { Ticket(100 * player + ticket) }
-
-fn visit(player: u64, ticket: u64 = 0) -> Ghost {
-  Ghost { source: :live(ticket_of(player, ticket)), player: PlayerId(player) }
-}
-
-// Player 1's lineup, with player 2 showing since the start.
-fn showing_one(limit: Limit) -> Lineup {
-  var lineup = Lineup.new(PlayerId(1), limit, 5s)
-  lineup.admit(visit(2))
-  lineup.confirm_entrance(1, start)
-  lineup
-}
+import ./sample_ghosts { lineup_showing, replay_of, ticket_of, visit }
+import ./samples { start }
 
 test "a lineup takes neither its owner nor anyone twice, even from another visit" {
-  var lineup = showing_one(3)
-  lineup.admit(each(visit(1), visit(1, ticket: 1), visit(2), visit(2, ticket: 1)))
-  expect lineup == showing_one(3)
+  var lineup = lineup_showing(3, [visit(2)])
+  lineup.admit(each(visit(0), visit(0, restarts: 1), visit(2), visit(2, restarts: 1)))
+  expect lineup == lineup_showing(3, [visit(2)])
 }
 
 test "a slot isn't free until its exit has been acknowledged" {
-  var lineup = showing_one(1)
+  var lineup = lineup_showing(1, [visit(2)])
   lineup.dismiss(0, :replaced, start + 5s)
   lineup.confirm_entrance(1, start + 5s)
   lineup.confirm_exit(2)
@@ -46,9 +33,9 @@ test "the minimum stay runs from the first acknowledgment of the entrance" {
 }
 
 test "a ghost that leaves the level gets an exit at once, even if it was still entering" {
-  var lineup = showing_one(2)
+  var lineup = lineup_showing(2, [visit(2)])
   lineup.admit(visit(3))
-  lineup.remove(ticket_of(2, ticket: 1))
+  lineup.remove(ticket_of(2, restarts: 1))
   expect lineup.slots[0] is :showing(_, _)
   lineup.remove(ticket_of(2))
   lineup.remove(ticket_of(3))
@@ -56,32 +43,32 @@ test "a ghost that leaves the level gets an exit at once, even if it was still e
 }
 
 test "a game can't drop a ghost by acknowledging an exit that wasn't announced" {
-  var lineup = showing_one(1)
+  var lineup = lineup_showing(1, [visit(2)])
   lineup.confirm_exit(1)
-  expect lineup == showing_one(1)
+  expect lineup == lineup_showing(1, [visit(2)])
 }
 
 test "a skip counts at once, but its exit waits for the minimum stay" {
-  var lineup = showing_one(1)
+  var lineup = lineup_showing(1, [visit(2)])
   lineup.skip(1)
   lineup.end_skipped(start + 4.999s)
-  expect lineup.slots == showing_one(1).slots
+  expect lineup.slots == lineup_showing(1, [visit(2)]).slots
   lineup.end_skipped(start + 5s)
   expect lineup.slots[0] is :leaving(_, :skipped)
   lineup.confirm_exit(1)
-  lineup.admit(each(visit(2), visit(2, ticket: 1), Ghost { ..visit(2), source: :replay(1) }))
+  lineup.admit(each(visit(2), visit(2, restarts: 1), replay_of(2)))
   expect lineup.slots == [:empty]
 }
 
 test "a skipped ghost whose player leaves doesn't wait, and still exits as skipped" {
-  var lineup = showing_one(1)
+  var lineup = lineup_showing(1, [visit(2)])
   lineup.skip(1)
   lineup.remove(ticket_of(2))
   expect lineup.slots[0] is :leaving(_, :skipped)
 }
 
 test "an entrance that was skipped starts no stay, even if it's then acknowledged" {
-  var lineup = showing_one(2)
+  var lineup = lineup_showing(2, [visit(2)])
   lineup.admit(visit(3))
   lineup.skip(2)
   lineup.confirm_entrance(2, start)
@@ -90,7 +77,7 @@ test "an entrance that was skipped starts no stay, even if it's then acknowledge
 }
 
 test "a repeated skip takes no more room, and makes that person the latest" {
-  var lineup = showing_one(2)
+  var lineup = lineup_showing(2, [visit(2)])
   lineup.skip(1)
   for player in u64(3)..=34 {
     if player == 34 { lineup.skip(1) }

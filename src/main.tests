@@ -43,7 +43,7 @@ fn joined(client: Str, limit: u8 = 0) -> u64 {
   ticket
 }
 
-fn frame(ticket: u64, number: u8, x: u8, checkpoint: u8 = 0) -> List<u8> {
+fn frame_bytes(ticket: u64, number: u8, x: u8, checkpoint: u8 = 0) -> List<u8> {
   times = [0, 0, 0, number, 0, checkpoint, 0, 0, 0, 0]
   message("F", ticket, concat([times, [0, 0, 0, x, 0, 0, 0, 0], "pose"]))
 }
@@ -57,8 +57,8 @@ const first_stay: [u8; 9] = [0, 0, 0, 0, 0, 0, 0, 0, 1]
 fn ann_watching_bob() -> (u64, u64) {
   ann = joined("ann", limit: 1)
   bob = joined("bob")
-  _ = send("bob", frame(bob, 1, 200), 0s)
-  expect send("ann", frame(ann, 1, 100)) == message("e", ann, concat([first_stay, "bob"]))
+  _ = send("bob", frame_bytes(bob, 1, 200), 0s)
+  expect send("ann", frame_bytes(ann, 1, 100)) == message("e", ann, concat([first_stay, "bob"]))
   _ = send("ann", message("E", ann, first_stay[1..]), 0s)
   (ann, bob)
 }
@@ -87,11 +87,11 @@ test "a frame that's too long is dropped, and not cut short" {
   with_server(() => {
     (_, bob) = ann_watching_bob()
     for extra in [61, 99, 1400] {
-      expect send("bob", frame(bob, 2, 210) + List.filled(extra, u8(0))).is_empty()
+      expect send("bob", frame_bytes(bob, 2, 210) + List.filled(extra, u8(0))).is_empty()
       expect send("ann", []).is_empty()
     }
 
-    _ = send("bob", frame(bob, 2, 210) + List.filled(60, u8(0)), 0s)
+    _ = send("bob", frame_bytes(bob, 2, 210) + List.filled(60, u8(0)), 0s)
     expect send("ann", []).size == 33 + 64
   })
 }
@@ -99,7 +99,7 @@ test "a frame that's too long is dropped, and not cut short" {
 test "a ghost fades in, runs and fades out" {
   with_server(() => {
     (ann, bob) = ann_watching_bob()
-    for number in [u8(3), 2, 3] { expect send("bob", frame(bob, number, 210)).is_empty() }
+    for number in [u8(3), 2, 3] { expect send("bob", frame_bytes(bob, number, 210)).is_empty() }
     position: List<u8> = [0, 0, 0, 3, 0, 0, 0, 210, 0, 0, 0, 0]
     expect send("ann", []) == message("f", ann, concat([first_stay, position, "pose"]))
     expect send("ann", []).is_empty()
@@ -115,9 +115,9 @@ test "a ghost fades in, runs and fades out" {
 test "a notice is repeated five times a second" {
   with_server(() => {
     ann = joined("ann", limit: 1)
-    _ = send("bob", frame(joined("bob"), 1, 200), 0s)
+    _ = send("bob", frame_bytes(joined("bob"), 1, 200), 0s)
     entrance = message("e", ann, concat([first_stay, "bob"]))
-    expect send("ann", frame(ann, 1, 100)) == entrance
+    expect send("ann", frame_bytes(ann, 1, 100)) == entrance
     since = checkpoint()
     for _ in 0..10 { expect send("ann", []) == entrance }
     expect 1950 <= checkpoint().at - since.at <= 2050
@@ -127,10 +127,10 @@ test "a notice is repeated five times a second" {
 test "a game that's silent for five seconds has left the level" {
   with_server(() => {
     (ann, bob) = ann_watching_bob()
-    expect send("ann", frame(ann, 2, 110), 2s).is_empty()
-    expect send("ann", frame(ann, 3, 120), 2.5s).is_empty()
+    expect send("ann", frame_bytes(ann, 2, 110), 2s).is_empty()
+    expect send("ann", frame_bytes(ann, 3, 120), 2.5s).is_empty()
     expect send("ann", [], 1s) == message("x", ann, concat([first_stay, [1]]))
-    expect send("bob", frame(bob, 2, 210)) == refusal(bob, 1)
+    expect send("bob", frame_bytes(bob, 2, 210)) == refusal(bob, 1)
   })
 }
 
@@ -143,9 +143,9 @@ test "--min-stay says how long a better rival has to wait" {
     var number = u8(2)
 
     // Bob stands still, and Cat is just ahead of Ann.
-    while send("ann", frame(ann, number, 100), 100ms) != exit {
-      _ = send("bob", frame(bob, number, 200), 0s)
-      _ = send("cat", frame(cat, number, 110 + number), 0s)
+    while send("ann", frame_bytes(ann, number, 100), 100ms) != exit {
+      _ = send("bob", frame_bytes(bob, number, 200), 0s)
+      _ = send("cat", frame_bytes(cat, number, 110 + number), 0s)
       while send("ann", [], 10ms).starts_with("GR1f") {}
       number += 1
     }
@@ -160,8 +160,8 @@ fn skip(ticket: u64, appearance: u64) -> List<u8> { message("S", ticket, appeara
 fn ann_after_bobs_stay() -> (u64, u64) {
   (ann, bob) = ann_watching_bob()
   for number in u8(2)..=9 {
-    expect send("ann", frame(ann, number, 100), 1s).is_empty()
-    _ = send("bob", frame(bob, number, 200 + number), 0s)
+    expect send("ann", frame_bytes(ann, number, 100), 1s).is_empty()
+    _ = send("bob", frame_bytes(bob, number, 200 + number), 0s)
     expect send("ann", []).starts_with("GR1f")
   }
 
@@ -171,8 +171,8 @@ fn ann_after_bobs_stay() -> (u64, u64) {
 // Bob has left, and Ann has yet to answer his exit. Returns what she gets when he comes back.
 fn after_bob_rejoins(ann: u64, last_words: [List<u8>]) -> List<u8> {
   for bytes in last_words { _ = send("ann", bytes, 0s) }
-  _ = send("bob", frame(joined("bob"), 1, 200), 0s)
-  send("ann", frame(ann, 10, 100), 1s)
+  _ = send("bob", frame_bytes(joined("bob"), 1, 200), 0s)
+  send("ann", frame_bytes(ann, 10, 100), 1s)
 }
 
 test "a skipped ghost's exit is repeated until it's answered, and no frames follow it" {
@@ -180,7 +180,7 @@ test "a skipped ghost's exit is repeated until it's answered, and no frames foll
     (ann, bob) = ann_after_bobs_stay()
     exit = message("x", ann, concat([first_stay, [4]]))
     expect send("ann", skip(ann, 1)) == exit
-    _ = send("bob", frame(bob, 10, 210), 0s)
+    _ = send("bob", frame_bytes(bob, 10, 210), 0s)
     expect send("ann", skip(ann, 1)) == exit
     expect send("ann", message("X", ann, first_stay[1..]), 1s).is_empty()
   })
@@ -226,19 +226,19 @@ test "a replay keeps its frames and their timing, though its viewer seldom sends
     for index, (pause, reached) in [(0s, 0), (730ms, 0), (1270ms, 1), (2s, 3), (1.5s, 4)] {
       wait(pause)
       sent_at.push(checkpoint().at)
-      _ = send("ann", frame(ann, u8(2 * index + 1), 200, u8(reached)), 0s)
+      _ = send("ann", frame_bytes(ann, u8(2 * index + 1), 200, u8(reached)), 0s)
     }
 
     _ = send("ann", message("L", ann), 0s)
     bob = joined("bob", limit: 1)
     entrance = message("p", bob, concat([first_stay, "ann"]))
-    expect send("bob", frame(bob, 1, 0)) == entrance
-    expect send("bob", frame(bob, 2, 0)) == entrance
+    expect send("bob", frame_bytes(bob, 1, 0)) == entrance
+    expect send("bob", frame_bytes(bob, 2, 0)) == entrance
     began = checkpoint().at
     for index, at in sent_at {
       request: List<u8> = match index {
         0 => message("E", bob, first_stay[1..])
-        4 => frame(bob, 3, 0)  // Bob has to be heard from once in 5 seconds.
+        4 => frame_bytes(bob, 3, 0)  // Bob has to be heard from once in 5 seconds.
         else => []
       }
 
@@ -266,7 +266,7 @@ test "someone else's ticket can't join, publish, acknowledge or leave" {
 
     (ann, bob) = ann_watching_bob()
     expect send("eve", join("bob", bob)) == refusal(bob, 1)
-    expect send("eve", frame(bob, 9, 250)) == refusal(bob, 1)
+    expect send("eve", frame_bytes(bob, 9, 250)) == refusal(bob, 1)
     expect send("eve", message("X", ann, first_stay[1..])) == refusal(ann, 1)
     expect send("eve", message("L", bob)).is_empty()
     expect send("ann", []).is_empty()
@@ -280,7 +280,7 @@ test "a join may be repeated, but doesn't bring back a game that has left" {
     _ = send("ann", message("L", ann), 0s)
     for _ in 0..8 {
       expect send("ann", join("ann", ann)) == refusal(ann, 1)
-      expect send("ann", frame(ann, 1, 100)) == refusal(ann, 1)
+      expect send("ann", frame_bytes(ann, 1, 100)) == refusal(ann, 1)
       wait(1s)
     }
   })
@@ -300,8 +300,8 @@ test "an unknown level or checkpoint is refused, and the game can carry on" {
     ann = ticket_for("ann")
     expect send("ann", join("ann", ann, level: 2)) == refusal(ann, 2)
     expect send("ann", join("ann", ann)) == message("w", ann)
-    expect send("ann", frame(ann, 1, 100, checkpoint: 5)) == refusal(ann, 3)
-    expect send("ann", frame(ann, 2, 100)).is_empty()
+    expect send("ann", frame_bytes(ann, 1, 100, checkpoint: 5)) == refusal(ann, 3)
+    expect send("ann", frame_bytes(ann, 2, 100)).is_empty()
   })
 }
 

@@ -1,51 +1,32 @@
-import ./lineups { Limit, PlayerId }
-import ./tickets { Ticket }
+import ./lineups { Limit }
+import ./sample_ghosts { lineup_showing, replay, replay_of, rival, ticket_of, visit }
+import ./samples { start }
 
-const start = MonotonicTime.distant_past()
 const later = start + 5s
-
-fn visit(player: u64) -> Ghost {
-  Ghost { source: :live(Ticket(player)), player: PlayerId(player) }
-}
-
-fn rival(player: u64, gap: Duration, pace_difference: Int = 0) -> Rival {
-  Rival { ghost: visit(player), gap, pace_difference }
-}
 
 fn idle(player: u64, gap: Duration) -> Rival { Rival { ..rival(player, gap), is_idle: true } }
 
-// Player 0's lineup, in which these players have been showing since the start.
-fn lineup_of(limit: Limit, players: [u64]) -> Lineup {
-  var lineup = Lineup.new(PlayerId(0), limit, 5s)
-  for index, player in players {
-    lineup.admit(visit(player))
-    lineup.confirm_entrance(u64(index + 1), start)
-  }
-
-  lineup
-}
-
 test "the first ghost is just ahead, even if someone behind is closer" {
   rivals = [rival(1, -0.1s), rival(2, 5s), rival(3, 4s), rival(4, 5.1s)]
-  expect choose(lineup_of(2, []), rivals, start) == :admit(visit(3))
-  expect choose(lineup_of(2, [3]), rivals, start) == :admit(visit(1))
+  expect choose(lineup_showing(2, []), rivals, start) == :admit(visit(3))
+  expect choose(lineup_showing(2, [visit(3)]), rivals, start) == :admit(visit(1))
 }
 
 test "with nobody just ahead, the closest rival gets the slot" {
-  expect choose(lineup_of(1, []), [rival(1, 9s), rival(2, -8s)], start) == :admit(visit(2))
+  expect choose(lineup_showing(1, []), [rival(1, 9s), rival(2, -8s)], start) == :admit(visit(2))
 }
 
 test "a similar pace is worth more than being a little nearer" {
   rivals = [rival(1, 1s, pace_difference: each(-300, 300)), rival(2, 3s, pace_difference: 50)]
-  expect choose(lineup_of(1, []), rivals, start) == :admit(visit(2))
+  expect choose(lineup_showing(1, []), rivals, start) == :admit(visit(2))
 }
 
 test "neither the viewer nor an idle runner is picked" {
-  expect choose(lineup_of(1, []), [rival(0, 1s), idle(1, 1s)], start) is none
+  expect choose(lineup_showing(1, []), [rival(0, 1s), idle(1, 1s)], start) is none
 }
 
 test "a ghost is swapped only for one that's clearly better, and not before its time" {
-  lineup = lineup_of(1, [1])
+  lineup = lineup_showing(1, [visit(1)])
   expect choose(lineup, [rival(1, -4s), rival(2, -2s)], later) is none
   expect choose(lineup, [rival(1, -4s), rival(2, -1.9s)], later) == :dismiss(0, visit(2))
   expect choose(lineup, [rival(1, -4s), rival(2, -1.9s)], later - 1ms) is none
@@ -53,39 +34,44 @@ test "a ghost is swapped only for one that's clearly better, and not before its 
 
 test "the worst ghost makes way for one that's just ahead" {
   rivals = [rival(1, -1s), rival(2, -3s), rival(3, -2s), rival(4, 5s)]
-  expect choose(lineup_of(3, [1, 2, 3]), rivals, later) == :dismiss(1, visit(4))
+  expect choose(lineup_showing(3, [visit(1), visit(2), visit(3)]), rivals, later)
+    == :dismiss(1, visit(4))
 }
 
 test "a neck-and-neck ghost isn't swapped when the lead changes hands" {
-  expect choose(lineup_of(1, [1]), [rival(1, -0.9s), rival(2, 0.5s)], later) is none
+  expect choose(lineup_showing(1, [visit(1)]), [rival(1, -0.9s), rival(2, 0.5s)], later) is none
 }
 
 test "the only ghost that's ahead gives way to nobody but another that's ahead" {
-  expect choose(lineup_of(1, [1]), [rival(1, 5s), rival(2, -0.1s)], later) is none
-  expect choose(lineup_of(1, [1]), [rival(1, 5s), rival(2, 0.1s)], later) == :dismiss(0, visit(2))
-  expect choose(lineup_of(2, [1, 3]), [rival(1, 5s), rival(2, -0.1s), rival(3, 1s)], later)
+  expect choose(lineup_showing(1, [visit(1)]), [rival(1, 5s), rival(2, -0.1s)], later) is none
+  expect choose(lineup_showing(1, [visit(1)]), [rival(1, 5s), rival(2, 0.1s)], later)
     == :dismiss(0, visit(2))
+  expect choose(
+    lineup_showing(2, [visit(1), visit(3)]),
+    [rival(1, 5s), rival(2, -0.1s), rival(3, 1s)],
+    later,
+  ) == :dismiss(0, visit(2))
 }
 
 test "a ghost that's only level with me doesn't excuse dropping the one that's ahead" {
   rivals = [rival(1, 0.1s, pace_difference: 95), rival(2, 0s), rival(3, 0s)]
-  expect choose(lineup_of(2, [1, 2]), rivals, later) is none
+  expect choose(lineup_showing(2, [visit(1), visit(2)]), rivals, later) is none
 }
 
 test "an idle ghost goes first, but stays if there's nobody else" {
-  lineup = lineup_of(2, [1, 2])
+  lineup = lineup_showing(2, [visit(1), visit(2)])
   expect choose(lineup, [rival(1, -1m), idle(2, 1s)], later) is none
   expect choose(lineup, [rival(1, -1m), idle(2, 1s), rival(3, -9s)], later) == :dismiss(1, visit(3))
 }
 
 test "a ghost on another branch goes once it has had its stay" {
-  expect choose(lineup_of(2, [1]), [], later - 1ms) is none
-  expect choose(lineup_of(2, [1]), [], later) == :dismiss(0, none)
+  expect choose(lineup_showing(2, [visit(1)]), [], later - 1ms) is none
+  expect choose(lineup_showing(2, [visit(1)]), [], later) == :dismiss(0, none)
 }
 
 test "swaps come one at a time, with a pause between them" {
   rivals = [rival(1, -1m), rival(2, -2m), rival(3, 1s), rival(4, 2s)]
-  var lineup = lineup_of(2, [1, 2])
+  var lineup = lineup_showing(2, [visit(1), visit(2)])
   lineup.dismiss(1, :replaced, later)
   expect choose(lineup, rivals, later) is none
   lineup.confirm_exit(2)
@@ -105,7 +91,7 @@ test "while nothing moves, the first picks stay, with one ahead if there can be"
     Rival { ..rival(u64(i + 1), 100ms * gap, 5 * Int(pace)), is_idle }
   })
 
-  var lineup = lineup_of(limit, []), now = start, admitted: u64 = 0
+  var lineup = lineup_showing(limit, []), now = start, admitted: u64 = 0
   while choose(lineup, rivals, now) is some(change) {
     match change {
       :admit(ghost) => {
@@ -124,44 +110,30 @@ test "while nothing moves, the first picks stay, with one ahead if there can be"
   }
 }
 
-// The run's number is its player's.
-fn replay(player: u64, gap: Duration) -> Rival {
-  Rival { ..rival(player, gap), ghost: Ghost { source: :replay(player), player: PlayerId(player) } }
-}
-
-fn lineup_showing(ghosts: [Rival]) -> Lineup {
-  var lineup = lineup_of(Limit(ghosts.size), [])
-  for index, each in ghosts {
-    lineup.admit(each.ghost)
-    lineup.confirm_entrance(u64(index + 1), start)
-  }
-
-  lineup
-}
-
 test "a replay has 5 seconds added, and a tie goes to live and then to the newer run" {
   var rivals: List<Rival> = [replay(1, 2s), replay(2, 2s), rival(3, 4s, pace_difference: 300)]
   if each(false, true) { rivals.reverse() }
-  expect choose(lineup_of(1, []), rivals, start) == :admit(visit(3))
+  expect choose(lineup_showing(1, []), rivals, start) == :admit(visit(3))
 
   rivals.retain(each => not each.ghost.is_live())
   rivals.push(rival(3, 4.001s, pace_difference: 300))
-  expect choose(lineup_of(1, []), rivals, start) == :admit(replay(2, 2s).ghost)
+  expect choose(lineup_showing(1, []), rivals, start) == :admit(replay_of(2))
 }
 
 test "of ghosts that are equally bad, the oldest replay goes" {
   ghosts: List<Rival> = [rival(3, 14s), replay(1, 9s), replay(2, 9s)]
-  expect choose(lineup_showing(ghosts), ghosts + [rival(4, 1s)], later) == :dismiss(1, visit(4))
+  expect choose(lineup_showing(3, ghosts.map(each => each.ghost)), ghosts + [rival(4, 1s)], later)
+    == :dismiss(1, visit(4))
 }
 
 test "neither my own replay nor one of a ghost's player gets a free slot" {
   rivals = [rival(1, -9s), replay(0, 2s), replay(1, 2s)]
-  expect choose(lineup_of(2, [1]), rivals, start) is none
-  expect choose(lineup_of(2, [1]), rivals, later) == :dismiss(0, rivals[2].ghost)
+  expect choose(lineup_showing(2, [visit(1)]), rivals, start) is none
+  expect choose(lineup_showing(2, [visit(1)]), rivals, later) == :dismiss(0, rivals[2].ghost)
 }
 
 test "a live ghost makes way for its own replay after its stay, and never while it's close" {
-  lineup = lineup_of(Limit(each(1, 3)), [1])
+  lineup = lineup_showing(Limit(each(1, 3)), [visit(1)])
   own = replay(1, 2s)
   expect choose(lineup, [rival(1, -5s), own], later) is none
   expect choose(lineup, [rival(1, -5.001s), own], later - 1ms) is none
@@ -169,38 +141,38 @@ test "a live ghost makes way for its own replay after its stay, and never while 
 }
 
 test "a live ghost makes way for a replay only if it's idle, or over 5 seconds off" {
-  lineup = lineup_of(1, [1])
+  lineup = lineup_showing(1, [visit(1)])
   close = rival(1, each(-5s, -2s, 0s, 5s), pace_difference: each(0, 9000))
   expect choose(lineup, [close, replay(2, 2s)], later) is none
 
   distant = each(rival(1, -5.001s), rival(1, 5.001s, pace_difference: 9000), idle(1, 1s))
-  expect choose(lineup, [distant, replay(2, 2s)], later) == :dismiss(0, replay(2, 2s).ghost)
+  expect choose(lineup, [distant, replay(2, 2s)], later) == :dismiss(0, replay_of(2))
 }
 
 test "a replay takes a distant ghost's slot, though a close live one is a worse match" {
   rivals = [rival(1, -2s, pace_difference: 9000), rival(2, -6s), replay(3, 2s)]
-  expect choose(lineup_of(2, [1, 2]), rivals, later) == :dismiss(1, replay(3, 2s).ghost)
+  expect choose(lineup_showing(2, [visit(1), visit(2)]), rivals, later) == :dismiss(1, replay_of(3))
 }
 
 test "a replay neither stops a close live ghost making way for a live one, nor takes the slot" {
   newcomer = each(rival(2, -1s), rival(2, 5s, pace_difference: 300))
   rivals = [rival(1, -4s), newcomer, replay(3, 2s)]
-  var lineup = lineup_of(1, [1])
+  var lineup = lineup_showing(1, [visit(1)])
   expect choose(lineup, rivals, later) == :dismiss(0, visit(2))
   lineup.dismiss(0, :replaced, later, is_kept_for_live(lineup.slots[0], rivals))
   lineup.confirm_exit(1)
   expect choose(lineup, rivals, later) == :admit(visit(2))
-  expect choose(lineup, [replay(3, 2s)], later) == :admit(replay(3, 2s).ghost)
+  expect choose(lineup, [replay(3, 2s)], later) == :admit(replay_of(3))
 
   // That holds for just the one pick.
   lineup.admit(visit(2))
-  lineup.remove(Ticket(2))
+  lineup.remove(ticket_of(2))
   lineup.confirm_exit(2)
-  expect choose(lineup, rivals, later) == :admit(replay(3, 2s).ghost)
+  expect choose(lineup, rivals, later) == :admit(replay_of(3))
 }
 
 test "an offer matters if it would get the slot, even where that stops a swap" {
-  lineup = lineup_of(2, [1, 2])
+  lineup = lineup_showing(2, [visit(1), visit(2)])
   live: List<Rival> = [rival(1, 0s), rival(2, -5.05s), rival(3, 0s)]
   expect choose(lineup, live, later) == :dismiss(1, visit(3))
   expect choose(lineup, live + [replay(4, 2s)], later) is none
@@ -223,7 +195,8 @@ test "offers are skipped only where they'd change nothing" (
     Rival { ..runner, pace_difference: 2 * Int(pace), is_idle: is_idle and pace % 4 == 0 }
   })
 
-  lineup = lineup_showing(everyone.first_items(limit))
+  ghosts = everyone.first_items(limit).map(each => each.ghost)
+  lineup = lineup_showing(Limit(ghosts.size), ghosts)
   live = everyone.filter(each => each.ghost.is_live())
   playing = everyone.filter(each => not each.ghost.is_live())
   now = each(start + 1s, later)

@@ -4,10 +4,8 @@ import ./broker { Broker }
 import ./lineups { Limit, PlayerId }
 import ./messages { Frame, Join, Outgoing }
 import ./runs { Capacity }
-import ./samples { frame_at }
+import ./samples { frame_of, on_low_road, start }
 import ./tickets { Ticket }
-
-const start = MonotonicTime.distant_past()
 
 type Habit = runs | skips_checkpoint_3 | stands(x: Int) | moves_near(x: Int) | on_high_road
 
@@ -19,7 +17,7 @@ fn Habit.frame(self, number: Int) -> Frame {
     :on_high_road => 1500
   }
 
-  var frame = frame_at(number, x)
+  var frame = frame_of(number, on_low_road(x))
   if self is :on_high_road { frame.sighting.position.y = 500 }
   if self is :skips_checkpoint_3 and frame.sighting.checkpoint == 3 {
     frame.sighting.checkpoint = 1
@@ -145,8 +143,8 @@ test "a replay plays from 2 seconds ahead to its finish, and comes back 10 secon
   bob = scene.visit("bob", :stands(0), length: 48.1s)
   expect bob.notices == ["0: p1 ann", "38: x1 left_level", "48: p2 ann"]
   expect bob.frames
-    == List.filled_by(381, i => (100ms * i, frame_at(21 + i, 200 + 10 * i)))
-      + [(48s, frame_at(21, 200))]
+    == List.filled_by(381, i => (100ms * i, frame_of(21 + i, on_low_road(200 + 10 * i))))
+      + [(48s, frame_of(21, on_low_road(200)))]
 }
 
 test "there's no replay if they're off, or of a run that was left or skipped a checkpoint" {
@@ -163,7 +161,7 @@ test "a player doesn't get their own replay, and nobody gets both them and it" {
 test "a replay starts wherever the viewer is, if it's on their branch and long enough" {
   var scene = after_ann()
   bob = scene.visit("bob", :stands(3200))
-  expect bob.notices == ["0: p1 ann"] and bob.frames[0].1 == frame_at(341, 3400)
+  expect bob.notices == ["0: p1 ann"] and bob.frames[0].1 == frame_of(341, on_low_road(3400))
   expect scene.visit("bob", each(Habit.stands(3400), :on_high_road)).notices.is_empty()
 }
 
@@ -199,7 +197,7 @@ test "a close live ghost that's behind isn't replaced by a replay until it's idl
   scene.games[cy].habit = :stands(202)
   scene.pass(3.3s)
   expect scene.games[bob].notices == ["63: x3 replaced", "63.2: p4 ann"]
-  expect scene.games[bob].frames.last() == (63.2s, frame_at(71, 700))
+  expect scene.games[bob].frames.last() == (63.2s, frame_of(71, on_low_road(700)))
 }
 
 test "a replay plays on when its level stops keeping the run" {
@@ -212,7 +210,7 @@ test "a replay plays on when its level stops keeping the run" {
   scene.pass(18s)
   scene.leave(bob)
   expect scene.games[bob].notices == ["0: p1 ann", "38: x1 left_level"]
-  expect scene.games[bob].frames.last() == (38s, frame_at(401, 4000))
+  expect scene.games[bob].frames.last() == (38s, frame_of(401, on_low_road(4000)))
   expect scene.visit("eve", :stands(0)).notices == ["0: p1 dee"]
 }
 
@@ -227,14 +225,14 @@ test "a frame that's dropped neither ends a run nor is part of it" {
   var scene = Scene.new()
   ann = scene.join("ann", :runs)
   scene.pass(20s)
-  var lost = frame_at(201, 77)
+  var lost = frame_of(201, on_low_road(77))
   lost.sighting.checkpoint = 5
   expect scene.broker.publish(Ticket(0), lost, scene.now) fails :unknown_checkpoint
-  expect scene.broker.publish(Ticket(0), frame_at(50, 490), scene.now).is_empty()
+  expect scene.broker.publish(Ticket(0), frame_of(50, on_low_road(490)), scene.now).is_empty()
   scene.pass(20.2s)
   scene.leave(ann)
   expect scene.visit("bob", :stands(0), length: 40s).frames
-    == List.filled_by(381, i => (100ms * i, frame_at(21 + i, 200 + 10 * i)))
+    == List.filled_by(381, i => (100ms * i, frame_of(21 + i, on_low_road(200 + 10 * i))))
 }
 
 test "a replay is idle where its runner paused, and is then replaced even by a distant runner" {
@@ -330,7 +328,7 @@ test "skipping a replay skips its player, and their later runs, for that game al
   scene.leave(ann)
   scene.pass(15s)
   expect scene.games[bob].notices == ["0: p1 ann", "8: x1 skipped"]
-  expect scene.games[bob].frames.last() == (8s, frame_at(101, 1000))
+  expect scene.games[bob].frames.last() == (8s, frame_of(101, on_low_road(1000)))
   expect scene.visit("eve", :stands(0)).notices == ["0: p1 Ann"]
 }
 

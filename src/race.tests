@@ -7,10 +7,9 @@ import ./lineups { Limit, PlayerId }
 import ./messages { Frame, Join, Outgoing, Reply, Request }
 import ./runners { Sighting }
 import ./runs { Capacity }
-import ./samples
+import ./samples { start }
 import ./tickets { Ticket }
 
-const start = MonotonicTime.distant_past()
 const step = 50ms
 const min_stay = 5s
 
@@ -51,7 +50,6 @@ type Race {
   games: List<Game> = [],
   in_broker: Set<Int> = Set(),
   network: List<(MonotonicTime, Packet)> = [],
-  // each appearance's last frame, or none after its exit
   last_sent: Map<(Ticket, u64), u32?> = Map(),  // each stay's last frame, or none after its exit
   replays: Map<(Ticket, u64), Replay> = Map(),
   skipped_unseen: Set<(Ticket, u64)> = Set(),  // these never faded in, so they had no stay

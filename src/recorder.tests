@@ -1,8 +1,4 @@
-import ./levels { Point }
-import ./runners { Sighting }
-import ./samples
-
-const start = MonotonicTime.distant_past()
+import ./samples { frame_at, start }
 
 type Games {
   level: Level = samples.forked_level(),
@@ -14,11 +10,10 @@ type Games {
 fn Games.send(edit self, game: u64, checkpoints: [u16], after: Duration = 0s) -> List<List<u32>> {
   var finished = List<List<u32>>()
   for checkpoint in checkpoints {
-    sighting = Sighting { checkpoint, checkpoint_ms: 0, position: Point { x: 0, y: 0 } }
-    frame = Frame { number: (@latest.get(game)?.number else 0) + 1, sighting, pose: [] }
+    frame = frame_at((@latest.get(game)?.number else 0) + 1, 0, 0, checkpoint)
     came_from = @latest.get(game).map(last => Size(last.sighting.checkpoint))
     @latest[game] = frame
-    runner = Runner.new(@level, sighting, start + after)
+    runner = Runner.new(@level, frame.sighting, start + after)
     run = @recorder.record(Ticket(game), @level, came_from, frame, runner, start + after)
       else continue
     finished.push(run.map(sample => sample.frame.number))

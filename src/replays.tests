@@ -1,8 +1,6 @@
 import ./lineups { PlayerId }
 import ./runs { Archive }
-import ./samples
-
-const start = MonotonicTime.distant_past() + 1h
+import ./samples { start }
 
 // It stands at the start of a level that has kept one run.
 type Viewer { lineup: Lineup, replays: Replays, archive: Archive }

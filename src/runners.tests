@@ -1,11 +1,5 @@
-import ./levels { LegPlan, LevelPlan, ParMs }
-import ./samples { forked_level, high_road, low_road, place_on }
-
-const start = MonotonicTime.distant_past()
-
-fn seen(checkpoint: u16, x: i32, y: i32, checkpoint_ms: u32 = 0) -> Sighting {
-  Sighting { checkpoint, checkpoint_ms, position: Point { x, y } }
-}
+import ./levels { LegPlan, ParMs }
+import ./samples { forked_level, high_road, level_of, low_road, place_at, points, seen, start }
 
 fn runner_at(sighting: Sighting) -> Runner { Runner.new(forked_level(), sighting, start) }
 
@@ -18,7 +12,7 @@ test "progress is the share of a leg's par, whatever the height of a jump" {
   expect runner_at(seen(0, -40, 0)).place.progress() == 0s
   expect runner_at(seen(0, 1200, 0)).place.progress() == 10s
   expect runner_at(seen(1, 1500, 500)).place.progress() == 10s  // past the high road's bend
-  expect runner_at(seen(4, 4100, 0)).place == place_on(forked_level(), 4, none, 0s)
+  expect runner_at(seen(4, 4100, 0)).place == place_at(4, none, 0s)
 }
 
 test "a runner has taken a branch after a second on it" {
@@ -27,7 +21,7 @@ test "a runner has taken a branch after a second on it" {
   runner.see(seen(1, 1000, 290), 999ms)
   expect not runner.place.along.has(none)
   runner.see(seen(1, 1000, 300), 1s)
-  expect runner.place == place_on(forked_level(), 1, high_road, 3s)
+  expect runner.place == place_at(1, high_road, 3s)
 }
 
 test "waiting at a fork doesn't choose a branch" {
@@ -41,9 +35,9 @@ test "a jump toward another branch doesn't count, but a fall onto it does" {
   runner.see(seen(1, 1500, 500), 1s)
   runner.see(seen(1, 1550, 100), 1.5s)
   runner.see(seen(1, 1600, 100), 2.4s)
-  expect runner.place == place_on(forked_level(), 1, high_road, 11s)
+  expect runner.place == place_at(1, high_road, 11s)
   runner.see(seen(1, 1600, 0), 2.5s)
-  expect runner.place == place_on(forked_level(), 1, low_road, 6s)
+  expect runner.place == place_at(1, low_road, 6s)
 }
 
 test "pace comes from checkpoint times, and the latest leg counts for half" {
@@ -92,8 +86,6 @@ test "a leg with no length, such as a wait for a lift, is all at its start" {
   expect nearest_point(Leg { to: 1, par: 4s, path: [spot, spot] }, spot).along == 0s
 }
 
-fn points(pairs: [(i32, i32)]) -> List<Point> { pairs.map(((x, y)) => Point { x, y }) }
-
 // Three legs lead from checkpoint 0 to 1. The bridge shares its first and last 1000 units with the
 // street, and the tunnel shares nothing.
 //
@@ -116,9 +108,7 @@ fn Road.plan(self, ms_per_unit: Int) -> LegPlan {
   LegPlan { from: 0, to: 1, par_ms: ParMs(@length * ms_per_unit), via }
 }
 
-fn town(legs: [LegPlan]) -> Level {
-  levels.build_all([LevelPlan { id: 1, checkpoints: points([(0, 0), (4000, 0)]), legs }])[1]
-}
+fn town(legs: [LegPlan]) -> Level { level_of([(0, 0), (4000, 0)], legs) }
 
 // It starts at checkpoint 0, and is seen at each of these positions for a second.
 fn runner_through(level: Level, positions: [(i32, i32)]) -> Runner {
@@ -144,8 +134,8 @@ test "a runner stays just ahead as it passes where two legs part" {
   var me = runner_through(level, [(500, 0)]), rival = runner_through(level, [(800, 0)])
   for step in 0..200 {
     now = start + 2s + 50ms * step
-    me.advance(level, seen(0, i32(500 + 5 * step), 0), now)
-    rival.advance(level, seen(0, i32(800 + 5 * step), 0), now)
+    me.advance(level, seen(0, 500 + 5 * step, 0), now)
+    rival.advance(level, seen(0, 800 + 5 * step, 0), now)
     expect level.gap(me.place, rival.place) == 3s
   }
 }
@@ -229,12 +219,11 @@ test "a run at par has par pace, though another leg is as near at its end" {
 }
 
 test "a leg is timed even if another runs along all of it" {
-  checkpoints = points([(0, 0), (1000, 0), (2000, 0)])
   legs: List<LegPlan> = [
     LegPlan { from: 0, to: 2, par_ms: 20_000 },
     LegPlan { from: 0, to: 1, par_ms: 10_000 },
   ]
-  level = levels.build_all([LevelPlan { id: 1, checkpoints, legs }])[1]
+  level = level_of([(0, 0), (1000, 0), (2000, 0)], legs)
   var runner = runner_through(level, [(990, 0)])
   runner.advance(level, seen(1, 1000, 0, checkpoint_ms: 5000), start + 5s)
   expect runner.pace() == 2000
@@ -293,7 +282,7 @@ test "a runner who keeps jumping stays on its floor and leaves distant roads, wh
 
   sightings = earlier + List.filled_by(100, frame => {
     at = (frame + phase) % period
-    seen(0, i32(1500 + 5 * frame), i32(4 * height * at * (period - at) / period / period))
+    seen(0, 1500 + 5 * frame, 4 * height * at * (period - at) / period / period)
   })
 
   var runner = Runner.new(level, sightings[0], start), roads = Set<List<Storey>>()
@@ -314,7 +303,7 @@ test "a runner who keeps jumping stays on its floor and leaves distant roads, wh
 test "a runner who joins in a jump has its own progress on each close road" {
   level = town([Storey.floor.plan(), Storey.ledge.plan(par_ms: 84_000)])
   (first, second) = each((0, 80), (80, 0))
-  var runner = Runner.new(level, seen(0, 1500, i32(first)), start)
-  runner.advance(level, seen(0, 1500, i32(second)), start + 50ms)
+  var runner = Runner.new(level, seen(0, 1500, first), start)
+  runner.advance(level, seen(0, 1500, second), start + 50ms)
   expect runner.place.along == [some(15s), some(32s)]
 }

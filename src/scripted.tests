@@ -132,7 +132,7 @@ test "a swap brings in its newcomer, though another ghost was ahead for only a m
 
 // On the sample level. Its checkpoint times are those of a runner who takes `slowness` times par.
 fn low_road(x: Int, slowness: u32 = 1) -> Sighting? {
-  var sighting = samples.frame_at(1, min(x, 4000)).sighting
+  var sighting = samples.on_low_road(min(x, 4000))
   sighting.checkpoint_ms *= slowness
   sighting
 }

@@ -1,15 +1,10 @@
 // These tests hand requests straight to the server, since a scene can't send at the frame rate.
 import fake_net
-import ./levels { Point }
 import ./lineups { PlayerId }
-import ./messages { Frame }
-import ./runners { Sighting }
 import ./runs { Capacity }
-import ./samples
+import ./samples { frame_at, start }
 
 with fake_net
-
-const start = MonotonicTime.distant_past() + 1m
 
 data Game { peer: net.Peer, ticket: Ticket }
 
@@ -20,17 +15,12 @@ fn Server.hear(edit self, game: Game, request: Request, after: Duration = 0s) ->
   Udp.reply.calls[earlier..].map(call => call.args.bytes[3])
 }
 
-fn frame(number: u32, x: i32 = 100, checkpoint: u16 = 0) -> Request {
-  sighting = Sighting { checkpoint, checkpoint_ms: 0, position: Point { x, y: 0 } }
-  :frame(Frame { number, sighting, pose: [] })
-}
-
 fn Server.add_game(edit self, player: u8) -> Game {
   peer = net.fake_sender([127, 0, 0, player], 5000)
   game = Game { peer, ticket: @issuer.issue(sessions.endpoint_of(peer), 7, start) }
   join = Join { nonce: 7, player: PlayerId(player), level: 1, limit: 1, name: "" }
   expect @hear(game, :join(join)) == ['w']
-  expect @hear(game, frame(1)).is_empty()
+  expect @hear(game, :frame(frame_at(1, 100))).is_empty()
   game
 }
 
@@ -49,14 +39,14 @@ fn watched_game(runs_kept: Capacity = 0) -> (Server, Game) {
 test "a network that repeats a game's frames doesn't use up its frame rate" {
   var (server, bob) = watched_game()
   for number in u32(2)..150 {
-    expect server.hear(bob, frame(number - 1), 17ms * number).is_empty()
-    expect server.hear(bob, frame(number), 17ms * number) == ['f']
+    expect server.hear(bob, :frame(frame_at(number - 1, 100)), 17ms * number).is_empty()
+    expect server.hear(bob, :frame(frame_at(number, 100)), 17ms * number) == ['f']
   }
 }
 
 test "a late frame still keeps its session alive" {
   var (server, bob) = watched_game()
-  expect server.hear(bob, frame(1), 4s).is_empty()
+  expect server.hear(bob, :frame(frame_at(1, 100)), 4s).is_empty()
   server.review(start + 8.9s)
   expect server.sessions.is_live(bob.ticket, bob.peer)
 }
@@ -70,9 +60,9 @@ test "a skip doesn't keep its session alive" {
 
 test "frames that were over the rate aren't replayed" {
   var (server, bob) = watched_game(runs_kept: 1)
-  for number in u32(2)..=40 { _ = server.hear(bob, frame(number, 300)) }
+  for number in u32(2)..=40 { _ = server.hear(bob, :frame(frame_at(number, 300))) }
   for index, checkpoint in [u16(1), 3, 4] {
-    _ = server.hear(bob, frame(u32(41 + index), 300, checkpoint), 5s)
+    _ = server.hear(bob, :frame(frame_at(41 + index, 300, 0, checkpoint)), 5s)
   }
 
   _ = server.hear(bob, :leave, 5s)

@@ -1,6 +1,5 @@
 import net { fake_sender }
-
-const start = MonotonicTime.distant_past()
+import ./samples { start }
 
 fn peer(address: Str, port: u16 = 5000) -> net.Peer {
   fake_sender((addr.parse(address) else panic("not an address")).bytes(), port)

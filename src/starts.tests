@@ -1,14 +1,11 @@
 import random
-import ./levels { LegPlan, LevelPlan, Point }
-import ./messages { Frame }
-import ./runners { Runner, Sighting }
-import ./samples { high_road, low_road, place_on }
+import ./levels { LegPlan, Point }
+import ./runners { Runner }
+import ./samples { frame_at, high_road, level_of, low_road, place_at, points, seen, start }
 
 fn sample_at(place: Place) -> Sample {
-  position = Point { x: 0, y: 0 }
-  sighting = Sighting { checkpoint: u16(place.checkpoint), checkpoint_ms: 0, position }
-  frame = Frame { number: 1, sighting, pose: [] }
-  Sample { frame, at: MonotonicTime.distant_past(), place, pace: 1000, is_idle: false }
+  frame = frame_at(1, 0, checkpoint: u16(place.checkpoint))
+  Sample { frame, at: start, place, pace: 1000, is_idle: false }
 }
 
 fn start_among(level: Level, places: [Place], viewer: Place) -> Size? {
@@ -19,8 +16,8 @@ fn start_among(level: Level, places: [Place], viewer: Place) -> Size? {
 // Everyone is on the sample level's first leg.
 fn start_on_one_leg(viewer: Duration, run: [Duration]) -> Size? {
   level = samples.forked_level()
-  places = run.map(along => place_on(level, 0, none, along))
-  start_among(level, places, place_on(level, 0, none, viewer))
+  places = run.map(along => place_at(0, none, along))
+  start_among(level, places, place_at(0, none, viewer))
 }
 
 test start_on_one_leg {
@@ -34,20 +31,19 @@ test start_on_one_leg {
 
 test "a start may be past a checkpoint or at the finish, but not on another branch" {
   level = samples.forked_level()
-  run = [place_on(level, 1, low_road, 4s), place_on(level, 4, none, 0s)]
-  expect start_among(level, run, place_on(level, 0, none, 9s)) == 0
-  expect start_among(level, run, place_on(level, 0, none, 8.999s)) is none
-  expect start_among(level, run, place_on(level, 1, low_road, 2s)) == 0
-  expect start_among(level, run, place_on(level, 1, high_road, 2s)) is none
-  expect start_among(level, run, place_on(level, 3, none, 5s)) == 1
+  run = [place_at(1, low_road, 4s), place_at(4, none, 0s)]
+  expect start_among(level, run, place_at(0, none, 9s)) == 0
+  expect start_among(level, run, place_at(0, none, 8.999s)) is none
+  expect start_among(level, run, place_at(1, low_road, 2s)) == 0
+  expect start_among(level, run, place_at(1, high_road, 2s)) is none
+  expect start_among(level, run, place_at(3, none, 5s)) == 1
 }
 
 // Its legs are short, so that a window can span several checkpoints. 4 and 5 are finishes.
 fn tangled_level(edit rng: random.Rng) -> Level {
   routes: List<(u16, u16)> = [(0, 1), (0, 1), (0, 2), (1, 2), (1, 3), (2, 3), (2, 5), (3, 4)]
   legs = routes.map(((from, to)) => LegPlan { from, to, par_ms: u32(250 + 250 * rng.below(24)) })
-  checkpoints = List.filled(6, Point { x: 0, y: 0 })
-  levels.build_all([LevelPlan { id: 1, checkpoints, legs }])[1]
+  level_of(List.filled(6, (i32(0), i32(0))), legs)
 }
 
 fn any_place(level: Level, edit rng: random.Rng) -> Place {
@@ -77,11 +73,10 @@ fn close_roads(edit rng: random.Rng) -> Level {
     from: 0,
     to: 1,
     par_ms: u32(10_000 + rng.below(30_000)),
-    via: [Point { x: 500, y: 0 }, Point { x: 500, y }, Point { x: 2000, y }],
+    via: points([(500, 0), (500, y), (2000, y)]),
   })
 
-  checkpoints: List<Point> = [Point { x: 0, y: 0 }, Point { x: 2000, y: 0 }]
-  levels.build_all([LevelPlan { id: 1, checkpoints, legs }])[1]
+  level_of([(0, 0), (2000, 0)], legs)
 }
 
 // A player spends this many frames on the legs out of one checkpoint, at 60 a second. They jump,
@@ -89,8 +84,8 @@ fn close_roads(edit rng: random.Rng) -> Level {
 fn real_run(level: Level, checkpoint: u16, frames: Size, edit rng: random.Rng) -> List<Place> {
   legs = level.legs_from(checkpoint)
   var ground = legs[0].path[0], road = 0, bend = 1, speed = 2, jump = 0
-  var now = MonotonicTime.distant_past()
-  var runner = Runner.new(level, Sighting { checkpoint, checkpoint_ms: 0, position: ground }, now)
+  var now = start
+  var runner = Runner.new(level, seen(checkpoint, ground.x, ground.y), now)
   (life, rest) = (200 + rng.below(2000), 1 + rng.below(60))
   List.filled_by(frames, _ => {
     if rng.below(life) == 0 {
@@ -105,9 +100,9 @@ fn real_run(level: Level, checkpoint: u16, frames: Size, edit rng: random.Rng) -
     (dx, dy) = (Int(goal.x) - ground.x, Int(goal.y) - ground.y)
     if dx.abs() + dy.abs() < 6 { bend += 1 }
     ground = Point { x: ground.x + i32(speed * dx.sign()), y: ground.y + i32(speed * dy.sign()) }
-    position = Point { ..ground, y: ground.y + i32(80 * (jump % 48) * (48 - jump % 48) / 576) }
+    height = 80 * (jump % 48) * (48 - jump % 48) / 576
     now += 1s / 60
-    runner.advance(level, Sighting { checkpoint, checkpoint_ms: 0, position }, now)
+    runner.advance(level, seen(checkpoint, ground.x, ground.y + height), now)
     runner.place
   })
 }
