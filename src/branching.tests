@@ -50,3 +50,13 @@ test "such a player keeps his ghost if he joins partway, at any point in a jump"
     )
   }
 }
+
+fn runs_past(ms: Int, checkpoint: u16) -> Sighting { seen(checkpoint, 1000 + ms / 10, 0) }
+
+test "runners who came by different checkpoints aren't rivals, even side by side" {
+  legs = [u16(1), 2].map(to => LegPlan { from: 0, to, par_ms: 10_000 })
+  var scene = Scene.new(level_of([(0, 0), (1000, 0), (1000, 50)], legs))
+  _ = scene.join("cy", :follows(runs_past(_, 2)))
+  _ = scene.join("dee", :follows(runs_past(_, 1)))
+  expect scene.visit("bob", :follows(runs_past(_, 1)), length: 10.2s).notices == ["0: e1 dee"]
+}

@@ -1,7 +1,7 @@
 // Scenes in which replays stand in for live ghosts.
 import ./runners { Sighting }
 import ./samples { forked_level, frame_at, frame_of, on_low_road, seen }
-import ./scenes { Habit, Scene, after_ann }
+import ./scenes { Habit, Scene, after_ann, repeated }
 
 test "a replay plays from 2 seconds ahead to its finish, and comes back 10 seconds later" {
   var scene = after_ann()
@@ -139,8 +139,7 @@ test "a replay's entrance is withdrawn after 5 seconds unanswered, and is back 1
   bob = scene.join("bob", :stands(0), limit: 1)
   scene.games[bob].on_entrance = :ignore
   scene.pass(15.1s)
-  repeats = List.filled_by(25, i => "{(200ms * i).float_seconds()}: p1 ann")
-  expect scene.games[bob].notices == repeats + ["5: x1 replaced", "15: p2 ann"]
+  expect scene.games[bob].notices == repeated("p1 ann", 0s, 4.8s) + ["5: x1 replaced", "15: p2 ann"]
   expect scene.games[bob].frames.is_empty()
 }
 
@@ -150,6 +149,5 @@ test "a live entrance is repeated for as long as it's unanswered" {
   bob = scene.join("bob", :stands(0), limit: 1)
   scene.games[bob].on_entrance = :ignore
   scene.pass(20.1s)
-  expect scene.games[bob].notices
-    == List.filled_by(101, i => "{(200ms * i).float_seconds()}: e1 cy")
+  expect scene.games[bob].notices == repeated("e1 cy", 0s, 20s)
 }

@@ -13,6 +13,11 @@ pub fn level_of(checkpoints: [(i32, i32)], legs: [LegPlan]) -> Level {
   levels.build_all([LevelPlan { id: 1, checkpoints: points(checkpoints), legs }])[1]
 }
 
+// Its par is 100 units a second.
+pub fn straight_level() -> Level {
+  level_of([(0, 0), (9000, 0)], [LegPlan { from: 0, to: 1, par_ms: 90_000 }])
+}
+
 // Level 1 forks at checkpoint 1. Its first leg from there climbs to the high road, and its second
 // is the low road. On every leg, par is 100 units a second.
 //

@@ -7,7 +7,7 @@
 import ./broker { Broker }
 import ./levels { Level, LevelId }
 import ./lineups { Limit, PlayerId }
-import ./messages { Frame, Join, Outgoing }
+import ./messages { Frame, Join, Outgoing, Refusal }
 import ./runners { Sighting }
 import ./runs { Capacity }
 import ./samples { forked_level, frame_of, on_low_road, seen, start }
@@ -35,7 +35,7 @@ fn Habit.sighting(self, ms: Int) -> Sighting {
   }
 }
 
-// What a game does with a notice.
+// What a game does with an entrance.
 pub type Answer = acknowledge | ignore | skip
 
 // The times in `notices` and `frames` are since the game joined. A notice is written as its time in
@@ -45,9 +45,18 @@ pub data Game {
   joined_at: MonotonicTime,
   is_playing: Bool = true,
   on_entrance: Answer = :acknowledge,
+  answers_exits: Bool = true,
   sent: Int = 0,
+  refusals: List<Refusal>? = none,
   notices: List<Text> = [],
   frames: List<(Duration, Frame)> = [],
+}
+
+// A notice that's sent at every review from `first` to `last`.
+pub fn repeated(notice: Str, first: Duration, last: Duration) -> List<Text> {
+  List.filled_by((last - first) / review_period + 1, i => {
+    "{(first + review_period * i).float_seconds()}: {notice}"
+  })
 }
 
 // A game is known by its position in `games`, which is also its ticket.
@@ -58,8 +67,8 @@ pub type Scene {
 }
 
 // Levels 1 and 2 both have the routes of `level`.
-pub fn Scene.new(level: Level, runs_kept: Capacity = 4) -> Scene {
-  Scene { broker: Broker.new(Map.of_pairs([(1, level), (2, level)]), 5s, runs_kept) }
+pub fn Scene.new(level: Level, runs_kept: Capacity = 4, min_stay: Duration = 5s) -> Scene {
+  Scene { broker: Broker.new(Map.of_pairs([(1, level), (2, level)]), min_stay, runs_kept) }
 }
 
 // The name's initial is its player number, unless that's given.
@@ -93,9 +102,16 @@ pub fn Scene.publish(edit self, game: Int, frame: Frame) -> List<Outgoing> {
 }
 
 // Sends the game's next frame.
-fn Scene.send(edit self, game: Int, sighting: Sighting) {
+pub fn Scene.send(edit self, game: Int, sighting: Sighting) {
   @games[game].sent += 1
-  @deliver(@publish(game, frame_of(@games[game].sent, sighting)))
+  copies = @publish(game, frame_of(@games[game].sent, sighting)) catch refusal {
+    // A refusal fails the test, unless it has said that it expects some.
+    edit refusals = @games[game].refusals else fail refusal
+    refusals.push(refusal)
+    return
+  }
+
+  @deliver(copies)
 }
 
 // It stops just before whatever is due when `length` is up.
@@ -134,7 +150,7 @@ fn Scene.deliver(edit self, outgoing: [Outgoing]) {
       }
       :exit(_, number, reason) => {
         game.notices.push("{at.float_seconds()}: x{number} {reason}")
-        @broker.confirm_exit(each.to, number)
+        if game.answers_exits { @broker.confirm_exit(each.to, number) }
       }
       :ghost_frame(_, _, frame) => game.frames.push((at, frame))
       else => panic("only the server sends other replies")

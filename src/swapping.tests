@@ -1,18 +1,14 @@
 // Scenes in which one ghost makes way for another.
 import math
-import ./levels { LegPlan }
 import ./lineups { Limit }
+import ./messages { Refusal }
 import ./runners { Sighting }
-import ./samples { forked_level, level_of, on_low_road, seen }
-import ./scenes { Habit, Scene, after_ann }
-
-fn on_straight_level() -> Scene {
-  Scene.new(level_of([(0, 0), (9000, 0)], [LegPlan { from: 0, to: 1, par_ms: 90_000 }]))
-}
+import ./samples { forked_level, on_low_road, seen, straight_level }
+import ./scenes { Habit, Scene, after_ann, repeated }
 
 // Cy is 2 seconds behind Bob, who has one slot. Returns Dee's game and Bob's.
 fn cy_dee_and_bob(dees_habit: Habit) -> (Scene, Int, Int) {
-  var scene = on_straight_level()
+  var scene = Scene.new(straight_level())
   _ = scene.join("cy", :runs_first_leg(100))
   dee = scene.join("dee", dees_habit)
   bob = scene.join("bob", :runs_first_leg(300), limit: 1)
@@ -50,12 +46,93 @@ test "a runner who hovers at 5 seconds ahead causes one swap" {
 }
 
 test "a swap brings in its newcomer, though another ghost was ahead for only a moment" {
-  var scene = on_straight_level()
+  var scene = Scene.new(straight_level())
   _ = scene.join("cy", :runs_first_leg(750))
   _ = scene.join("dee", :runs_first_leg(250))
   _ = scene.join("eve", :follows(lurches(_, 290, 20)))
   expect scene.visit("bob", :runs_first_leg(300), limit: 2, length: 30.2s).notices
     == ["0: e1 cy", "0.2: e2 eve", "8: x1 replaced", "8.2: e3 dee"]
+}
+
+test "with no minimum stay, a swap still waits 2 seconds after an entrance" {
+  var scene = Scene.new(straight_level(), min_stay: 0s)
+  _ = scene.join("cy", :runs_first_leg(2000))
+  bob = scene.join("bob", :runs_first_leg(0), limit: 1)
+  scene.pass(1s)
+  _ = scene.join("dee", :runs_first_leg(200))
+  scene.pass(9s)
+  expect scene.games[bob].notices == ["0: e1 cy", "2: x1 replaced", "2.2: e2 dee"]
+}
+
+test "a successor enters after a slow answer, though a better rival has joined meanwhile" {
+  var scene = Scene.new(straight_level())
+  _ = scene.join("cy", :runs_first_leg(2000))
+  bob = scene.join("bob", :runs_first_leg(0), limit: 1)
+  scene.games[bob].answers_exits = false
+  scene.pass(6s)
+  _ = scene.join("dee", :runs_first_leg(1000))
+  scene.pass(1s)
+  _ = scene.join("eve", :runs_first_leg(800))
+  scene.pass(3s)
+  scene.games[bob].answers_exits = true
+  scene.pass(10s)
+  expect scene.games[bob].notices
+    == ["0: e1 cy"]
+      + repeated("x1 replaced", 6s, 10s)
+      + ["10.2: e2 dee", "15.2: x2 replaced", "15.4: e3 eve"]
+}
+
+fn at_unknown_checkpoint(ms: Int) -> Sighting { seen(9, 300 + ms / 10, 0) }
+
+test "a ghost whose frames are all refused stays, with no frames, until anyone can replace it" {
+  var scene = Scene.new(straight_level())
+  cy = scene.join("cy", :runs_first_leg(300))
+  bob = scene.join("bob", :runs_first_leg(0), limit: 1)
+  scene.pass(2s)
+  scene.games[cy].habit = :follows(at_unknown_checkpoint)
+  scene.games[cy].refusals = []
+  scene.pass(13s)
+  expect scene.games[cy].refusals == List.filled(260, Refusal.unknown_checkpoint)
+  expect scene.games[bob].frames.last()?.0 == 1.95s
+
+  _ = scene.join("dee", :runs_first_leg(4500))
+  scene.pass(1s)
+  expect scene.games[bob].notices == ["0: e1 cy", "15: x1 replaced", "15.2: e2 dee"]
+}
+
+// Cy has stood still since 3 seconds, and made way for Ann's replay at 6. It's now 8 seconds, and
+// Bob has yet to answer. Returns his game.
+fn awaiting_anns_replay() -> (Scene, Int) {
+  var scene = after_ann(runs_kept: 1)
+  cy = scene.join("cy", :runs(300))
+  bob = scene.join("bob", :runs(0), limit: 1)
+  scene.games[bob].answers_exits = false
+  scene.pass(3s)
+  scene.games[cy].habit = :stands(600)
+  scene.pass(5s)
+  (scene, bob)
+}
+
+test "a successor that's a replay starts ahead of where its viewer is after a slow answer" {
+  var (scene, bob) = awaiting_anns_replay()
+  scene.pass(2s)
+  scene.games[bob].answers_exits = true
+  scene.games[bob].frames.clear()
+  scene.pass(1s)
+  expect scene.games[bob].notices
+    == ["0: e1 cy"] + repeated("x1 replaced", 6s, 10s) + ["10.2: p2 ann"]
+  expect scene.games[bob].frames[0].1.sighting == on_low_road(1220)
+}
+
+test "a successor that's a replay doesn't enter if a short run has pushed it out" {
+  var (scene, bob) = awaiting_anns_replay()
+  dee = scene.join("dee", :stands(0))
+  for x in [0, 1000, 3000, 4000] { scene.send(dee, on_low_road(x)) }
+  scene.leave(dee)
+  scene.pass(2s)
+  scene.games[bob].answers_exits = true
+  scene.pass(10.2s)
+  expect scene.games[bob].notices == ["0: e1 cy"] + repeated("x1 replaced", 6s, 10s)
 }
 
 // She runs the low road at half of par, and starts again after 81 seconds. A second later she sets
