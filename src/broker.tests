@@ -324,3 +324,33 @@ test "a double waits for the exit to be answered, while someone else takes a fre
   lineup.confirm_exit(1)
   expect next_entrance(lineup, rivals) == visit(1)
 }
+
+test "a successor is remembered while a withdrawal is unanswered, as if it were the swap's exit" {
+  rivals = [rival(1, 4s), rival(3, 1s)]
+  var lineup = lineup_showing(2, [replay_of(1)])
+  revise(edit lineup, [rivals[0], replay(1, -9s)], start + 5s)
+  lineup.admit(replay_of(2))
+  lineup.withdraw(1)
+  lineup.confirm_exit(1)
+  revise(edit lineup, [], start + 5.2s)
+  expect next_entrance(lineup, rivals) == visit(1)
+  lineup.confirm_exit(2)
+  revise(edit lineup, [], start + 5.4s)
+  expect next_entrance(lineup, rivals) == visit(3)
+}
+
+test "a slot is kept for a live runner until an entrance, even through another swap" {
+  var lineup = lineup_showing(2, [visit(1), replay_of(2)])
+  revise(
+    edit lineup,
+    [rival(1, -4s, pace_difference: 900), rival(3, 1s), replay(2, 1s)],
+    start + 5s,
+  )
+  lineup.confirm_exit(1)
+
+  // The successor has gone, and the replay makes way for its player.
+  revise(edit lineup, [rival(2, 1s), replay(2, -9s)], start + 5.2s)
+  lineup.confirm_exit(2)
+  expect lineup.slots == [:empty, :empty]
+  expect next_entrance(lineup, [rival(4, 1m), replay(5, 2s)]) == visit(4)
+}

@@ -307,3 +307,13 @@ test "a runner who joins in a jump has its own progress on each close road" {
   runner.advance(level, seen(0, 1500, second), start + 50ms)
   expect runner.place.along == [some(15s), some(32s)]
 }
+
+test "a runner who's back at a fork is at the start of a leg that passes overhead later" {
+  level = town([
+    LegPlan { from: 0, to: 1, par_ms: 40_000 },
+    LegPlan { from: 0, to: 1, par_ms: 60_000, via: points([(-1000, 0), (-1000, 60), (4000, 60)]) },
+  ])
+
+  expect runner_through(level, [(500, 0)]).place.along == [some(5s), none]
+  expect runner_through(level, [(500, 0), (90, 0)]).place.along == [some(900ms), some(900ms)]
+}
