@@ -134,10 +134,7 @@ pub type Broker {
   // Only a review keeps the next pick for a live runner or a swap's successor, or stops doing so.
   claim every pub method except [review] {
     every ticket, before in old @players {
-      if @players.get(ticket) is some(after) {
-        after.lineup.wants_live == before.lineup.wants_live
-          and after.lineup.successor == before.lineup.successor
-      }
+      if @players.get(ticket) is some(after) { after.lineup.swap == before.lineup.swap }
     }
   }
 
@@ -543,8 +540,7 @@ spec fn has_only_ended(before: Player, after: Player, now: MonotonicTime) -> Boo
   identical(after, Player { ..before, lineup: after.lineup, replays: after.replays })
     and after.lineup.owner == before.lineup.owner
     and after.lineup.min_stay == before.lineup.min_stay
-    and after.lineup.wants_live == before.lineup.wants_live
-    and after.lineup.successor == before.lineup.successor
+    and after.lineup.swap == before.lineup.swap
     and after.lineup.skipped == before.lineup.skipped
     and after.lineup.slots.size == before.lineup.slots.size
     and after.replays.fits(after.lineup)
@@ -726,7 +722,7 @@ spec fn Broker.makes_a_race(self, viewer: Player, after: Player, now: MonotonicT
   has_leader = @has_ghost_within(after, 0s, 5s, now)
   nearly_had_leader = @has_ghost_within(viewer, -1s, 6s, now)
   needs_swap = picker.is_settled(before, now) and runner_leads and not nearly_had_leader
-  successor_will_do = before.successor is some(ghost)
+  successor_will_do = before.swap.successor is some(ghost)
     and admits(before, after.lineup, ghost)
     and @has_ghost_within(after, -1s, 6s, now)
   (if before.has_room() and @has_live_newcomer(viewer, now) { fills_a_slot(before, after.lineup) })
@@ -740,7 +736,7 @@ spec fn Broker.makes_a_race(self, viewer: Player, after: Player, now: MonotonicT
 spec fn Broker.completes_swap(self, viewer: Player, after: Player, now: MonotonicTime) -> Bool {
   before = viewer.lineup
   if before.has_room()
-      and before.successor is some(ghost)
+      and before.swap.successor is some(ghost)
       and before.would_take(ghost.player)
       and @lead_over(viewer, ghost, now) is some(lead) {
     admits(before, after.lineup, ghost)
@@ -750,14 +746,14 @@ spec fn Broker.completes_swap(self, viewer: Player, after: Player, now: Monotoni
   }
 }
 
-// A swap names a successor, who's remembered for as long as its exit is unanswered.
+// A swap names a successor, who's remembered for as long as its exit or a withdrawal is unanswered.
 spec fn remembers_successor(before: Lineup, after: Lineup) -> Bool {
   every i, slot in before.slots {
-    if after.slots.get(i) is some(:leaving(_, :replaced)) {
+    if after.slots.get(i) is some(:leaving(_, :replaced | :withdrawn)) {
       if slot is :leaving(_, _) {
-        after.successor == before.successor
+        after.swap.successor == before.swap.successor
       } else {
-        after.successor is not none
+        after.swap.successor is not none
       }
     }
   }
@@ -774,14 +770,14 @@ spec fn admits(before: Lineup, after: Lineup, ghost: Ghost) -> Bool {
 spec fn Broker.favors_live(self, viewer: Player, after: Lineup, now: MonotonicTime) -> Bool {
   before = viewer.lineup
   has_newcomer = @has_live_newcomer(viewer, now)
-  (if before.wants_live { after.wants_live or fills_a_slot(before, after) })
+  (if before.swap.wants_live { after.swap.wants_live or fills_a_slot(before, after) })
     and every i, slot in before.slots {
       after.slots.get(i) == slot or match slot {
         :showing(stay, _) => if @lead_over(viewer, stay.ghost, now) is some(lead)
             and -5s <= lead <= 5s {
-          has_newcomer and after.wants_live
+          has_newcomer and after.swap.wants_live
         }
-        else => if before.wants_live and has_newcomer { is_live_entrance(after, i) }
+        else => if before.swap.wants_live and has_newcomer { is_live_entrance(after, i) }
       }
     }
 }
@@ -811,14 +807,11 @@ fn revise(edit lineup: Lineup, rivals: [Rival], now: MonotonicTime) {
   claim completes_swap_among(old lineup, lineup, rivals)
 
   change = picker.choose(lineup, rivals, now)
-  lineup.end_swap()
+  lineup.expire_successor()  // This comes after the pick, which is the successor's last chance.
   match change else return {
     :admit(ghost) => lineup.admit(ghost)
-    :dismiss(slot, none) => lineup.dismiss(slot, :other_branch, now)
-    :dismiss(slot, successor) => {
-      for_live = picker.is_kept_for_live(lineup.slots[slot], rivals)
-      lineup.dismiss(slot, :replaced, now, for_live, successor)
-    }
+    :drop_stray(slot) => lineup.dismiss(slot, :other_branch, now)
+    :swap(slot, swap) => lineup.begin_swap(slot, swap, now)
   }
 }
 

@@ -288,7 +288,7 @@ test "a swap brings in the one that it was made for, however the runners then mo
   moved = scatter(everyone, edit rng)
   shown = moved.filter(each => staying.has(each.ghost))
   var free = moved.filter(each => not each.is_idle and not staying.has(each.ghost))
-  if lineup.wants_live and free.any(each => each.ghost.is_live()) {
+  if lineup.swap.wants_live and free.any(each => each.ghost.is_live()) {
     free.retain(each => each.ghost.is_live())
   }
 

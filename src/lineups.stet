@@ -35,7 +35,8 @@ pub fn Ghost.is_double_of(self, other: Ghost) -> Bool {
 // datagram from a current one.
 pub data Appearance { number: u64, ghost: Ghost }
 
-pub type ExitReason = left_level | other_branch | replaced | skipped
+// A ghost is `replaced` in a swap, and an entrance that went unanswered is `withdrawn`.
+pub type ExitReason = left_level | other_branch | replaced | withdrawn | skipped
 
 pub type Slot =
   | empty
@@ -52,17 +53,24 @@ fn Slot.appearance(self) -> Appearance? {
 
 pub fn Slot.holds(self, player: PlayerId) -> Bool { @appearance()?.ghost.player == player }
 
+// A swap takes two picks. The first gives a ghost its exit, and a later one fills a slot. This is
+// what the first leaves for the second, and its two parts end at different times.
+pub data Swap {
+  // The rival that it was made for, who has first claim on a free slot. That lasts for one pick
+  // after the exit has been answered, whether or not anyone enters. `expire_successor` ends it.
+  successor: Ghost? = none,
+
+  // A close live ghost made way, so a replay mustn't enter while a live runner could. That lasts
+  // until the next entrance, however long it takes. `admit` ends it.
+  wants_live: Bool = false,
+}
+
 pub type Lineup {
   pub readonly owner: PlayerId,
   pub readonly min_stay: Duration,
   pub readonly slots: List<Slot>,
   appearances: u64 = 0,
-
-  // A close live ghost has made way for another live runner, so a replay mustn't take its slot.
-  pub readonly wants_live: Bool = false,
-
-  // The newcomer that a swap has been made for, until the pick that follows it.
-  pub readonly successor: Ghost? = none,
+  pub readonly swap: Swap = Swap {},
 
   // The people whom the game has skipped, with the latest last.
   pub readonly skipped: List<PlayerId> = [],
@@ -89,8 +97,10 @@ pub type Lineup {
     }
   }
 
-  claim every method except [admit, dismiss] { @wants_live == old @wants_live }
-  claim every method except [dismiss, end_swap] { @successor == old @successor }
+  claim every method except [begin_swap, admit] { @swap.wants_live == old @swap.wants_live }
+  claim every method except [begin_swap, expire_successor] {
+    @swap.successor == old @swap.successor
+  }
 
   // It remembers up to 32 different people, and none of them is given an entrance.
   claim @skipped.size <= 32
@@ -179,7 +189,7 @@ pub fn Lineup.admit(edit self, ghost: Ghost) {
   index = @slots.find(:empty) else return
   @appearances += 1
   @slots[index] = :entering(Appearance { number: @appearances, ghost })
-  @wants_live = false
+  @swap.wants_live = false
 }
 
 // A stay is timed from the game's acknowledgment, so that a lost notice can't shorten it.
@@ -190,26 +200,29 @@ pub fn Lineup.may_dismiss(self, index: Size, now: MonotonicTime) -> Bool {
 }
 
 // Does nothing to a ghost that hasn't had its minimum stay.
-pub fn Lineup.dismiss(
-  edit self,
-  index: Size,
-  reason: ExitReason,
-  now: MonotonicTime,
-  for_live: Bool = false,
-  successor: Ghost? = none,
-) {
+pub fn Lineup.dismiss(edit self, index: Size, reason: ExitReason, now: MonotonicTime) {
   proved require index < @slots.size
 
   if @may_dismiss(index, now) and @slots[index] is :showing(appearance, _) {
     @slots[index] = :leaving(appearance, reason)
-    if for_live { @wants_live = true }
-    if successor is not none { @successor = successor }
   }
 }
 
-// Forgets the successor, unless the game has yet to answer the exit that made way for it.
-pub fn Lineup.end_swap(edit self) {
-  if not @slots.any(slot => slot is :leaving(_, :replaced)) { @successor = none }
+// Like `dismiss`, it does nothing to a ghost that hasn't had its minimum stay.
+pub fn Lineup.begin_swap(edit self, index: Size, swap: Swap, now: MonotonicTime) {
+  proved require index < @slots.size
+
+  if not @may_dismiss(index, now) { return }
+  @dismiss(index, :replaced, now)
+
+  // An earlier swap may still be waiting for its live entrance.
+  @swap = Swap { ..swap, wants_live: swap.wants_live or @swap.wants_live }
+}
+
+// Forgets the successor, unless the game has yet to answer a swap's exit or a withdrawal. A game
+// can't tell those two apart, and either keeps the successor waiting.
+pub fn Lineup.expire_successor(edit self) {
+  if not @slots.any(slot => slot is :leaving(_, :replaced | :withdrawn)) { @swap.successor = none }
 }
 
 // Remembers the person behind this appearance, if it's still in a slot. `end_skipped` gives the
@@ -227,7 +240,7 @@ pub fn Lineup.skip(edit self, number: u64) {
 // Nothing has changed, except that whoever has this appearance is now the latest of the last 32.
 pub spec fn Lineup.has_skipped(self, before: Lineup, number: u64) -> Bool {
   @slots == before.slots
-    and @wants_live == before.wants_live
+    and @swap == before.swap
     and (every slot in @slots {
       if stay_in(slot) is some(stay) and stay.number == number {
         others = before.skipped.filter(player => player != stay.ghost.player)
@@ -261,7 +274,7 @@ pub spec fn Lineup.once_skips_end(self, slot: Slot, now: MonotonicTime) -> Slot 
 pub fn Lineup.withdraw(edit self, index: Size) {
   proved require index < @slots.size
 
-  if @slots[index] is :entering(appearance) { @slots[index] = :leaving(appearance, :replaced) }
+  if @slots[index] is :entering(appearance) { @slots[index] = :leaving(appearance, :withdrawn) }
 }
 
 // Ends the stay of a ghost that has left the level, however short it was.

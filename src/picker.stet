@@ -1,6 +1,6 @@
 // Decides who should be in a lineup. It only proposes, one change at a time, and the lineup's own
 // rules have the last word.
-import ./lineups { Ghost, Lineup, Slot }
+import ./lineups { Ghost, Lineup, Slot, Swap }
 import ./runners { par_pace }
 
 // A difference in pace counts for the gap that it would open in this time.
@@ -21,8 +21,8 @@ const replay_handicap = 5s
 // between the two runners' paces.
 pub data Rival { ghost: Ghost, gap: Duration, pace_difference: Int, is_idle: Bool = false }
 
-// A ghost that's dismissed with no successor is on another branch.
-pub type Change = admit(Ghost) | dismiss(slot: Size, successor: Ghost?)
+// A stray is a ghost that's on another branch.
+pub type Change = admit(Ghost) | drop_stray(slot: Size) | swap(slot: Size, Swap)
 
 // Lower is a closer race.
 fn Rival.mismatch(self) -> Duration {
@@ -121,7 +121,7 @@ pub fn choose(lineup: Lineup, rivals: [Rival], now: MonotonicTime) -> Change? {
       and any rival in rivals { rival.ghost == ghost and not rival.is_idle }
   }
 
-  claim if result is some(:dismiss(slot, _)) { slot < lineup.slots.size }
+  claim if result is some(:drop_stray(slot) | :swap(slot, _)) { slot < lineup.slots.size }
 
   // A free slot is filled if there's anyone to fill it.
   claim if lineup.has_room()
@@ -133,14 +133,14 @@ pub fn choose(lineup: Lineup, rivals: [Rival], now: MonotonicTime) -> Change? {
   // A swap's successor may have it instead, if that leaves a ghost that's nearly just ahead.
   claim if lineup.has_room()
       and not has_leading_ghost(lineup, rivals)
-      and has_leading_newcomer(lineup, rivals, lineup.wants_live) {
+      and has_leading_newcomer(lineup, rivals, lineup.swap.wants_live) {
     result is some(:admit(ghost))
       and ((any rival in rivals { rival.ghost == ghost and leads(rival) })
-        or (ghost == lineup.successor and nearly_leads_with(ghost, lineup, rivals)))
+        or (ghost == lineup.swap.successor and nearly_leads_with(ghost, lineup, rivals)))
   }
 
   // A successor who can be picked is passed over only to get a ghost that's just ahead.
-  claim if lineup.successor is some(successor) and is_owed_slot(successor, lineup, rivals) {
+  claim if lineup.swap.successor is some(successor) and is_owed_slot(successor, lineup, rivals) {
     result is some(:admit(ghost))
       and (ghost == successor
         or (not nearly_leads_with(successor, lineup, rivals)
@@ -151,13 +151,21 @@ pub fn choose(lineup: Lineup, rivals: [Rival], now: MonotonicTime) -> Change? {
   // its ghosts is nearly just ahead.
   claim if needs_swap(lineup, rivals, now) { result is not none }
 
+  // A swap has a successor, and wants a live one just if it's a close live ghost that goes.
+  claim if result is some(:swap(slot, swap)) {
+    slot < lineup.slots.size
+      and swap.successor is not none
+      and swap.wants_live == is_kept_for_live(lineup.slots[slot], rivals)
+  }
+
   // Swaps come one at a time.
-  claim if result is some(:dismiss(_, some(_))) {
+  claim if result is some(:swap(_, _)) {
     every slot in lineup.slots { slot is not :leaving(_, _) }
   }
 
   // A ghost that's just ahead goes only if another ghost, a newcomer or a double is too.
-  claim if result is some(:dismiss(slot, _)) and not has_leading_challenger(lineup, rivals) {
+  claim if result is some(:drop_stray(slot) | :swap(slot, _))
+      and not has_leading_challenger(lineup, rivals) {
     slot < lineup.slots.size
       and lineup.slots[slot] is :showing(stay, _)
       and ((every rival in rivals { rival.ghost != stay.ghost })
@@ -167,11 +175,11 @@ pub fn choose(lineup: Lineup, rivals: [Rival], now: MonotonicTime) -> Change? {
 
   // A close live ghost goes only if a live runner could take its slot, and then one does.
   spec has_live_newcomer = any rival in rivals { could_enter(rival, lineup, true) }
-  claim if result is some(:dismiss(slot, _)) and not has_live_newcomer {
+  claim if result is some(:drop_stray(slot) | :swap(slot, _)) and not has_live_newcomer {
     slot < lineup.slots.size and not is_kept_for_live(lineup.slots[slot], rivals)
   }
 
-  claim if result is some(:admit(ghost)) and lineup.wants_live and has_live_newcomer {
+  claim if result is some(:admit(ghost)) and lineup.swap.wants_live and has_live_newcomer {
     ghost.is_live()
   }
 
@@ -189,18 +197,18 @@ pub fn choose(lineup: Lineup, rivals: [Rival], now: MonotonicTime) -> Change? {
   }
 
   if lineup.has_room() {
-    only_live = lineup.wants_live and live.best is not none
+    only_live = lineup.swap.wants_live and live.best is not none
     wanted = if only_live { live } else { newcomers }
     successor = waiting_successor(lineup, rivals, only_live)
     if next_to_enter(successor, wanted, ghosts) is some(rival) { return :admit(rival.ghost) }
   }
 
   for slot, ghost in ghosts {
-    if ghost is none and lineup.may_dismiss(slot, now) { return :dismiss(slot, none) }
+    if ghost is none and lineup.may_dismiss(slot, now) { return :drop_stray(slot) }
   }
 
   if not is_calm(lineup, now) { return none }
-  found = best_swap(lineup, rivals, ghosts, newcomers, live, now)
+  found = worst_beaten(lineup, rivals, ghosts, newcomers, live, now)
   prove if needs_swap(lineup, rivals, now) { found is not none } by {
     // With nobody nearly ahead, any ghost could go for a challenger who leads, and one has such a
     // challenger.
@@ -221,29 +229,33 @@ pub fn choose(lineup: Lineup, rivals: [Rival], now: MonotonicTime) -> Change? {
   }
 
   // A swap only frees a slot. A later call fills it, once the game has acknowledged the exit.
-  swap = try found
-  :dismiss(swap.slot, swap.successor.ghost)
+  worst = try found
+  :swap(worst.slot, Swap {
+    successor: worst.successor.ghost,
+    wants_live: worst.ghost.is_close_live(),
+  })
 }
 
-data Swap { slot: Size, ghost: Rival, successor: Rival }
+// A ghost that should make way, and for whom.
+data Beaten { slot: Size, ghost: Rival, successor: Rival }
 
 // The worst of the ghosts that should be swapped. `ghosts` has an entry for each slot.
-fn best_swap(
+fn worst_beaten(
   lineup: Lineup,
   rivals: [Rival],
   ghosts: [Rival?],
   newcomers: Newcomers,
   live: Newcomers,
   now: MonotonicTime,
-) -> Swap? {
+) -> Beaten? {
   proved require ghosts.size == lineup.slots.size
 
-  claim if result is some(swap) {
-    swap.slot < ghosts.size
-      and ghosts[swap.slot] == swap.ghost
-      and lineup.may_dismiss(swap.slot, now)
-      and swap.successor
-        == successor_to(swap.ghost, ghosts, challengers_to(swap.ghost, rivals, newcomers, live))
+  claim if result is some(beaten) {
+    beaten.slot < ghosts.size
+      and ghosts[beaten.slot] == beaten.ghost
+      and lineup.may_dismiss(beaten.slot, now)
+      and beaten.successor
+        == successor_to(beaten.ghost, ghosts, challengers_to(beaten.ghost, rivals, newcomers, live))
   } else {
     every i, each in ghosts {
       if each is some(ghost) and lineup.may_dismiss(i, now) {
@@ -252,14 +264,14 @@ fn best_swap(
     }
   }
 
-  var worst: Swap? = none
+  var worst: Beaten? = none
   for slot, seated in ghosts {
     ghost = seated else continue
     if not lineup.may_dismiss(slot, now) { continue }
     if worst is some(other) and not is_worse(ghost, other.ghost) { continue }
     successor =
       successor_to(ghost, ghosts, challengers_to(ghost, rivals, newcomers, live)) else continue
-    worst = Swap { slot, ghost, successor }
+    worst = Beaten { slot, ghost, successor }
   }
 
   worst
@@ -267,7 +279,7 @@ fn best_swap(
 
 // The newcomer that the last swap was made for, if it can still be picked.
 fn waiting_successor(lineup: Lineup, rivals: [Rival], only_live: Bool) -> Rival? {
-  ghost = try lineup.successor
+  ghost = try lineup.swap.successor
   if not lineup.would_take(ghost.player) or (only_live and not ghost.is_live()) { return none }
   rivals.first_where(rival => rival.ghost == ghost and not rival.is_idle)
 }
@@ -328,7 +340,7 @@ pub spec fn agree(rivals: [Rival]) -> Bool {
 
 pub spec fn is_owed_slot(successor: Ghost, lineup: Lineup, rivals: [Rival]) -> Bool {
   lineup.has_room() and agree(rivals) and any rival in rivals {
-    rival.ghost == successor and could_enter(rival, lineup, lineup.wants_live)
+    rival.ghost == successor and could_enter(rival, lineup, lineup.swap.wants_live)
   }
 }
 
@@ -373,8 +385,11 @@ fn rival_in(slot: Slot, rivals: [Rival]) -> Rival? {
 }
 
 // Whether this slot, if its ghost is dismissed, has to be kept for a live runner.
-pub fn is_kept_for_live(slot: Slot, rivals: [Rival]) -> Bool {
-  rival_in(slot, rivals) is some(ghost) and ghost.is_close_live()
+spec fn is_kept_for_live(slot: Slot, rivals: [Rival]) -> Bool {
+  rival_in(slot, rivals) is some(ghost)
+    and ghost.ghost.source is :live(_)
+    and not ghost.is_idle
+    and -5s <= ghost.gap <= 5s
 }
 
 fn is_calm(lineup: Lineup, now: MonotonicTime) -> Bool {

@@ -139,7 +139,8 @@ test "a replay's entrance is withdrawn after 5 seconds unanswered, and is back 1
   bob = scene.join("bob", :stands(0), limit: 1)
   scene.games[bob].on_entrance = :ignore
   scene.pass(15.1s)
-  expect scene.games[bob].notices == repeated("p1 ann", 0s, 4.8s) + ["5: x1 replaced", "15: p2 ann"]
+  expect scene.games[bob].notices
+    == repeated("p1 ann", 0s, 4.8s) + ["5: x1 withdrawn", "15: p2 ann"]
   expect scene.games[bob].frames.is_empty()
 }
 

@@ -190,8 +190,7 @@ pub spec fn Replays.has_only_ended(
 ) -> Bool {
   after.owner == before.owner
     and after.min_stay == before.min_stay
-    and after.wants_live == before.wants_live
-    and after.successor == before.successor
+    and after.swap == before.swap
     and after.skipped == before.skipped
     and after.slots.size == before.slots.size == @playing.size == earlier.playing.size
     and every i, slot in before.slots {
@@ -212,7 +211,7 @@ pub spec fn once_ended(
 ) -> Slot {
   replay = playback else return slot
   match slot {
-    :entering(stay) if now - replay.offered_at >= 5s => :leaving(stay, :replaced)
+    :entering(stay) if now - replay.offered_at >= 5s => :leaving(stay, :withdrawn)
     :showing(stay, since) if replay.is_over() and now - since >= min_stay =>
       :leaving(stay, :left_level)
     else => slot

@@ -84,7 +84,7 @@ test "an entrance that's unanswered for 5 seconds is withdrawn, and lets go of i
 
   // An answer that crosses the exit comes too late.
   viewer.lineup.confirm_entrance(1, start + 5s)
-  expect viewer.lineup.slots[0] is :leaving(_, :replaced) and viewer.play(6s).is_empty()
+  expect viewer.lineup.slots[0] is :leaving(_, :withdrawn) and viewer.play(6s).is_empty()
 }
 
 test "an entrance that's answered just in time isn't withdrawn" {

@@ -132,5 +132,6 @@ table exit_code(reason: ExitReason) -> u8 {
   :left_level   => 1
   :other_branch => 2
   :replaced     => 3
+  :withdrawn    => 3
   :skipped      => 4
 }

@@ -42,6 +42,8 @@ test "each reply is written as PROTOCOL.md lays it out" {
   for index, reason in [ExitReason.left_level, :other_branch, :replaced, :skipped] {
     expect encode(ticket, :exit(2, 3, reason)) == datagram("x", "{stay} 0{index + 1}")
   }
+
+  expect encode(ticket, :exit(2, 3, :withdrawn)) == datagram("x", "{stay} 03")
 }
 
 test "a burst is its datagrams in order, and their sizes" (replies: List<Reply>) {

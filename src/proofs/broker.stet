@@ -140,13 +140,13 @@ spec fn adds_only_from(before: Lineup, after: Lineup, rivals: [Rival]) -> Bool {
 // The same as `favors_live`, in terms of the list that the picker is given.
 spec fn favors_live_among(before: Lineup, after: Lineup, rivals: [Rival]) -> Bool {
   has_newcomer = any rival in rivals { picker.could_enter(rival, before, true) }
-  (if before.wants_live { after.wants_live or fills_a_slot(before, after) })
+  (if before.swap.wants_live { after.swap.wants_live or fills_a_slot(before, after) })
     and every i, slot in before.slots {
       after.slots.get(i) == slot or match slot {
         :showing(stay, _) => if is_close_live(stay.ghost, rivals) {
-          has_newcomer and after.wants_live
+          has_newcomer and after.swap.wants_live
         }
-        else => if before.wants_live and has_newcomer { is_live_entrance(after, i) }
+        else => if before.swap.wants_live and has_newcomer { is_live_entrance(after, i) }
       }
     }
 }
@@ -177,10 +177,10 @@ spec fn is_fair_pick(before: Lineup, after: Lineup, now: MonotonicTime) -> Bool 
 spec fn races_with(before: Lineup, after: Lineup, rivals: [Rival], now: MonotonicTime) -> Bool {
   has_newcomer = any rival in rivals { not rival.is_idle and before.would_take(rival.ghost.player) }
   challenger_leads = picker.has_leading_challenger(before, rivals)
-  wanted_leads = picker.has_leading_newcomer(before, rivals, before.wants_live)
+  wanted_leads = picker.has_leading_newcomer(before, rivals, before.swap.wants_live)
   had_leader = picker.has_leading_ghost(before, rivals)
   has_leader = picker.has_leading_ghost(after, rivals)
-  successor_will_do = before.successor is some(ghost)
+  successor_will_do = before.swap.successor is some(ghost)
     and admits(before, after, ghost)
     and picker.has_nearly_leading_ghost(after, rivals)
   (if before.has_room() and has_newcomer { fills_a_slot(before, after) })
@@ -193,7 +193,7 @@ spec fn races_with(before: Lineup, after: Lineup, rivals: [Rival], now: Monotoni
 
 // The same as `completes_swap`, in terms of that list, and for a replay too.
 spec fn completes_swap_among(before: Lineup, after: Lineup, rivals: [Rival]) -> Bool {
-  if before.successor is some(ghost) and picker.is_owed_slot(ghost, before, rivals) {
+  if before.swap.successor is some(ghost) and picker.is_owed_slot(ghost, before, rivals) {
     admits(before, after, ghost)
       or (not picker.nearly_leads_with(ghost, before, rivals)
         and picker.has_leading_ghost(after, rivals))
@@ -288,7 +288,7 @@ proof fn race_with_rivals(
 
   prove every other: Ghost {
     if viewer.lineup.would_take(other.player) and broker.is_just_ahead(viewer, other, now) {
-      picker.has_leading_newcomer(viewer.lineup, rivals, viewer.lineup.wants_live)
+      picker.has_leading_newcomer(viewer.lineup, rivals, viewer.lineup.swap.wants_live)
     }
   }
 
