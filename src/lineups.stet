@@ -130,6 +130,11 @@ pub spec fn Lineup.keeps(self, ghost: Ghost) -> Bool {
   }
 }
 
+// It's the same as `before`, apart from what its slots hold.
+pub spec fn Lineup.differs_only_in_slots(self, before: Lineup) -> Bool {
+  @slots.size == before.slots.size and identical(self, Lineup { ..before, slots: @slots })
+}
+
 pub spec fn stay_in(slot: Slot) -> Appearance? {
   if slot is :entering(stay) | :showing(stay, _) | :leaving(stay, _) { stay } else { none }
 }

@@ -165,7 +165,7 @@ fn Replays.stop(edit self, index: Size, now: MonotonicTime) {
 pub fn Replays.end_finished(edit self, edit lineup: Lineup, now: MonotonicTime) {
   proved require @fits(lineup)
 
-  claim @fits(lineup) and @has_only_ended(old self, old lineup, lineup, now)
+  claim @fits(lineup) and @has_ended_finished(old self, old lineup, lineup, now)
 
   for index in 0..@playing.size {
     playback = @playing[index] else continue
@@ -181,18 +181,15 @@ pub fn Replays.end_finished(edit self, edit lineup: Lineup, now: MonotonicTime) 
 
 // Nothing has changed, except that the replays whose time is up have exited and let go of their
 // runs.
-pub spec fn Replays.has_only_ended(
+pub spec fn Replays.has_ended_finished(
   self,
   earlier: Replays,
   before: Lineup,
   after: Lineup,
   now: MonotonicTime,
 ) -> Bool {
-  after.owner == before.owner
-    and after.min_stay == before.min_stay
-    and after.swap == before.swap
-    and after.skipped == before.skipped
-    and after.slots.size == before.slots.size == @playing.size == earlier.playing.size
+  after.differs_only_in_slots(before)
+    and before.slots.size == @playing.size == earlier.playing.size
     and every i, slot in before.slots {
       after.slots[i] == once_ended(slot, earlier.playing[i], before.min_stay, now)
         and if after.slots[i] == slot {

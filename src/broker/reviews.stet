@@ -16,7 +16,7 @@ pub fn Broker.end_stays(edit self, now: MonotonicTime) {
 
   // Each exit that's due is given, and no other.
   claim every ticket, before in old @players {
-    @players.get(ticket) is some(after) and has_only_ended(before, after, now)
+    @players.get(ticket) is some(after) and has_had_due_exits(before, after, now)
   }
 
   for _, edit player in @players {
@@ -26,7 +26,7 @@ pub fn Broker.end_stays(edit self, now: MonotonicTime) {
         and if _rest.has(ticket) {
           identical(after, before)
         } else {
-          has_only_ended(before, after, now)
+          has_had_due_exits(before, after, now)
         }
     }
 

@@ -2,13 +2,10 @@
 // one of the picker's constants can't change them too.
 part of broker
 
-spec fn has_only_ended(before: Player, after: Player, now: MonotonicTime) -> Bool {
+// Nothing has changed, except that the skipped ghosts and the replays whose time is up have exited.
+spec fn has_had_due_exits(before: Player, after: Player, now: MonotonicTime) -> Bool {
   identical(after, Player { ..before, lineup: after.lineup, replays: after.replays })
-    and after.lineup.owner == before.lineup.owner
-    and after.lineup.min_stay == before.lineup.min_stay
-    and after.lineup.swap == before.lineup.swap
-    and after.lineup.skipped == before.lineup.skipped
-    and after.lineup.slots.size == before.lineup.slots.size
+    and after.lineup.differs_only_in_slots(before.lineup)
     and after.replays.fits(after.lineup)
     and keeps_playbacks(before, after)
     and every i, slot in before.lineup.slots {
