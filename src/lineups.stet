@@ -164,8 +164,8 @@ pub fn Lineup.new(owner: PlayerId, limit: Limit, min_stay: Duration) -> Lineup {
 
 pub fn Lineup.has_room(self) -> Bool { @slots.has(:empty) }
 
-// Whether this player could be a new ghost here.
-pub fn Lineup.would_take(self, player: PlayerId) -> Bool {
+// A newcomer is anyone who isn't the owner, isn't in a slot and hasn't been skipped.
+pub fn Lineup.allows_newcomer(self, player: PlayerId) -> Bool {
   claim result
     == (player != @owner
       and not @skipped.has(player)
@@ -174,9 +174,9 @@ pub fn Lineup.would_take(self, player: PlayerId) -> Bool {
   player != @owner and not @slots.any(slot => slot.holds(player)) and not @skipped.has(player)
 }
 
-// Whether this ghost could enter, either now or in place of its double.
-pub fn Lineup.could_have(self, ghost: Ghost) -> Bool {
-  @would_take(ghost.player)
+// A double can't have a free slot, but it can be swapped for its other self, if that's showing.
+pub fn Lineup.allows_newcomer_or_double(self, ghost: Ghost) -> Bool {
+  @allows_newcomer(ghost.player)
     or @slots.any(slot => slot is :showing(stay, _) and stay.ghost.is_double_of(ghost))
 }
 
@@ -186,11 +186,11 @@ pub fn Lineup.admit(edit self, ghost: Ghost) {
     @slots[i] == slot or (slot is :empty and @slots[i] is :entering(stay) and stay.ghost == ghost)
   }
 
-  claim if (old self).has_room() and (old self).would_take(ghost.player) {
+  claim if (old self).has_room() and (old self).allows_newcomer(ghost.player) {
     any i, slot in old @slots { slot is :empty and @slots[i] is :entering(_) }
   }
 
-  if not @would_take(ghost.player) { return }
+  if not @allows_newcomer(ghost.player) { return }
   index = @slots.find(:empty) else return
   @appearances += 1
   @slots[index] = :entering(Appearance { number: @appearances, ghost })

@@ -87,7 +87,7 @@ test "a repeated skip takes no more room, and makes that person the latest" {
     lineup.confirm_exit(player - 1)
   }
 
-  expect lineup.would_take(PlayerId(3))
+  expect lineup.allows_newcomer(PlayerId(3))
   expect lineup.skipped
     == List.filled_by(30, i => PlayerId(u64(i + 4))) + [PlayerId(2), PlayerId(34)]
 }

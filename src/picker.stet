@@ -56,23 +56,23 @@ fn clearly_beats(mismatch: Duration, ghost: Rival) -> Bool {
   ghost.is_idle or mismatch * 3 / 2 + 1s < ghost.mismatch()
 }
 
-// The best of the rivals who could become ghosts, and the best of those that are just ahead.
-data Newcomers { best: Rival? = none, best_ahead: Rival? = none }
+// The best of the rivals who could have a slot, and the best of those that are just ahead.
+data Shortlist { best: Rival? = none, best_ahead: Rival? = none }
 
 // The best for a slot. `has_leader` says whether one of the other ghosts is ahead.
-fn Newcomers.next(self, has_leader: Bool) -> Rival? {
+fn Shortlist.next(self, has_leader: Bool) -> Rival? {
   if has_leader { @best } else { @best_ahead else @best }
 }
 
-fn Newcomers.has_replay(self) -> Bool {
+fn Shortlist.has_replay(self) -> Bool {
   @best?.ghost.is_live() == false or @best_ahead?.ghost.is_live() == false
 }
 
-fn newcomers_for(lineup: Lineup, rivals: [Rival], only_live: Bool) -> Newcomers {
+fn newcomers_for(lineup: Lineup, rivals: [Rival], only_live: Bool) -> Shortlist {
   claim covers(result, lineup, rivals, only_live)
 
   // Once someone is just ahead, most of a crowd can be ruled out by their gaps alone.
-  var found = Newcomers {}, to_beat: Duration? = none
+  var found = Shortlist {}, to_beat: Duration? = none
   for rival in rivals {
     invariant to_beat is none or (found.best is not none and found.best_ahead is not none)
 
@@ -80,7 +80,7 @@ fn newcomers_for(lineup: Lineup, rivals: [Rival], only_live: Bool) -> Newcomers 
     if rival.is_idle or (only_live and not rival.ghost.is_live()) { continue }
     is_best = improves_on(rival, found.best)
     is_best_ahead = rival.is_just_ahead() and improves_on(rival, found.best_ahead)
-    if (is_best or is_best_ahead) and lineup.would_take(rival.ghost.player) {
+    if (is_best or is_best_ahead) and lineup.allows_newcomer(rival.ghost.player) {
       if is_best { found.best = rival }
       if is_best_ahead {
         found.best_ahead = rival
@@ -92,22 +92,24 @@ fn newcomers_for(lineup: Lineup, rivals: [Rival], only_live: Bool) -> Newcomers 
   found
 }
 
-pub spec fn could_enter(rival: Rival, lineup: Lineup, only_live: Bool) -> Bool {
+pub spec fn is_moving_newcomer(rival: Rival, lineup: Lineup, only_live: Bool) -> Bool {
   not rival.is_idle
-    and lineup.would_take(rival.ghost.player)
+    and lineup.allows_newcomer(rival.ghost.player)
     and if only_live { rival.ghost.source is :live(_) }
 }
 
-spec fn covers(found: Newcomers, lineup: Lineup, rivals: [Rival], only_live: Bool) -> Bool {
+spec fn covers(found: Shortlist, lineup: Lineup, rivals: [Rival], only_live: Bool) -> Bool {
   (if found.best is some(best) {
-    rivals.has(best) and could_enter(best, lineup, only_live)
+    rivals.has(best) and is_moving_newcomer(best, lineup, only_live)
   } else {
-    every rival in rivals { not could_enter(rival, lineup, only_live) }
+    every rival in rivals { not is_moving_newcomer(rival, lineup, only_live) }
   })
     and if found.best_ahead is some(best) {
-      rivals.has(best) and leads(best) and could_enter(best, lineup, only_live)
+      rivals.has(best) and leads(best) and is_moving_newcomer(best, lineup, only_live)
     } else {
-      every rival in rivals { not (leads(rival) and could_enter(rival, lineup, only_live)) }
+      every rival in rivals {
+        not (leads(rival) and is_moving_newcomer(rival, lineup, only_live))
+      }
     }
 }
 
@@ -117,7 +119,7 @@ fn improves_on(rival: Rival, best: Rival?) -> Bool { rival.beats(best else retur
 pub fn choose(lineup: Lineup, rivals: [Rival], now: MonotonicTime) -> Change? {
   claim if result is some(:admit(ghost)) {
     lineup.has_room()
-      and lineup.would_take(ghost.player)
+      and lineup.allows_newcomer(ghost.player)
       and any rival in rivals { rival.ghost == ghost and not rival.is_idle }
   }
 
@@ -125,7 +127,9 @@ pub fn choose(lineup: Lineup, rivals: [Rival], now: MonotonicTime) -> Change? {
 
   // A free slot is filled if there's anyone to fill it.
   claim if lineup.has_room()
-      and (any rival in rivals { not rival.is_idle and lineup.would_take(rival.ghost.player) }) {
+      and (any rival in rivals {
+        not rival.is_idle and lineup.allows_newcomer(rival.ghost.player)
+      }) {
     result is some(:admit(_))
   }
 
@@ -174,7 +178,7 @@ pub fn choose(lineup: Lineup, rivals: [Rival], now: MonotonicTime) -> Change? {
   }
 
   // A close live ghost goes only if a live runner could take its slot, and then one does.
-  spec has_live_newcomer = any rival in rivals { could_enter(rival, lineup, true) }
+  spec has_live_newcomer = any rival in rivals { is_moving_newcomer(rival, lineup, true) }
   claim if result is some(:drop_stray(slot) | :swap(slot, _)) and not has_live_newcomer {
     slot < lineup.slots.size and not is_kept_for_live(lineup.slots[slot], rivals)
   }
@@ -244,8 +248,8 @@ fn worst_beaten(
   lineup: Lineup,
   rivals: [Rival],
   ghosts: [Rival?],
-  newcomers: Newcomers,
-  live: Newcomers,
+  newcomers: Shortlist,
+  live: Shortlist,
   now: MonotonicTime,
 ) -> Beaten? {
   proved require ghosts.size == lineup.slots.size
@@ -280,12 +284,12 @@ fn worst_beaten(
 // The newcomer that the last swap was made for, if it can still be picked.
 fn waiting_successor(lineup: Lineup, rivals: [Rival], only_live: Bool) -> Rival? {
   ghost = try lineup.swap.successor
-  if not lineup.would_take(ghost.player) or (only_live and not ghost.is_live()) { return none }
+  if not lineup.allows_newcomer(ghost.player) or (only_live and not ghost.is_live()) { return none }
   rivals.first_where(rival => rival.ghost == ghost and not rival.is_idle)
 }
 
 // Who gets a free slot. A successor has the slack of a ghost that's already shown.
-fn next_to_enter(successor: Rival?, newcomers: Newcomers, ghosts: [Rival?]) -> Rival? {
+fn next_to_enter(successor: Rival?, newcomers: Shortlist, ghosts: [Rival?]) -> Rival? {
   if successor is some(rival)
       and (rival.is_still_ahead() or is_one_still_ahead(ghosts) or newcomers.best_ahead is none) {
     return rival
@@ -322,11 +326,15 @@ pub spec fn has_nearly_leading_ghost(lineup: Lineup, rivals: [Rival]) -> Bool {
 }
 
 pub spec fn has_leading_newcomer(lineup: Lineup, rivals: [Rival], only_live: Bool) -> Bool {
-  any rival in rivals { leads(rival) and could_enter(rival, lineup, only_live) }
+  any rival in rivals {
+    leads(rival) and is_moving_newcomer(rival, lineup, only_live)
+  }
 }
 
 pub spec fn has_leading_challenger(lineup: Lineup, rivals: [Rival]) -> Bool {
-  any rival in rivals { leads(rival) and lineup.could_have(rival.ghost) }
+  any rival in rivals {
+    leads(rival) and lineup.allows_newcomer_or_double(rival.ghost)
+  }
 }
 
 // A ghost that's listed twice is as far ahead both times.
@@ -340,7 +348,7 @@ pub spec fn agree(rivals: [Rival]) -> Bool {
 
 pub spec fn is_owed_slot(successor: Ghost, lineup: Lineup, rivals: [Rival]) -> Bool {
   lineup.has_room() and agree(rivals) and any rival in rivals {
-    rival.ghost == successor and could_enter(rival, lineup, lineup.swap.wants_live)
+    rival.ghost == successor and is_moving_newcomer(rival, lineup, lineup.swap.wants_live)
   }
 }
 
@@ -405,9 +413,9 @@ fn is_worse(a: Rival, b: Rival) -> Bool {
 fn challengers_to(
   ghost: Rival,
   rivals: [Rival],
-  newcomers: Newcomers,
-  live: Newcomers,
-) -> Newcomers {
+  newcomers: Shortlist,
+  live: Shortlist,
+) -> Shortlist {
   claim if ghost.is_close_live() {
     result == live
   } else {
@@ -426,8 +434,8 @@ fn challengers_to(
 }
 
 spec fn adds_doubles(
-  found: Newcomers,
-  newcomers: Newcomers,
+  found: Shortlist,
+  newcomers: Shortlist,
   ghost: Rival,
   rivals: [Rival],
 ) -> Bool {
@@ -441,7 +449,7 @@ spec fn adds_doubles(
 
 // Whom this ghost should be swapped for, if anyone. `ghosts` is the whole lineup, including
 // `ghost`.
-fn successor_to(ghost: Rival, ghosts: [Rival?], challengers: Newcomers) -> Rival? {
+fn successor_to(ghost: Rival, ghosts: [Rival?], challengers: Shortlist) -> Rival? {
   claim if result is not none and leads(ghost) {
     (any each in ghosts { each is some(other) and other != ghost and leads(other) })
       or (challengers.best_ahead else challengers.best) is some(rival) and leads(rival)

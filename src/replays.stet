@@ -101,7 +101,7 @@ pub fn Replays.offers(
 
   claim every offer in result {
     kept.has(offer.run)
-      and lineup.could_have(offer.run.ghost())
+      and lineup.allows_newcomer_or_double(offer.run.ghost())
       and offer.run.may_start(offer.first, level, place, lineup.min_stay)
       and offer.next == offer.first
       and offer.offered_at == now
@@ -111,7 +111,7 @@ pub fn Replays.offers(
   viewer = Viewpoint.new(level, place)
   var offers = List<Playback>()
   for run in kept {
-    if not lineup.could_have(run.ghost()) or @is_resting(run.id, now) { continue }
+    if not lineup.allows_newcomer_or_double(run.ghost()) or @is_resting(run.id, now) { continue }
     first = run.start_for(level, viewer, lineup.min_stay) else continue
     if not run.samples[first].is_idle {
       offers.push(Playback { run, first, next: first, offered_at: now })

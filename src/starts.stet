@@ -188,7 +188,7 @@ pub fn Index.first_ahead(self, samples: [Sample], level: Level, viewer: Viewpoin
   if @trees.get(viewer.place.checkpoint) is some(tree) {
     search.scan(
       tree,
-      number => leads(samples, number, level, viewer.place),
+      number => can_start_at(samples, number, level, viewer.place),
       spans => may_lead_on_a_leg(spans, viewer.on_legs),
     )
   }
@@ -197,7 +197,7 @@ pub fn Index.first_ahead(self, samples: [Sample], level: Level, viewer: Viewpoin
     tree = @trees.get(checkpoint) else continue
     search.scan(
       tree,
-      number => leads(samples, number, level, viewer.place),
+      number => can_start_at(samples, number, level, viewer.place),
       spans => progress_of(spans).may_lead(mine),
     )
   }
@@ -205,7 +205,7 @@ pub fn Index.first_ahead(self, samples: [Sample], level: Level, viewer: Viewpoin
   search.first
 }
 
-fn leads(samples: [Sample], number: Size, level: Level, viewer: Place) -> Bool {
+fn can_start_at(samples: [Sample], number: Size, level: Level, viewer: Place) -> Bool {
   proved require level.has_place(viewer), every sample in samples { level.has_place(sample.place) }
 
   sample = samples.get(number) else panic("an index is used with its own samples")

@@ -80,7 +80,7 @@ spec fn Broker.are_rivals(
   (every rival in rivals {
     if rival.ghost.is_live() {
       @lead_over(viewer, rival.ghost, now) == lead_of(rival)
-    } else if viewer.lineup.could_have(rival.ghost) {
+    } else if viewer.lineup.allows_newcomer_or_double(rival.ghost) {
       picker.leads(rival) and any offer in offers { offer.run.ghost() == rival.ghost }
     } else {
       any each in viewer.replays.playing {
@@ -131,7 +131,7 @@ proof fn join_rivals(
 spec fn adds_only_from(before: Lineup, after: Lineup, rivals: [Rival]) -> Bool {
   every i, slot in after.slots {
     if slot is :entering(stay) and before.slots.get(i) != slot {
-      before.would_take(stay.ghost.player)
+      before.allows_newcomer(stay.ghost.player)
         and any rival in rivals { rival.ghost == stay.ghost and not rival.is_idle }
     }
   }
@@ -139,7 +139,7 @@ spec fn adds_only_from(before: Lineup, after: Lineup, rivals: [Rival]) -> Bool {
 
 // The same as `favors_live`, in terms of the list that the picker is given.
 spec fn favors_live_among(before: Lineup, after: Lineup, rivals: [Rival]) -> Bool {
-  has_newcomer = any rival in rivals { picker.could_enter(rival, before, true) }
+  has_newcomer = any rival in rivals { picker.is_moving_newcomer(rival, before, true) }
   (if before.swap.wants_live { after.swap.wants_live or fills_a_slot(before, after) })
     and every i, slot in before.slots {
       after.slots.get(i) == slot or match slot {
@@ -175,7 +175,10 @@ spec fn is_fair_pick(before: Lineup, after: Lineup, now: MonotonicTime) -> Bool 
 
 // The same as `makes_a_race`, in terms of the list that the picker is given.
 spec fn races_with(before: Lineup, after: Lineup, rivals: [Rival], now: MonotonicTime) -> Bool {
-  has_newcomer = any rival in rivals { not rival.is_idle and before.would_take(rival.ghost.player) }
+  has_newcomer = any rival in rivals {
+    not rival.is_idle and before.allows_newcomer(rival.ghost.player)
+  }
+
   challenger_leads = picker.has_leading_challenger(before, rivals)
   wanted_leads = picker.has_leading_newcomer(before, rivals, before.swap.wants_live)
   had_leader = picker.has_leading_ghost(before, rivals)
@@ -287,7 +290,7 @@ proof fn race_with_rivals(
   }
 
   prove every other: Ghost {
-    if viewer.lineup.would_take(other.player) and broker.is_just_ahead(viewer, other, now) {
+    if viewer.lineup.allows_newcomer(other.player) and broker.is_just_ahead(viewer, other, now) {
       picker.has_leading_newcomer(viewer.lineup, rivals, viewer.lineup.swap.wants_live)
     }
   }

@@ -44,7 +44,7 @@ spec fn Broker.lead_of_replay(self, viewer: Player, playback: Playback) -> Durat
 // minimum stay left.
 spec fn Broker.may_offer(self, viewer: Player, playback: Playback) -> Bool {
   @archive.runs_of(viewer.level).has(playback.run)
-    and viewer.lineup.could_have(playback.run.ghost())
+    and viewer.lineup.allows_newcomer_or_double(playback.run.ghost())
     and playback.next == playback.first
     and @lead_of_replay(viewer, playback) is some(lead)
     and 2s <= lead <= 5s
@@ -89,7 +89,7 @@ spec fn Broker.has_ghost_within(
 
 spec fn Broker.has_live_newcomer(self, viewer: Player, now: MonotonicTime) -> Bool {
   any other: Ghost {
-    viewer.lineup.would_take(other.player) and @lead_over(viewer, other, now) is not none
+    viewer.lineup.allows_newcomer(other.player) and @lead_over(viewer, other, now) is not none
   }
 }
 
@@ -97,12 +97,12 @@ spec fn Broker.has_live_newcomer(self, viewer: Player, now: MonotonicTime) -> Bo
 spec fn Broker.makes_a_race(self, viewer: Player, after: Player, now: MonotonicTime) -> Bool {
   before = viewer.lineup
   newcomer_leads = any other: Ghost {
-    before.would_take(other.player) and @is_just_ahead(viewer, other, now)
+    before.allows_newcomer(other.player) and @is_just_ahead(viewer, other, now)
   }
 
   // This one may be in the lineup already, as a replay.
   runner_leads = any other: Ghost {
-    before.could_have(other) and @is_just_ahead(viewer, other, now)
+    before.allows_newcomer_or_double(other) and @is_just_ahead(viewer, other, now)
   }
 
   has_offer = any playback: Playback { @may_offer(viewer, playback) }
@@ -125,7 +125,7 @@ spec fn Broker.completes_swap(self, viewer: Player, after: Player, now: Monotoni
   before = viewer.lineup
   if before.has_room()
       and before.swap.successor is some(ghost)
-      and before.would_take(ghost.player)
+      and before.allows_newcomer(ghost.player)
       and @lead_over(viewer, ghost, now) is some(lead) {
     admits(before, after.lineup, ghost)
       or (not (-1s < lead <= 6s)
