@@ -1,5 +1,7 @@
 // Decides who should be in a lineup. It only proposes, one change at a time, and the lineup's own
 // rules have the last word.
+part specs/picker
+
 import ./lineups { Ghost, Lineup, Slot, Swap }
 import ./runners { par_pace }
 
@@ -90,27 +92,6 @@ fn newcomers_for(lineup: Lineup, rivals: [Rival], only_live: Bool) -> Shortlist 
   }
 
   found
-}
-
-pub spec fn is_moving_newcomer(rival: Rival, lineup: Lineup, only_live: Bool) -> Bool {
-  not rival.is_idle
-    and lineup.allows_newcomer(rival.ghost.player)
-    and if only_live { rival.ghost.source is :live(_) }
-}
-
-spec fn covers(found: Shortlist, lineup: Lineup, rivals: [Rival], only_live: Bool) -> Bool {
-  (if found.best is some(best) {
-    rivals.has(best) and is_moving_newcomer(best, lineup, only_live)
-  } else {
-    every rival in rivals { not is_moving_newcomer(rival, lineup, only_live) }
-  })
-    and if found.best_ahead is some(best) {
-      rivals.has(best) and leads(best) and is_moving_newcomer(best, lineup, only_live)
-    } else {
-      every rival in rivals {
-        not (leads(rival) and is_moving_newcomer(rival, lineup, only_live))
-      }
-    }
 }
 
 fn improves_on(rival: Rival, best: Rival?) -> Bool { rival.beats(best else return true) }
@@ -302,84 +283,6 @@ fn is_one_still_ahead(ghosts: [Rival?]) -> Bool {
   ghosts.any(each => each is some(ghost) and ghost.is_still_ahead())
 }
 
-pub spec fn leads(rival: Rival) -> Bool { not rival.is_idle and 0s < rival.gap <= 5s }
-
-spec fn nearly_leads(rival: Rival) -> Bool { not rival.is_idle and -1s < rival.gap <= 6s }
-
-spec fn is_leading(slot: Slot, rivals: [Rival]) -> Bool {
-  slot is :entering(stay) | :showing(stay, _)
-    and any rival in rivals { rival.ghost == stay.ghost and leads(rival) }
-}
-
-pub spec fn holds_close_live(slot: Slot, rivals: [Rival]) -> Bool {
-  slot is :showing(stay, _) and stay.ghost.source is :live(_) and any rival in rivals {
-    rival.ghost == stay.ghost and not rival.is_idle and -5s <= rival.gap <= 5s
-  }
-}
-
-pub spec fn has_leading_ghost(lineup: Lineup, rivals: [Rival]) -> Bool {
-  any slot in lineup.slots { is_leading(slot, rivals) }
-}
-
-pub spec fn has_nearly_leading_ghost(lineup: Lineup, rivals: [Rival]) -> Bool {
-  any rival in rivals { lineup.keeps(rival.ghost) and nearly_leads(rival) }
-}
-
-pub spec fn has_leading_newcomer(lineup: Lineup, rivals: [Rival], only_live: Bool) -> Bool {
-  any rival in rivals {
-    leads(rival) and is_moving_newcomer(rival, lineup, only_live)
-  }
-}
-
-pub spec fn has_leading_challenger(lineup: Lineup, rivals: [Rival]) -> Bool {
-  any rival in rivals {
-    leads(rival) and lineup.allows_newcomer_or_double(rival.ghost)
-  }
-}
-
-// A ghost that's listed twice is as far ahead both times.
-pub spec fn agree(rivals: [Rival]) -> Bool {
-  every a in rivals {
-    every b in rivals {
-      a.ghost != b.ghost or (leads(a) == leads(b) and nearly_leads(a) == nearly_leads(b))
-    }
-  }
-}
-
-pub spec fn is_owed_slot(successor: Ghost, lineup: Lineup, rivals: [Rival]) -> Bool {
-  lineup.has_room() and agree(rivals) and any rival in rivals {
-    rival.ghost == successor and is_moving_newcomer(rival, lineup, lineup.swap.wants_live)
-  }
-}
-
-// Whether some ghost would be nearly just ahead, if the lineup took this one.
-pub spec fn nearly_leads_with(ghost: Ghost, lineup: Lineup, rivals: [Rival]) -> Bool {
-  any rival in rivals {
-    nearly_leads(rival) and (rival.ghost == ghost or lineup.keeps(rival.ghost))
-  }
-}
-
-// Every ghost has had its minimum stay, and the pause after an entrance is over.
-pub spec fn is_settled(lineup: Lineup, now: MonotonicTime) -> Bool {
-  lineup.slots.size > 0 and every slot in lineup.slots {
-    slot is :empty
-      or (slot is :showing(_, since) and now - since >= lineup.min_stay and now - since >= 2s)
-  }
-}
-
-pub spec fn needs_swap(lineup: Lineup, rivals: [Rival], now: MonotonicTime) -> Bool {
-  only_live = every slot in lineup.slots { holds_close_live(slot, rivals) }
-  has_leading_double = any slot in lineup.slots {
-    slot is :showing(stay, _)
-      and not holds_close_live(slot, rivals)
-      and any rival in rivals { leads(rival) and rival.ghost.is_double_of(stay.ghost) }
-  }
-
-  is_settled(lineup, now)
-    and (has_leading_newcomer(lineup, rivals, only_live) or has_leading_double)
-    and not has_nearly_leading_ghost(lineup, rivals)
-}
-
 // It's none if no ghost is staying in the slot, or if the ghost is on another branch.
 fn rival_in(slot: Slot, rivals: [Rival]) -> Rival? {
   match slot {
@@ -390,14 +293,6 @@ fn rival_in(slot: Slot, rivals: [Rival]) -> Rival? {
     }
     :empty | :leaving(_, _) => none
   }
-}
-
-// Whether this slot, if its ghost is dismissed, has to be kept for a live runner.
-spec fn is_kept_for_live(slot: Slot, rivals: [Rival]) -> Bool {
-  rival_in(slot, rivals) is some(ghost)
-    and ghost.ghost.source is :live(_)
-    and not ghost.is_idle
-    and -5s <= ghost.gap <= 5s
 }
 
 fn is_calm(lineup: Lineup, now: MonotonicTime) -> Bool {
@@ -431,20 +326,6 @@ fn challengers_to(
   }
 
   found
-}
-
-spec fn adds_doubles(
-  found: Shortlist,
-  newcomers: Shortlist,
-  ghost: Rival,
-  rivals: [Rival],
-) -> Bool {
-  if any rival in rivals { leads(rival) and rival.ghost.is_double_of(ghost.ghost) } {
-    found.best_ahead is some(best) and (leads(best) or best == newcomers.best_ahead)
-  } else {
-    found.best_ahead == newcomers.best_ahead
-      and (found.best == newcomers.best or found.best is some(best) and not leads(best))
-  }
 }
 
 // Whom this ghost should be swapped for, if anyone. `ghosts` is the whole lineup, including
