@@ -2,6 +2,77 @@
 // constants can't change them too.
 part of picker
 
+// Only a moving newcomer is admitted, and only to a free slot. Swaps come one at a time, and each
+// has a successor.
+pub spec fn is_possible(change: Change?, lineup: Lineup, rivals: [Rival]) -> Bool {
+  match change {
+    none => true
+    some(:admit(ghost)) => lineup.has_room()
+      and lineup.allows_newcomer(ghost.player)
+      and any rival in rivals { rival.ghost == ghost and not rival.is_idle }
+    some(:drop_stray(slot)) => slot < lineup.slots.size
+    some(:swap(slot, swap)) => slot < lineup.slots.size
+      and swap.successor is not none
+      and every each in lineup.slots { each is not :leaving(_, _) }
+  }
+}
+
+// A free slot is filled if there's anyone to fill it.
+pub spec fn fills_free_slot(change: Change?, lineup: Lineup, rivals: [Rival]) -> Bool {
+  if lineup.has_room() and (any rival in rivals { is_moving_newcomer(rival, lineup, false) }) {
+    change is some(:admit(_))
+  }
+}
+
+// A successor who can be picked is passed over only to get a ghost that's just ahead.
+pub spec fn honors_successor(change: Change?, lineup: Lineup, rivals: [Rival]) -> Bool {
+  if lineup.swap.successor is some(successor) and is_owed_slot(successor, lineup, rivals) {
+    change is some(:admit(ghost))
+      and (ghost == successor
+        or (not nearly_leads_with(successor, lineup, rivals)
+          and any rival in rivals { rival.ghost == ghost and leads(rival) }))
+  }
+}
+
+// If no ghost is just ahead and someone else is, a free slot goes to a rival who's just ahead. A
+// swap's successor may have it instead, if that leaves a ghost that's nearly just ahead.
+pub spec fn admits_leader(change: Change?, lineup: Lineup, rivals: [Rival]) -> Bool {
+  if lineup.has_room()
+      and not has_leading_ghost(lineup, rivals)
+      and has_leading_newcomer(lineup, rivals, lineup.swap.wants_live) {
+    change is some(:admit(ghost))
+      and ((any rival in rivals { rival.ghost == ghost and leads(rival) })
+        or (ghost == lineup.swap.successor and nearly_leads_with(ghost, lineup, rivals)))
+  }
+}
+
+// A ghost that's just ahead goes only if another ghost, a newcomer or a double is too.
+pub spec fn keeps_leader(change: Change?, lineup: Lineup, rivals: [Rival]) -> Bool {
+  if change is some(:drop_stray(slot) | :swap(slot, _))
+      and not has_leading_challenger(lineup, rivals) {
+    slot < lineup.slots.size
+      and lineup.slots[slot] is :showing(stay, _)
+      and ((every rival in rivals { rival.ghost != stay.ghost })
+        or (any rival in rivals { rival.ghost == stay.ghost and not leads(rival) })
+        or any i, other in lineup.slots { i != slot and is_leading(other, rivals) })
+  }
+}
+
+// A close live ghost goes only in a swap that wants a live runner, and only if there is one. No
+// other swap wants one. While one is wanted and there is one, whoever enters is live.
+pub spec fn favors_live(change: Change?, lineup: Lineup, rivals: [Rival]) -> Bool {
+  has_live_newcomer = any rival in rivals { is_moving_newcomer(rival, lineup, true) }
+  match change {
+    none => true
+    some(:admit(ghost)) => if lineup.swap.wants_live and has_live_newcomer { ghost.is_live() }
+    some(:drop_stray(slot)) =>
+      slot < lineup.slots.size and not is_kept_for_live(lineup.slots[slot], rivals)
+    some(:swap(slot, swap)) => slot < lineup.slots.size
+      and swap.wants_live == is_kept_for_live(lineup.slots[slot], rivals)
+      and if swap.wants_live { has_live_newcomer }
+  }
+}
+
 // It's just ahead. To lead nearly is the same with a second of slack at each end.
 pub spec fn leads(rival: Rival) -> Bool { not rival.is_idle and 0s < rival.gap <= 5s }
 
@@ -82,6 +153,8 @@ pub spec fn is_settled(lineup: Lineup, now: MonotonicTime) -> Bool {
   }
 }
 
+// A lineup has to make room for a rival who's just ahead, even one whose double it has, unless one
+// of its ghosts is nearly just ahead.
 pub spec fn needs_swap(lineup: Lineup, rivals: [Rival], now: MonotonicTime) -> Bool {
   only_live = every slot in lineup.slots { holds_close_live(slot, rivals) }
   has_leading_double = any slot in lineup.slots {
@@ -93,6 +166,13 @@ pub spec fn needs_swap(lineup: Lineup, rivals: [Rival], now: MonotonicTime) -> B
   is_settled(lineup, now)
     and (has_leading_newcomer(lineup, rivals, only_live) or has_leading_double)
     and not has_nearly_leading_ghost(lineup, rivals)
+}
+
+spec fn Field.is_of(self, lineup: Lineup) -> Bool {
+  covers(@newcomers, lineup, @rivals, false)
+    and covers(@live_newcomers, lineup, @rivals, true)
+    and @ghosts.size == lineup.slots.size
+    and every i, ghost in @ghosts { ghost == rival_in(lineup.slots[i], @rivals) }
 }
 
 // The shortlist has a newcomer if there's any, and one who leads if there's any.
@@ -123,5 +203,37 @@ spec fn adds_doubles(
   } else {
     found.best_ahead == newcomers.best_ahead
       and (found.best == newcomers.best or found.best is some(best) and not leads(best))
+  }
+}
+
+// `found` is a ghost that may go and has a successor, if there's any.
+spec fn finds_beaten(found: Beaten?, lineup: Lineup, field: Field, now: MonotonicTime) -> Bool {
+  ghosts = field.ghosts
+  ghosts.size == lineup.slots.size
+    and if found is some(beaten) {
+      beaten.slot < ghosts.size
+        and ghosts[beaten.slot] == beaten.ghost
+        and lineup.may_dismiss(beaten.slot, now)
+        and beaten.successor
+          == successor_to(beaten.ghost, ghosts, field.challengers_to(beaten.ghost))
+    } else {
+      every i, each in ghosts {
+        if each is some(ghost) and lineup.may_dismiss(i, now) {
+          successor_to(ghost, ghosts, field.challengers_to(ghost)) is none
+        }
+      }
+    }
+}
+
+// If this ghost made way, then another ghost or the first of its challengers would be just ahead.
+spec fn leaves_a_leader(ghost: Rival, ghosts: [Rival?], challengers: Shortlist) -> Bool {
+  (any each in ghosts { each is some(other) and other != ghost and leads(other) })
+    or (challengers.best_ahead else challengers.best) is some(rival) and leads(rival)
+}
+
+// A challenger is just ahead, and no ghost is even nearly.
+spec fn only_challenger_leads(ghosts: [Rival?], challengers: Shortlist) -> Bool {
+  challengers.best_ahead is some(rival) and leads(rival) and every each in ghosts {
+    if each is some(other) { not nearly_leads(other) }
   }
 }
