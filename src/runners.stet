@@ -1,15 +1,8 @@
 // Works out where a player is on a level's routes, and how fast they're going, from their frames.
 import ./levels { Leg, Level, Par, Place, Point }
+import ./surveys { Survey }
 
-// A jump can pass closer to another branch than to the runner's own. So a runner has taken a leg
-// only once it's well along it, and has stayed nearest to it for a while. It has left one once it
-// has stayed away for as long, and is then on those that it has lately been nearest to.
-const fork_zone = 1s
 const time_to_settle = 1s
-
-// A bend is rounded to whole units, so two legs that overlap can be up to this far apart.
-const overlap_margin = 1.0
-
 const time_to_idle = 3s
 
 // A pace is a speed, in thousandths of par.
@@ -19,56 +12,45 @@ pub const par_pace = 1000
 // `checkpoint_ms` is what the run's clock read then.
 pub data Sighting { checkpoint: u16, checkpoint_ms: u32, position: Point }
 
-// Whether a runner seems to be on a leg, or has within the time to settle.
-type Heading = on | lately(until: MonotonicTime) | off
-
-fn Heading.next(self, seems_on: Bool, now: MonotonicTime) -> Heading {
-  match self {
-    _ if seems_on => :on
-    :on => :lately(now + time_to_settle)
-    :lately(until) if now < until => self
-    :lately(_) | :off => :off
-  }
-}
-
 pub type Runner {
   pub readonly place: Place,
   latest: Sighting,
   moved_at: MonotonicTime,
-  taken_leg: Size? = none,       // of those that it's on, the one that it was last nearest to
-  heading: List<Heading>,        // for each leg
-  heading_since: MonotonicTime,  // when that last changed
+  trail: Trail,
+  taken_leg: Size? = none,  // of those that it's on, the one that it was last nearest to
   measured_pace: Size? = none,
 
-  // A game may join far along a branch. So until it has settled, or been seen at a fork or reaching
-  // a checkpoint, it's on whichever legs it has lately seemed to be.
-  is_newcomer: Bool,
+  // A game may join far along a branch, and in mid-air. This is true until its trail has settled,
+  // or it has been seen at a fork or reaching a checkpoint.
+  has_just_joined: Bool,
 }
   claim @place.checkpoint == @latest.checkpoint
-  claim @heading.size == @place.along.size
+  claim @trail.legs.size == @place.along.size
 
 pub spec fn Runner.is_on(self, level: Level) -> Bool {
   level.has_place(@place) and if @taken_leg is some(leg) { leg < @place.along.size }
 }
 
+// A runner that hasn't just joined has just reached this checkpoint, and so was near all of its
+// legs.
 pub fn Runner.new(
   level: Level,
   sighting: Sighting,
   now: MonotonicTime,
-  is_newcomer: Bool = true,
+  has_just_joined: Bool = true,
 ) -> Runner {
   proved require level.has_checkpoint(sighting.checkpoint)
 
   claim result.is_on(level)
 
   legs = level.legs_from(sighting.checkpoint)
+  at_first: Nearness = if has_just_joined { :away } else { :near }
   var runner = Runner {
     place: Place { checkpoint: sighting.checkpoint, along: List.filled(legs.size, some(0s)) },
     latest: sighting,
     moved_at: now,
-    heading: List.filled(legs.size, if is_newcomer { Heading.off } else { :on }),
-    heading_since: now,
-    is_newcomer,
+    trail: Trail { legs: List.filled(legs.size, at_first), changed_at: now },
+    has_just_joined,
   }
 
   runner.follow(legs, now)
@@ -82,7 +64,7 @@ pub fn Runner.advance(edit self, level: Level, sighting: Sighting, now: Monotoni
 
   if sighting.checkpoint != @latest.checkpoint {
     measured_pace = @pace_on_reaching(level, sighting)
-    self = Runner { ..Runner.new(level, sighting, now, is_newcomer: false), measured_pace }
+    self = Runner { ..Runner.new(level, sighting, now, has_just_joined: false), measured_pace }
     return
   }
 
@@ -114,94 +96,82 @@ fn Runner.pace_on_reaching(self, level: Level, sighting: Sighting) -> Size? {
 }
 
 // Moves the runner's place to its latest position. `legs` are those that leave its checkpoint.
+//
+// A jump can pass nearer to another leg than to the runner's own, so one frame proves nothing. A
+// runner stays on its legs until there's a reason to choose again, and is then on all that it has
+// been near in the last second.
 fn Runner.follow(edit self, legs: [Leg], now: MonotonicTime) {
   proved require @place.along.size == legs.size, if @taken_leg is some(leg) { leg < legs.size }
 
-  fixes = legs.map(leg => nearest_point(leg, @latest.position))
-  nearest = fixes.find_min_by(fix => fix.distance) else return
-  is_at_fork = fixes.any(fix => fix.ties(fixes[nearest]) and fix.along < fork_zone)
-  seems_on = fixes.map(fix => is_at_fork or fix.ties(fixes[nearest]))
-  if seems_on != @heading.map(heading => heading is :on) { @heading_since = now }
-  for leg, edit heading in @heading { heading = heading.next(seems_on[leg], now) }
-
-  has_settled = now - @heading_since >= time_to_settle
-  was_on = @place.along.map(along => along is not none)
-  lately_on = @heading.map(heading => heading is not :off)
-  has_left_one = any leg in 0..legs.size { was_on[leg] and not lately_on[leg] }
-  is_on = if has_settled or has_left_one or @is_newcomer { lately_on } else { was_on }
-  if has_settled or is_at_fork { @is_newcomer = false }
-  taken = nearest_leg(fixes, is_on, @taken_leg else nearest)
-  @taken_leg = taken
-  @place.along = measure(fixes, is_on, taken, @place.along, is_at_fork)
-}
-
-// The nearest of the legs that a runner is on. In a tie, it stays on `current`.
-fn nearest_leg(fixes: [Fix], is_on: [Bool], current: Size) -> Size {
-  proved require current < fixes.size == is_on.size
-
-  var nearest = current
-  for leg, fix in fixes {
-    is_nearer = fix.distance < fixes[nearest].distance and not fix.ties(fixes[nearest])
-    if is_on[leg] and (is_nearer or not is_on[nearest]) { nearest = leg }
+  survey = Survey.of(legs, @latest.position) else return  // No legs leave a finish.
+  @trail.add(survey, now)
+  is_on = if @should_choose_again(now) {
+    @trail.legs.map(nearness => nearness is not :away)
+  } else {
+    @place.along.map(along => along is not none)
   }
 
-  nearest
-}
-
-// How far a runner is along each leg that it's on. `before` is the answer for its previous frame.
-fn measure(
-  fixes: [Fix],
-  is_on: [Bool],
-  nearest: Size,
-  before: [Duration?],
-  is_at_fork: Bool,
-) -> List<Duration?> {
-  proved require nearest < fixes.size, fixes.size == is_on.size == before.size
-
-  List.filled_by(fixes.size, leg => {
-    if not is_on[leg] { return none }
-    if fixes[leg].ties(fixes[nearest]) { return some(fixes[leg].along) }
-    (some(here), some(there)) = (before[leg], before[nearest])
-      else return some(fixes[if is_at_fork { nearest } else { leg }].along)
-
-    // It has veered away from this leg, so it gains or loses here what it does on the nearest, as
-    // far back as the leg's start.
-    some(max(fixes[nearest].along + (here - there), 0s))
+  taken = survey.nearest_of(is_on, @taken_leg)
+  @place.along = List.filled_by(legs.size, leg => {
+    if is_on[leg] { some(measure(leg, taken, survey, @place.along)) } else { none }
   })
+
+  @taken_leg = taken
+  if survey.is_at_fork or @trail.has_settled(now) { @has_just_joined = false }
 }
 
-// A point on a leg, and how far the player is from it.
-data Fix { along: Duration, distance: F64 }
-
-fn Fix.ties(self, other: Fix) -> Bool { (@distance - other.distance).abs() < overlap_margin }
-
-fn nearest_point(leg: Leg, position: Point) -> Fix {
-  var best_distance = F64.infinity(), best_length = 0.0, length = 0.0
-  for i in 1..leg.path.size {
-    (dx, dy) = offset(leg.path[i - 1], leg.path[i])
-    (px, py) = offset(leg.path[i - 1], position)
-    share = share_of(px * dx + py * dy, dx * dx + dy * dy)
-    distance = (px - share * dx).hypot(py - share * dy)
-    if distance < best_distance {
-      best_distance = distance
-      best_length = length + share * dx.hypot(dy)
-    }
-
-    length += dx.hypot(dy)
+fn Runner.should_choose_again(self, now: MonotonicTime) -> Bool {
+  has_left_a_leg = any leg, along in @place.along {
+    along is not none and @trail.legs[leg] is :away
   }
 
-  along_ms = share_of(best_length, length) * F64(leg.par.ms())
-  Fix {
-    along: Duration.from_ms(along_ms.round().to_int() else panic("a share of par is finite")),
-    distance: best_distance,
+  @has_just_joined or @trail.has_settled(now) or has_left_a_leg
+}
+
+// How far a runner is along one of its legs. `taken` is the nearest of them, and `before` has the
+// answers for its previous frame.
+fn measure(leg: Size, taken: Size, survey: Survey, before: [Duration?]) -> Duration {
+  proved require before.size == survey.fixes.size, leg < before.size, taken < before.size
+
+  (own, nearest) = (survey.fixes[leg], survey.fixes[taken])
+  if own.ties(nearest) { return own.along }
+
+  // It has veered away from this leg, so it gains or loses here what it does on the nearest, as far
+  // back as the leg's start.
+  if (before[leg], before[taken]) is (some(here), some(there)) {
+    return max(nearest.along + (here - there), 0s)
+  }
+
+  // One of the two legs is new to it, so there's no gain to carry over, and this leg's own nearest
+  // point is the best guess. But at a fork a runner is on every leg, however distant, and that
+  // point may be on a later stretch that passes overhead. So there it starts level on all of them.
+  if survey.is_at_fork { nearest.along } else { own.along }
+}
+
+// For each leg out of its checkpoint, whether a runner has been near it. `changed_at` is when it
+// was last near different legs from the frame before.
+data Trail { legs: List<Nearness>, changed_at: MonotonicTime }
+
+fn Trail.add(edit self, survey: Survey, now: MonotonicTime) {
+  proved require @legs.size == survey.fixes.size
+
+  for leg, edit nearness in @legs {
+    is_near = survey.is_near(leg)
+    if is_near != (nearness is :near) { @changed_at = now }
+    nearness = nearness.next(is_near, now)
   }
 }
 
-// From 0 to 1, since a position beyond either end of a line is nearest to that end.
-fn share_of(part: F64, whole: F64) -> F64 {
-  if whole > 0.0 { (part / whole).clamp(0.0, 1.0) } else { 0.0 }
-}
+fn Trail.has_settled(self, now: MonotonicTime) -> Bool { now - @changed_at >= time_to_settle }
 
-fn offset(from: Point, to: Point) -> (F64, F64) {
-  (F64(Int(to.x) - from.x), F64(Int(to.y) - from.y))
+// A runner is away from a leg once it has gone the time to settle without being near it.
+type Nearness = near | lately_near(until: MonotonicTime) | away
+
+fn Nearness.next(self, is_near: Bool, now: MonotonicTime) -> Nearness {
+  match self {
+    _ if is_near => :near
+    :near => :lately_near(now + time_to_settle)
+    :lately_near(until) if now < until => self
+    :lately_near(_) | :away => :away
+  }
 }

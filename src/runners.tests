@@ -81,11 +81,6 @@ test "a runner who backs up to a fork isn't before the start of any leg" {
   expect runner.place.along == [some(160ms), some(0s)]
 }
 
-test "a leg with no length, such as a wait for a lift, is all at its start" {
-  spot = Point { x: 5, y: 5 }
-  expect nearest_point(Leg { to: 1, par: 4s, path: [spot, spot] }, spot).along == 0s
-}
-
 // Three legs lead from checkpoint 0 to 1. The bridge shares its first and last 1000 units with the
 // street, and the tunnel shares nothing.
 //
