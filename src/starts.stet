@@ -13,7 +13,10 @@ const max_lead = 5s
 // Frames can be made up so that few groups are passed over, and everyone waits for a search. So it
 // has a limit. Looking at a group is one step, and the longest plain run takes about 35.
 const max_steps = 200
-const steps_for_gap = 4
+
+// A single frame that the index can't rule out has its exact gap measured. That's more work than
+// looking at a group, so it's charged these extra steps, to keep the limit a fair measure of time.
+const steps_per_exact_gap = 4
 
 // A group is split into single frames once it's this small, or has been halved this often. Made-up
 // frames can give lopsided halves, which would otherwise make an index slow to build.
@@ -26,23 +29,31 @@ type Reading = Int where -(1 << 60) <= it <= 1 << 60
 // Where a frame is taken to be on a leg that it isn't on, which is too far off to matter.
 const off_leg: Reading = 1 << 60
 
-// Where a viewer is on each leg that it's on, and from each checkpoint that it's about to reach,
-// which is below 0.
+// A viewer's place, as readings that can be subtracted from a frame's to give its lead.
 pub type Viewpoint {
   pub readonly place: Place,
-  on_legs: List<(Size, Reading)>,
-  beyond: List<(Size, Reading)>,
+  legs: List<OnLeg>,           // for frames at the viewer's own checkpoint
+  approaches: List<Approach>,  // for frames at later ones
 }
+
+// The viewer is this far along one of the legs out of its checkpoint.
+data OnLeg { leg: Size, along: Reading }
+
+// The viewer has yet to reach this checkpoint, so its distance `past` it is 0 or less.
+data Approach { checkpoint: Size, past: Reading }
 
 pub fn Viewpoint.new(level: Level, place: Place) -> Viewpoint {
   proved require level.has_place(place)
 
   claim result.place == place
 
-  var viewer = Viewpoint { place, on_legs: [], beyond: [] }
-  for leg, along in place.along { viewer.on_legs.push((leg, (along else continue).ms())) }
+  var viewer = Viewpoint { place, legs: [], approaches: [] }
+  for leg, along in place.along {
+    viewer.legs.push(OnLeg { leg, along: (along else continue).ms() })
+  }
+
   for (checkpoint, par) in level.checkpoints_within(place, max_lead) {
-    viewer.beyond.push((checkpoint, -par.ms()))
+    viewer.approaches.push(Approach { checkpoint, past: -par.ms() })
   }
 
   viewer
@@ -132,18 +143,25 @@ fn Span.may_lead(self, viewer: Reading) -> Bool {
   @lowest - viewer <= max_lead.ms() and @highest - viewer >= min_lead.ms()
 }
 
-// Whether a group at the viewer's own checkpoint may hold a start. Its lead would be on a leg where
-// the group doesn't fall short, and would only count if no other leg had a smaller gap, either way.
-fn may_lead_on_a_leg(spans: [Span], viewer: [(Size, Reading)]) -> Bool {
-  var least: Int = off_leg, most = max_lead.ms()
-  for (leg, mine) in viewer {
-    span = spans.get(leg) else panic("places at one checkpoint have the same legs")
-    falls_short = span.highest - mine < min_lead.ms()
-    least = min(least, if falls_short { least } else { span.lowest - mine })
-    most = min(most, if falls_short { mine - span.lowest } else { most })
+// Whether a group at the viewer's own checkpoint may hold a start. A frame's gap is the one that's
+// nearest to 0, of those on the legs that it shares with the viewer. So each leg narrows the lead
+// that a start in this group could have, and there's no start if nothing is left.
+fn may_lead_on_a_leg(spans: [Span], viewer: [OnLeg]) -> Bool {
+  // Until some leg could give a start, the least lead is out of reach.
+  var least_lead: Int = off_leg, greatest_lead = max_lead.ms()
+  for mine in viewer {
+    span = spans.get(mine.leg) else panic("places at one checkpoint have the same legs")
+    if span.highest - mine.along >= min_lead.ms() {
+      // A start's lead could be on this leg, and would be at least the hindmost frame's.
+      least_lead = min(least_lead, span.lowest - mine.along)
+    } else {
+      // Every frame is on this leg and falls short. A lead on another counts only if the frame is
+      // at least as far behind here, and none is further behind than the hindmost.
+      greatest_lead = min(greatest_lead, mine.along - span.lowest)
+    }
   }
 
-  max(least, min_lead.ms()) <= most
+  max(least_lead, min_lead.ms()) <= greatest_lead
 }
 
 // What `Place.progress` could be for a group's frames.
@@ -161,6 +179,7 @@ fn progress_of(spans: [Span]) -> Span {
 // The earliest start so far, and the steps that it has taken.
 data Search { first: Size? = none, steps: Int = 0 }
 
+// Visits the groups in order, and jumps over the parts of any that can't hold an earlier start.
 fn Search.scan(edit self, tree: Tree, is_match: fn(Size) -> Bool, may_match: fn([Span]) -> Bool) {
   var at = 0
   while @steps < max_steps and tree.groups.get(at) is some(group) {
@@ -168,7 +187,7 @@ fn Search.scan(edit self, tree: Tree, is_match: fn(Size) -> Bool, may_match: fn(
     if (@first is some(found) and found <= group.earliest) or not may_match(tree.spans_of(at)) {
       at += group.inside
     } else if group.inside == 0 {
-      @steps += steps_for_gap
+      @steps += steps_per_exact_gap
       if is_match(group.earliest) { @first = group.earliest }
     }
 
@@ -189,16 +208,16 @@ pub fn Index.first_ahead(self, samples: [Sample], level: Level, viewer: Viewpoin
     search.scan(
       tree,
       number => can_start_at(samples, number, level, viewer.place),
-      spans => may_lead_on_a_leg(spans, viewer.on_legs),
+      spans => may_lead_on_a_leg(spans, viewer.legs),
     )
   }
 
-  for (checkpoint, mine) in viewer.beyond {
-    tree = @trees.get(checkpoint) else continue
+  for approach in viewer.approaches {
+    tree = @trees.get(approach.checkpoint) else continue
     search.scan(
       tree,
       number => can_start_at(samples, number, level, viewer.place),
-      spans => progress_of(spans).may_lead(mine),
+      spans => progress_of(spans).may_lead(approach.past),
     )
   }
 
