@@ -230,3 +230,20 @@ listed under "What's checked at run time". Nothing is proved about its time or m
 The broker would stop if its socket had no port, a sender had no IP address, a runner's progress
 weren't a finite number, a run's index named a frame or a leg that it lacks, a burst of frames were
 empty, or there were 2^64 runs, or entrances in one lineup. No datagram is known to cause any of those.
+
+## Finding your way around the code
+The modules are in src/, and each has its tests beside it.
+
+| To change | Look in |
+|-|-|
+| Datagrams, sessions and quotas | server.stet, wire.stet, sessions.stet and tickets.stet |
+| What the broker does with a request, or in a review | broker.stet, and its parts in broker/ |
+| Who is picked | picker.stet, from `choose` down |
+| A slot's cycle, skips, or a swap that's under way | lineups.stet |
+| Where a runner is, and how far ahead of another | surveys.stet, runners.stet and levels.stet |
+| Recording and replaying | recorder.stet, runs.stet, starts.stet and replays.stet |
+
+The terms that the claims about reviews and picking use are in src/specs/, and their lemmas are in
+src/proofs/. To test who sees whom, write a scene with src/scenes.tests, as swapping.tests,
+branching.tests, replaying.tests and skipping.tests do. The tests' other shared helpers are in
+samples.tests and sample_ghosts.tests.
