@@ -22,8 +22,8 @@ for 8 seconds, and Bob runs at 110 for 4.
 
 They print these lines, though the positions and the order of the first two vary:
 
-    ann: bob fades in at x = 27
-    bob: ann fades in at x = 25
+    ann: bob fades in at x = 22
+    bob: ann fades in at x = 20
     ann: bob fades out: left the level
 
 Stop the broker with Ctrl-C. It saves nothing, and games join again after a restart. It also takes

@@ -22,6 +22,11 @@ def send(kind, ticket, fields=b""):
     broker.send(b"GR1" + kind + struct.pack(">Q", ticket) + fields)
 
 
+def report(event):
+    """Prints a line in one write, so that two games in one terminal can't run theirs together."""
+    print(f"{name}: {event}\n", end="", flush=True)
+
+
 def replies(deadline):
     """Yields the kind, ticket and fields of each datagram that arrives before the deadline."""
     while (time_left := deadline - time.monotonic()) > 0:
@@ -70,13 +75,13 @@ for number in range(1, int(seconds * 20) + 1):
         elif kind == b"x":
             if appearance >= slot["appearance"]:
                 if slot["ghost"] is not None:
-                    print(f"{name}: {slot['ghost']} fades out: {EXIT_REASONS[fields[9]]}", flush=True)
+                    report(f"{slot['ghost']} fades out: {EXIT_REASONS[fields[9]]}")
                 slot.update(appearance=appearance, ghost=None)
             send(b"X", ticket, fields[1:9])
         elif appearance == slot["appearance"] and slot["ghost"] is not None:
             frame, ghost_x, _ghost_y = struct.unpack_from(">Iii", fields, 9)
             if slot["frame"] == 0:
-                print(f"{name}: {slot['ghost']} fades in at x = {ghost_x}", flush=True)
+                report(f"{slot['ghost']} fades in at x = {ghost_x}")
             slot["frame"] = max(slot["frame"], frame)
 
 send(b"L", ticket)
